@@ -1,0 +1,66 @@
+// The words that the rest of the program uses: keys, instruments, parts and songs.
+
+pub table MusicKey | label: Str | solfege: Str {
+  c                | "C"        | "Do"
+  d_flat           | "D♭"       | "Re♭"
+  d                | "D"        | "Re"
+  e_flat           | "E♭"       | "Mi♭"
+  e                | "E"        | "Mi"
+  f                | "F"        | "Fa"
+  f_sharp          | "F♯"       | "Fa♯"
+  g                | "G"        | "Sol"
+  a_flat           | "A♭"       | "La♭"
+  a                | "A"        | "La"
+  b_flat           | "B♭"       | "Si♭"
+  b                | "B"        | "Si"
+}
+
+// What the teacher can place a student on.
+pub table Role | label: Str {
+  singer       | "Singer"
+  violin       | "Violin"
+  trumpet      | "Trumpet"
+  vihuela      | "Vihuela"
+  guitar       | "Guitar"
+  guitarron    | "Guitarrón"
+}
+
+// One line of an arrangement.
+pub table Part | label: Str  | role: Role {
+  voice        | "Vocal"     | :singer
+  violin_1     | "Violin 1"  | :violin
+  violin_2     | "Violin 2"  | :violin
+  trumpet_1    | "Trumpet 1" | :trumpet
+  trumpet_2    | "Trumpet 2" | :trumpet
+  vihuela      | "Vihuela"   | :vihuela
+  guitar       | "Guitar"    | :guitar
+  guitarron    | "Guitarrón" | :guitarron
+}
+
+pub table Style | label: Str {
+  ranchera      | "Ranchera"
+  son           | "Son"
+  bolero        | "Bolero"
+  huapango      | "Huapango"
+  vals          | "Vals"
+  polka         | "Polka"
+  other         | "Other"
+}
+
+pub type SongId = distinct Int
+pub type Name = Text where not it.is_blank(), "can't be blank"
+
+// A song's length is written as minutes and seconds, up to 99:59.
+pub type Seconds = Int where 1 <= it < 6000
+
+// `keys` are those that the school has the arrangement in, and `parts` are the ones it requires.
+// A song that doesn't require the voice is an instrumental.
+pub data Song {
+  key id: SongId,
+  title: Name,
+  style: Style,
+  seconds: Seconds,
+  keys: List<MusicKey>,
+  parts: List<Part>,
+  trumpets_overlap_voice: Bool,
+} where keys.size > 0 and parts.size > 0
