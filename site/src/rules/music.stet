@@ -1,4 +1,5 @@
 // The words that the rest of the program uses: keys, instruments, parts and songs.
+import ./lists { are_distinct }
 
 pub table MusicKey | label: Str | solfege: Str {
   c                | "C"        | "Do"
@@ -63,4 +64,4 @@ pub data Song {
   keys: List<MusicKey>,
   parts: List<Part>,
   trumpets_overlap_voice: Bool,
-} where keys.size > 0 and parts.size > 0
+} where keys.size > 0 and parts.size > 0 and are_distinct(keys) and are_distinct(parts)

@@ -1,4 +1,4 @@
-fn seat(part: Part, student: Int) -> Seat { Seat { part, student: StudentId(student) } }
+import ./fixtures { seat }
 
 test "one student can't fill two instruments" {
   expect fill([:vihuela, :guitar], [seat(:vihuela, 1), seat(:guitar, 1)], false) is none

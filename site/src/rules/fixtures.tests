@@ -1,0 +1,72 @@
+// Short ways to write songs and groups in tests, and small random worlds to try the rules on.
+import random
+import ./music { MusicKey, Part, Role, Seconds, Song, SongId }
+import ./seating { Seat, StudentId }
+import ./students { Member, Skill, Student }
+
+pub fn song(
+  id: Int,
+  parts: List<Part>,
+  keys: List<MusicKey> = [:g],
+  seconds: Seconds = 180,
+  overlaps: Bool = false,
+) -> Song {
+  Song {
+    id: SongId(id),
+    title: "Song {id}",
+    style: :son,
+    seconds,
+    keys,
+    parts,
+    trumpets_overlap_voice: overlaps,
+  }
+}
+
+pub fn seat(part: Part, student: Int) -> Seat { Seat { part, student: StudentId(student) } }
+
+// `knows` has a song's number, a part and a key for each skill.
+pub fn student(
+  id: Int,
+  roles: List<Role>,
+  knows: List<(Int, Part, MusicKey)> = [],
+  sings_in: List<MusicKey> = [],
+) -> Student {
+  skills = knows.map(((number, part, key)) => Skill(SongId(number), part, key))
+  Student { id: StudentId(id), name: "Student {id}", roles, voice_keys: sings_in, skills }
+}
+
+// Places each student on all of their roles.
+pub fn group_of(students: [Student]) -> List<Member> {
+  students.flat_map(each => each.roles.map(role => Member { student: each, role }))
+}
+
+const few_keys: List<MusicKey> = [:g, :a]
+const few_parts: List<Part> = [:voice, :trumpet_1, :trumpet_2, :vihuela, :guitar]
+const few_roles: List<Role> = [:singer, :trumpet, :vihuela, :guitar]
+
+// Three songs and four students, with so few parts and keys that they often compete for them.
+pub fn small_world(seed: u32) -> (List<Song>, List<Student>) {
+  var rng = random.new(seed)
+  songs = List.filled_by(3, id => {
+    parts = few_parts.filter(_ => rng.below(5) < 3)
+    keys = if rng.below(2) == 0 { few_keys } else { [few_keys[rng.below(2)]] }
+    song(
+      id,
+      if parts.is_empty() { [:guitar] } else { parts },
+      keys: keys,
+      seconds: 100 + 10 * id,
+      overlaps: rng.below(2) == 0,
+    )
+  })
+
+  every_skill = songs.flat_map(
+    each => few_parts.flat_map(part => few_keys.map(key => (Int(each.id), part, key)))
+  )
+  students = List.filled_by(4, id => {
+    roles = few_roles.filter(_ => rng.below(3) > 0)
+    knows = every_skill.filter(_ => rng.below(5) < 2)
+    student(id, roles, knows: knows, sings_in: few_keys.filter(_ => rng.below(3) > 0))
+  })
+
+  (songs, students)
+}

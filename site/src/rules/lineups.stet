@@ -1,0 +1,98 @@
+// When a group can play a song. `is_lineup` is the rule, and the rest is proved against it.
+import ./music { MusicKey, Song }
+import ./seating { Seat }
+import ./students { Member }
+
+// Who takes each part of a song, and the key that they all share.
+pub data Lineup { key: MusicKey, seats: List<Seat> }
+
+// The student is placed on the part's instrument, and can perform the part in this key.
+pub spec fn can_take(group: [Member], song: Song, key: MusicKey, seat: Seat) -> Bool {
+  song.parts.has(seat.part) and any member in group {
+    member.student.id == seat.student
+      and member.role == seat.part.role
+      and member.student.can_perform(song.id, seat.part, key)
+  }
+}
+
+pub spec fn is_lineup(group: [Member], song: Song, key: MusicKey, seats: [Seat]) -> Bool {
+  song.keys.has(key)
+    and every part in song.parts {
+      any seat in seats { seat.part == part }
+    }
+    and every seat in seats { can_take(group, song, key, seat) }
+    and every a in seats {
+      every b in seats { a.fits_with(b, song.trumpets_overlap_voice) }
+    }
+}
+
+pub spec fn is_playable(group: [Member], song: Song) -> Bool {
+  any key: MusicKey {
+    any seats: List<Seat> { is_lineup(group, song, key, seats) }
+  }
+}
+
+// Every seat that a member could take in this key, in the order of the members.
+pub fn offers(group: [Member], song: Song, key: MusicKey) -> List<Seat> {
+  claim every seat: Seat { result.has(seat) == can_take(group, song, key, seat) }
+
+  var found = List<Seat>()
+  for member in group {
+    for part in song.parts {
+      if part.role == member.role and member.student.can_perform(song.id, part, key) {
+        found.push(Seat { part, student: member.student.id })
+      }
+    }
+  }
+
+  found
+}
+
+// Finds a lineup in the first of the song's keys that has one.
+pub fn find(group: [Member], song: Song) -> Lineup? {
+  claim if result is some(lineup) { is_lineup(group, song, lineup.key, lineup.seats) }
+  claim (result is not none) == is_playable(group, song)
+
+  for key in song.keys {
+    if seating.fill(song.parts, offers(group, song, key), song.trumpets_overlap_voice)
+        is some(seats) {
+      return Lineup { key, seats }
+    }
+  }
+
+  none
+}
+
+// These say what must never happen on stage, without the helpers that the rule is written in.
+pub proof fn nobody_is_asked_too_much(
+  group: [Member],
+  song: Song,
+  lineup: Lineup,
+  a: Seat,
+  b: Seat,
+) {
+  require is_lineup(group, song, lineup.key, lineup.seats)
+  require lineup.seats.has(a) and lineup.seats.has(b) and a.student == b.student
+
+  // Nobody plays two instruments, or two parts on one.
+  claim if a.part != :voice and b.part != :voice { a.part == b.part }
+
+  // Nobody sings with a trumpet at their lips.
+  claim not (a.part == :voice and b.part.role == :trumpet and song.trumpets_overlap_voice)
+}
+
+pub proof fn nobody_is_in_another_key(group: [Member], song: Song, lineup: Lineup, seat: Seat) {
+  require is_lineup(group, song, lineup.key, lineup.seats) and lineup.seats.has(seat)
+
+  claim any member in group {
+    member.student.id == seat.student and any skill in member.student.skills {
+      skill.song == song.id
+        and skill.part == seat.part
+        and if seat.part == :voice {
+          member.student.voice_keys.has(lineup.key)
+        } else {
+          skill.key == lineup.key
+        }
+    }
+  }
+}
