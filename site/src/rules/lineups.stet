@@ -63,6 +63,21 @@ pub fn find(group: [Member], song: Song) -> Lineup? {
   none
 }
 
+// A mariachi doubles its parts, so whoever is free and knows one in the lineup's key plays along.
+pub fn with_everyone(group: [Member], song: Song, lineup: Lineup) -> Lineup {
+  proved require is_lineup(group, song, lineup.key, lineup.seats)
+  claim is_lineup(group, song, result.key, result.seats)
+
+  var seats = lineup.seats
+  for offer in offers(group, song, lineup.key) {
+    is_free =
+      seats.all(seat => seat != offer and offer.fits_with(seat, song.trumpets_overlap_voice))
+    if offer.part != :voice and is_free { seats.push(offer) }
+  }
+
+  Lineup { key: lineup.key, seats }
+}
+
 // These say what must never happen on stage, without the helpers that the rule is written in.
 pub proof fn nobody_is_asked_too_much(
   group: [Member],

@@ -1,0 +1,55 @@
+// A group's playable list, how long it lasts, and which of a host's requests it meets.
+import ./lineups { Lineup, is_lineup, is_playable }
+import ./music { Song, SongId }
+import ./students { Member }
+
+pub data Number { song: Song, lineup: Lineup }
+
+pub data SetList { numbers: List<Number>, seconds: Int }
+
+pub spec fn has_distinct_ids(songs: [Song]) -> Bool {
+  every later in 0..songs.size {
+    every earlier in 0..later { songs[earlier].id != songs[later].id }
+  }
+}
+
+// Lists all that the group can play. The songs that `order` names come first, in that order.
+pub fn build(group: [Member], songs: [Song], order: [SongId]) -> SetList {
+  claim is_permutation(
+    result.numbers.map(it => it.song),
+    songs.filter(song => is_playable(group, song)),
+  )
+  claim every it in result.numbers { is_lineup(group, it.song, it.lineup.key, it.lineup.seats) }
+  claim result.seconds == songs.filter(song => is_playable(group, song)).sum(song => song.seconds)
+
+  // However many keys a song is playable in, and however often `order` names it, it's listed once.
+  claim if has_distinct_ids(songs) { has_distinct_ids(result.numbers.map(it => it.song)) }
+
+  var numbers = playable(group, songs)
+  numbers.sort_by(it => order.find(it.song.id) else order.size)
+  seconds = numbers.sum(it => Int(it.song.seconds))
+  SetList { numbers, seconds }
+}
+
+fn playable(group: [Member], songs: [Song]) -> List<Number> {
+  claim result.map(it => it.song) == songs.filter(song => is_playable(group, song))
+  claim every it in result { is_lineup(group, it.song, it.lineup.key, it.lineup.seats) }
+
+  var numbers = List<Number>()
+  for song in songs {
+    lineup = lineups.find(group, song) else continue
+    numbers.push(Number { song, lineup: lineups.with_everyone(group, song, lineup) })
+  }
+
+  numbers
+}
+
+pub fn SetList.has(self, song: SongId) -> Bool { @numbers.any(it => it.song.id == song) }
+
+pub fn SetList.unmet(self, requests: [SongId]) -> List<SongId> {
+  claim every id: SongId {
+    result.has(id) == (requests.has(id) and every it in @numbers { it.song.id != id })
+  }
+
+  requests.filter(id => not @has(id))
+}
