@@ -1,8 +1,10 @@
 // Short ways to write songs and groups in tests, and small random worlds to try the rules on.
 import random
+import ./invitations { Booking, InvitationId, MinuteOfDay, Minutes }
 import ./music { MusicKey, Part, Role, Seconds, Song, SongId }
+import ./school { School }
 import ./seating { Seat, StudentId }
-import ./students { Member, Skill, Student }
+import ./students { Member, Placement, Skill, Student }
 
 pub fn song(
   id: Int,
@@ -40,6 +42,39 @@ pub fn group_of(students: [Student]) -> List<Member> {
   students.flat_map(each => each.roles.map(role => Member { student: each, role }))
 }
 
+// The songs have to be numbered from 1, and the students after them, as the school numbers them.
+pub fn school_of(songs: [Song], students: [Student]) -> School {
+  var made = School()
+  for each in songs { expect made.save_song(each) == each.id }
+  for each in students { expect made.save_student(each) == each.id }
+  made
+}
+
+// Adds an invitation for Saturday, and places the numbered students on all of their roles.
+pub fn invite(
+  edit made: School,
+  students: [Int],
+  requests: List<Int> = [],
+  start: MinuteOfDay = 600,
+  minutes: Minutes = 10,
+) -> ignorable InvitationId {
+  number = made.invitations.size + 1
+  booking = Booking {
+    host: "Host {number}",
+    day: :saturday,
+    start,
+    minutes,
+    requests: requests.map(id => SongId(id)),
+  }
+
+  id = made.save_invitation(InvitationId(school.unsaved_id), "Group {number}", booking)
+  for each in made.students.filter(it => students.has(Int(it.id))) {
+    for role in each.roles { made.place(id, Placement { student: each.id, role }) }
+  }
+
+  id
+}
+
 const few_keys: List<MusicKey> = [:g, :a]
 const few_parts: List<Part> = [:voice, :trumpet_1, :trumpet_2, :vihuela, :guitar]
 const few_roles: List<Role> = [:singer, :trumpet, :vihuela, :guitar]
@@ -51,7 +86,7 @@ pub fn small_world(seed: u32) -> (List<Song>, List<Student>) {
     parts = few_parts.filter(_ => rng.below(5) < 3)
     keys = if rng.below(2) == 0 { few_keys } else { [few_keys[rng.below(2)]] }
     song(
-      id,
+      id + 1,
       if parts.is_empty() { [:guitar] } else { parts },
       keys: keys,
       seconds: 100 + 10 * id,
@@ -65,7 +100,7 @@ pub fn small_world(seed: u32) -> (List<Song>, List<Student>) {
   students = List.filled_by(4, id => {
     roles = few_roles.filter(_ => rng.below(3) > 0)
     knows = every_skill.filter(_ => rng.below(5) < 2)
-    student(id, roles, knows: knows, sings_in: few_keys.filter(_ => rng.below(3) > 0))
+    student(id + 4, roles, knows: knows, sings_in: few_keys.filter(_ => rng.below(3) > 0))
   })
 
   (songs, students)

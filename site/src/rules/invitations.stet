@@ -1,0 +1,58 @@
+// A host's invitation, and the group that's formed to answer it.
+import ./lists { are_distinct }
+import ./music { Name, SongId }
+import ./seating { StudentId }
+import ./students { Placement }
+
+pub const minutes_a_day = 24 * 60
+
+pub table Day | label: Str {
+  friday      | "Friday"
+  saturday    | "Saturday"
+  sunday      | "Sunday"
+}
+
+pub type InvitationId = distinct Int
+pub type MinuteOfDay = Int where 0 <= it < minutes_a_day
+pub type Minutes = Int where 1 <= it <= minutes_a_day
+
+// What the host asked for. The group plays for `minutes`, and is busy for that long.
+pub data Booking {
+  host: Name,
+  day: Day,
+  start: MinuteOfDay,
+  minutes: Minutes,
+  requests: List<SongId> = [],
+} where are_distinct(requests)
+
+// These count minutes from the start of Friday, so that a serenade can run past midnight.
+pub fn Booking.begins(self) -> Int { Int(@day) * minutes_a_day + @start }
+
+pub fn Booking.ends(self) -> Int { @begins() + @minutes }
+
+pub fn Booking.overlaps(self, other: Booking) -> Bool {
+  claim result == any minute in @begins()..@ends() { other.begins() <= minute < other.ends() }
+
+  max(@begins(), other.begins()) < min(@ends(), other.ends())
+}
+
+// `order` is the running order that the teacher chose, which may name only some of the songs.
+pub data Invitation {
+  key id: InvitationId,
+  group_name: Name,
+  booking: Booking,
+  placements: List<Placement> = [],
+  order: List<SongId> = [],
+} where are_distinct(placements)
+
+pub fn Invitation.has(self, student: StudentId) -> Bool {
+  @placements.any(placement => placement.student == student)
+}
+
+test "bookings overlap only if they share a minute" {
+  late = Booking { host: "A serenade", day: :friday, start: 23 * 60 + 50, minutes: 20 }
+  expect late.overlaps(Booking { ..late, day: :saturday, start: 9 })
+  expect not late.overlaps(Booking { ..late, day: :saturday, start: 10 })
+  expect not late.overlaps(Booking { ..late, day: :saturday })
+  expect late.overlaps(Booking { ..late, start: 23 * 60 + 55, minutes: 1 })
+}

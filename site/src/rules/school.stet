@@ -1,0 +1,190 @@
+// All that the teacher has entered, and the only ways to change it. A change that names something
+// that has gone, as when another tab removed it, does nothing.
+import json { Json }
+import ./invitations { Booking, Invitation, InvitationId }
+import ./lists { include }
+import ./music { Name, Song, SongId }
+import ./seating { StudentId }
+import ./sets { SetList }
+import ./students { Member, Placement, Skill, Student }
+
+pub type School {
+  pub readonly students: List<Student> = [],
+  pub readonly songs: List<Song> = [],
+  pub readonly invitations: List<Invitation> = [],
+  next_id: Int = 1,
+}
+  // No two records share an id, which is what lets a set count each song once. A request is for a
+  // song in the book, and a placement is of a student who plays that instrument.
+  // allow(slow-guard): A school has dozens of students and songs, and is only tested as it's read.
+  claim sets.has_distinct_ids(@songs)
+    and every i in 0..@students.size {
+      every j in 0..i { @students[i].id != @students[j].id }
+    }
+    and every i in 0..@invitations.size {
+      every j in 0..i { @invitations[i].id != @invitations[j].id }
+    }
+    and every invitation in @invitations {
+      every id in invitation.booking.requests {
+        any song in @songs { song.id == id }
+      }
+    }
+    and every invitation in @invitations {
+      every placed in invitation.placements {
+        any student in @students {
+          student.id == placed.student and student.roles.has(placed.role)
+        }
+      }
+    }
+  claim every song in @songs { Int(song.id) < @next_id }
+  claim every student in @students { Int(student.id) < @next_id }
+  claim every invitation in @invitations { Int(invitation.id) < @next_id }
+
+pub School is Json
+
+pub fn School.new() -> School { School {} }
+
+pub fn School.student(self, id: StudentId) -> read Student? {
+  @students.first_where(it => it.id == id)
+}
+
+pub fn School.song(self, id: SongId) -> read Song? { @songs.first_where(it => it.id == id) }
+
+pub fn School.invitation(self, id: InvitationId) -> read Invitation? {
+  @invitations.first_where(it => it.id == id)
+}
+
+// The invitations in the order that they happen.
+pub fn School.weekend(self) -> List<Invitation> {
+  @invitations.sorted_by(it => it.booking.begins())
+}
+
+pub fn School.members(self, placements: [Placement]) -> List<Member> {
+  claim every member in result {
+    @students.has(member.student)
+      and placements.has(Placement { student: member.student.id, role: member.role })
+  }
+
+  claim every placement in placements {
+    every student in @students {
+      if student.id == placement.student { result.has(Member { student, role: placement.role }) }
+    }
+  }
+
+  placements.filter_map(it => Member { student: try @student(it.student), role: it.role })
+}
+
+pub fn School.set_for(self, invitation: Invitation) -> SetList {
+  sets.build(
+    @members(invitation.placements),
+    @songs,
+    invitation.order + invitation.booking.requests,
+  )
+}
+
+// The other invitations that need this student at the same time.
+pub fn School.clashes(self, invitation: Invitation, student: StudentId) -> List<Invitation> {
+  claim every other: Invitation {
+    result.has(other)
+      == (@invitations.has(other)
+        and other.id != invitation.id
+        and other.has(student)
+        and other.booking.overlaps(invitation.booking))
+  }
+
+  @invitations.filter(
+    other => other.id != invitation.id
+      and other.has(student)
+      and other.booking.overlaps(invitation.booking)
+  )
+}
+
+// Each `save` replaces the record that has the same id. If there's none, it adds one with a new id.
+// A record that has never been saved can have this one.
+pub const unsaved_id = 0
+
+pub fn School.save_song(edit self, song: Song) -> ignorable SongId {
+  if @songs.find_where(it => it.id == song.id) is some(at) {
+    @songs[at] = song
+    return song.id
+  }
+
+  id = SongId(@next_id)
+  @next_id += 1
+  @songs.push(Song { ..song, id })
+  id
+}
+
+// A student who gives up an instrument is taken off it in every group.
+pub fn School.save_student(edit self, student: Student) -> ignorable StudentId {
+  if @students.find_where(it => it.id == student.id) is some(at) {
+    @students[at] = student
+    for edit invitation in @invitations {
+      // allow(slow-guard): A group has few placements.
+      invitation.placements.retain(it => it.student != student.id or student.roles.has(it.role))
+    }
+
+    return student.id
+  }
+
+  id = StudentId(@next_id)
+  @next_id += 1
+  @students.push(Student { ..student, id })
+  id
+}
+
+pub fn School.save_invitation(
+  edit self,
+  id: InvitationId,
+  group_name: Name,
+  take booking: Booking,
+) -> ignorable InvitationId {
+  // allow(slow-guard): A host has few requests.
+  booking.requests.retain(song => @song(song) is not none)
+  if edit @invitations.first_where(it => it.id == id) is some(invitation) {
+    invitation.group_name = group_name
+    invitation.booking = booking
+    return id
+  }
+
+  new_id = InvitationId(@next_id)
+  @next_id += 1
+  @invitations.push(Invitation { id: new_id, group_name, booking })
+  new_id
+}
+
+pub fn School.remove_song(edit self, id: SongId) {
+  @songs.retain(it => it.id != id)
+  for edit student in @students { student.skills.retain(skill => skill.song != id) }
+  for edit invitation in @invitations {
+    invitation.booking.requests.retain(song => song != id)
+    invitation.order.retain(song => song != id)
+  }
+}
+
+pub fn School.remove_student(edit self, id: StudentId) {
+  @students.retain(it => it.id != id)
+  for edit invitation in @invitations { invitation.placements.retain(it => it.student != id) }
+}
+
+pub fn School.remove_invitation(edit self, id: InvitationId) {
+  @invitations.retain(it => it.id != id)
+}
+
+pub fn School.teach(edit self, id: StudentId, skill: Skill) {
+  edit student = @students.first_where(it => it.id == id) else return
+  student.skills.push_unique(skill)
+}
+
+pub fn School.place(edit self, id: InvitationId, placement: Placement, is_placed: Bool = true) {
+  plays_it = @students.any(it => it.id == placement.student and it.roles.has(placement.role))
+  edit invitation = @invitations.first_where(it => it.id == id) else return
+
+  // allow(slow-guard): A group has few placements.
+  include(edit invitation.placements, placement, is_placed and plays_it)
+}
+
+pub fn School.reorder(edit self, id: InvitationId, order: [SongId]) {
+  edit invitation = @invitations.first_where(it => it.id == id) else return
+  invitation.order = order
+}

@@ -1,0 +1,66 @@
+import ./fixtures { invite, school_of, small_world, song, student }
+
+fn duo() -> School {
+  var made = school_of(
+    [song(1, [:guitar], seconds: 100), song(2, [:vihuela], seconds: 20)],
+    [
+      student(3, [:guitar, :vihuela], knows: [(1, :guitar, :g), (2, :vihuela, :g)]),
+      student(4, [:guitar]),
+    ],
+  )
+  invite(edit made, [3, 4], requests: [2])
+  made
+}
+
+test "a set opens with the requests, until the teacher chooses an order" {
+  var made = duo()
+  expect made.set_for(made.invitations[0]).numbers.map(it => Int(it.song.id)) == [2, 1]
+  made.reorder(InvitationId(5), [SongId(1)])
+  expect made.set_for(made.invitations[0]).numbers.map(it => Int(it.song.id)) == [1, 2]
+}
+
+test "a student who gives up an instrument is taken off just that one" {
+  var made = duo()
+  made.save_student(Student { ..made.students[0], roles: [:vihuela] })
+  expect made.invitations[0].placements.map(it => (Int(it.student), it.role.name))
+    == [(3, "vihuela"), (4, "guitar")]
+  expect made.set_for(made.invitations[0]).seconds == 20
+}
+
+test "nobody is placed twice, or on an instrument that they don't play" {
+  var made = duo()
+  made.place(InvitationId(5), Placement { student: StudentId(4), role: :guitar })
+  made.place(InvitationId(5), Placement { student: StudentId(4), role: :trumpet })
+  made.place(InvitationId(5), Placement { student: StudentId(99), role: :guitar })
+  expect made == duo()
+}
+
+test "removing a song or a student leaves no trace of them" {
+  var made = duo()
+  made.remove_song(SongId(2))
+  made.remove_student(StudentId(4))
+  expect made.invitations[0].booking.requests.is_empty()
+  expect made.students.map(it => it.skills.size) == [1]
+  expect not made.invitations[0].has(StudentId(4))
+}
+
+test "a student clashes only with another group that plays at the same time" {
+  var made = duo()
+  invite(edit made, [3], start: 609)
+  invite(edit made, [3, 4], start: 610)
+  expect made.clashes(made.invitations[0], StudentId(3)).map(it => it.group_name) == ["Group 2"]
+  expect made.clashes(made.invitations[0], StudentId(4)).is_empty()
+}
+
+test "a school reads back as it was saved" (seed: u32) {
+  (songs, students) = small_world(seed)
+  var made = school_of(songs, students)
+  invite(edit made, [4, 5], requests: [3, 1])
+  expect json.decode<School>(json.encode(made)) == made
+}
+
+test "a file that lists a song twice isn't read" {
+  saved = json.encode(duo())
+  expect json.try_decode<School>(saved.replace(`"id":2`, `"id":1`)) is none
+  expect json.try_decode<School>(saved.replace(`"requests":[2]`, `"requests":[2,2]`)) is none
+}
