@@ -1,6 +1,6 @@
 // What a student knows, and where the teacher has placed them.
 import ./lists { are_distinct }
-import ./music { MusicKey, Name, Part, Role, SongId }
+import ./music { MusicKey, Name, Part, Role, Song, SongId }
 import ./seating { StudentId }
 
 // One part of one song. An instrument's part is learned in a key. A vocal has no key of its own,
@@ -27,6 +27,11 @@ pub fn Student.can_reach(self, part: Part, key: MusicKey) -> Bool {
 
 pub fn Student.can_perform(self, song: SongId, part: Part, key: MusicKey) -> Bool {
   @can_reach(part, key) and @skills.has(Skill(song, part, key))
+}
+
+// The song's keys that the student has learned this part in. For a vocal, that's all or none.
+pub fn Student.keys_learned(self, song: Song, part: Part) -> List<MusicKey> {
+  song.keys.filter(key => @skills.has(Skill(song.id, part, key)))
 }
 
 pub data Placement { student: StudentId, role: Role }
