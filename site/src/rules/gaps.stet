@@ -30,7 +30,7 @@ fn attempt(group: [Member], song: Song, key: MusicKey) -> Attempt {
   // Only a trumpet can get in the singer's way. So with the trumpets last, keeping each part that
   // still fits fills as many as can be filled.
   for part in song.parts.sorted_by(part => part.role == :trumpet) {
-    seats = seating.fill(filled + [part], offers, song.trumpets_overlap_voice) else continue
+    seats = seating.fill(copy filled + [part], offers, song.trumpets_overlap_voice) else continue
     filled.push(part)
   }
 
