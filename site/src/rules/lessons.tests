@@ -1,4 +1,5 @@
 import ./fixtures { invite, school_of, small_world, song, student }
+import ./standings { Standing }
 
 fn summary(made: School) -> List<Text> {
   ranked(made).map(
@@ -49,10 +50,10 @@ fn gain(made: School, who: StudentId, skill: Skill) -> (Int, Int, List<Invitatio
   taught.teach(who, skill)
   var seconds = 0, requests = 0, groups = List<InvitationId>()
   for it in made.weekend() {
-    (before, after) = (made.set_for(it), taught.set_for(it))
-    seconds += after.seconds - before.seconds
-    requests += before.unmet(it.booking.requests).size - after.unmet(it.booking.requests).size
-    if after.seconds > before.seconds { groups.push(it.id) }
+    (before, after) = (Standing(made, it), Standing(taught, it))
+    seconds += after.set.seconds - before.set.seconds
+    requests += before.unmet.size - after.unmet.size
+    if after.set.seconds > before.set.seconds { groups.push(it.id) }
   }
 
   (seconds, requests, groups)

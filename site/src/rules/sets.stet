@@ -1,4 +1,4 @@
-// A group's playable list, how long it lasts, and which of a host's requests it meets.
+// A group's playable list, and how long it lasts.
 import ./lineups { Lineup, is_lineup, is_playable }
 import ./music { Song, SongId }
 import ./students { Member }
@@ -45,11 +45,3 @@ fn playable(group: [Member], songs: [Song]) -> List<Number> {
 }
 
 pub fn SetList.has(self, song: SongId) -> Bool { @numbers.any(it => it.song.id == song) }
-
-pub fn SetList.unmet(self, requests: [SongId]) -> List<SongId> {
-  claim every id: SongId {
-    result.has(id) == (requests.has(id) and every it in @numbers { it.song.id != id })
-  }
-
-  requests.filter(id => not @has(id))
-}

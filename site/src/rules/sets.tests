@@ -25,7 +25,7 @@ test "a song counts once, though it's playable in two keys, by two students and 
 test "the order comes first, and can name songs that aren't playable" {
   set = build(guitarist(1), songs, [SongId(2), SongId(3), SongId(9)])
   expect set.numbers.map(it => Int(it.song.id)) == [3, 1]
-  expect set.unmet([SongId(3), SongId(2)]) == [SongId(2)]
+  expect set.has(SongId(3)) and not set.has(SongId(2))
 }
 
 test "nobody plays nothing" {

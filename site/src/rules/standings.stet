@@ -1,0 +1,58 @@
+// How a group stands against what its host asked for.
+import ./invitations { Invitation }
+import ./lineups { is_playable }
+import ./music { Song }
+import ./school { School }
+import ./sets { SetList }
+import ./students { Member, Student }
+
+// One of the group's students is also in `other`, which plays at the same time.
+pub data Clash { student: Student, other: Invitation }
+
+pub data Standing {
+  invitation: Invitation,
+  members: List<Member>,
+  set: SetList,
+  unmet: List<Song>,
+  seconds_short: Int,
+  clashes: List<Clash>,
+}
+
+pub fn Standing.new(school: School, invitation: Invitation) -> Standing {
+  // A host is never told yes for a song that the group can't play, or for more music than it has.
+  spec playable = school.songs.filter(song => is_playable(result.members, song))
+  claim if result.is_ready() {
+    every song in school.songs {
+      if invitation.booking.requests.has(song.id) { is_playable(result.members, song) }
+    }
+  }
+
+  claim if result.is_ready() {
+    playable.sum(song => song.seconds) >= 60 * invitation.booking.minutes
+  }
+
+  members = school.members(invitation.placements)
+  set = school.set_for(invitation)
+  unmet =
+    school.songs.filter(song => invitation.booking.requests.has(song.id) and not set.has(song.id))
+  seconds_short = max(0, 60 * invitation.booking.minutes - set.seconds)
+  clashes = school.students
+    .filter(student => invitation.has(student.id))
+    .flat_map(student => school.clashes(invitation, student.id)
+      .map(other => Clash { student, other }))
+
+  Standing { invitation, members, set, unmet, seconds_short, clashes }
+}
+
+pub fn Standing.is_ready(self) -> Bool {
+  @unmet.is_empty() and @seconds_short == 0 and @clashes.is_empty()
+}
+
+pub fn Standing.requests_met(self) -> Int { @invitation.booking.requests.size - @unmet.size }
+
+// Each student once, in the order of the instruments that they're placed on.
+pub fn Standing.students(self) -> List<Student> {
+  var found = List<Student>()
+  for member in @members.sorted_by(member => Int(member.role)) { found.push_unique(member.student) }
+  found
+}

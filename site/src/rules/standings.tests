@@ -1,0 +1,40 @@
+import ./fixtures { invite, school_of, song, student }
+
+fn soloist() -> School {
+  school_of(
+    [song(1, [:guitar], seconds: 120), song(2, [:vihuela])],
+    [student(3, [:guitar], knows: [(1, :guitar, :g)])],
+  )
+}
+
+fn first_standing(made: School) -> Standing { Standing(made, made.invitations[0]) }
+
+test "a group with just enough music and every request is ready" {
+  var made = soloist()
+  invite(edit made, [3], requests: [1], minutes: 2)
+  expect first_standing(made).is_ready()
+}
+
+test "a request that isn't playable holds a group back" {
+  var made = soloist()
+  invite(edit made, [3], requests: [2, 1], minutes: 1)
+  standing = first_standing(made)
+  expect standing.unmet.map(it => it.title) == ["Song 2"]
+  expect standing.requests_met() == 1 and standing.seconds_short == 0 and not standing.is_ready()
+}
+
+test "a short set holds a group back" {
+  var made = soloist()
+  invite(edit made, [3], minutes: 3)
+  expect first_standing(made).seconds_short == 60 and not first_standing(made).is_ready()
+}
+
+test "a student who is in two places at once holds a group back" {
+  var made = soloist()
+  invite(edit made, [3], minutes: 2)
+  invite(edit made, [3], start: 601)
+  standing = first_standing(made)
+  expect standing.clashes.map(it => (it.student.name, it.other.group_name))
+    == [("Student 3", "Group 2")]
+  expect not standing.is_ready()
+}
