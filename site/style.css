@@ -34,3 +34,8 @@ body, .shell { background: var(--paper) }
 
 .screen-title { display: flex; flex-wrap: wrap; align-items: center; justify-content: space-between; gap: 0.75rem }
 .screen-title h1 { font-size: 1.75rem }
+
+.panel { padding: 0.85rem 1.1rem 1.1rem; border: 1px solid var(--border); border-radius: 14px; background: var(--card) }
+.panel > header { display: flex; flex-wrap: wrap; align-items: center; justify-content: space-between; gap: 0.25rem 0.75rem; margin-bottom: 0.5rem }
+.panel > header h2 { margin: 0; font-size: 1.2rem }
+.panel > header p { margin: 0; color: var(--muted-foreground); font-size: 0.875rem }

@@ -2,11 +2,11 @@
 import icons { Icon }
 import ./views/weekend { Weekend }
 
-view Page() {
+view Page(group: Int? = none) at "/" {
   <div class="shell">
     <header>
       <a class="brand" href="/"><Icon name={icons.guitar}/>"Ensamble"</a>
     </header>
-    <Weekend/>
+    <Weekend open_id={group}/>
   </div>
 }

@@ -1,5 +1,7 @@
 // How the page writes times, lengths and other facts.
+import ./rules/gaps { Gap }
 import ./rules/invitations { Booking, minutes_a_day }
+import ./rules/music { MusicKey }
 
 pub fn length(seconds: Int) -> Text { "{seconds / 60}:{(seconds % 60).zero_pad(2)}" }
 
@@ -10,5 +12,27 @@ pub fn time_of_day(minute: Int) -> Text {
 
 pub fn when(booking: Booking) -> Text { "{booking.day.label} {time_of_day(booking.start)}" }
 
+// Joins the last two items with the word, as in "G, A or D".
+pub fn list(items: [Text], word: Str = "and") -> Text {
+  last = items.last() else return ""
+  if items.size == 1 { last } else { "{items[..items.size - 1].join(", ")} {word} {last}" }
+}
+
+pub fn keys(chosen: [MusicKey]) -> Text { list(chosen.map(key => "{key.label}")) }
+
+// Says why a part is empty when the song is tried in this key.
+pub fn why_empty(gap: Gap, key: MusicKey) -> Text {
+  match gap.reason {
+    :nobody_placed if gap.part == :voice => "No singer is named."
+    :nobody_placed => "Nobody is placed on {gap.part.role.label.lower_ascii()}."
+    :not_learned => "Nobody in the group has learned it."
+    :other_keys(name, known) => "{name} knows it in {keys(known)}, but not in {key.label}."
+    :out_of_range(name) => "{name} knows it, but can’t sing in {key.label}."
+    :busy(name, :voice) => "{name} is singing, and the trumpets overlap the vocal."
+    :busy(name, part) => "{name} is already playing {part.label}."
+  }
+}
+
+expect keys([]) == "" and keys([:g]) == "G" and keys([:g, :a, :b_flat]) == "G, A and B♭"
 expect length(0) == "0:00" and length(185) == "3:05" and length(3600) == "60:00"
 expect [0, 5, 720, 975].map(time_of_day) == ["12:00 am", "12:05 am", "12:00 pm", "4:15 pm"]

@@ -1,8 +1,13 @@
-// The first screen: the weekend's invitations.
+// The first screen: the weekend's invitations, and the group for the one that's open.
 import ../planner
+import ./group { Group }
 import ./invitation_card { InvitationCard }
 
-pub view Weekend() {
+// `open_id` comes from the address. If it names no invitation, the earliest is open.
+pub view Weekend(open_id: Int?) {
+  live open = planner.standings.first_where(it => Int(it.invitation.id) == open_id)
+    else planner.standings.first()
+
   <main class="screen">
     <header class="screen-title">
       <hgroup>
@@ -12,8 +17,16 @@ pub view Weekend() {
     </header>
     <ul class="invitations">
       for standing in planner.standings key standing.invitation.id {
-        <li><InvitationCard standing={standing} is_open={false}/></li>
+        <li>
+          <InvitationCard
+            standing={standing}
+            is_open={standing.invitation.id == @open?.invitation.id}
+          />
+        </li>
       }
     </ul>
+    if @open is some(standing) {
+      <Group key={standing.invitation.id} standing={standing}/>
+    }
   </main>
 }

@@ -1,0 +1,141 @@
+// A group's songs: those that it can play, and those that it can't yet, with what they're missing.
+import icons { Icon }
+import ../planner
+import ../rules/gaps { Attempt }
+import ../rules/music { MusicKey, Song, SongId }
+import ../rules/standings { Standing }
+import ../words
+
+pub view Repertoire(standing: Standing, chosen: SongId?, on.choose: SongId) {
+  live requests = standing.invitation.booking.requests
+  live others = planner.school.songs.filter(
+    song => not standing.set.has(song.id) and not @requests.has(song.id)
+  )
+
+  <div class="repertoire">
+    if not standing.unmet.is_empty() {
+      <section class="panel unmet">
+        <header><h2>"Requested, but not playable"</h2></header>
+        <Unplayable
+          standing={standing}
+          songs={standing.unmet}
+          chosen={chosen}
+          on.choose={on.choose(value)}
+        />
+      </section>
+    }
+    <section class="panel playable">
+      <header>
+        <h2>"Playable"</h2>
+        <p class="total">{summary(standing)}</p>
+      </header>
+      if standing.set.numbers.is_empty() {
+        <p class="nothing">
+          "Nothing yet. A song is playable once all of its parts are covered in one key."
+        </p>
+      }
+      <ul>
+        for number in standing.set.numbers key number.song.id {
+          <li>
+            <SongButton
+              song={number.song}
+              is_requested={@requests.has(number.song.id)}
+              chosen={chosen}
+              on.choose={on.choose(value)}
+            >
+              view detail() { {number.song.style.label} }
+              <KeyBadge music_key={number.lineup.key}/>
+            </SongButton>
+          </li>
+        }
+      </ul>
+    </section>
+    if not @others.is_empty() {
+      <section class="panel others">
+        <header><h2>"Not yet"</h2><p>"Nearest first"</p></header>
+        <Unplayable
+          standing={standing}
+          songs={@others}
+          chosen={chosen}
+          on.choose={on.choose(value)}
+        />
+      </section>
+    }
+  </div>
+}
+
+fn summary(standing: Standing) -> Text {
+  total =
+    "{standing.set.numbers.size.with_noun("song", "songs")} · {words.length(standing.set.seconds)}"
+  if standing.seconds_short == 0 {
+    total
+  } else {
+    "{total} · {words.length(standing.seconds_short)} short"
+  }
+}
+
+view Unplayable(standing: Standing, songs: [Song], chosen: SongId?, on.choose: SongId) {
+  live attempts =
+    songs.map(song => (song, gaps.nearest(standing.members, song))).sorted_by(it => it.1.gaps.size)
+
+  <ul>
+    for (song, attempt) in @attempts key song.id {
+      <li>
+        <SongButton
+          song={song}
+          is_requested={standing.invitation.booking.requests.has(song.id)}
+          chosen={chosen}
+          on.choose={on.choose(value)}
+        >
+          view detail() { {needs(attempt)} }
+          <Pips song={song} attempt={attempt}/>
+        </SongButton>
+      </li>
+    }
+  </ul>
+}
+
+fn needs(attempt: Attempt) -> Text {
+  missing = if attempt.gaps.size > 3 {
+    "{attempt.gaps.size} parts"
+  } else {
+    words.list(attempt.gaps.map(gap => "{gap.part.label}"))
+  }
+
+  "Needs {missing} in {attempt.lineup.key.label}"
+}
+
+view SongButton(
+  song: Song,
+  is_requested: Bool,
+  chosen: SongId?,
+  on.choose: SongId,
+  detail: view(),
+  children: view(),
+) {
+  <button class="plain song" aria-pressed={chosen == song.id} on.click={on.choose(song.id)}>
+    <span class="naming">
+      <span class="title">{song.title}</span>
+      if is_requested {
+        " "
+        <span class="request"><Icon name={icons.heart}/>"Request"</span>
+      }
+      <small>detail()</small>
+    </span>
+    children()
+    <span class="length">{words.length(song.seconds)}</span>
+  </button>
+}
+
+pub view KeyBadge(music_key: MusicKey) {
+  <span class="key"><b>{music_key.label}</b>" "<i>{music_key.solfege}</i></span>
+}
+
+// A dot for each part, which is hollow if the part is empty.
+view Pips(song: Song, attempt: Attempt) {
+  <span class="pips" aria-hidden="true">
+    for part in song.parts {
+      <span class.hollow={attempt.gaps.any(gap => gap.part == part)}></span>
+    }
+  </span>
+}
