@@ -11,6 +11,7 @@
 }
 
 body, .shell { background: var(--paper) }
+h2 { font-family: var(--font-heading) }
 
 .color-0 { --group: #e8681b }
 .color-1 { --group: #8b55d6 }
@@ -39,3 +40,8 @@ body, .shell { background: var(--paper) }
 .panel > header { display: flex; flex-wrap: wrap; align-items: center; justify-content: space-between; gap: 0.25rem 0.75rem; margin-bottom: 0.5rem }
 .panel > header h2 { margin: 0; font-size: 1.2rem }
 .panel > header p { margin: 0; color: var(--muted-foreground); font-size: 0.875rem }
+
+@keyframes sway {
+  25% { rotate: -3.5deg }
+  75% { rotate: 3.5deg }
+}

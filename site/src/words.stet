@@ -2,6 +2,7 @@
 import ./rules/gaps { Gap }
 import ./rules/invitations { Booking, minutes_a_day }
 import ./rules/music { MusicKey }
+import ./rules/students { Student }
 
 pub fn length(seconds: Int) -> Text { "{seconds / 60}:{(seconds % 60).zero_pad(2)}" }
 
@@ -19,6 +20,13 @@ pub fn list(items: [Text], word: Str = "and") -> Text {
 }
 
 pub fn keys(chosen: [MusicKey]) -> Text { list(chosen.map(key => "{key.label}")) }
+
+// A first name, unless someone else in the school has it too.
+pub fn short_name(student: Student, school: [Student]) -> Text {
+  first = student.name.cut(' ').0
+  is_shared = school.any(other => other.id != student.id and other.name.cut(' ').0 == first)
+  if is_shared { student.name } else { first }
+}
 
 // Says why a part is empty when the song is tried in this key.
 pub fn why_empty(gap: Gap, key: MusicKey) -> Text {

@@ -1,13 +1,40 @@
-// One group, with its songs.
-import ../rules/music { SongId }
+// One group: its stage on one side, and its songs on the other.
+import ../planner
+import ../rules/music { Song, SongId }
 import ../rules/standings { Standing }
+import ../words
 import ./invitation_card { color_of }
 import ./repertoire { Repertoire }
+import ./stage { Stage }
+
+// Until a song is chosen, the stage shows the one that opens the set, or else a request.
+fn song_on_stage(standing: Standing, chosen: SongId?) -> Song? {
+  if chosen is some(id) and planner.school.song(id) is some(song) { return song }
+  standing.set.numbers.first()?.song else standing.unmet.first()
+}
 
 pub view Group(standing: Standing) {
   var chosen: SongId? = none
+  live song = song_on_stage(standing, @chosen)
+  live booking = standing.invitation.booking
+
+  fn choose(id: SongId) {
+    @chosen = id
+    Window.scroll_into_view("stage")
+  }
 
   <div class="group color-{color_of(standing.invitation)}">
-    <Repertoire standing={standing} chosen={@chosen} on.choose={@chosen = value}/>
+    <div class="band">
+      <section class="stage" id="stage">
+        <header>
+          <hgroup>
+            <h2>{standing.invitation.group_name}</h2>
+            <p>"{@booking.host} · {words.when(@booking)}"</p>
+          </hgroup>
+        </header>
+        <Stage standing={standing} song={@song}/>
+      </section>
+    </div>
+    <Repertoire standing={standing} chosen={@song?.id} on.choose={choose(value)}/>
   </div>
 }

@@ -1,0 +1,105 @@
+// The group on stage, with each student on the part that they take in one song.
+import ../planner
+import ../rules/gaps { Attempt }
+import ../rules/music { Part, Role, Song }
+import ../rules/standings { Standing }
+import ../rules/students { Student }
+import ../words
+import ./bunting { Bunting }
+import ./musician { Musician }
+import ./repertoire { KeyBadge }
+
+// A student and their parts, which are none if they rest. An empty part has no student.
+data Performer { student: Student?, holding: Role, parts: List<Part> }
+
+// A mariachi stands with its violins on the left and its rhythm section on the right.
+const left_to_right: List<Role> = [:violin, :trumpet, :singer, :vihuela, :guitar, :guitarron]
+
+// A song that's playable is shown as the set has it, and any other as near as the group gets.
+pub fn attempt_at(standing: Standing, song: Song) -> Attempt {
+  number = standing.set.numbers.first_where(it => it.song.id == song.id)
+    else return gaps.nearest(standing.members, song)
+  Attempt { lineup: number.lineup, gaps: [] }
+}
+
+fn performers(standing: Standing, attempt: Attempt?) -> List<Performer> {
+  var all = standing.students().map(student => {
+    seats = (attempt?.lineup.seats else []).filter(seat => seat.student == student.id)
+    parts = seats.map(seat => seat.part).sorted_by(part => part == :voice)
+    placed = standing.members.filter(it => it.student.id == student.id).map(it => it.role)
+    usual = placed.first_where(role => role != :singer) else :singer
+    Performer { student, holding: parts.first()?.role else usual, parts }
+  })
+
+  for gap in attempt?.gaps else [] {
+    all.push(Performer { student: none, holding: gap.part.role, parts: [gap.part] })
+  }
+
+  all.sorted_by(
+    it => (left_to_right.find(it.holding) else 0, Int(it.parts.first() else :guitarron))
+  )
+}
+
+pub view Stage(standing: Standing, song: Song?) {
+  live attempt = song.map(it => attempt_at(standing, it))
+  live is_playing = @attempt?.gaps.is_empty() else false
+
+  <div class="scene">
+    <Bunting/>
+    <ul class="performers" class.playing={@is_playing} key={song?.id} aria-label="On stage">
+      for at, performer in performers(standing, @attempt) key at {
+        <Standee performer={performer} has_song={song is not none}/>
+      }
+    </ul>
+  </div>
+  if song is some(shown) and @attempt is some(attempt) { <Caption song={shown} attempt={attempt}/> }
+}
+
+view Standee(performer: Performer, has_song: Bool) {
+  <li
+    class="performer"
+    class.resting={has_song and performer.parts.is_empty()}
+    class.wanted={performer.student is none}
+  >
+    <Musician
+      holding={performer.holding}
+      is_singing={performer.parts.has(:voice)}
+      is_missing={performer.student is none}
+    />
+    <strong>
+      if performer.student is some(student) {
+        {words.short_name(student, planner.school.students)}
+      } else {
+        "Missing"
+      }
+    </strong>
+    <small>
+      if not performer.parts.is_empty() {
+        {performer.parts.map(part => "{part.label}").join(" + ")}
+      } else if has_song {
+        "Rests"
+      }
+    </small>
+  </li>
+}
+
+view Caption(song: Song, attempt: Attempt) {
+  <div class="caption" role="status">
+    <p class="now">
+      <strong>{song.title}</strong>
+      if attempt.gaps.is_empty() {
+        " is playable in "
+      } else {
+        " isn’t playable yet. It’s nearest in "
+      }
+      <KeyBadge music_key={attempt.lineup.key}/>
+    </p>
+    if not attempt.gaps.is_empty() {
+      <ul class="gaps">
+        for gap in attempt.gaps key gap.part {
+          <li><b>"{gap.part.label}:"</b>" {words.why_empty(gap, attempt.lineup.key)}"</li>
+        }
+      </ul>
+    }
+  </div>
+}

@@ -1,0 +1,51 @@
+import test_tabs { css }
+import ../escuelita { choose_song, open, open_invitation, open_with }
+
+with test_tabs
+
+test "the stage opens on the first song of the set" {
+  tab = open()
+  expect tab.texts(css(".now")) == ["Cuatro is playable in G Sol"]
+  expect tab.texts(css(".performer")) == ["Diego Rests", "Mateo Guitar"]
+}
+
+test "a trumpeter sings a song whose trumpets rest for the vocal" {
+  tab = open()
+  choose_song(tab, "Dos")
+  expect tab.texts(css(".performer")) == ["Diego Trumpet 1 + Vocal", "Mateo Rests"]
+  expect tab.count(css(".musician[data-holding=trumpet] .note")) == 1
+}
+
+test "a trumpeter can't cover an overlapping vocal" {
+  tab = open()
+  choose_song(tab, "Uno")
+  expect tab.texts(css(".now")) == ["Uno isn’t playable yet. It’s nearest in G Sol"]
+  expect tab.texts(css(".performer")) == ["Missing Trumpet 1", "Diego Vocal", "Mateo Guitar"]
+  expect tab.texts(css(".gaps li"))
+    == ["Trumpet 1: Diego is singing, and the trumpets overlap the vocal."]
+}
+
+test "a student who doubles holds one instrument, and the other is drawn empty" {
+  tab = open()
+  choose_song(tab, "Tres")
+  expect tab.texts(css(".gaps li")) == ["Guitar: Mateo is already playing Vihuela."]
+  expect tab.attribute(css(".musician.missing"), "data-holding") == "guitar"
+  expect tab.count(css(".musician[data-holding=vihuela]")) == 1
+}
+
+test "the other reasons for a gap are told" {
+  tab = open()
+  choose_song(tab, "Cinco")
+  expect tab.texts(css(".gaps li")) == ["Vocal: Diego knows it, but can’t sing in A."]
+  open_invitation(tab, "Plaza")
+  choose_song(tab, "Dos")
+  expect tab.texts(css(".gaps li"))
+    == ["Vocal: Nobody in the group has learned it.", "Trumpet 1: Nobody is placed on trumpet."]
+}
+
+test "students who share a first name are told apart" {
+  var made = escuelita.build()
+  made.save_student(Student { ..made.students[0], name: "Mateo Luna" })
+  made.save_student(Student { ..made.students[1], name: "Mateo Ríos" })
+  expect open_with(made).texts(css(".performer strong")) == ["Mateo Luna", "Mateo Ríos"]
+}
