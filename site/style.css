@@ -45,3 +45,5 @@ h2 { font-family: var(--font-heading) }
   25% { rotate: -3.5deg }
   75% { rotate: 3.5deg }
 }
+
+.tools { --gap: 0.15rem }

@@ -69,3 +69,8 @@ pub fn open_invitation(tab: BrowserTab, host: Str) {
 }
 
 pub fn choose_song(tab: BrowserTab, title: Str) { tab.click(css(".song .title", text: title)) }
+
+pub fn place(tab: BrowserTab, role: Str, name: Str) {
+  tab.type(role, name)
+  tab.click(css("[role=option] .candidate > span", text: name))
+}

@@ -1,9 +1,51 @@
 // The page's state: the school, which is saved in the browser, and all that follows from it.
 import storage
+import extra/undo { History }
+import widgets/toasts
+import ./rules/school { School }
 import ./rules/standings { Standing }
 import ./sample
 
-live saved = storage.slot("mariachi-school", sample.build())
+// Undo would erase what another tab has saved, so that forgets this tab's history.
+live saved = storage.slot("mariachi-school", sample.build(), on.outside_change: forget_history())
+
+var history = History<School>.new(max_steps: 100)
 
 pub live school = @saved.value
 pub live standings = @school.weekend().map(invitation => Standing(@school, invitation))
+pub live can_undo = @history.can_undo()
+pub live can_redo = @history.can_redo()
+
+// Every change to the school comes through here, so that each is saved and can be undone.
+pub fn change(make_change: pure fn(edit School)) {
+  before = copy @school
+  @saved.change(make_change)
+  if @school == before { return }
+  @history.record(before)
+  announce.stop()
+}
+
+pub fn undo() {
+  var restored = copy @school
+  if @history.undo(edit restored) { @saved.set(restored) }
+  announce.stop()
+}
+
+pub fn redo() {
+  var restored = copy @school
+  if @history.redo(edit restored) { @saved.set(restored) }
+  announce.stop()
+}
+
+fn forget_history() {
+  @history.clear()
+  announce.stop()
+}
+
+// Tells of the change that was just made. Any later change takes the message away, since its Undo
+// would then reverse the wrong one.
+pub action announce(message: Text) {
+  restart if running
+
+  if await toasts.show_with_button(message, "Undo") { undo() }
+}

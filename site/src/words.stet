@@ -1,4 +1,5 @@
 // How the page writes times, lengths and other facts.
+import locale
 import ./rules/gaps { Gap }
 import ./rules/invitations { Booking, minutes_a_day }
 import ./rules/music { MusicKey }
@@ -20,6 +21,12 @@ pub fn list(items: [Text], word: Str = "and") -> Text {
 }
 
 pub fn keys(chosen: [MusicKey]) -> Text { list(chosen.map(key => "{key.label}")) }
+
+pub fn by_name(students: [Student]) -> List<Student> {
+  var sorted = students.list()
+  locale.sort_by(edit sorted, it => it.name)
+  sorted
+}
 
 // A first name, unless someone else in the school has it too.
 pub fn short_name(student: Student, school: [Student]) -> Text {

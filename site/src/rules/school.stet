@@ -2,6 +2,7 @@
 // that has gone, as when another tab removed it, does nothing.
 import json { Json }
 import ./invitations { Booking, Invitation, InvitationId }
+import ./lineups
 import ./lists { include }
 import ./music { Name, Song, SongId }
 import ./seating { StudentId }
@@ -80,6 +81,11 @@ pub fn School.set_for(self, invitation: Invitation) -> SetList {
     @songs,
     invitation.order + invitation.booking.requests,
   )
+}
+
+pub fn School.playable_count(self, placements: [Placement]) -> Int {
+  group = @members(placements)
+  @songs.count(song => lineups.find(group, song) is not none)
 }
 
 // The other invitations that need this student at the same time.

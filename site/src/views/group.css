@@ -8,3 +8,8 @@
 @media (width >= 62rem) {
   .group { grid-template-columns: minmax(0, 1fr) 26rem }
 }
+
+/* Where there's room, the stage stays in sight while the songs scroll past it. */
+@media (width >= 62rem) and (height >= 46rem) {
+  .band { position: sticky; top: calc(var(--look-bars) + 0.75rem) }
+}

@@ -3,6 +3,7 @@ import ../planner
 import ../rules/music { Song, SongId }
 import ../rules/standings { Standing }
 import ../words
+import ./chairs { Chairs }
 import ./invitation_card { color_of }
 import ./repertoire { Repertoire }
 import ./stage { Stage }
@@ -34,6 +35,7 @@ pub view Group(standing: Standing) {
         </header>
         <Stage standing={standing} song={@song}/>
       </section>
+      <Chairs standing={standing}/>
     </div>
     <Repertoire standing={standing} chosen={@song?.id} on.choose={choose(value)}/>
   </div>

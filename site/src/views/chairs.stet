@@ -1,0 +1,94 @@
+// Where the teacher places students on instruments, and names the singers.
+import icons { Icon }
+import text_search
+import widgets/combobox { MultiSelect, Option }
+import ../planner
+import ../rules/music { Role }
+import ../rules/standings { Standing }
+import ../rules/students { Placement, Student }
+import ../words
+
+pub view Chairs(standing: Standing) {
+  <section class="panel">
+    <header><h2>"Who’s in the group"</h2></header>
+    if not standing.clashes.is_empty() {
+      <ul class="clashes" role="alert">
+        for clash in standing.clashes key (clash.student.id, clash.other.id) {
+          <li>
+            <Icon name={icons.calendar_x}/>
+            "{clash.student.name} is also with {clash.other.group_name} on {words.when(clash.other.booking)}."
+          </li>
+        }
+      </ul>
+    }
+    <div class="chairs">
+      for role in Role.all { <Chair standing={standing} role={role}/> }
+    </div>
+  </section>
+}
+
+fn option_for(student: Student) -> Option {
+  Option { value: "{Int(student.id)}", label: student.name }
+}
+
+view Chair(standing: Standing, role: Role) {
+  var search = ""
+  live placed = standing.members.filter(it => it.role == role).map(it => it.student)
+  live able = words.by_name(planner.school.students.filter(it => it.roles.has(role)))
+
+  fn choose(options: [Option]) {
+    id = standing.invitation.id
+    choices = @able.map(
+      student => (Placement { student: student.id, role }, options.has(option_for(student)))
+    )
+    planner.change(
+      school => for (placement, is_placed) in choices {
+        school.place(id, placement, is_placed: is_placed)
+      }
+    )
+  }
+
+  fn student_for(option: Option) -> Student? { @able.first_where(it => option_for(it) == option) }
+
+  <div class="chair" data-role={role}>
+    <label for="chair-{role.name}">{role.label}</label>
+    <MultiSelect
+      id="chair-{role.name}"
+      placeholder={if @placed.is_empty() { "Add someone…" } else { "Add…" }}
+      chosen={@placed.map(option_for)}
+      options={@able.filter(it => text_search.contains(it.name, @search)).map(option_for)}
+      no_options="Nobody else is listed for this."
+      on.search={@search = value}
+      on.change={choose(value)}
+    >
+      view chip(option) {
+        if student_for(option) is some(student) {
+          <span class.danger={standing.clashes.any(it => it.student.id == student.id)}>
+            {words.short_name(student, planner.school.students)}
+          </span>
+        }
+      }
+      view row(option) {
+        if student_for(option) is some(student) {
+          <Candidate standing={standing} student={student} role={role}/>
+        }
+      }
+    </MultiSelect>
+  </div>
+}
+
+// Says what placing this student would bring, before the teacher does it.
+view Candidate(standing: Standing, student: Student, role: Role) {
+  invitation = standing.invitation
+  placements = invitation.placements + [Placement { student: student.id, role }]
+  gained = planner.school.playable_count(placements) - standing.set.numbers.size
+
+  <span class="candidate">
+    <span>{student.name}</span>
+    if planner.school.clashes(invitation, student.id).first() is some(other) {
+      <small class="danger">"Busy with {other.group_name}"</small>
+    } else if gained > 0 {
+      <small class="success">"+{gained.with_noun("song", "songs")}"</small>
+    }
+  </span>
+}

@@ -1,0 +1,59 @@
+import test_tabs { css, open_tab }
+import ../escuelita { open, open_with, place, playable }
+import ../rules/invitations { Booking }
+
+with test_tabs
+
+test "naming a second singer frees the trumpeter, as the list of candidates said" {
+  tab = open()
+  tab.type("Singer", "sofia")
+  expect tab.texts(css(".candidate small")) == ["+1 song"]
+  place(tab, "Singer", "Sofía")
+  expect playable(tab) == ["Uno", "Cuatro", "Dos"]
+  expect tab.texts(css(".performer")) == ["Diego Trumpet 1", "Sofía Vocal", "Mateo Guitar"]
+  expect tab.texts(css(".verdict"))[0] == "Ready to play"
+  tab.reload()
+  expect tab.texts(css(".invitation .music"))[0] == "4:51 of 4 min"
+}
+
+test "taking a student off one instrument leaves them on the other" {
+  tab = open()
+  tab.click(css("[data-role=guitar] .chip-remove"))
+  expect playable(tab) == ["Dos"]
+  expect tab.count(css("[data-role=vihuela] .chip")) == 1
+}
+
+test "a double booking is warned of before it's made, and on both cards afterward" {
+  var made = escuelita.build()
+  plaza = copy made.invitations[1]
+  made.save_invitation(plaza.id, plaza.group_name, Booking { ..plaza.booking, start: 603 })
+  made.remove_student(made.students[1].id)
+  tab = open_with(made)
+  expect tab.count(css(".clashes li")) == 0
+  tab.type("Singer", "S")
+  expect tab.texts(css(".candidate small")) == ["Busy with Group 2"]
+  place(tab, "Singer", "Sofía")
+  expect tab.texts(css(".clashes li")) == ["Sofía is also with Group 2 on Saturday 10:03 am."]
+  expect tab.texts(css(".verdict")) == ["Someone is double-booked", "Someone is double-booked"]
+}
+
+test "a placement can be undone and redone, by button or by key" {
+  tab = open()
+  expect tab.is_disabled("Undo the last change")
+  place(tab, "Singer", "Sofía")
+  tab.click("Undo the last change")
+  expect playable(tab) == ["Cuatro", "Dos"]
+  tab.press_in("Redo", "ctrl+shift+z")
+  expect playable(tab).size == 3 and tab.is_disabled("Redo")
+  tab.press_in("Undo the last change", "ctrl+z")
+  expect playable(tab).size == 2
+}
+
+test "two tabs keep each other's changes, and Undo can't erase them" {
+  first = open()
+  second = open_tab("/")
+  place(first, "Singer", "Sofía")
+  place(second, "Vihuela", "Paola")
+  expect first.count(css(".chip")) == 6 and second.count(css(".chip")) == 6
+  expect first.is_disabled("Undo the last change")
+}
