@@ -4,7 +4,13 @@ import widgets/shortcuts { Command }
 import widgets/toasts
 import widgets/tooltips
 import ./planner
+import ./views/practice { Practice }
 import ./views/weekend { Weekend }
+
+table Screen | label: Str      | icon: icons.Drawing {
+  weekend    | "Weekend"       | icons.calendar_heart
+  practice   | "One part away" | icons.sparkles
+}
 
 type Shortcut = undo | redo
 
@@ -13,7 +19,8 @@ const commands: List<Command<Shortcut>> = [
   Command { id: :redo, label: "Redo", keys: "mod+shift+z" },
 ]
 
-view Page(group: Int? = none) at "/" {
+// The screen is in the query string, so that any host of plain files can serve the page.
+view Page(screen: Screen = :weekend, group: Int? = none) at "/" {
   var listener = shortcuts.Listener()
 
   fn press(key: KeyEvent) {
@@ -27,6 +34,13 @@ view Page(group: Int? = none) at "/" {
   <div class="shell" on.keydown={press(event)}>
     <header>
       <a class="brand" href="/"><Icon name={icons.guitar}/>"Ensamble"</a>
+      <nav>
+        for each in Screen.all {
+          <a href="/?screen={each.name}" aria-current={if each == screen { "page" }}>
+            <Icon name={each.icon}/>{each.label}
+          </a>
+        }
+      </nav>
       <div class="row tools">
         <button
           class="ghost icon"
@@ -48,7 +62,10 @@ view Page(group: Int? = none) at "/" {
         </button>
       </div>
     </header>
-    <Weekend open_id={group}/>
+    match screen {
+      :weekend => <Weekend open_id={group}/>
+      :practice => <Practice/>
+    }
     <toasts.ToastList/>
     <tooltips.Tooltips/>
   </div>

@@ -2,6 +2,7 @@
 import storage
 import extra/undo { History }
 import widgets/toasts
+import ./rules/lessons { ranked }
 import ./rules/school { School }
 import ./rules/standings { Standing }
 import ./sample
@@ -13,6 +14,7 @@ var history = History<School>.new(max_steps: 100)
 
 pub live school = @saved.value
 pub live standings = @school.weekend().map(invitation => Standing(@school, invitation))
+pub live lessons = ranked(@school)
 pub live can_undo = @history.can_undo()
 pub live can_redo = @history.can_redo()
 

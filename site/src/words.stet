@@ -3,7 +3,7 @@ import locale
 import ./rules/gaps { Gap }
 import ./rules/invitations { Booking, minutes_a_day }
 import ./rules/music { MusicKey }
-import ./rules/students { Student }
+import ./rules/students { Skill, Student }
 
 pub fn length(seconds: Int) -> Text { "{seconds / 60}:{(seconds % 60).zero_pad(2)}" }
 
@@ -26,6 +26,10 @@ pub fn by_name(students: [Student]) -> List<Student> {
   var sorted = students.list()
   locale.sort_by(edit sorted, it => it.name)
   sorted
+}
+
+pub fn skill(learned: Skill) -> Text {
+  if learned.key is some(key) { "{learned.part.label} in {key.label}" } else { "the vocal" }
 }
 
 // A first name, unless someone else in the school has it too.

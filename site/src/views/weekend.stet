@@ -2,6 +2,7 @@
 import ../planner
 import ./group { Group }
 import ./invitation_card { InvitationCard }
+import ./practice { BestLesson }
 
 // `open_id` comes from the address. If it names no invitation, the earliest is open.
 pub view Weekend(open_id: Int?) {
@@ -14,6 +15,7 @@ pub view Weekend(open_id: Int?) {
         <h1>"This weekend"</h1>
         <p>"Choose an invitation, form its mariachi, and see what they can play."</p>
       </hgroup>
+      <BestLesson/>
     </header>
     <ul class="invitations">
       for standing in planner.standings key standing.invitation.id {

@@ -1,0 +1,62 @@
+import test_tabs { css }
+import ../escuelita { choose_song, open, open_invitation, open_with, playable }
+import ../rules/fixtures { invite }
+import ../rules/school { School }
+
+with test_tabs
+
+const learn_tres = "Mark learned: Paola, Vihuela in D, Tres"
+
+test "the lessons are ranked by the music that they unlock" {
+  tab = open()
+  expect tab.texts(css(".best-lesson")) == [
+    "Paola could learn Vihuela in D for Tres That one part unlocks the most music: 3:20, for 1 group.",
+  ]
+  tab.click(css(".best-lesson"))
+  expect tab.texts(css(".gain")) == ["+3:20 meets 1 request", "+2:50"]
+  expect tab.texts(css(".lesson"))
+    == ["Paola could learn Vihuela in D", "Sofía could learn the vocal"]
+  expect tab.texts(css(".unlocked")) == ["Tres Group 2", "Cinco Group 2"]
+}
+
+test "a part that serves two groups counts for both, unless requests are put first" {
+  var made = escuelita.build()
+  invite(edit made, [7, 8], start: 900)
+  tab = open_with(made, address: "/?screen=practice")
+  expect tab.texts(css(".gain")) == ["+5:40", "+3:20 meets 1 request"]
+  tab.click("Most requests")
+  expect tab.texts(css(".unlock h2")) == ["Tres", "Cinco"]
+}
+
+test "marking a part learned adds what was promised, and can be undone" {
+  tab = open()
+  open_invitation(tab, "Plaza")
+  choose_song(tab, "Tres")
+  tab.click(learn_tres)
+  expect tab.is_visible("Tres is now playable for 1 more group.")
+  expect tab.texts(css(".invitation .music")) == ["3:11 of 4 min", "4:21 of 3 min"]
+  expect tab.texts(css(".performer")) == ["Sofía Rests", "Paola Vihuela", "Mateo Guitar"]
+  tab.click("Undo")
+  expect playable(tab) == ["Cuatro"]
+}
+
+test "a lesson for another group isn't offered on this one's stage" {
+  tab = open()
+  choose_song(tab, "Tres")
+  expect not tab.is_visible(learn_tres)
+}
+
+test "a message's Undo goes once there's been another change" {
+  tab = open()
+  open_invitation(tab, "Plaza")
+  choose_song(tab, "Tres")
+  tab.click(learn_tres)
+  expect tab.count(css(".toast")) == 1
+  tab.click(css("[data-role=singer] .chip-remove"))
+  expect tab.count(css(".toast")) == 0
+}
+
+test "with no lessons, the screen says so" {
+  tab = open_with(School(), address: "/?screen=practice")
+  expect tab.is_visible("No song is just one part away. Place more students, or add more songs.")
+}
