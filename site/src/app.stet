@@ -1,5 +1,6 @@
 // A planner that forms a school's mariachi groups, and shows what each of them can play.
 import icons { Icon }
+import widgets/dialog
 import widgets/shortcuts { Command }
 import widgets/toasts
 import widgets/tooltips
@@ -66,6 +67,7 @@ view Page(screen: Screen = :weekend, group: Int? = none) at "/" {
       :weekend => <Weekend open_id={group}/>
       :practice => <Practice/>
     }
+    <dialog.ConfirmDialog/>
     <toasts.ToastList/>
     <tooltips.Tooltips/>
   </div>

@@ -19,12 +19,15 @@ pub live can_undo = @history.can_undo()
 pub live can_redo = @history.can_redo()
 
 // Every change to the school comes through here, so that each is saved and can be undone.
-pub fn change(make_change: pure fn(edit School)) {
+pub fn change<R: Owned>(make_change: pure fn(edit School) -> R) -> ignorable R {
   before = copy @school
-  @saved.change(make_change)
-  if @school == before { return }
-  @history.record(before)
-  announce.stop()
+  answer = @saved.change(make_change)
+  if @school != before {
+    @history.record(before)
+    announce.stop()
+  }
+
+  answer
 }
 
 pub fn undo() {

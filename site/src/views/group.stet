@@ -1,10 +1,12 @@
 // One group: its stage on one side, and its songs on the other.
+import icons { Icon }
 import ../planner
 import ../rules/music { Song, SongId }
 import ../rules/standings { Standing }
 import ../words
 import ./chairs { Chairs }
 import ./invitation_card { color_of }
+import ./invitation_form { InvitationForm }
 import ./repertoire { Repertoire }
 import ./stage { Stage }
 
@@ -16,6 +18,7 @@ fn song_on_stage(standing: Standing, chosen: SongId?) -> Song? {
 
 pub view Group(standing: Standing) {
   var chosen: SongId? = none
+  var is_editing = false
   live song = song_on_stage(standing, @chosen)
   live booking = standing.invitation.booking
 
@@ -32,11 +35,23 @@ pub view Group(standing: Standing) {
             <h2>{standing.invitation.group_name}</h2>
             <p>"{@booking.host} · {words.when(@booking)}"</p>
           </hgroup>
+          <div class="row tools">
+            <button class="ghost" on.click={@is_editing = true}>
+              <Icon name={icons.pencil}/>"Edit invitation"
+            </button>
+          </div>
         </header>
         <Stage standing={standing} song={@song}/>
       </section>
       <Chairs standing={standing}/>
     </div>
     <Repertoire standing={standing} chosen={@song?.id} on.choose={choose(value)}/>
+    if @is_editing {
+      <InvitationForm
+        key={standing.invitation.id}
+        invitation={standing.invitation}
+        on.close={@is_editing = false}
+      />
+    }
   </div>
 }

@@ -1,0 +1,114 @@
+// The form for a new invitation, or for changing one.
+import router
+import time { TimeOfDay }
+import unicode
+import ../planner
+import ../rules/invitations { Booking, Day, Invitation, InvitationId, Minutes, minutes_a_day }
+import ../rules/lists { include }
+import ../rules/music { SongId }
+import ../rules/school { unsaved_id }
+import ./editor { Editor, Pill, Pills, Problem }
+
+data Draft {
+  host: Text = "",
+  group_name: Text = "",
+  day: Day = :saturday,
+  start: TimeOfDay? = TimeOfDay.of(12, 0, 0),
+  minutes: Int? = 20,
+  requests: List<SongId> = [],
+}
+
+fn Draft.of(invitation: Invitation?) -> Draft {
+  saved = invitation else return Draft {}
+  booking = saved.booking
+  Draft {
+    host: booking.host,
+    group_name: saved.group_name,
+    day: booking.day,
+    start: TimeOfDay.of(booking.start / 60, booking.start % 60, 0),
+    minutes: booking.minutes,
+    requests: booking.requests,
+  }
+}
+
+fn Draft.booking(self) -> Booking {
+  host = unicode.trim(@host)
+  if host.is_empty() { fail Problem { message: "Say who the host is." } }
+  start = @start else fail Problem { message: "Give the time that the music starts." }
+  minutes = Minutes.of(@minutes else 0)
+    else fail Problem { message: "The music has to last from 1 to {minutes_a_day} minutes." }
+  Booking { host, day: @day, start: start.hour * 60 + start.minute, minutes, requests: @requests }
+}
+
+// A group that's left unnamed is called after its host.
+fn Draft.name_for_group(self) -> Text {
+  name = unicode.trim(@group_name)
+  if name.is_empty() { "Mariachi for {unicode.trim(@host)}" } else { name }
+}
+
+pub view InvitationForm(invitation: Invitation?, on.close) {
+  var draft = Draft.of(invitation)
+  var problem: Text? = none
+
+  fn save() {
+    booking = @draft.booking() catch refusal {
+      @problem = refusal.message
+      return
+    }
+
+    (id, name) = (invitation?.id else InvitationId(unsaved_id), @draft.name_for_group())
+    saved = planner.change(school => school.save_invitation(id, name, booking))
+    on.close()
+    router.replace("/?group={Int(saved)}")
+  }
+
+  fn remove() {
+    removed = copy (invitation else return)
+    on.close()
+    planner.change(school => school.remove_invitation(removed.id))
+    planner.announce("Removed the invitation from {removed.booking.host}.")
+  }
+
+  <Editor
+    title={if invitation is none { "New invitation" } else { "Edit invitation" }}
+    is_new={invitation is none}
+    is_changed={@draft != Draft.of(invitation)}
+    problem={@problem}
+    on.save={save()}
+    on.remove={remove()}
+    on.close={on.close()}
+  >
+    <div class="field-row">
+      <label>"Host" <input placeholder="The García wedding" value={edit @draft.host}/></label>
+      <label>"Group’s name" <input placeholder="Optional" value={edit @draft.group_name}/></label>
+    </div>
+    <div class="field-row">
+      <label>
+        "Day"
+        <select value={edit @draft.day}>
+          for day in Day.all { <option value={day.name}>{day.label}</option> }
+        </select>
+      </label>
+      <label>"Starts at" <input type="time" value={edit @draft.start}/></label>
+      <label>"Minutes of music" <input inputmode="numeric" value={edit @draft.minutes}/></label>
+    </div>
+    <Pills
+      legend="The host’s requests"
+      hint={
+        if planner.school.songs.is_empty() {
+          "Add songs to the songbook, and they can be requested here."
+        } else {
+          ""
+        }
+      }
+    >
+      for song in planner.school.songs {
+        <Pill
+          label={song.title}
+          is_on={@draft.requests.has(song.id)}
+          on.toggle={include(edit @draft.requests, song.id, value)}
+        />
+      }
+    </Pills>
+  </Editor>
+}
