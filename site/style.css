@@ -48,3 +48,4 @@ h2 { font-family: var(--font-heading) }
 
 .tools { --gap: 0.15rem }
 .field-row { display: grid; grid-template-columns: repeat(auto-fit, minmax(9rem, 1fr)); align-items: start; gap: 0.9rem }
+.record { font-weight: 600; text-align: start }

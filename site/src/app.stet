@@ -6,11 +6,13 @@ import widgets/toasts
 import widgets/tooltips
 import ./planner
 import ./views/practice { Practice }
+import ./views/songbook { Songbook }
 import ./views/weekend { Weekend }
 
 table Screen | label: Str      | icon: icons.Drawing {
   weekend    | "Weekend"       | icons.calendar_heart
   practice   | "One part away" | icons.sparkles
+  songs      | "Songbook"      | icons.book_open
 }
 
 type Shortcut = undo | redo
@@ -66,6 +68,7 @@ view Page(screen: Screen = :weekend, group: Int? = none) at "/" {
     match screen {
       :weekend => <Weekend open_id={group}/>
       :practice => <Practice/>
+      :songs => <Songbook/>
     }
     <dialog.ConfirmDialog/>
     <toasts.ToastList/>

@@ -1,0 +1,136 @@
+// The form for a new song, or for changing one.
+import unicode
+import ../planner
+import ../rules/lists { include }
+import ../rules/music { MusicKey, Part, Seconds, Song, SongId, Style }
+import ../rules/school { unsaved_id }
+import ../words
+import ./editor { Editor, Pill, Pills, Problem }
+
+// A new song assumes that the trumpets overlap, since that never promises too much.
+data Draft {
+  title: Text = "",
+  style: Style = :ranchera,
+  length: Text = "3:00",
+  keys: List<MusicKey> = [],
+  parts: List<Part> = [:voice, :violin_1, :trumpet_1, :vihuela, :guitarron],
+  trumpets_overlap_voice: Bool = true,
+}
+
+fn Draft.of(song: Song?) -> Draft {
+  saved = song else return Draft {}
+  Draft {
+    title: saved.title,
+    style: saved.style,
+    length: words.length(saved.seconds),
+    keys: saved.keys,
+    parts: saved.parts,
+    trumpets_overlap_voice: saved.trumpets_overlap_voice,
+  }
+}
+
+// Reads "3:05", or "3" for three whole minutes.
+fn read_length(typed: Str) -> Seconds? {
+  (before, after) = typed.trim().cut(':')
+  digits = after else "00"
+  if before.size > 2 or digits.size != 2 { return none }
+  (minutes, seconds) = (try before.parse_digits(10), try digits.parse_digits(10))
+  if seconds < 60 { Seconds.of(60 * minutes + seconds) } else { none }
+}
+
+fn Draft.song(self, id: SongId) -> Song {
+  title = unicode.trim(@title)
+  if title.is_empty() { fail Problem { message: "Give the song a title." } }
+  seconds = read_length(@length)
+    else fail Problem { message: "Write the length as minutes and seconds, such as 3:05." }
+  if @keys.is_empty() { fail Problem { message: "Choose at least one key." } }
+  if @parts.is_empty() { fail Problem { message: "Choose at least one part." } }
+  parts = @parts.sorted_by(part => Int(part))
+  Song {
+    id,
+    title,
+    style: @style,
+    seconds,
+    keys: @keys,
+    parts,
+    trumpets_overlap_voice: @trumpets_overlap_voice,
+  }
+}
+
+pub view SongForm(song: Song?, on.close) {
+  var draft = Draft.of(song)
+  var problem: Text? = none
+
+  fn save() {
+    edited = @draft.song(song?.id else SongId(unsaved_id)) catch refusal {
+      @problem = refusal.message
+      return
+    }
+
+    planner.change(school => school.save_song(edited))
+    on.close()
+  }
+
+  fn remove() {
+    removed = copy (song else return)
+    planner.change(school => school.remove_song(removed.id))
+    planner.announce("Removed {removed.title}.")
+    on.close()
+  }
+
+  <Editor
+    title={song?.title else "New song"}
+    is_new={song is none}
+    is_changed={@draft != Draft.of(song)}
+    problem={@problem}
+    on.save={save()}
+    on.remove={remove()}
+    on.close={on.close()}
+  >
+    <div class="field-row">
+      <label>"Title" <input value={edit @draft.title}/></label>
+      <label>
+        "Style"
+        <select value={edit @draft.style}>
+          for style in Style.all { <option value={style.name}>{style.label}</option> }
+        </select>
+      </label>
+      <label>"Length" <input placeholder="3:05" value={edit @draft.length}/></label>
+    </div>
+    <Pills legend="Keys that you have it in" hint={key_hint(@draft.keys)}>
+      for key in MusicKey.all {
+        <Pill
+          label={key.label}
+          is_on={@draft.keys.has(key)}
+          on.toggle={include(edit @draft.keys, key, value)}
+        />
+      }
+    </Pills>
+    <Pills legend="Required parts" hint="Leave out the vocal for an instrumental.">
+      for part in Part.all {
+        <Pill
+          label={part.label}
+          is_on={@draft.parts.has(part)}
+          on.toggle={include(edit @draft.parts, part, value)}
+        />
+      }
+    </Pills>
+    if @draft.parts.has(:voice) and @draft.parts.any(part => part.role == :trumpet) {
+      <label>
+        <input type="checkbox" role="switch" checked={edit @draft.trumpets_overlap_voice}/>
+        "The trumpets overlap the vocal, so a trumpeter can’t sing it"
+      </label>
+    }
+  </Editor>
+}
+
+fn key_hint(keys: [MusicKey]) -> Text {
+  if keys.size < 2 { return "Choose the usual key first." }
+  "A group plays it in the first of these that they share: {keys.map(key => "{key.label}").join(", ")}."
+}
+
+expect read_length("3:05") == 185 and read_length(" 4 ") == 240 and read_length("99:59") == 5999
+
+expect ["", "0:00", "3:5", "3:60", "-1:00", "3.5", "100:00", ":30"].all(
+  it => read_length(it) is none
+)

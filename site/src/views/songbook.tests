@@ -1,0 +1,72 @@
+import test_tabs { css, role }
+import ../escuelita { open, open_with, playable }
+import ../rules/school { School }
+
+with test_tabs
+
+const songbook = "/?screen=songs"
+
+test "the songbook has each song against each group" {
+  tab = open(address: songbook)
+  expect tab.texts(css("tbody tr")) == [
+    "Cinco Son 2:50 A 1 part short 1 part short",
+    "Cuatro Son 1:01 G, A G Sol G Sol",
+    "Dos Son 2:10 G G Sol 2 parts short",
+    "Tres Son 3:20 D 1 part short 1 part short",
+    "Uno Son 1:40 G, A 1 part short 1 part short",
+  ]
+  expect tab.count(css(".color-4 .heart")) == 2 and tab.count(css(".color-5 .heart")) == 1
+}
+
+test "once the trumpets no longer overlap the vocal, the trumpeter can sing it" {
+  tab = open(address: songbook)
+  tab.click("Edit Uno")
+  tab.click(role(:switch))
+  tab.type("Length", "2:05")
+  tab.click("Save")
+  tab.click("Weekend")
+  expect playable(tab) == ["Uno", "Cuatro", "Dos"]
+  expect tab.texts(css(".playable .total")) == ["3 songs · 5:16"]
+}
+
+test "a new song needs a title, a length, a key and a part" {
+  tab = open_with(School(), address: songbook)
+  expect tab.is_visible("There are no songs yet. Add the ones that your school teaches.")
+  tab.click(role(:button, "New song"))
+  tab.type("Length", "3:75")
+  for part in ["Vocal", "Violin 1", "Trumpet 1", "Vihuela", "Guitarrón"] {
+    tab.click(role(:checkbox, part))
+  }
+
+  tab.click("Save")
+  expect tab.is_visible("Give the song a title.")
+  tab.type("Title", "Seis")
+  tab.click("Save")
+  expect tab.is_visible("Write the length as minutes and seconds, such as 3:05.")
+  tab.type("Length", "3:15")
+  tab.click("Save")
+  expect tab.is_visible("Choose at least one key.")
+  tab.click("B♭")
+  tab.click("Save")
+  expect tab.is_visible("Choose at least one part.")
+  tab.click("Guitar")
+  tab.click("Save")
+  expect tab.texts(css("tbody tr")) == ["Seis Ranchera 3:15 B♭"]
+}
+
+test "a removed song leaves the sets and the requests" {
+  tab = open(address: songbook)
+  tab.click("Edit Cuatro")
+  tab.click("Remove")
+  tab.click("Weekend")
+  expect tab.texts(css(".invitation .figures"))[0] == "2:10 of 4 min 0 of 1 request"
+}
+
+test "Cancel changes nothing" {
+  tab = open(address: songbook)
+  tab.click("Edit Uno")
+  tab.type("Title", "Other")
+  tab.click("Cancel")
+  tab.click("Edit Uno")
+  expect tab.value("Title") == "Uno"
+}
