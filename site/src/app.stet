@@ -6,12 +6,14 @@ import widgets/toasts
 import widgets/tooltips
 import ./planner
 import ./views/practice { Practice }
+import ./views/roster { Roster }
 import ./views/songbook { Songbook }
 import ./views/weekend { Weekend }
 
 table Screen | label: Str      | icon: icons.Drawing {
   weekend    | "Weekend"       | icons.calendar_heart
   practice   | "One part away" | icons.sparkles
+  students   | "Students"      | icons.users
   songs      | "Songbook"      | icons.book_open
 }
 
@@ -68,6 +70,7 @@ view Page(screen: Screen = :weekend, group: Int? = none) at "/" {
     match screen {
       :weekend => <Weekend open_id={group}/>
       :practice => <Practice/>
+      :students => <Roster/>
       :songs => <Songbook/>
     }
     <dialog.ConfirmDialog/>

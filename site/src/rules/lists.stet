@@ -17,6 +17,13 @@ pub fn include<T: Equal + Copy + Owned>(edit items: List<T>, item: T, is_include
   if is_included { items.push_unique(item) } else { items.retain(other => other != item) }
 }
 
+// Makes the changes that turned `before` into `after` on a list that has changed meanwhile.
+pub fn merged<T: Equal + Copy + Owned>(before: [T], after: [T], latest: [T]) -> List<T> {
+  kept = latest.filter(item => after.has(item) or not before.has(item))
+  kept + after.filter(item => not before.has(item) and not latest.has(item))
+}
+
+expect merged([1, 2, 3], [1, 3, 4, 6], [1, 2, 5, 6]) == [1, 5, 6, 4]
 expect are_distinct([1, 2, 3]) and not are_distinct([1, 2, 1])
 
 test "an item is included once, however often it's asked for" {

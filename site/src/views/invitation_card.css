@@ -28,3 +28,7 @@
 
 .figures { display: flex; justify-content: space-between; gap: 0.5rem; font-size: 0.85rem; color: var(--muted-foreground) }
 .verdict { display: flex; align-items: center; gap: 0.35rem; font-size: 0.875rem; font-weight: 600 }
+
+.tag { padding: 0.1rem 0.6rem; border-radius: 1rem; background: color-mix(in oklab, var(--group) 20%, var(--card)); color: inherit; font-size: 0.82rem; text-decoration: none }
+.tag:hover { box-shadow: 0 0 0 1px var(--group) }
+.tag :global(svg) { width: 0.85em; height: 0.85em; margin-inline-start: 0.35em; color: var(--primary-text); fill: currentColor }

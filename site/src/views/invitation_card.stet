@@ -57,3 +57,11 @@ view Verdict(standing: Standing) {
     </span>
   }
 }
+
+// A group's name in its color, as a link to its stage.
+pub view GroupTag(invitation: Invitation, is_requested: Bool = false) {
+  <a class="tag color-{color_of(invitation)}" href="/?group={Int(invitation.id)}">
+    {invitation.group_name}
+    if is_requested { <Icon name={icons.heart}/> }
+  </a>
+}

@@ -1,5 +1,5 @@
 .practice { max-width: 66rem }
-.unlocks, .groups, .learners { margin: 0; padding: 0; list-style: none }
+.unlocks, .learners { margin: 0; padding: 0; list-style: none }
 .unlocks { display: grid; gap: 0.75rem; outline: none }
 .unlocks li, .learners li { margin: 0 }
 
@@ -10,11 +10,6 @@
 .gain { display: grid; text-align: center }
 .gain strong { color: var(--primary-text); font: 700 1.7rem/1.1 var(--font-heading) }
 .gain small, .lesson small, .best-lesson small { display: block; color: var(--muted-foreground) }
-
-.groups { display: flex; flex-wrap: wrap; gap: 0.3rem }
-.groups li { padding: 0.1rem 0.6rem; border-radius: 1rem; background: color-mix(in oklab, var(--group) 18%, var(--card)); font-size: 0.82rem }
-.groups a { color: inherit; text-decoration: none }
-.groups :global(svg) { width: 0.85em; height: 0.85em; margin-inline-start: 0.35em; color: var(--primary-text); fill: currentColor }
 
 .learners { display: grid; gap: 0.4rem }
 .learners li { display: flex; align-items: center; gap: 0.6rem }

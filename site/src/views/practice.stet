@@ -4,7 +4,7 @@ import icons { Icon }
 import ../planner
 import ../rules/lessons { Lesson }
 import ../words
-import ./invitation_card { color_of }
+import ./invitation_card { GroupTag }
 
 // Lessons that unlock the same song for the same groups are alternatives, and share a row.
 fn alternatives(lessons: [Lesson]) -> List<List<Lesson>> {
@@ -57,14 +57,14 @@ view Unlock(lessons: [Lesson]) {
     </div>
     <div class="unlocked">
       <h2>{best.song.title}</h2>
-      <ul class="groups">
+      <div class="group-tags">
         for invitation in best.groups.filter_map(id => copy planner.school.invitation(id)) {
-          <li class="color-{color_of(invitation)}">
-            <a href="/?group={Int(invitation.id)}">{invitation.group_name}</a>
-            if invitation.booking.requests.has(best.song.id) { <Icon name={icons.heart}/> }
-          </li>
+          <GroupTag
+            invitation={invitation}
+            is_requested={invitation.booking.requests.has(best.song.id)}
+          />
         }
-      </ul>
+      </div>
     </div>
     <Learners lessons={lessons}/>
   </li>

@@ -1,0 +1,92 @@
+import test_tabs { css, open_tab, role }
+import ../escuelita { open, open_with, place, playable }
+import ../rules/school { School }
+
+with test_tabs
+
+const roster = "/?screen=students"
+
+test "the roster counts a part once, however many keys it's known in" {
+  tab = open(address: roster)
+  expect tab.texts(css("tbody .record")) == ["Diego", "Mateo", "Paola", "Sofía"]
+  expect tab.texts(css("tbody td:nth-child(2)"))
+    == ["Singer, Trumpet", "Vihuela, Guitar", "Vihuela", "Singer"]
+  expect tab.texts(css("tbody td:nth-child(3)")) == ["G", "", "", "G, A"]
+  expect tab.texts(css("tbody td:nth-child(4)")) == ["5", "5", "0", "1"]
+  expect tab.texts(css("tbody .group-tags")) == ["Group 1", "Group 1 Group 2", "Group 2", "Group 2"]
+}
+
+test "a singer who can manage a new key gains the songs in it" {
+  tab = open(address: roster)
+  tab.click("Edit Diego")
+  tab.click(role(:checkbox, "A"))
+  tab.click("Save")
+  tab.click("Weekend")
+  expect playable(tab) == ["Cuatro", "Dos", "Cinco"]
+}
+
+test "unticking a key moves a song to the key that's left" {
+  tab = open(address: roster)
+  tab.click("Edit Mateo")
+  expect tab.is_checked("Uno: Guitar in G") and not tab.is_checked("Uno: Guitar in A")
+  tab.click("Cuatro: Guitar in G")
+  tab.click("Save")
+  tab.click("Weekend")
+  expect tab.texts(css(".playable .key")) == ["A La", "G Sol"]
+}
+
+test "a new trumpeter in the wrong key doesn't help" {
+  tab = open(address: roster)
+  tab.click(role(:button, "New student"))
+  tab.type("Name", "Renata")
+  tab.click(role(:checkbox, "Trumpet"))
+  tab.click("Uno: Trumpet 1 in A")
+  tab.click("Save")
+  tab.click("Weekend")
+  place(tab, "Trumpet", "Renata")
+  expect playable(tab) == ["Cuatro", "Dos"]
+  escuelita.choose_song(tab, "Uno")
+  expect tab.texts(css(".lesson")) == ["Renata could learn Trumpet 1 in G Already knows it in A"]
+}
+
+test "a student needs a name of their own and a role, and a singer needs a key" {
+  tab = open(address: roster)
+  tab.click(role(:button, "New student"))
+  for (name, message) in [
+    (" ", "Give the student a name."),
+    ("DIEGO", "There’s already a DIEGO. Add an initial to tell them apart."),
+    ("Diego R.", "Choose an instrument, or Singer."),
+  ] {
+    tab.type("Name", name)
+    tab.click("Save")
+    expect tab.texts(css(".problem")) == [message]
+  }
+
+  tab.click(role(:checkbox, "Singer"))
+  tab.click("Save")
+  expect tab.texts(css(".problem")) == ["Choose at least one key that they can sing in."]
+}
+
+test "a removed student leaves every group" {
+  tab = open(address: roster)
+  tab.click("Edit Mateo")
+  tab.click("Remove")
+  tab.click("Weekend")
+  expect tab.texts(css(".invitation .music")) == ["2:10 of 4 min", "0:00 of 3 min"]
+}
+
+test "saving a form keeps a part that another tab marked meanwhile" {
+  first = open(address: roster)
+  first.click("Edit Paola")
+  first.type("Name", "Paola Ríos")
+  second = open_tab("/?screen=practice")
+  second.click("Mark learned: Paola, Vihuela in D, Tres")
+  first.click("Save")
+  first.click("Edit Paola Ríos")
+  expect first.is_checked("Tres: Vihuela in D")
+}
+
+test "an empty roster says what to do" {
+  expect open_with(School(), address: roster)
+    .is_visible("There are no students yet. Add your first one.")
+}

@@ -1,0 +1,160 @@
+// The form for a new student, or for changing one.
+import unicode
+import ../planner
+import ../rules/lists { include, merged }
+import ../rules/music { MusicKey, Part, Role, Song }
+import ../rules/school { unsaved_id }
+import ../rules/seating { StudentId }
+import ../rules/students { Skill, Student }
+import ../words
+import ./editor { Editor, Pill, Pills, Problem }
+
+data Draft {
+  name: Text = "",
+  roles: List<Role> = [],
+  voice_keys: List<MusicKey> = [],
+  skills: List<Skill> = [],
+}
+
+fn Draft.of(student: Student?) -> Draft {
+  saved = student else return Draft {}
+  Draft { name: saved.name, roles: saved.roles, voice_keys: saved.voice_keys, skills: saved.skills }
+}
+
+fn Draft.student(self, id: StudentId, others: [Student]) -> Student {
+  name = unicode.trim(@name)
+  if name.is_empty() { fail Problem { message: "Give the student a name." } }
+  if others.any(it => it.id != id and unicode.name_key(it.name) == unicode.name_key(name)) {
+    fail Problem { message: "There’s already a {name}. Add an initial to tell them apart." }
+  }
+
+  if @roles.is_empty() { fail Problem { message: "Choose an instrument, or Singer." } }
+  if @roles.has(:singer) and @voice_keys.is_empty() {
+    fail Problem { message: "Choose at least one key that they can sing in." }
+  }
+
+  Student {
+    id,
+    name,
+    roles: @roles.sorted_by(it => Int(it)),
+    voice_keys: @voice_keys.sorted_by(it => Int(it)),
+    skills: @skills,
+  }
+}
+
+// `student` is the record as it was when the form opened.
+pub view StudentForm(student: Student?, on.close) {
+  var draft = Draft.of(student)
+  var problem: Text? = none
+  live songs =
+    planner.school.songs.filter(song => song.parts.any(part => @draft.roles.has(part.role)))
+
+  fn save() {
+    edited = @draft.student(
+      student?.id else StudentId(unsaved_id),
+      planner.school.students,
+    ) catch refusal {
+      @problem = refusal.message
+      return
+    }
+
+    // Another tab may have marked a part as learned while this form was open.
+    before = Draft.of(student).skills
+    planner.change(school => {
+      skills = merged(before, edited.skills, school.student(edited.id)?.skills else before)
+      school.save_student(Student { ..edited, skills })
+    })
+
+    on.close()
+  }
+
+  fn remove() {
+    removed = copy (student else return)
+    planner.change(school => school.remove_student(removed.id))
+    planner.announce("Removed {removed.name}.")
+    on.close()
+  }
+
+  <Editor
+    title={student?.name else "New student"}
+    is_new={student is none}
+    is_changed={@draft != Draft.of(student)}
+    problem={@problem}
+    on.save={save()}
+    on.remove={remove()}
+    on.close={on.close()}
+  >
+    <label>"Name" <input value={edit @draft.name}/></label>
+    <Pills legend="Can be placed on">
+      for role in Role.all {
+        <Pill
+          label={role.label}
+          is_on={@draft.roles.has(role)}
+          on.toggle={include(edit @draft.roles, role, value)}
+        />
+      }
+    </Pills>
+    if @draft.roles.has(:singer) {
+      <Pills legend="Keys that they can sing in">
+        for key in MusicKey.all {
+          <Pill
+            label={key.label}
+            is_on={@draft.voice_keys.has(key)}
+            on.toggle={include(edit @draft.voice_keys, key, value)}
+          />
+        }
+      </Pills>
+    }
+    if not @songs.is_empty() {
+      <fieldset class="checklist">
+        <legend>"Parts that they know, and in which keys"</legend>
+        for song in @songs {
+          <div class="checklist-row">
+            <span>{song.title}</span>
+            <div class="checklist-items">
+              for part in song.parts if @draft.roles.has(part.role) {
+                <SkillPills
+                  label={if part == :voice { "" } else { part.label }}
+                  owner={song.title}
+                  song={song}
+                  part={part}
+                  known={@draft.skills}
+                  on.toggle={include(edit @draft.skills, value.0, value.1)}
+                />
+              }
+            </div>
+          </div>
+        }
+      </fieldset>
+    }
+  </Editor>
+}
+
+// A pill for each key that a part can be learned in, or just one for a vocal. `owner` tells a
+// screen reader which row it's in.
+pub view SkillPills(
+  label: Str,
+  owner: Str,
+  song: Song,
+  part: Part,
+  known: [Skill],
+  on.toggle: (Skill, Bool),
+) {
+  skills = if part == :voice {
+    [Skill(song.id, part, song.keys[0])]
+  } else {
+    song.keys.map(key => Skill(song.id, part, key))
+  }
+
+  <span class="skill-pills">
+    if not label.is_empty() { <small>{label}</small> }
+    for skill in skills key skill {
+      <Pill
+        label={skill.key?.label else "Vocal"}
+        aria-label="{owner}: {words.skill(skill)}"
+        is_on={known.has(skill)}
+        on.toggle={on.toggle((skill, value))}
+      />
+    }
+  </span>
+}
