@@ -2,10 +2,13 @@
 import storage
 import extra/undo { History }
 import widgets/toasts
+import ./rules/invitations { InvitationId }
 import ./rules/lessons { ranked }
 import ./rules/school { School }
 import ./rules/standings { Standing }
+import ./rules/students { Placement }
 import ./sample
+import ./words
 
 // Undo would erase what another tab has saved, so that forgets this tab's history.
 live saved = storage.slot("mariachi-school", sample.build(), on.outside_change: forget_history())
@@ -28,6 +31,12 @@ pub fn change<R: Owned>(make_change: pure fn(edit School) -> R) -> ignorable R {
   }
 
   answer
+}
+
+// Adds the placements as one change, and says who they are.
+pub fn place_all(id: InvitationId, placements: [Placement]) {
+  change(school => for placement in placements { school.place(id, placement) })
+  announce("Placed {words.list(@school.members(placements).map(words.member))}.")
 }
 
 pub fn undo() {

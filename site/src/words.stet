@@ -2,8 +2,8 @@
 import locale
 import ./rules/gaps { Gap }
 import ./rules/invitations { Booking, minutes_a_day }
-import ./rules/music { MusicKey }
-import ./rules/students { Skill, Student }
+import ./rules/music { MusicKey, Role }
+import ./rules/students { Member, Skill, Student }
 
 pub fn length(seconds: Int) -> Text { "{seconds / 60}:{(seconds % 60).zero_pad(2)}" }
 
@@ -31,6 +31,12 @@ pub fn by_name(students: [Student]) -> List<Student> {
 pub fn skill(learned: Skill) -> Text {
   if learned.key is some(key) { "{learned.part.label} in {key.label}" } else { "the vocal" }
 }
+
+pub fn chair(role: Role) -> Text {
+  if role == :singer { "as a singer" } else { "on {role.label.lower_ascii()}" }
+}
+
+pub fn member(placed: Member) -> Text { "{placed.student.name} {chair(placed.role)}" }
 
 // A first name, unless someone else in the school has it too.
 pub fn short_name(student: Student, school: [Student]) -> Text {

@@ -2,7 +2,10 @@
 import icons { Icon }
 import text_search
 import widgets/combobox { MultiSelect, Option }
+import widgets/toasts
 import ../planner
+import ../rules/casting
+import ../rules/invitations { Invitation }
 import ../rules/music { Role }
 import ../rules/standings { Standing }
 import ../rules/students { Placement, Student }
@@ -10,7 +13,16 @@ import ../words
 
 pub view Chairs(standing: Standing) {
   <section class="panel">
-    <header><h2>"Who’s in the group"</h2></header>
+    <header>
+      <h2>"Who’s in the group"</h2>
+      <button
+        class="small"
+        data-tip="Adds free students, to meet the requests and fill the time"
+        on.click={fill_gaps(standing.invitation)}
+      >
+        <Icon name={icons.wand_sparkles}/>"Fill the gaps"
+      </button>
+    </header>
     if not standing.clashes.is_empty() {
       <ul class="clashes" role="alert">
         for clash in standing.clashes key (clash.student.id, clash.other.id) {
@@ -25,6 +37,17 @@ pub view Chairs(standing: Standing) {
       for role in Role.all { <Chair standing={standing} role={role}/> }
     </div>
   </section>
+}
+
+fn fill_gaps(take invitation: Invitation) {
+  added = casting.suggest(planner.school, invitation)
+  if added.is_empty() {
+    return toasts.show(
+      "Nobody who is free would meet another request, or is needed to fill the time."
+    )
+  }
+
+  planner.place_all(invitation.id, added)
 }
 
 fn option_for(student: Student) -> Option {

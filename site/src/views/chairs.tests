@@ -57,3 +57,25 @@ test "two tabs keep each other's changes, and Undo can't erase them" {
   expect first.count(css(".chip")) == 6 and second.count(css(".chip")) == 6
   expect first.is_disabled("Undo the last change")
 }
+
+test "filling the gaps adds only who is needed, and a second time adds nobody" {
+  tab = open()
+  tab.click("Fill the gaps")
+  expect tab.is_visible("Placed Sofía as a singer.")
+  expect tab.texts(css(".verdict"))[0] == "Ready to play"
+  tab.click("Fill the gaps")
+  expect tab.is_visible(
+    "Nobody who is free would meet another request, or is needed to fill the time."
+  )
+  tab.click("Undo")
+  expect playable(tab) == ["Cuatro", "Dos"]
+}
+
+test "the stage offers a free student who would complete its song" {
+  tab = open()
+  escuelita.choose_song(tab, "Uno")
+  expect tab.texts(css(".offer")) == ["Sofía is free, and would complete it as a singer"]
+  tab.click("Place Sofía as a singer")
+  expect tab.texts(css(".now")) == ["Uno is playable in G Sol"]
+  expect tab.count(css(".offer")) == 0
+}

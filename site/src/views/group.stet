@@ -49,7 +49,7 @@ pub view Group(standing: Standing) {
     if @is_editing {
       <InvitationForm
         key={standing.invitation.id}
-        invitation={standing.invitation}
+        invitation={copy standing.invitation}
         on.close={@is_editing = false}
       />
     }

@@ -43,8 +43,6 @@
 .now strong { font: 700 1.15rem var(--font-heading) }
 .gaps { display: grid; gap: 0.1rem; margin: 0.35rem 0 0; padding: 0; font-size: 0.9rem; list-style: none }
 .gaps li { margin: 0 }
-.remedies { padding: 0.6rem 1.1rem; background: color-mix(in oklab, var(--gold) 16%, var(--card)) }
-
 @media (width < 40rem) {
   .performers { min-height: 9rem; padding-inline: 0.25rem }
   .performer strong { font-size: 0.68rem }

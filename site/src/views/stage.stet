@@ -1,14 +1,13 @@
 // The group on stage, with each student on the part that they take in one song.
 import ../planner
 import ../rules/gaps { Attempt }
-import ../rules/invitations { InvitationId }
 import ../rules/music { Part, Role, Song }
 import ../rules/standings { Standing }
 import ../rules/students { Student }
 import ../words
 import ./bunting { Bunting }
 import ./musician { Musician }
-import ./practice { Learners }
+import ./remedies { Remedies }
 import ./repertoire { KeyBadge }
 
 // A student and their parts, which are none if they rest. An empty part has no student.
@@ -56,7 +55,7 @@ pub view Stage(standing: Standing, song: Song?) {
   </div>
   if song is some(shown) and @attempt is some(attempt) {
     <Caption song={shown} attempt={attempt}/>
-    <Remedies key={shown.id} song={shown} group={standing.invitation.id}/>
+    <Remedies key={shown.id} song={shown} invitation={standing.invitation}/>
   }
 }
 
@@ -107,12 +106,4 @@ view Caption(song: Song, attempt: Attempt) {
       </ul>
     }
   </div>
-}
-
-view Remedies(song: Song, group: InvitationId) {
-  lessons = planner.lessons.filter(it => it.song.id == song.id and it.groups.has(group))
-
-  if not lessons.is_empty() {
-    <div class="remedies"><Learners lessons={lessons} shown={2}/></div>
-  }
 }

@@ -1,0 +1,75 @@
+// Suggesting whom to place, from among the students who are free at an invitation's time.
+import ./invitations { Invitation }
+import ./lineups
+import ./music { Song }
+import ./school { School }
+import ./students { Placement }
+
+// The placements that could be added. Students who are in fewer groups come first.
+fn available(school: School, invitation: Invitation) -> List<Placement> {
+  claim every placement in result { is_free(school, invitation, placement) }
+
+  least_busy =
+    school.students.sorted_by(student => school.invitations.count(it => it.has(student.id)))
+  all = least_busy.flat_map(student => student.roles.map(role => Placement {
+    student: student.id,
+    role,
+  }))
+
+  all.filter(it => can_add(school, invitation, it))
+}
+
+fn can_add(school: School, invitation: Invitation, placement: Placement) -> Bool {
+  claim result
+    == (is_free(school, invitation, placement) and not invitation.placements.has(placement))
+
+  school.clashes(invitation, placement.student).is_empty()
+    and not invitation.placements.has(placement)
+}
+
+pub spec fn is_free(school: School, invitation: Invitation, placement: Placement) -> Bool {
+  every other in school.invitations {
+    other.id == invitation.id
+      or not other.has(placement.student)
+      or not other.booking.overlaps(invitation.booking)
+  }
+}
+
+// Each placement that would make the song playable by itself.
+pub fn reinforcements(school: School, invitation: Invitation, song: Song) -> List<Placement> {
+  claim every placement in result { is_free(school, invitation, placement) }
+
+  if can_play(school, invitation.placements, song) { return [] }
+  available(school, invitation)
+    .filter(it => can_play(school, copy invitation.placements + [it], song))
+}
+
+// Placements that meet as many requests as can be met, and fill the time as far as it can be
+// filled. None of them could be left out, though some other choice may need fewer.
+pub fn suggest(school: School, invitation: Invitation) -> List<Placement> {
+  claim every placement in result { is_free(school, invitation, placement) }
+
+  pool = available(school, invitation)
+  var placed = invitation.placements + pool
+  best = coverage(school, invitation, placed)
+
+  // Everyone who is free is placed, and then whoever isn't needed is let go, the busiest first.
+  for placement in reverse pool {
+    without = placed.filter(it => it != placement)
+    if coverage(school, invitation, without) == best { placed = without }
+  }
+
+  pool.filter(placement => placed.has(placement))
+}
+
+fn can_play(school: School, placements: [Placement], song: Song) -> Bool {
+  lineups.find(school.members(placements), song) is not none
+}
+
+// How many requests these placements meet, and how many of the seconds that the host wants.
+fn coverage(school: School, invitation: Invitation, placements: [Placement]) -> (Int, Int) {
+  group = school.members(placements)
+  playable = school.songs.filter(song => lineups.find(group, song) is not none)
+  requests = playable.count(song => invitation.booking.requests.has(song.id))
+  (requests, min(playable.sum(song => Int(song.seconds)), 60 * invitation.booking.minutes))
+}

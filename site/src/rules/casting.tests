@@ -1,0 +1,42 @@
+import ./fixtures { invite, school_of, small_world, song, student }
+import ./standings { Standing }
+
+fn guitarists() -> School {
+  students = [2, 3, 4].map(id => student(id, [:guitar], knows: [(1, :guitar, :g)]))
+  school_of([song(1, [:guitar])], students)
+}
+
+test "a student who is busy then is passed over, and so is one who already has a group" {
+  var made = guitarists()
+  invite(edit made, [2], start: 605)
+  invite(edit made, [3], start: 900)
+  invite(edit made, [], start: 600)
+  expect suggest(made, made.invitations[2]).map(it => Int(it.student)) == [4]
+  expect reinforcements(made, made.invitations[2], made.songs[0]).map(it => Int(it.student))
+    == [4, 3]
+}
+
+test "a group that needs nobody is given nobody" {
+  var made = guitarists()
+  invite(edit made, [2], requests: [1])
+  expect suggest(made, made.invitations[0]).is_empty()
+  expect reinforcements(made, made.invitations[0], made.songs[0]).is_empty()
+}
+
+fn shortfall(made: School, added: [Placement]) -> (Int, Int) {
+  invitation = made.invitations[0]
+  standing = Standing(made, Invitation { ..invitation, placements: invitation.placements + added })
+  (standing.unmet.size, standing.seconds_short)
+}
+
+test "a suggestion does as well as the whole school would, and has nobody to spare" (seed: u32) {
+  (songs, students) = small_world(seed)
+  var made = school_of(songs, students)
+  invite(edit made, [4], requests: [2], minutes: 3)
+  everyone = students[1..].flat_map(it => it.roles.map(role => Placement { student: it.id, role }))
+  suggested = suggest(made, made.invitations[0])
+  expect shortfall(made, suggested) == shortfall(made, everyone)
+  for spared in suggested {
+    expect shortfall(made, suggested.filter(it => it != spared)) != shortfall(made, suggested)
+  }
+}
