@@ -3,6 +3,7 @@ import locale
 import ./rules/gaps { Gap }
 import ./rules/invitations { Booking, minutes_a_day }
 import ./rules/music { MusicKey, Role }
+import ./rules/standings { Clash }
 import ./rules/students { Member, Skill, Student }
 
 pub fn length(seconds: Int) -> Text { "{seconds / 60}:{(seconds % 60).zero_pad(2)}" }
@@ -43,6 +44,10 @@ pub fn short_name(student: Student, school: [Student]) -> Text {
   first = student.name.cut(' ').0
   is_shared = school.any(other => other.id != student.id and other.name.cut(' ').0 == first)
   if is_shared { student.name } else { first }
+}
+
+pub fn clash(found: Clash) -> Text {
+  "{found.student.name} is also with {found.other.group_name} on {when(found.other.booking)}."
 }
 
 // Says why a part is empty when the song is tried in this key.

@@ -28,7 +28,7 @@ pub view Chairs(standing: Standing) {
         for clash in standing.clashes key (clash.student.id, clash.other.id) {
           <li>
             <Icon name={icons.calendar_x}/>
-            "{clash.student.name} is also with {clash.other.group_name} on {words.when(clash.other.booking)}."
+            {words.clash(clash)}
           </li>
         }
       </ul>

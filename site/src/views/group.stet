@@ -8,6 +8,7 @@ import ./chairs { Chairs }
 import ./invitation_card { color_of }
 import ./invitation_form { InvitationForm }
 import ./repertoire { Repertoire }
+import ./set_sheet { SetSheet }
 import ./stage { Stage }
 
 // Until a song is chosen, the stage shows the one that opens the set, or else a request.
@@ -19,6 +20,7 @@ fn song_on_stage(standing: Standing, chosen: SongId?) -> Song? {
 pub view Group(standing: Standing) {
   var chosen: SongId? = none
   var is_editing = false
+  var shows_sheet = false
   live song = song_on_stage(standing, @chosen)
   live booking = standing.invitation.booking
 
@@ -36,6 +38,9 @@ pub view Group(standing: Standing) {
             <p>"{@booking.host} · {words.when(@booking)}"</p>
           </hgroup>
           <div class="row tools">
+            <button class="ghost" on.click={@shows_sheet = true}>
+              <Icon name={icons.scroll_text}/>"Set sheet"
+            </button>
             <button class="ghost" on.click={@is_editing = true}>
               <Icon name={icons.pencil}/>"Edit invitation"
             </button>
@@ -46,6 +51,9 @@ pub view Group(standing: Standing) {
       <Chairs standing={standing}/>
     </div>
     <Repertoire standing={standing} chosen={@song?.id} on.choose={choose(value)}/>
+    if @shows_sheet {
+      <SetSheet standing={standing} on.close={@shows_sheet = false}/>
+    }
     if @is_editing {
       <InvitationForm
         key={standing.invitation.id}

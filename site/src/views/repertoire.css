@@ -34,3 +34,8 @@
 .pips { display: flex; gap: 3px }
 .pips span { width: 8px; height: 8px; border: 1.5px solid var(--group); border-radius: 50%; background: var(--group) }
 .pips .hollow { background: none }
+
+/* The running order's rows are as plain as the others, apart from their handles. */
+.playable :global(.running-order) { gap: 0 }
+.playable :global(.running-order > li) { gap: 0; padding: 0; border: 0 }
+.playable .song { flex: 1; width: auto; min-width: 0 }

@@ -1,5 +1,6 @@
 // A group's songs: those that it can play, and those that it can't yet, with what they're missing.
 import icons { Icon }
+import extra/sortable { Sortable }
 import ../planner
 import ../rules/gaps { Attempt }
 import ../rules/music { MusicKey, Song, SongId }
@@ -24,32 +25,7 @@ pub view Repertoire(standing: Standing, chosen: SongId?, on.choose: SongId) {
         />
       </section>
     }
-    <section class="panel playable">
-      <header>
-        <h2>"Playable"</h2>
-        <p class="total">{summary(standing)}</p>
-      </header>
-      if standing.set.numbers.is_empty() {
-        <p class="nothing">
-          "Nothing yet. A song is playable once all of its parts are covered in one key."
-        </p>
-      }
-      <ul>
-        for number in standing.set.numbers key number.song.id {
-          <li>
-            <SongButton
-              song={number.song}
-              is_requested={@requests.has(number.song.id)}
-              chosen={chosen}
-              on.choose={on.choose(value)}
-            >
-              view detail() { {number.song.style.label} }
-              <KeyBadge music_key={number.lineup.key}/>
-            </SongButton>
-          </li>
-        }
-      </ul>
-    </section>
+    <Playable standing={standing} chosen={chosen} on.choose={on.choose(value)}/>
     if not @others.is_empty() {
       <section class="panel others">
         <header><h2>"Not yet"</h2><p>"Nearest first"</p></header>
@@ -62,6 +38,49 @@ pub view Repertoire(standing: Standing, chosen: SongId?, on.choose: SongId) {
       </section>
     }
   </div>
+}
+
+view Playable(standing: Standing, chosen: SongId?, on.choose: SongId) {
+  fn reorder(move: sortable.Move<SongId>) {
+    var order = standing.set.numbers.map(it => it.song.id)
+    move.apply(edit order, id => id)
+    id = standing.invitation.id
+    planner.change(school => school.reorder(id, order))
+  }
+
+  <section class="panel playable">
+    <header>
+      <h2>"Playable"</h2>
+      <p class="total">{summary(standing)}</p>
+    </header>
+    if standing.set.numbers.is_empty() {
+      <p class="nothing">
+        "Nothing yet. A song is playable once all of its parts are covered in one key."
+      </p>
+    } else {
+      <Sortable
+        class="running-order"
+        items={standing.set.numbers}
+        id={it => it.song.id}
+        name={it => it.song.title}
+        label="Running order"
+        by_handle_only={true}
+        on.move={reorder(value)}
+      >
+        view row(number) {
+          <SongButton
+            song={number.song}
+            is_requested={standing.invitation.booking.requests.has(number.song.id)}
+            chosen={chosen}
+            on.choose={on.choose(value)}
+          >
+            view detail() { {number.song.style.label} }
+            <KeyBadge music_key={number.lineup.key}/>
+          </SongButton>
+        }
+      </Sortable>
+    }
+  </section>
 }
 
 fn summary(standing: Standing) -> Text {

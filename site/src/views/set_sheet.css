@@ -1,0 +1,15 @@
+.set-sheet { --background: var(--popover); width: min(62rem, 100vw - 1.5rem); max-width: none }
+header { display: flex; flex-wrap: wrap; align-items: start; justify-content: space-between; gap: 0.75rem; margin-bottom: 0.75rem }
+h2 { font-size: 1.6rem }
+.sheet-note { margin: 0.75rem 0 0 }
+
+.players { display: block; color: var(--muted-foreground); font-weight: 400 }
+
+@media (width >= 48rem) {
+  .set-sheet :global(.sheet-song) { width: 62%; padding-block: 0.4rem }
+}
+
+@media print {
+  .set-sheet { width: 100% }
+  .sheet-buttons { display: none }
+}

@@ -1,0 +1,95 @@
+// A group's set on one sheet, to print and hand out.
+import fields
+import icons { Icon }
+import extra/data_table { Column }
+import widgets/dialog
+import ../planner
+import ../rules/music { Part }
+import ../rules/sets { Number }
+import ../rules/standings { Standing }
+import ../words
+
+data SheetRow {
+  id: Int,
+  song: Text,
+  music_key: Text,
+  length: Text,
+  so_far: Text,
+  singer: Text,
+  players: Text,
+}
+
+SheetRow is fields.Fields
+
+fn rows(standing: Standing) -> List<SheetRow> {
+  var so_far = 0
+  standing.set.numbers.map(number => {
+    so_far += number.song.seconds
+    instruments = number.song.parts.filter(part => part != :voice)
+    SheetRow {
+      id: Int(number.song.id),
+      song: number.song.title,
+      music_key: "{number.lineup.key.label} ({number.lineup.key.solfege})",
+      length: words.length(number.song.seconds),
+      so_far: words.length(so_far),
+      singer: if number.song.parts.has(:voice) { names_on(number, :voice) } else { "Instrumental" },
+      players: instruments.map(part => "{part.label}: {names_on(number, part)}").join(" · "),
+    }
+  })
+}
+
+fn names_on(number: Number, part: Part) -> Text {
+  students = planner.school.students
+  seated = students.filter(
+    student => number.lineup.seats.any(seat => seat.part == part and seat.student == student.id)
+  )
+  words.list(seated.map(student => words.short_name(student, students)))
+}
+
+// The rows stay in the running order, so no column sorts.
+fn columns() -> List<Column> {
+  [
+    data_table.column("song", "Song", sortable: false, cell_class: "wrap sheet-song"),
+    data_table.column("music_key", "Key", sortable: false),
+    data_table.column("singer", "Singer", sortable: false),
+    data_table.column("length", "Length", sortable: false, numeric: true),
+    data_table.column("so_far", "So far", sortable: false, numeric: true),
+  ]
+}
+
+pub view SetSheet(standing: Standing, on.close) {
+  live booking = standing.invitation.booking
+  live table = data_table.table(rows(standing), row => "{row.id}", columns(), is_paged: false)
+
+  <dialog.Dialog class="set-sheet" aria-label="Set sheet" on.close={on.close()}>
+    <header>
+      <hgroup>
+        <h2>{standing.invitation.group_name}</h2>
+        <p>"{@booking.host} · {words.when(@booking)} · {@booking.minutes} min"</p>
+      </hgroup>
+      <div class="row sheet-buttons">
+        <button on.click={on.close()}>"Close"</button>
+        <button class="primary" on.click={Window.print()}>
+          <Icon name={icons.printer}/>"Print"
+        </button>
+      </div>
+    </header>
+    <data_table.Table table={@table} label="The set" empty="This group can’t play anything yet.">
+      view cell(row, field) {
+        if field == "song" {
+          <div><b>{row.song}</b><small class="players">{row.players}</small></div>
+        } else {
+          "{@table.cell_text(row, field)}"
+        }
+      }
+    </data_table.Table>
+    if not standing.unmet.is_empty() {
+      <p class="sheet-note">
+        "Requested, but not playable: {standing.unmet.map(song => "{song.title}").join(" · ")}"
+      </p>
+    }
+    for clash in standing.clashes key (clash.student.id, clash.other.id) {
+      <p class="sheet-note danger">{words.clash(clash)}</p>
+    }
+  </dialog.Dialog>
+}
