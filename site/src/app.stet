@@ -7,6 +7,7 @@ import widgets/tooltips
 import ./planner
 import ./views/practice { Practice }
 import ./views/roster { Roster }
+import ./views/school_menu { SchoolMenu }
 import ./views/songbook { Songbook }
 import ./views/weekend { Weekend }
 
@@ -65,6 +66,7 @@ view Page(screen: Screen = :weekend, group: Int? = none) at "/" {
         >
           <Icon name={icons.redo_2}/>
         </button>
+        <SchoolMenu/>
       </div>
     </header>
     match screen {

@@ -18,6 +18,7 @@ var history = History<School>.new(max_steps: 100)
 pub live school = @saved.value
 pub live standings = @school.weekend().map(invitation => Standing(@school, invitation))
 pub live lessons = ranked(@school)
+pub live is_unreadable = @saved.is_unreadable
 pub live can_undo = @history.can_undo()
 pub live can_redo = @history.can_redo()
 

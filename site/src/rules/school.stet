@@ -9,11 +9,12 @@ import ./seating { StudentId }
 import ./sets { SetList }
 import ./students { Member, Placement, Skill, Student }
 
+// No field has a default, so that a file of some other JSON isn't read as an empty school.
 pub type School {
-  pub readonly students: List<Student> = [],
-  pub readonly songs: List<Song> = [],
-  pub readonly invitations: List<Invitation> = [],
-  next_id: Int = 1,
+  pub readonly students: List<Student>,
+  pub readonly songs: List<Song>,
+  pub readonly invitations: List<Invitation>,
+  next_id: Int,
 }
   // No two records share an id, which is what lets a set count each song once. A request is for a
   // song in the book, and a placement is of a student who plays that instrument.
@@ -43,7 +44,9 @@ pub type School {
 
 pub School is Json
 
-pub fn School.new() -> School { School {} }
+pub fn School.new() -> School {
+  School { students: [], songs: [], invitations: [], next_id: 1 }
+}
 
 pub fn School.student(self, id: StudentId) -> read Student? {
   @students.first_where(it => it.id == id)

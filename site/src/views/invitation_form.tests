@@ -68,6 +68,5 @@ test "a removed invitation comes back with its group" {
 }
 
 test "an empty weekend says what to do" {
-  expect open_with(School())
-    .is_visible("There are no invitations yet. Add one, and then form a group for it.")
+  expect open_with(School()).is_visible("There are no invitations yet")
 }

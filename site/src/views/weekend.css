@@ -11,3 +11,6 @@
 }
 
 .invitations li { margin: 0 }
+
+.first-steps { padding: 1.5rem 1.75rem }
+.first-steps ol { display: grid; gap: 0.4rem; margin: 0.75rem 0 0 }

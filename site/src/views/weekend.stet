@@ -13,6 +13,11 @@ pub view Weekend(open_id: Int?) {
     else planner.standings.first()
 
   <main class="screen">
+    if planner.is_unreadable {
+      <p class="alert danger" role="alert">
+        "The school that this browser had saved can’t be read, so this is the sample one."
+      </p>
+    }
     <header class="screen-title">
       <hgroup>
         <h1>"This weekend"</h1>
@@ -38,11 +43,22 @@ pub view Weekend(open_id: Int?) {
     if @open is some(standing) {
       <Group key={standing.invitation.id} standing={standing}/>
     }
-    if @open is none {
-      <p class="empty">"There are no invitations yet. Add one, and then form a group for it."</p>
-    }
+    if @open is none { <FirstSteps/> }
     if @is_adding {
       <InvitationForm key="new" invitation={none} on.close={@is_adding = false}/>
     }
   </main>
+}
+
+view FirstSteps() {
+  <section class="panel first-steps">
+    <h2>"There are no invitations yet"</h2>
+    <ol>
+      <li><a href="/?screen=songs">"Fill the songbook"</a>" with each song’s parts and keys."</li>
+      <li>
+        <a href="/?screen=students">"List your students"</a>", and tick the parts that they know."
+      </li>
+      <li>"Add an invitation, and place students in its group."</li>
+    </ol>
+  </section>
 }

@@ -1,0 +1,62 @@
+import json
+import test_tabs { BrowserTab, css, open_blank_tab, open_tab }
+import ../escuelita { open, playable }
+
+with test_tabs
+
+fn open_text(tab: BrowserTab, text: Str) {
+  tab.add_file("school.json", "application/json", text.bytes)
+  tab.click("Your school")
+  tab.type(css("input[type=file]"), "school.json")
+}
+
+test "the saved file has the whole school" {
+  tab = open()
+  tab.click("Your school")
+  tab.click("Save to a file")
+  expect tab.downloads().map(it => it.text()) == [json.encode(escuelita.build())]
+}
+
+test "opening a file replaces the school, until it's undone" {
+  tab = open_tab("/")
+  open_text(tab, json.encode(escuelita.build()))
+  expect tab.is_visible("Opened a school of 4 students.") and playable(tab) == ["Cuatro", "Dos"]
+  tab.click("Undo")
+  expect tab.count(css(".invitation")) == 4
+}
+
+test "a file that isn't a school, or that breaks its rules, changes nothing" {
+  saved = json.encode(escuelita.build())
+  tab = open()
+  open_text(
+    tab,
+    each(
+      "",
+      "\{}",
+      saved.replace(`"id":2,`, `"id":1,`),
+      saved.replace(`"requests":[3]`, `"requests":[77]`),
+    ),
+  )
+  expect tab.is_visible("That file isn’t a school that this page saved. Nothing was changed.")
+  expect playable(tab) == ["Cuatro", "Dos"]
+}
+
+test "an empty school stays empty after a reload, and the sample can be brought back" {
+  tab = open()
+  tab.click("Your school")
+  tab.click("Start an empty school")
+  tab.reload()
+  expect tab.is_visible("There are no invitations yet")
+  tab.click("Your school")
+  tab.click("Open the sample school")
+  expect tab.count(css(".invitation")) == 4
+}
+
+test "the page says so when what it saved can't be read" {
+  tab = open_blank_tab()
+  tab.store(:local, "mariachi-school", "damaged")
+  tab.visit("/")
+  expect tab.is_visible(
+    "The school that this browser had saved can’t be read, so this is the sample one."
+  )
+}
