@@ -51,10 +51,3 @@ h2 { font-family: var(--font-heading) }
 .record { font-weight: 600; text-align: start }
 
 .group-tags { display: flex; flex-wrap: wrap; align-items: center; gap: 0.3rem }
-
-.checklist { display: block; min-width: 0; margin: 0; padding: 0; border: 0 }
-.checklist legend { margin-bottom: 0.4rem; padding: 0 }
-.checklist-row { display: flex; align-items: baseline; justify-content: space-between; gap: 1rem; padding: 0.35rem 0; border-top: 1px solid var(--border) }
-.checklist-items { display: flex; flex-wrap: wrap; justify-content: end; gap: 0.35rem 1.1rem }
-.skill-pills { display: inline-flex; flex-wrap: wrap; align-items: center; justify-content: end; gap: 0.3rem }
-.skill-pills small { color: var(--muted-foreground) }

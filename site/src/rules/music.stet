@@ -38,6 +38,10 @@ pub table Part | label: Str  | role: Role {
   guitarron    | "Guitarrón" | :guitarron
 }
 
+pub fn parts_for(roles: [Role], parts: [Part]) -> List<Part> {
+  parts.filter(part => roles.has(part.role))
+}
+
 pub table Style | label: Str {
   ranchera      | "Ranchera"
   son           | "Son"

@@ -180,9 +180,9 @@ pub fn School.remove_invitation(edit self, id: InvitationId) {
   @invitations.retain(it => it.id != id)
 }
 
-pub fn School.teach(edit self, id: StudentId, skill: Skill) {
+pub fn School.teach(edit self, id: StudentId, skill: Skill, is_known: Bool = true) {
   edit student = @students.first_where(it => it.id == id) else return
-  student.skills.push_unique(skill)
+  include(edit student.skills, skill, is_known)
 }
 
 pub fn School.place(edit self, id: InvitationId, placement: Placement, is_placed: Bool = true) {

@@ -29,11 +29,6 @@ pub fn Student.can_perform(self, song: SongId, part: Part, key: MusicKey) -> Boo
   @can_reach(part, key) and @skills.has(Skill(song, part, key))
 }
 
-// The song's parts that are for one of the student's roles.
-pub fn Student.parts_in(self, song: Song) -> List<Part> {
-  song.parts.filter(part => @roles.has(part.role))
-}
-
 // The song's keys that the student has learned this part in. For a vocal, that's all or none.
 pub fn Student.keys_learned(self, song: Song, part: Part) -> List<MusicKey> {
   song.keys.filter(key => @skills.has(Skill(song.id, part, key)))

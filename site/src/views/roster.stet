@@ -4,6 +4,7 @@ import fields
 import icons { Icon }
 import extra/data_table { Column, DataTable }
 import ../planner
+import ../rules/music { Song }
 import ../rules/school { School }
 import ../rules/seating { StudentId }
 import ../rules/students { Student }
@@ -28,14 +29,18 @@ fn StudentRow.of(school: School, student: Student) -> StudentRow {
     name: student.name,
     roles: student.roles.map(role => "{role.label}").join(", "),
     voice_keys: voice_keys.map(key => "{key.label}").join(", "),
-    parts_known: school.songs.sum(
-      song => student.parts_in(song).count(part => not student.keys_learned(song, part).is_empty())
-    ),
+    parts_known: school.songs.sum(song => parts_known(student, song)),
     groups: school.weekend()
       .filter(it => it.has(student.id))
       .map(it => "{it.group_name}")
       .join(", "),
   }
+}
+
+// A part counts once, however many keys it's known in.
+fn parts_known(student: Student, song: Song) -> Int {
+  parts = music.parts_for(student.roles, song.parts)
+  parts.count(part => not student.keys_learned(song, part).is_empty())
 }
 
 fn columns() -> List<Column> {

@@ -4,7 +4,10 @@ import ../planner
 import ../rules/lists { include }
 import ../rules/music { MusicKey, Part, Seconds, Song, SongId, Style }
 import ../rules/school { unsaved_id }
+import ../rules/seating { StudentId }
+import ../rules/students { Skill, Student }
 import ../words
+import ./checklist { Checklist, ChecklistRow }
 import ./editor { Editor, Pill, Pills, Problem }
 
 // A new song assumes that the trumpets overlap, since that never promises too much.
@@ -15,6 +18,8 @@ data Draft {
   keys: List<MusicKey> = [],
   parts: List<Part> = [:voice, :violin_1, :trumpet_1, :vihuela, :guitarron],
   trumpets_overlap_voice: Bool = true,
+  // What has been ticked or unticked for the students, since the form opened.
+  ticks: Map<(StudentId, Skill), Bool> = Map(),
 }
 
 fn Draft.of(song: Song?) -> Draft {
@@ -57,17 +62,34 @@ fn Draft.song(self, id: SongId) -> Song {
   }
 }
 
+fn Draft.skills_of(self, student: Student) -> List<Skill> {
+  var skills = student.skills
+  for (who, skill), is_known in @ticks {
+    if who == student.id { include(edit skills, skill, is_known) }
+  }
+
+  skills
+}
+
 pub view SongForm(song: Song?, on.close) {
   var draft = Draft.of(song)
   var problem: Text? = none
+  live id = song?.id else SongId(unsaved_id)
 
   fn save() {
-    edited = @draft.song(song?.id else SongId(unsaved_id)) catch refusal {
+    edited = @draft.song(@id) catch refusal {
       @problem = refusal.message
       return
     }
 
-    planner.change(school => school.save_song(edited))
+    ticks = copy @draft.ticks
+    planner.change(school => {
+      saved = school.save_song(edited)
+      for (student, skill), is_known in ticks {
+        school.teach(student, Skill { ..skill, song: saved }, is_known: is_known)
+      }
+    })
+
     on.close()
   }
 
@@ -121,7 +143,29 @@ pub view SongForm(song: Song?, on.close) {
         "The trumpets overlap the vocal, so a trumpeter can’t sing it"
       </label>
     }
+    <WhoKnows song={@id} draft={edit @draft}/>
   </Editor>
+}
+
+view WhoKnows(song: SongId, edit draft: Draft) {
+  live parts = @draft.parts.sorted_by(part => Int(part))
+  live students = words.by_name(planner.school.students)
+    .filter(student => @parts.any(part => student.roles.has(part.role)))
+
+  if not @draft.keys.is_empty() and not @students.is_empty() {
+    <Checklist legend="Who knows it, and in which keys">
+      for student in @students {
+        <ChecklistRow
+          label={student.name}
+          song={song}
+          parts={music.parts_for(student.roles, @parts)}
+          keys={@draft.keys}
+          known={@draft.skills_of(student)}
+          on.toggle={@draft.ticks[(student.id, value.0)] = value.1}
+        />
+      }
+    </Checklist>
+  }
 }
 
 fn key_hint(keys: [MusicKey]) -> Text {

@@ -70,3 +70,35 @@ test "Cancel changes nothing" {
   tab.click("Edit Uno")
   expect tab.value("Title") == "Uno"
 }
+
+test "who knows a new song is ticked in its own form, and one Undo takes it all back" {
+  tab = open(address: songbook)
+  tab.click(role(:button, "New song"))
+  tab.type("Title", "Seis")
+  for choice in [
+    "Violin 1",
+    "Trumpet 1",
+    "Guitarrón",
+    "A",
+    "Sofía: the vocal",
+    "Paola: Vihuela in A",
+  ] {
+    tab.click(role(:checkbox, choice))
+  }
+
+  tab.click("Save")
+  expect tab.texts(css("tbody tr"))[3] == "Seis Ranchera 3:00 A 2 parts short A La"
+  tab.click("Undo the last change")
+  expect tab.count(css("tbody tr")) == 5 and tab.is_disabled("Undo the last change")
+}
+
+test "a part can be unticked in the song's form" {
+  tab = open(address: songbook)
+  tab.click("Edit Dos")
+  expect tab.is_checked("Diego: the vocal") and not tab.is_checked("Sofía: the vocal")
+  tab.click("Diego: Trumpet 1 in G")
+  expect not tab.is_checked("Diego: Trumpet 1 in G")
+  tab.click("Save")
+  tab.click("Weekend")
+  expect playable(tab) == ["Cuatro"]
+}

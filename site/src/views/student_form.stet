@@ -2,11 +2,11 @@
 import unicode
 import ../planner
 import ../rules/lists { include, merged }
-import ../rules/music { MusicKey, Part, Role, Song }
+import ../rules/music { MusicKey, Role }
 import ../rules/school { unsaved_id }
 import ../rules/seating { StudentId }
 import ../rules/students { Skill, Student }
-import ../words
+import ./checklist { Checklist, ChecklistRow }
 import ./editor { Editor, Pill, Pills, Problem }
 
 data Draft {
@@ -106,55 +106,18 @@ pub view StudentForm(student: Student?, on.close) {
       </Pills>
     }
     if not @songs.is_empty() {
-      <fieldset class="checklist">
-        <legend>"Parts that they know, and in which keys"</legend>
+      <Checklist legend="Parts that they know, and in which keys">
         for song in @songs {
-          <div class="checklist-row">
-            <span>{song.title}</span>
-            <div class="checklist-items">
-              for part in song.parts if @draft.roles.has(part.role) {
-                <SkillPills
-                  label={if part == :voice { "" } else { part.label }}
-                  owner={song.title}
-                  song={song}
-                  part={part}
-                  known={@draft.skills}
-                  on.toggle={include(edit @draft.skills, value.0, value.1)}
-                />
-              }
-            </div>
-          </div>
+          <ChecklistRow
+            label={song.title}
+            song={song.id}
+            parts={music.parts_for(@draft.roles, song.parts)}
+            keys={song.keys}
+            known={@draft.skills}
+            on.toggle={include(edit @draft.skills, value.0, value.1)}
+          />
         }
-      </fieldset>
+      </Checklist>
     }
   </Editor>
-}
-
-// A pill for each key that a part can be learned in, or just one for a vocal. `owner` tells a
-// screen reader which row it's in.
-pub view SkillPills(
-  label: Str,
-  owner: Str,
-  song: Song,
-  part: Part,
-  known: [Skill],
-  on.toggle: (Skill, Bool),
-) {
-  skills = if part == :voice {
-    [Skill(song.id, part, song.keys[0])]
-  } else {
-    song.keys.map(key => Skill(song.id, part, key))
-  }
-
-  <span class="skill-pills">
-    if not label.is_empty() { <small>{label}</small> }
-    for skill in skills key skill {
-      <Pill
-        label={skill.key?.label else "Vocal"}
-        aria-label="{owner}: {words.skill(skill)}"
-        is_on={known.has(skill)}
-        on.toggle={on.toggle((skill, value))}
-      />
-    }
-  </span>
 }
