@@ -29,13 +29,13 @@ fn add_songs(edit made: School) {
   )
   made.save_song(song("Las Mañanitas", :vals, 185, [:g, :a], small_band))
   made.save_song(song("Cielito Lindo", :ranchera, 200, [:d, :a], small_band))
-  made.save_song(song("Las Golondrinas", :other, 190, [:g], strings))
+  made.save_song(song("Las Golondrinas", :cancion, 190, [:g], strings))
   made.save_song(song("El Rey", :ranchera, 155, [:g, :f], two_trumpets, overlaps: true))
   made.save_song(song("Volver, Volver", :ranchera, 180, [:g, :f], small_band, overlaps: true))
   made.save_song(song("Jarabe Tapatío", :son, 165, [:d], instrumental))
   made.save_song(song("Si Nos Dejan", :bolero, 160, [:c, :f], small_band))
   made.save_song(song("Sabor a Mí", :bolero, 195, [:f, :e_flat], strings))
-  made.save_song(song("México Lindo y Querido", :ranchera, 190, [:d, :a], two_trumpets))
+  made.save_song(song("México Lindo y Querido", :ranchera, 190, [:d, :a], Part.all))
   made.save_song(song("El Son de la Negra", :son, 185, [:g], Part.all, overlaps: true))
   made.save_song(song("Amor Eterno", :bolero, 310, [:d, :b_flat], strings))
   made.save_song(song("Guadalajara", :son, 215, [:d], Part.all, overlaps: true))
@@ -64,12 +64,12 @@ fn song(
 fn add_students(edit made: School) {
   enroll(edit made, "Ana Reyes", [(:violin_1, 14), (:violin_2, 7)])
   enroll(edit made, "Beto Salazar", [(:guitarron, 14)])
-  enroll(edit made, "Camila Soto", [(:violin_1, 10), (:violin_2, 4)])
+  enroll(edit made, "Camila Soto", [(:violin_1, 12), (:violin_2, 4)])
   enroll(edit made, "Diego Vargas", [(:trumpet_1, 13), (:voice, 8)], sings_in: [:c, :d, :g])
   enroll(edit made, "Emilio Castro", [(:guitar, 9), (:vihuela, 3)])
   enroll(edit made, "Iker Navarro", [(:violin_2, 7)])
   enroll(edit made, "Itzel Campos", [(:guitarron, 9)])
-  enroll(edit made, "Lupe Ortega", [(:violin_2, 12), (:voice, 6)], sings_in: [:d, :g])
+  enroll(edit made, "Lupe Ortega", [(:violin_2, 11), (:voice, 6)], sings_in: [:d, :g])
   enroll(edit made, "Mateo Luna", [(:vihuela, 13), (:guitar, 12)])
   enroll(edit made, "Paola Ríos", [(:vihuela, 8)])
   enroll(edit made, "Renata Mora", [(:trumpet_2, 10)])
@@ -77,9 +77,11 @@ fn add_students(edit made: School) {
   enroll(edit made, "Tomás Ibarra", [(:trumpet_1, 8), (:trumpet_2, 5)])
   enroll(edit made, "Valeria Fuentes", [(:voice, 12)], sings_in: [:d, :f, :a, :b_flat])
 
-  // The older students have also learned two songs in keys that suit Valeria.
-  for name in ["Ana", "Beto", "Diego", "Mateo"] { transpose(edit made, name, "Las Mañanitas", :a) }
-  for name in ["Ana", "Beto", "Diego"] { transpose(edit made, name, "Volver, Volver", :f) }
+  // Valeria's voice is higher, so those who play with her have been learning songs in her keys.
+  transpose(edit made, "De Colores", :d, ["Camila", "Paola", "Itzel"])
+  transpose(edit made, "Las Mañanitas", :a, ["Camila", "Tomás", "Itzel"])
+  transpose(edit made, "Si Nos Dejan", :f, ["Camila", "Tomás", "Paola", "Itzel"])
+  transpose(edit made, "Volver, Volver", :f, ["Camila", "Paola", "Itzel"])
 }
 
 // `progress` says how far through the book the student is on each part, in each song's first key.
@@ -101,10 +103,13 @@ fn enroll(edit made: School, name: Name, progress: [(Part, Size)], sings_in: Lis
   })
 }
 
-fn transpose(edit made: School, name: Str, title: Str, key: MusicKey) {
-  (student, id) = (copy student_called(made, name), song_called(made, title))
-  for skill in student.skills.filter(it => it.song == id) {
-    made.teach(student.id, Skill(id, skill.part, key))
+fn transpose(edit made: School, title: Str, key: MusicKey, names: [Str]) {
+  id = song_called(made, title)
+  for name in names {
+    student = copy student_called(made, name)
+    for skill in student.skills.filter(it => it.song == id) {
+      made.teach(student.id, Skill(id, skill.part, key))
+    }
   }
 }
 
@@ -112,8 +117,8 @@ fn add_invitations(edit made: School) {
   invite(
     edit made,
     "Los Jilgueros",
-    Booking { host: "Marisol’s quinceañera", day: :saturday, start: 16 * 60, minutes: 35 },
-    ["Las Mañanitas", "Si Nos Dejan", "El Son de la Negra", "Sabor a Mí"],
+    Booking { host: "Marisol’s quinceañera", day: :saturday, start: 16 * 60, minutes: 30 },
+    ["México Lindo y Querido", "Las Mañanitas", "El Son de la Negra", "Sabor a Mí"],
     ["Ana", "Lupe", "Diego", "Renata", "Mateo", "Sofía", "Beto"],
   )
   invite(
@@ -126,9 +131,9 @@ fn add_invitations(edit made: School) {
   invite(
     edit made,
     "Sol de la Mañana",
-    Booking { host: "Doña Elena’s birthday", day: :sunday, start: 8 * 60, minutes: 12 },
+    Booking { host: "Doña Elena’s birthday", day: :sunday, start: 8 * 60, minutes: 15 },
     ["Las Mañanitas", "De Colores"],
-    ["Camila", "Lupe", "Tomás", "Mateo", "Beto"],
+    ["Camila", "Lupe", "Tomás", "Mateo", "Beto", "Valeria"],
   )
   invite(
     edit made,

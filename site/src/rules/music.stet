@@ -49,6 +49,7 @@ pub table Style | label: Str {
   huapango      | "Huapango"
   vals          | "Vals"
   polka         | "Polka"
+  cancion       | "Canción"
   other         | "Other"
 }
 

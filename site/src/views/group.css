@@ -10,6 +10,6 @@
 }
 
 /* Where there's room, the stage stays in sight while the songs scroll past it. */
-@media (width >= 62rem) and (height >= 46rem) {
+@media (width >= 62rem) and (height >= 38rem) {
   .band { position: sticky; top: calc(var(--look-bars) + 0.75rem) }
 }

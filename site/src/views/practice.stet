@@ -37,7 +37,9 @@ pub view Practice() {
       </div>
     </header>
     if @rows.is_empty() {
-      <p class="empty">"No song is just one part away. Place more students, or add more songs."</p>
+      <p class="empty">
+        "Learning one part wouldn’t unlock any song yet. Place more students, or add more songs."
+      </p>
     }
     <ol class="unlocks" tabindex="-1">
       for row in @rows key (row[0].song.id, row[0].groups) { <Unlock lessons={row}/> }

@@ -58,5 +58,7 @@ test "a message's Undo goes once there's been another change" {
 
 test "with no lessons, the screen says so" {
   tab = open_with(School(), address: "/?screen=practice")
-  expect tab.is_visible("No song is just one part away. Place more students, or add more songs.")
+  expect tab.is_visible(
+    "Learning one part wouldn’t unlock any song yet. Place more students, or add more songs."
+  )
 }
