@@ -53,9 +53,8 @@ pub fn clash(found: Clash) -> Text {
 // Says why a part is empty when the song is tried in this key.
 pub fn why_empty(gap: Gap, key: MusicKey) -> Text {
   match gap.reason {
-    :nobody_placed if gap.part == :voice => "No singer is named."
-    :nobody_placed => "Nobody is placed on {gap.part.role.label.lower_ascii()}."
-    :not_learned => "Nobody in the group has learned it."
+    :nobody_placed => "Nobody is placed {chair(gap.part.role)}."
+    :not_learned => "Nobody placed {chair(gap.part.role)} has learned it."
     :other_keys(name, known) => "{name} knows it in {keys(known)}, but not in {key.label}."
     :out_of_range(name) => "{name} knows it, but can’t sing in {key.label}."
     :busy(name, :voice) => "{name} is singing, and the trumpets overlap the vocal."

@@ -17,10 +17,17 @@ pub data Gap { part: Part, reason: Reason }
 // The lineup has no seat for the parts that are in `gaps`.
 pub data Attempt { lineup: Lineup, gaps: List<Gap> }
 
-// Tries the song in each of its keys, and returns the try that leaves the fewest parts empty.
+// Tries the song in each of its keys, and returns the try that leaves the fewest parts empty. A tie
+// goes to a key that a singer can manage, since no lesson would mend the other.
 pub fn nearest(group: [Member], song: Song) -> Attempt {
   attempts = song.keys.map(key => attempt(group, song, key))
-  attempts.min_by(it => it.gaps.size) else panic("a song has at least one key")
+  attempts.min_by(it => (it.gaps.size, is_out_of_reach(group, song, it.lineup.key)))
+    else panic("a song has at least one key")
+}
+
+fn is_out_of_reach(group: [Member], song: Song, key: MusicKey) -> Bool {
+  song.parts.has(:voice)
+    and not group.any(it => it.role == :singer and it.student.voice_keys.has(key))
 }
 
 fn attempt(group: [Member], song: Song, key: MusicKey) -> Attempt {

@@ -26,6 +26,13 @@ test "a singer who knows the vocal may not reach the key" {
   expect reasons([singer], song(1, [:voice])) == [(:voice, :out_of_range("Student 1"))]
 }
 
+test "of two keys that are each a part short, the singer's is explained" {
+  singer = student(1, [:singer], knows: [(1, :voice, :g)], sings_in: [:a])
+  guitarist = student(2, [:guitar], knows: [(1, :guitar, :g)])
+  expect reasons([singer, guitarist], song(1, [:voice, :guitar], keys: [:g, :a]))
+    == [(:guitar, :other_keys("Student 2", [:g]))]
+}
+
 test "a trumpeter who is singing leaves the trumpet empty" {
   both =
     student(1, [:singer, :trumpet], knows: [(1, :voice, :g), (1, :trumpet_1, :g)], sings_in: [:g])

@@ -25,7 +25,7 @@
   grid-template: 1fr 1.5rem 1.9rem / minmax(0, 1fr);
   align-items: end;
   flex: 0 1 6.25rem;
-  min-width: 2.6rem;
+  min-width: 2.75rem;
   margin: 0;
   text-align: center;
 }
@@ -42,6 +42,7 @@
 .now { margin: 0 }
 .now strong { font: 700 1.15rem var(--font-heading) }
 .gaps { display: grid; gap: 0.1rem; margin: 0.35rem 0 0; padding: 0; font-size: 0.9rem; list-style: none }
+.gaps.many { grid-template-columns: repeat(auto-fill, minmax(min(21rem, 100%), 1fr)); column-gap: 1rem; font-size: 0.85rem }
 .gaps li { margin: 0 }
 @media (width < 40rem) {
   .performers { min-height: 9rem; padding-inline: 0.25rem }

@@ -16,6 +16,9 @@ data Performer { student: Student?, holding: Role, parts: List<Part> }
 // A mariachi stands with its violins on the left and its rhythm section on the right.
 const left_to_right: List<Role> = [:violin, :trumpet, :singer, :vihuela, :guitar, :guitarron]
 
+// With more than this many on stage, those who rest wait in the wings.
+const room_on_stage = 10
+
 // A song that's playable is shown as the set has it, and any other as near as the group gets.
 pub fn attempt_at(standing: Standing, song: Song) -> Attempt {
   number = standing.set.numbers.first_where(it => it.song.id == song.id)
@@ -36,6 +39,7 @@ fn performers(standing: Standing, attempt: Attempt?) -> List<Performer> {
     all.push(Performer { student: none, holding: gap.part.role, parts: [gap.part] })
   }
 
+  if attempt is not none and all.size > room_on_stage { all.retain(it => not it.parts.is_empty()) }
   all.sorted_by(
     it => (left_to_right.find(it.holding) else 0, Int(it.parts.first() else :guitarron))
   )
@@ -99,7 +103,7 @@ view Caption(song: Song, attempt: Attempt) {
       <KeyBadge music_key={attempt.lineup.key}/>
     </p>
     if not attempt.gaps.is_empty() {
-      <ul class="gaps">
+      <ul class="gaps" class.many={attempt.gaps.size > 3}>
         for gap in attempt.gaps key gap.part {
           <li><b>"{gap.part.label}:"</b>" {words.why_empty(gap, attempt.lineup.key)}"</li>
         }

@@ -1,4 +1,4 @@
-import test_tabs { css }
+import test_tabs { css, open_tab }
 import ../escuelita { choose_song, open, open_invitation, open_with }
 
 with test_tabs
@@ -39,8 +39,18 @@ test "the other reasons for a gap are told" {
   expect tab.texts(css(".gaps li")) == ["Vocal: Diego knows it, but can’t sing in A."]
   open_invitation(tab, "Plaza")
   choose_song(tab, "Dos")
-  expect tab.texts(css(".gaps li"))
-    == ["Vocal: Nobody in the group has learned it.", "Trumpet 1: Nobody is placed on trumpet."]
+  expect tab.texts(css(".gaps li")) == [
+    "Vocal: Nobody placed as a singer has learned it.",
+    "Trumpet 1: Nobody is placed on trumpet.",
+  ]
+}
+
+test "a crowded stage leaves off those who rest, and keeps every empty part" {
+  tab = open_tab("/")
+  open_invitation(tab, "Casa del Sol senior home")
+  expect tab.texts(css(".performer.resting")) == ["Iker Rests"]
+  choose_song(tab, "Guadalajara")
+  expect tab.count(css(".performer")) == 8 and tab.count(css(".performer.wanted")) == 8
 }
 
 test "students who share a first name are told apart" {
