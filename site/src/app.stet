@@ -27,6 +27,12 @@ const commands: List<Command<Shortcut>> = [
 
 // The screen is in the query string, so that any host of plain files can serve the page.
 view Page(screen: Screen = :weekend, group: Int? = none) at "/" {
+  <Frame screen={screen} group={group}/>
+}
+
+view AnyOtherAddress() at else { <Frame screen={:weekend} group={none}/> }
+
+view Frame(screen: Screen, group: Int?) {
   var listener = shortcuts.Listener()
 
   fn press(key: KeyEvent) {

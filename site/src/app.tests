@@ -1,4 +1,9 @@
+import random
 import test_tabs { css, open_tab }
+import ./escuelita { open, open_with }
+import ./rules/fixtures { invite, school_of, song, student }
+import ./rules/music { MusicKey, Part, Role }
+import ./rules/school { School }
 
 with test_tabs
 
@@ -6,4 +11,62 @@ test "a first visit shows the sample school's weekend" {
   tab = open_tab("/")
   expect tab.texts(css(".invitation .when"))
     == ["Saturday 4:00 pm", "Saturday 4:15 pm", "Sunday 8:00 am", "Sunday 1:00 pm"]
+  expect tab.texts(css(".best-lesson b")) == ["Lupe Ortega", "Amor Eterno"]
+}
+
+test "an address that names no screen leads back to the weekend" {
+  tab = open(address: each("/nowhere", "/?screen=nothing", "/?group=x"))
+  expect tab.is_visible("This weekend")
+}
+
+test "every screen fits a phone" {
+  tab = open_tab("/")
+  tab.resize(360, 740)
+  for screen in Screen.all {
+    tab.visit("/?screen={screen.name}")
+    expect not tab.overflows_horizontally(css("html"))
+  }
+}
+
+test "clicking and typing at random breaks nothing" {
+  set_time_limit(120s)
+  tab = open(address: "/?screen={each(Screen.weekend, Screen.students, Screen.songs).name}")
+  tab.run_random_steps(80)
+}
+
+// Sixty students who each know about half of eighty songs, in eight groups of twelve.
+fn large_school() -> School {
+  var rng = random.new(1)
+  keys: List<MusicKey> = [:g, :a, :d]
+  songs = List.filled_by(80, at => song(at + 1, Part.all, keys: keys, overlaps: at % 2 == 0))
+  students = List.filled_by(60, at => {
+    roles: List<Role> = [Role.all[at % 6], Role.all[(at + 1) % 6]]
+    knows = songs.flat_map(
+      it => music.parts_for(roles, it.parts)
+        .filter(_ => rng.below(2) == 0)
+        .map(part => (Int(it.id), part, keys[rng.below(5) / 2]))
+    )
+    student(at + 81, roles, knows: knows, sings_in: keys[..2])
+  })
+
+  var made = school_of(songs, students)
+  for at in 0..8 {
+    invite(
+      edit made,
+      List.filled_by(12, n => 81 + (at * 7 + n) % 60),
+      requests: [1, 2, 3],
+      start: 100 * at,
+      minutes: 200,
+    )
+  }
+
+  made
+}
+
+test "a large school can be planned" {
+  set_time_limit(120s)
+  tab = open_with(large_school())
+  before = tab.count(css(".playable .title"))
+  tab.click("Fill the gaps")
+  expect tab.count(css(".playable .title")) > before
 }
