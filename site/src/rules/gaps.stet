@@ -31,6 +31,8 @@ fn is_out_of_reach(group: [Member], song: Song, key: MusicKey) -> Bool {
 }
 
 fn attempt(group: [Member], song: Song, key: MusicKey) -> Attempt {
+  claim every seat in result.lineup.seats { lineups.can_take(group, song, key, seat) }
+
   offers = lineups.offers(group, song, key)
   var filled = List<Part>(), seats = List<Seat>()
 

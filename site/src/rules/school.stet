@@ -38,9 +38,10 @@ pub type School {
         }
       }
     }
-  claim every song in @songs { Int(song.id) < @next_id }
-  claim every student in @students { Int(student.id) < @next_id }
-  claim every invitation in @invitations { Int(invitation.id) < @next_id }
+  claim @next_id > unsaved_id
+  claim every song in @songs { unsaved_id < Int(song.id) < @next_id }
+  claim every student in @students { unsaved_id < Int(student.id) < @next_id }
+  claim every invitation in @invitations { unsaved_id < Int(invitation.id) < @next_id }
 
 pub School is Json
 

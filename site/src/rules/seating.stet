@@ -17,6 +17,14 @@ pub table can_combine(first: Part, second: Part, overlaps: Bool) -> Bool {
   _                        | _                        | _    => false
 }
 
+// Singing rules out nothing but an overlapping trumpet.
+claim every part: Part {
+  every overlaps: Bool {
+    can_combine(:voice, part, overlaps) == not (part.role == :trumpet and overlaps)
+      and can_combine(part, :voice, overlaps) == can_combine(:voice, part, overlaps)
+  }
+}
+
 pub fn Seat.fits_with(self, other: Seat, overlaps: Bool) -> Bool {
   @student != other.student or @part == other.part or can_combine(@part, other.part, overlaps)
 }

@@ -31,17 +31,41 @@ pub fn Standing.new(school: School, invitation: Invitation) -> Standing {
     playable.sum(song => song.seconds) >= 60 * invitation.booking.minutes
   }
 
+  // Nor is a group ready while one of its students is due somewhere else.
+  claim if result.is_ready() { has_no_clash(school, invitation) }
+
+  // The group is the one that the teacher placed, and its set is all that it can play.
+  claim result.members == school.members(invitation.placements)
+  claim is_permutation(result.set.numbers.map(it => it.song), playable)
+  claim sets.has_distinct_ids(result.set.numbers.map(it => it.song))
+  claim result.set.seconds == playable.sum(song => song.seconds)
+  claim every song in result.unmet { not is_playable(result.members, song) }
+
   members = school.members(invitation.placements)
   set = school.set_for(invitation)
   unmet =
     school.songs.filter(song => invitation.booking.requests.has(song.id) and not set.has(song.id))
   seconds_short = max(0, 60 * invitation.booking.minutes - set.seconds)
-  clashes = school.students
-    .filter(student => invitation.has(student.id))
-    .flat_map(student => school.clashes(invitation, student.id)
-      .map(other => Clash { student, other }))
-
+  clashes = find_clashes(school, invitation)
   Standing { invitation, members, set, unmet, seconds_short, clashes }
+}
+
+fn find_clashes(school: School, invitation: Invitation) -> List<Clash> {
+  claim if result.is_empty() { has_no_clash(school, invitation) }
+
+  var found = List<Clash>()
+  for student in school.students {
+    if not invitation.has(student.id) { continue }
+    found.append(school.clashes(invitation, student.id).map(other => Clash { student, other }))
+  }
+
+  found
+}
+
+spec fn has_no_clash(school: School, invitation: Invitation) -> Bool {
+  every student in school.students {
+    if invitation.has(student.id) { school.clashes(invitation, student.id).is_empty() }
+  }
 }
 
 pub fn Standing.is_ready(self) -> Bool {

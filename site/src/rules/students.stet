@@ -26,6 +26,12 @@ pub fn Student.can_reach(self, part: Part, key: MusicKey) -> Bool {
 }
 
 pub fn Student.can_perform(self, song: SongId, part: Part, key: MusicKey) -> Bool {
+  claim result == any skill in @skills {
+    skill.song == song
+      and skill.part == part
+      and if part == :voice { @voice_keys.has(key) } else { skill.key == key }
+  }
+
   @can_reach(part, key) and @skills.has(Skill(song, part, key))
 }
 
