@@ -34,7 +34,7 @@ test "a double booking is warned of before it's made, and on both cards afterwar
   expect tab.texts(css(".candidate small")) == ["Busy with Group 2"]
   place(tab, "Singer", "Sofía")
   expect tab.texts(css(".clashes li")) == ["Sofía is also with Group 2 on Saturday 10:03 am."]
-  expect tab.texts(css(".verdict")) == ["Someone is double-booked", "Someone is double-booked"]
+  expect tab.texts(css(".verdict")) == ["Double-booked", "Double-booked"]
 }
 
 test "a placement can be undone and redone, by button or by key" {

@@ -43,7 +43,7 @@ view Verdict(standing: Standing) {
   if standing.is_ready() {
     <span class="verdict success"><Icon name={icons.circle_check}/>"Ready to play"</span>
   } else if not standing.clashes.is_empty() {
-    <span class="verdict danger"><Icon name={icons.calendar_x}/>"Someone is double-booked"</span>
+    <span class="verdict danger"><Icon name={icons.calendar_x}/>"Double-booked"</span>
   } else if standing.members.is_empty() {
     <span class="verdict muted"><Icon name={icons.users}/>"No group yet"</span>
   } else if not standing.unmet.is_empty() {

@@ -5,9 +5,7 @@ h2 { font-size: 1.6rem }
 
 .players { display: block; color: var(--muted-foreground); font-weight: 400 }
 
-@media (width >= 48rem) {
-  .set-sheet :global(.sheet-song) { width: 62%; padding-block: 0.4rem }
-}
+.set-sheet :global(td) { padding-block: 0.4rem }
 
 @media print {
   .set-sheet { width: 100% }

@@ -50,10 +50,10 @@ fn names_on(number: Number, part: Part) -> Text {
 fn columns() -> List<Column> {
   [
     data_table.column("song", "Song", sortable: false, cell_class: "wrap sheet-song"),
-    data_table.column("music_key", "Key", sortable: false),
-    data_table.column("singer", "Singer", sortable: false),
-    data_table.column("length", "Length", sortable: false, numeric: true),
-    data_table.column("so_far", "So far", sortable: false, numeric: true),
+    data_table.column("music_key", "Key", sortable: false, width: 100),
+    data_table.column("singer", "Singer", sortable: false, width: 150, cell_class: "wrap"),
+    data_table.column("length", "Length", sortable: false, width: 80, numeric: true),
+    data_table.column("so_far", "So far", sortable: false, width: 80, numeric: true),
   ]
 }
 

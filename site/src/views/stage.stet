@@ -60,6 +60,8 @@ pub view Stage(standing: Standing, song: Song?) {
   if song is some(shown) and @attempt is some(attempt) {
     <Caption song={shown} attempt={attempt}/>
     <Remedies key={shown.id} song={shown} invitation={standing.invitation}/>
+  } else {
+    <p class="caption now">"Place students below, or pick a song to see whom it needs."</p>
   }
 }
 

@@ -1,5 +1,6 @@
 import test_tabs { css, open_tab }
 import ../escuelita { choose_song, open, open_invitation, open_with }
+import ../rules/fixtures
 
 with test_tabs
 
@@ -43,6 +44,15 @@ test "the other reasons for a gap are told" {
     "Vocal: Nobody placed as a singer has learned it.",
     "Trumpet 1: Nobody is placed on trumpet.",
   ]
+}
+
+test "a group with nobody in it says what to do" {
+  var made = escuelita.build()
+  fixtures.invite(edit made, [], start: 0)
+  tab = open_with(made)
+  expect tab.is_visible("Place students below, or pick a song to see whom it needs.")
+  choose_song(tab, "Tres")
+  expect tab.texts(css(".performer")) == ["Missing Vihuela", "Missing Guitar"]
 }
 
 test "a crowded stage leaves off those who rest, and keeps every empty part" {

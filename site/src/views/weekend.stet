@@ -21,7 +21,7 @@ pub view Weekend(open_id: Int?) {
     <header class="screen-title">
       <hgroup>
         <h1>"This weekend"</h1>
-        <p>"Choose an invitation, form its mariachi, and see what they can play."</p>
+        <p>"Form a mariachi for each invitation, then pick a song to see who plays what."</p>
       </hgroup>
       <div class="row">
         <BestLesson/>
