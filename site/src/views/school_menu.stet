@@ -1,17 +1,35 @@
-// Saving the school to a file, opening one, and starting over. Undo takes back any of them.
+// Saving the school to a file, opening one, and starting over.
 import browser
 import icons { Icon }
 import json
 import uploads { FileButton }
+import widgets/dialog
 import widgets/menus { Popover }
 import widgets/toasts
 import ../planner
 import ../rules/school { School }
 import ../sample
 
-fn replace_school(take next: School, message: Text) {
+fn has_own_work() -> Bool {
+  planner.school != sample.build() and planner.school != School()
+}
+
+// Undo doesn't outlast a reload, which is too little to protect a term's records.
+fn is_confirmed() -> Bool {
+  await dialog.confirm(
+    "Replace your school?",
+    detail: "Its students, songs and invitations will go. To keep them, save them to a file first.",
+    accept: "Replace",
+    is_destructive: true,
+  )
+}
+
+action replace_school(next: School, message: Text) {
+  skip if running
+
   menus.close_popover()
   if next == planner.school { return toasts.show("That’s the school that’s already open.") }
+  if has_own_work() and not await is_confirmed() { return }
   planner.change(school => school = copy next)
   planner.announce(message)
 }
@@ -35,8 +53,10 @@ action open_file(file: File) {
 }
 
 pub view SchoolMenu() {
-  <Popover class="ghost icon" aria-label="Your school" popup_label="Your school">
-    view label() { <Icon name={icons.folder_open}/> }
+  <Popover class="ghost" aria-label="Your school" popup_label="Your school">
+    view label() {
+      <Icon name={icons.folder_open}/><span class="wide-only">"Your school"</span>
+    }
     <div class="choices">
       <p>"Your school is kept in this browser, and nowhere else."</p>
       <button class="ghost" on.click={save_file()}>

@@ -41,10 +41,20 @@ test "a file that isn't a school, or that breaks its rules, changes nothing" {
   expect playable(tab) == ["Cuatro", "Dos"]
 }
 
+test "a teacher's own school isn't replaced without asking" {
+  tab = open()
+  tab.click("Your school")
+  tab.click("Open the sample school")
+  expect tab.is_visible("Replace your school?")
+  tab.click("Cancel")
+  expect playable(tab) == ["Cuatro", "Dos"]
+}
+
 test "an empty school stays empty after a reload, and the sample can be brought back" {
   tab = open()
   tab.click("Your school")
   tab.click("Start an empty school")
+  tab.click("Replace")
   tab.reload()
   expect tab.is_visible("There are no invitations yet")
   tab.click("Your school")
