@@ -5,7 +5,6 @@ import widgets/combobox { MultiSelect, Option }
 import widgets/toasts
 import ../planner
 import ../rules/casting
-import ../rules/invitations { Invitation }
 import ../rules/music { Role }
 import ../rules/standings { Standing }
 import ../rules/students { Placement, Student }
@@ -18,7 +17,7 @@ pub view Chairs(standing: Standing) {
       <button
         class="small"
         data-tip="Adds free students, to meet the requests and fill the time"
-        on.click={fill_gaps(standing.invitation)}
+        on.click={fill_gaps(standing)}
       >
         <Icon name={icons.wand_sparkles}/>"Fill the gaps"
       </button>
@@ -39,15 +38,15 @@ pub view Chairs(standing: Standing) {
   </section>
 }
 
-fn fill_gaps(take invitation: Invitation) {
-  added = casting.suggest(planner.school, invitation)
-  if added.is_empty() {
-    return toasts.show(
-      "Nobody who is free would meet another request, or is needed to fill the time."
-    )
+fn fill_gaps(standing: Standing) {
+  added = casting.suggest(planner.school, standing.invitation)
+  if not added.is_empty() {
+    planner.place_all(standing.invitation.id, added)
+  } else if standing.unmet.is_empty() and standing.seconds_short == 0 {
+    toasts.show("This group already meets its requests and fills its time.")
+  } else {
+    toasts.show("The students who are free at that time can’t add any more songs.")
   }
-
-  planner.place_all(invitation.id, added)
 }
 
 fn option_for(student: Student) -> Option {

@@ -64,11 +64,17 @@ test "filling the gaps adds only who is needed, and a second time adds nobody" {
   expect tab.is_visible("Placed Sofía as a singer.")
   expect tab.texts(css(".verdict"))[0] == "Ready to play"
   tab.click("Fill the gaps")
-  expect tab.is_visible(
-    "Nobody who is free would meet another request, or is needed to fill the time."
-  )
+  expect tab.is_visible("This group already meets its requests and fills its time.")
   tab.click("Undo")
   expect playable(tab) == ["Cuatro", "Dos"]
+}
+
+test "filling the gaps says so when nobody can" {
+  var made = escuelita.build()
+  made.remove_student(made.students[2].id)
+  tab = open_with(made)
+  tab.click("Fill the gaps")
+  expect tab.is_visible("The students who are free at that time can’t add any more songs.")
 }
 
 test "the stage offers a free student who would complete its song" {
