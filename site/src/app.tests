@@ -70,3 +70,16 @@ test "a large school can be planned" {
   tab.click("Fill the gaps")
   expect tab.count(css(".playable .title")) > before
 }
+
+test "saving a form that wasn't touched changes nothing" {
+  (address, button) = each(
+    ("/?group=30", "Edit invitation"),
+    ("/?screen=songs", "Edit El Rey"),
+    ("/?screen=songs", "Edit Sabor a Mí"),
+    ("/?screen=students", "Edit Sofía Herrera"),
+  )
+  tab = open_tab(address)
+  tab.click(button)
+  tab.click("Save")
+  expect tab.count(css("dialog")) == 0 and tab.is_disabled("Undo the last change")
+}

@@ -1,6 +1,6 @@
 import test_tabs { css }
 import ../escuelita { choose_song, open, open_invitation, open_with, playable }
-import ../rules/fixtures { invite }
+import ../rules/fixtures { invite, school_of, song, student }
 import ../rules/school { School }
 
 with test_tabs
@@ -61,4 +61,22 @@ test "with no lessons, the screen says so" {
   expect tab.is_visible(
     "Learning one part wouldn’t unlock any song yet. Place more students, or add more songs."
   )
+}
+
+test "a double click marks one part, and not the one that takes its place" {
+  tab = open(address: "/?screen=practice")
+  tab.double_click(learn_tres)
+  expect tab.texts(css(".unlock h2")) == ["Cinco"]
+}
+
+test "students who would unlock a song for the same group share a row" {
+  students = [2, 3, 4, 5, 6].map(id => student(id, [:guitar]))
+  var made = school_of([song(1, [:guitar])], students)
+  invite(edit made, [2, 3, 4, 5])
+  invite(edit made, [6], start: 900)
+  tab = open_with(made, address: "/?screen=practice")
+  expect tab.texts(css(".unlocked")) == ["Song 1 Group 1", "Song 1 Group 2"]
+  expect tab.count(css(".lesson")) == 4
+  tab.click("Show 1 more")
+  expect tab.count(css(".lesson")) == 5
 }

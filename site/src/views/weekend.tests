@@ -35,3 +35,10 @@ test "the open invitation outlasts a reload, and an unknown one opens the first"
   tab.visit("/?group=999")
   expect playable(tab) == ["Cuatro", "Dos"]
 }
+
+test "the songs that are nearest to playable come first" {
+  tab = open()
+  open_invitation(tab, "Plaza")
+  expect tab.texts(css(".others .naming"))
+    == ["Uno Needs Trumpet 1 in G", "Cinco Needs Vocal in A", "Dos Needs Vocal and Trumpet 1 in G"]
+}
