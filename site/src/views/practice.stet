@@ -102,12 +102,11 @@ pub view Learners(lessons: [Lesson], shown: Size = 3) {
   </ul>
 }
 
-// The next lesson moves up under the pointer, so the second click of a double click is ignored.
 view LearnedButton(lesson: Lesson) {
   <button
     class="small"
     aria-label="Mark learned: {lesson.student.name}, {words.skill(lesson.skill)}, {lesson.song.title}"
-    on.click={if event.click_count <= 1 { mark_learned(lesson) }}
+    on.click={mark_learned(lesson)}
   >
     <Icon name={icons.check}/>"Mark learned"
   </button>

@@ -65,8 +65,13 @@ test "with no lessons, the screen says so" {
 
 test "a double click marks one part, and not the one that takes its place" {
   tab = open(address: "/?screen=practice")
+
+  // Asking for a box moves the test to a real browser, where the second click lands on the next
+  // row.
+  first = tab.bounding_box(learn_tres)
   tab.double_click(learn_tres)
   expect tab.texts(css(".unlock h2")) == ["Cinco"]
+  expect tab.bounding_box("Mark learned: Sofía, the vocal, Cinco").x == first.x
 }
 
 test "students who would unlock a song for the same group share a row" {
