@@ -36,11 +36,33 @@ h2 { font-family: var(--font-heading) }
   padding: 1.1rem var(--margin) 3rem;
 }
 
-.screen-title { display: flex; flex-wrap: wrap; align-items: center; justify-content: space-between; gap: 0.75rem }
+.screen-title {
+  display: flex;
+  flex-wrap: wrap;
+  align-items: center;
+  justify-content: space-between;
+  gap: 0.75rem;
+}
+
 .screen-title h1 { font-size: 1.75rem }
 
-.panel { --background: var(--card); padding: 0.85rem 1.1rem 1.1rem; border: 1px solid var(--border); border-radius: 14px; background: var(--card) }
-.panel > header { display: flex; flex-wrap: wrap; align-items: center; justify-content: space-between; gap: 0.25rem 0.75rem; margin-bottom: 0.5rem }
+.panel {
+  --background: var(--card);
+  padding: 0.85rem 1.1rem 1.1rem;
+  border: 1px solid var(--border);
+  border-radius: 14px;
+  background: var(--card);
+}
+
+.panel > header {
+  display: flex;
+  flex-wrap: wrap;
+  align-items: center;
+  justify-content: space-between;
+  gap: 0.25rem 0.75rem;
+  margin-bottom: 0.5rem;
+}
+
 .panel > header h2 { margin: 0; font-size: 1.2rem }
 .panel > header p { margin: 0; color: var(--muted-foreground); font-size: 0.875rem }
 
@@ -50,7 +72,14 @@ h2 { font-family: var(--font-heading) }
 }
 
 .tools { --gap: 0.15rem }
-.field-row { display: grid; grid-template-columns: repeat(auto-fit, minmax(9rem, 1fr)); align-items: start; gap: 0.9rem }
+
+.field-row {
+  display: grid;
+  grid-template-columns: repeat(auto-fit, minmax(9rem, 1fr));
+  align-items: start;
+  gap: 0.9rem;
+}
+
 .record { font-weight: 600; text-align: start; text-decoration: none }
 .record:hover { text-decoration: underline }
 

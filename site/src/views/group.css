@@ -1,7 +1,26 @@
-.group, .band { display: grid; grid-template-columns: minmax(0, 1fr); align-items: start; gap: 1rem }
+.group, .band {
+  display: grid;
+  grid-template-columns: minmax(0, 1fr);
+  align-items: start;
+  gap: 1rem;
+}
 
-.stage { border: 1px solid var(--border); border-radius: 14px; background: var(--card); overflow: clip }
-.stage > header { display: flex; flex-wrap: wrap; align-items: center; justify-content: space-between; gap: 0.5rem; padding: 0.65rem 1.1rem }
+.stage {
+  border: 1px solid var(--border);
+  border-radius: 14px;
+  background: var(--card);
+  overflow: clip;
+}
+
+.stage > header {
+  display: flex;
+  flex-wrap: wrap;
+  align-items: center;
+  justify-content: space-between;
+  gap: 0.5rem;
+  padding: 0.65rem 1.1rem;
+}
+
 .stage h2 { font-size: 1.35rem; overflow-wrap: anywhere }
 .stage hgroup p { margin: 0; font-size: 0.875rem }
 

@@ -1,4 +1,10 @@
-.musician { display: block; width: 100%; overflow: visible; stroke-linecap: round; stroke-linejoin: round }
+.musician {
+  display: block;
+  width: 100%;
+  overflow: visible;
+  stroke-linecap: round;
+  stroke-linejoin: round;
+}
 
 .shadow { fill: #3a140540 }
 .suit { fill: #251c2b }
@@ -35,5 +41,8 @@
 
 /* The stage sets --sway while the song can be played, and staggers the players by --delay. */
 @media (prefers-reduced-motion: no-preference) {
-  .swaying { transform-origin: 50px 105px; animation: var(--sway, none) 1.2s ease-in-out var(--delay, 0s) 3 }
+  .swaying {
+    transform-origin: 50px 105px;
+    animation: var(--sway, none) 1.2s ease-in-out var(--delay, 0s) 3;
+  }
 }

@@ -3,8 +3,19 @@
 .unlocks { display: grid; gap: 0.75rem; outline: none }
 .unlocks li, .learners li { margin: 0 }
 
-.unlock { display: grid; grid-template-columns: 6.75rem minmax(0, 2fr) minmax(0, 3fr); align-items: center; gap: 0.75rem 1.25rem; padding-block: 0.85rem }
-.unlock:first-child { border-color: var(--gold); background: color-mix(in oklab, var(--gold) 14%, var(--card)) }
+.unlock {
+  display: grid;
+  grid-template-columns: 6.75rem minmax(0, 2fr) minmax(0, 3fr);
+  align-items: center;
+  gap: 0.75rem 1.25rem;
+  padding-block: 0.85rem;
+}
+
+.unlock:first-child {
+  border-color: var(--gold);
+  background: color-mix(in oklab, var(--gold) 14%, var(--card));
+}
+
 .unlock h2 { margin: 0 0 0.25rem; font-size: 1.2rem; overflow-wrap: anywhere }
 
 .gain { display: grid; text-align: center }

@@ -1,5 +1,14 @@
 .set-sheet { --background: var(--popover); width: min(62rem, 100vw - 1.5rem); max-width: none }
-header { display: flex; flex-wrap: wrap; align-items: start; justify-content: space-between; gap: 0.75rem; margin-bottom: 0.75rem }
+
+header {
+  display: flex;
+  flex-wrap: wrap;
+  align-items: start;
+  justify-content: space-between;
+  gap: 0.75rem;
+  margin-bottom: 0.75rem;
+}
+
 h2 { font-size: 1.6rem }
 .sheet-note { margin: 0.75rem 0 0 }
 

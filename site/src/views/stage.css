@@ -30,7 +30,14 @@
   text-align: center;
 }
 
-.performer strong { font-size: 0.85rem; line-height: 1.2; overflow: hidden; text-overflow: ellipsis; white-space: nowrap }
+.performer strong {
+  font-size: 0.85rem;
+  line-height: 1.2;
+  overflow: hidden;
+  text-overflow: ellipsis;
+  white-space: nowrap;
+}
+
 .performer small { align-self: start; color: #f6cfa8; font-size: 0.7rem; line-height: 1.15 }
 
 .playing .performer:not(.resting) { --sway: sway }
@@ -41,8 +48,22 @@
 .caption { padding: 0.7rem 1.1rem }
 .now { margin: 0 }
 .now strong { font: 700 1.15rem var(--font-heading) }
-.gaps { display: grid; gap: 0.1rem; margin: 0.35rem 0 0; padding: 0; font-size: 0.9rem; list-style: none }
-.gaps.many { grid-template-columns: repeat(auto-fill, minmax(min(21rem, 100%), 1fr)); column-gap: 1rem; font-size: 0.85rem }
+
+.gaps {
+  display: grid;
+  gap: 0.1rem;
+  margin: 0.35rem 0 0;
+  padding: 0;
+  font-size: 0.9rem;
+  list-style: none;
+}
+
+.gaps.many {
+  grid-template-columns: repeat(auto-fill, minmax(min(21rem, 100%), 1fr));
+  column-gap: 1rem;
+  font-size: 0.85rem;
+}
+
 .gaps li { margin: 0 }
 @media (width < 40rem) {
   .performers { min-height: 9rem; padding-inline: 0.25rem }
