@@ -106,10 +106,19 @@ fn unlocking(
   song.parts.filter(
     part => part.role == member.role
       and member.student.can_reach(part, key)
-      and can_fill_with(song, offers, Seat { part, student: member.student.id })
+      and can_fill_with(group, song, key, offers, Seat { part, student: member.student.id })
   )
 }
 
-fn can_fill_with(song: Song, offers: [Seat], learned: Seat) -> Bool {
+fn can_fill_with(
+  group: [Member],
+  song: Song,
+  key: MusicKey,
+  offers: [Seat],
+  learned: Seat,
+) -> Bool {
+  proved require every seat: Seat { offers.has(seat) == can_take(group, song, key, seat) }
+  claim result == any seats: List<Seat> { is_lineup_with(group, song, key, learned, seats) }
+
   seating.fill(song.parts, offers + [learned], song.trumpets_overlap_voice) is not none
 }
