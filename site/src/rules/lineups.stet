@@ -20,15 +20,26 @@ pub spec fn is_lineup(group: [Member], song: Song, key: MusicKey, seats: [Seat])
     and every part in song.parts {
       any seat in seats { seat.part == part }
     }
+    and seats.count(seat => seat.part == :voice) <= 1
     and every seat in seats { can_take(group, song, key, seat) }
     and every a in seats {
       every b in seats { a.fits_with(b, song.trumpets_overlap_voice) }
     }
 }
 
+pub spec fn is_playable_in(group: [Member], song: Song, key: MusicKey) -> Bool {
+  any seats: List<Seat> { is_lineup(group, song, key, seats) }
+}
+
 pub spec fn is_playable(group: [Member], song: Song) -> Bool {
-  any key: MusicKey {
-    any seats: List<Seat> { is_lineup(group, song, key, seats) }
+  any key: MusicKey { is_playable_in(group, song, key) }
+}
+
+// The group can't play the song in any key that the song lists before this one.
+pub spec fn is_first_key(group: [Member], song: Song, key: MusicKey) -> Bool {
+  any at in 0..song.keys.size {
+    song.keys[at] == key
+      and every earlier in 0..at { not is_playable_in(group, song, song.keys[earlier]) }
   }
 }
 
@@ -51,11 +62,13 @@ pub fn offers(group: [Member], song: Song, key: MusicKey) -> List<Seat> {
 // Finds a lineup in the first of the song's keys that has one.
 pub fn find(group: [Member], song: Song) -> Lineup? {
   claim if result is some(lineup) { is_lineup(group, song, lineup.key, lineup.seats) }
+  claim if result is some(lineup) { is_first_key(group, song, lineup.key) }
   claim (result is not none) == is_playable(group, song)
 
   for key in song.keys {
     if seating.fill(song.parts, offers(group, song, key), song.trumpets_overlap_voice)
         is some(seats) {
+      proof seating.parts_are_not_doubled(seats, song.parts, :voice)
       return Lineup { key, seats }
     }
   }
@@ -66,7 +79,7 @@ pub fn find(group: [Member], song: Song) -> Lineup? {
 // A mariachi doubles its parts, so whoever is free and knows one in the lineup's key plays along.
 pub fn with_everyone(group: [Member], song: Song, lineup: Lineup) -> Lineup {
   proved require is_lineup(group, song, lineup.key, lineup.seats)
-  claim is_lineup(group, song, result.key, result.seats)
+  claim result.key == lineup.key and is_lineup(group, song, result.key, result.seats)
 
   var seats = lineup.seats
   for offer in offers(group, song, lineup.key) {
@@ -94,6 +107,13 @@ pub proof fn nobody_is_asked_too_much(
 
   // Nobody sings with a trumpet at their lips.
   claim not (a.part == :voice and b.part.role == :trumpet and song.trumpets_overlap_voice)
+}
+
+pub proof fn a_song_has_one_singer(group: [Member], song: Song, lineup: Lineup) {
+  require is_lineup(group, song, lineup.key, lineup.seats)
+
+  claim lineup.seats.count(seat => seat.part == :voice)
+    == if song.parts.has(:voice) { 1 } else { 0 }
 }
 
 pub proof fn nobody_is_in_another_key(group: [Member], song: Song, lineup: Lineup, seat: Seat) {

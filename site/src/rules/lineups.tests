@@ -10,6 +10,12 @@ test "a song is played in the key that everyone shares" {
     == Lineup { key: :a, seats: [seat(:voice, 2), seat(:guitar, 1)] }
 }
 
+test "of two shared keys, the one that the song lists first is played" {
+  keys: List<MusicKey> = each([MusicKey.d, :g, :a], [MusicKey.d, :a, :g])
+  guitarist = student(1, [:guitar], knows: [(1, :guitar, :g), (1, :guitar, :a)])
+  expect find(group_of([guitarist]), song(1, [:guitar], keys: keys))?.key == keys[1]
+}
+
 test "knowing every part isn't enough if the keys differ" {
   tune = song(1, [:violin_1, :guitar], keys: [:g, :a])
   violinist = student(1, [:violin], knows: [(1, :violin_1, :g)])

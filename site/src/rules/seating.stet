@@ -1,5 +1,6 @@
 // Deciding who takes which part of one song, given who is able to. A student who doubles on two
 // instruments makes this a search, since the first choice for one part can leave another empty.
+import ./lists { are_distinct }
 import ./music { Part }
 
 pub type StudentId = distinct Int
@@ -41,9 +42,10 @@ pub spec fn fills(seats: [Seat], parts: [Part], offers: [Seat], overlaps: Bool) 
   }
 }
 
-// Finds a student for each of the parts, preferring the earlier offers.
+// Finds one student for each of the parts, preferring the earlier offers.
 pub fn fill(parts: [Part], offers: [Seat], overlaps: Bool) -> List<Seat>? {
   claim if result is some(seats) { fills(seats, parts, offers, overlaps) }
+  claim if result is some(seats) { is_permutation(seats.map(seat => seat.part), parts) }
   claim if result is none {
     every seats: List<Seat> { not fills(seats, parts, offers, overlaps) }
   }
@@ -54,6 +56,16 @@ pub fn fill(parts: [Part], offers: [Seat], overlaps: Bool) -> List<Seat>? {
   fill_rest(scarcest_first, [], offers, overlaps)
 }
 
+pub proof fn parts_are_not_doubled(seats: [Seat], parts: [Part], part: Part) {
+  require are_distinct(parts) and is_permutation(seats.map(seat => seat.part), parts)
+  claim seats.count(seat => seat.part == part) <= 1
+
+  prove parts.count_of(part) <= 1
+
+  permutation_count_of(seats.map(seat => seat.part), parts, part)
+  prove seats.count(seat => seat.part == part) == seats.map(seat => seat.part).count_of(part)
+}
+
 spec fn includes(seats: [Seat], taken: [Seat]) -> Bool {
   every seat in taken { seats.has(seat) }
 }
@@ -62,6 +74,10 @@ fn fill_rest(open: [Part], taken: [Seat], offers: [Seat], overlaps: Bool) -> Lis
   proved require is_possible(taken, offers, overlaps)
   claim if result is some(seats) {
     fills(seats, open, offers, overlaps) and includes(seats, taken)
+  }
+
+  claim if result is some(seats) {
+    seats.map(seat => seat.part) == taken.map(seat => seat.part) + open
   }
 
   claim if result is none {

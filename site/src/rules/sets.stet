@@ -1,9 +1,15 @@
 // A group's playable list, and how long it lasts.
-import ./lineups { Lineup, is_lineup, is_playable }
+import ./lineups { Lineup, is_first_key, is_lineup, is_playable }
 import ./music { Song, SongId }
 import ./students { Member }
 
 pub data Number { song: Song, lineup: Lineup }
+
+// The number keeps the rules, in the first of its song's keys that the group shares.
+pub spec fn is_cast_from(group: [Member], number: Number) -> Bool {
+  is_lineup(group, number.song, number.lineup.key, number.lineup.seats)
+    and is_first_key(group, number.song, number.lineup.key)
+}
 
 pub data SetList { numbers: List<Number>, seconds: Int }
 
@@ -19,7 +25,7 @@ pub fn build(group: [Member], songs: [Song], order: [SongId]) -> SetList {
     result.numbers.map(it => it.song),
     songs.filter(song => is_playable(group, song)),
   )
-  claim every it in result.numbers { is_lineup(group, it.song, it.lineup.key, it.lineup.seats) }
+  claim every it in result.numbers { is_cast_from(group, it) }
   claim result.seconds == songs.filter(song => is_playable(group, song)).sum(song => song.seconds)
 
   // However many keys a song is playable in, and however often `order` names it, it's listed once.
@@ -33,7 +39,7 @@ pub fn build(group: [Member], songs: [Song], order: [SongId]) -> SetList {
 
 fn playable(group: [Member], songs: [Song]) -> List<Number> {
   claim result.map(it => it.song) == songs.filter(song => is_playable(group, song))
-  claim every it in result { is_lineup(group, it.song, it.lineup.key, it.lineup.seats) }
+  claim every it in result { is_cast_from(group, it) }
 
   var numbers = List<Number>()
   for song in songs {

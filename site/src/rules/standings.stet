@@ -1,6 +1,6 @@
 // How a group stands against what its host asked for.
 import ./invitations { Invitation }
-import ./lineups { is_lineup, is_playable }
+import ./lineups { is_playable }
 import ./music { Song }
 import ./school { School }
 import ./sets { SetList }
@@ -37,10 +37,7 @@ pub fn Standing.new(school: School, invitation: Invitation) -> Standing {
   // The group is the one that the teacher placed, and its set is all that it can play.
   claim result.members == school.members(invitation.placements)
   claim is_permutation(result.set.numbers.map(it => it.song), playable)
-  claim every it in result.set.numbers {
-    is_lineup(result.members, it.song, it.lineup.key, it.lineup.seats)
-  }
-
+  claim every it in result.set.numbers { sets.is_cast_from(result.members, it) }
   claim sets.has_distinct_ids(result.set.numbers.map(it => it.song))
   claim result.set.seconds == playable.sum(song => song.seconds)
   claim every song in result.unmet { not is_playable(result.members, song) }
