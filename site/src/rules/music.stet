@@ -1,4 +1,6 @@
 // The words that the rest of the program uses: keys, instruments, parts and songs.
+import text_search
+import unicode
 import ./lists { are_distinct }
 
 pub table MusicKey | label: Str | solfege: Str {
@@ -70,3 +72,9 @@ pub data Song {
   parts: List<Part>,
   trumpets_overlap_voice: Bool,
 } where keys.size > 0 and parts.size > 0 and are_distinct(keys) and are_distinct(parts)
+
+// A host knows a song by its title, so entries whose titles have one key are one song. The key
+// leaves out case, accents and extra spaces.
+pub fn Song.title_key(self) -> Text {
+  unicode.words(text_search.fold(unicode.name_key(@title))).list().join(" ")
+}

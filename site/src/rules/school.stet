@@ -55,6 +55,12 @@ pub fn School.student(self, id: StudentId) -> read Student? {
 
 pub fn School.song(self, id: SongId) -> read Song? { @songs.first_where(it => it.id == id) }
 
+// Another entry in the songbook that has this song's title.
+pub fn School.namesake(self, song: Song) -> read Song? {
+  title = song.title_key()
+  @songs.first_where(it => it.id != song.id and it.title_key() == title)
+}
+
 pub fn School.invitation(self, id: InvitationId) -> read Invitation? {
   @invitations.first_where(it => it.id == id)
 }
@@ -113,7 +119,17 @@ pub fn School.clashes(self, invitation: Invitation, student: StudentId) -> List<
 // A record that has never been saved can have this one.
 pub const unsaved_id = 0
 
-pub fn School.save_song(edit self, song: Song) -> ignorable SongId {
+// Returns none if another song has the title.
+pub fn School.save_song(edit self, song: Song) -> ignorable SongId? {
+  claim (result is none) == any other in old @songs {
+    other.id != song.id and other.title_key() == song.title_key()
+  }
+
+  claim if result is none { identical(self, old self) }
+  claim if result is some(id) { @songs.has(Song { ..song, id }) }
+  claim if sets.has_distinct_titles(old @songs) { sets.has_distinct_titles(@songs) }
+
+  if @namesake(song) is not none { return none }
   if @songs.find_where(it => it.id == song.id) is some(at) {
     @songs[at] = song
     return song.id

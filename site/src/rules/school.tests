@@ -64,3 +64,24 @@ test "a file that lists a song twice isn't read" {
   expect json.try_decode<School>(saved.replace(`"id":2`, `"id":1`)) is none
   expect json.try_decode<School>(saved.replace(`"requests":[2]`, `"requests":[2,2]`)) is none
 }
+
+test "a title that's in the songbook is refused, however it's typed" {
+  var made = school_of([Song { ..song(1, [:guitar]), title: "Sabor a Mí" }, song(2, [:guitar])], [])
+  before = copy made
+  title = each(
+    "Sabor a Mí",
+    "SABOR A MÍ",
+    "sabor a mi",
+    "Sabor a Mi\u{301}",
+    " Sabor  a Mí\u{a0}",
+    "Sabor\u{a0}a Mí",
+  )
+  expect made.save_song(Song { ..song(each(unsaved_id, 2), [:voice]), title }) is none
+  expect made == before
+}
+
+test "a song can keep or respell its own title, and a longer title is another song" {
+  var made = school_of([Song { ..song(1, [:guitar]), title: "El Rey" }], [])
+  expect made.save_song(Song { ..made.songs[0], title: "El rey" }) == SongId(1)
+  expect made.save_song(Song { ..song(unsaved_id, [:guitar]), title: "El Rey 2" }) == SongId(2)
+}

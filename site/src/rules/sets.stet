@@ -19,6 +19,12 @@ pub spec fn has_distinct_ids(songs: [Song]) -> Bool {
   }
 }
 
+pub spec fn has_distinct_titles(songs: [Song]) -> Bool {
+  every later in 0..songs.size {
+    every earlier in 0..later { songs[earlier].title_key() != songs[later].title_key() }
+  }
+}
+
 // Lists all that the group can play. The songs that `order` names come first, in that order.
 pub fn build(group: [Member], songs: [Song], order: [SongId]) -> SetList {
   claim is_permutation(

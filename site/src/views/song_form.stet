@@ -83,14 +83,20 @@ pub view SongForm(song: Song?, on.close) {
     }
 
     ticks = copy @draft.ticks
-    planner.change(school => {
-      saved = school.save_song(edited)
+    namesake = planner.change(school => {
+      saved = school.save_song(edited) else return copy school.namesake(edited)
       for (student, skill), is_known in ticks {
         school.teach(student, Skill { ..skill, song: saved }, is_known: is_known)
       }
+
+      none
     })
 
-    on.close()
+    if namesake is some(other) {
+      @problem = "The songbook already has {other.title}. Change that entry, or use another title."
+    } else {
+      on.close()
+    }
   }
 
   fn remove() {

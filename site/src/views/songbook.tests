@@ -1,4 +1,4 @@
-import test_tabs { css, role }
+import test_tabs { css, open_tab, role }
 import ../escuelita { open, open_with, playable }
 import ../rules/school { School }
 
@@ -52,6 +52,33 @@ test "a new song needs a title, a length, a key and a part" {
   tab.click("Guitar")
   tab.click("Save")
   expect tab.texts(css("tbody tr")) == ["Seis Ranchera 3:15 B♭"]
+}
+
+test "a second song with one title is refused, and the form stays open to mend it" {
+  tab = open(address: songbook)
+  tab.click(role(:button, "New song"))
+  tab.type("Title", "dos ")
+  tab.click("G")
+  tab.click("Sofía: the vocal")
+  tab.click("Save")
+  expect tab.is_visible("The songbook already has Dos. Change that entry, or use another title.")
+  expect tab.count(css("tbody tr")) == 5 and tab.is_disabled("Undo the last change")
+  tab.type("Title", "Dos Arbolitos")
+  tab.click("Save")
+  expect tab.count(css("tbody tr")) == 6 and tab.count(css("dialog")) == 0
+}
+
+test "two tabs can't each add a song with one title" {
+  tabs = [open(address: songbook), open_tab(songbook)]
+  for tab in tabs {
+    tab.click(role(:button, "New song"))
+    tab.type("Title", "El Rey")
+    tab.click("G")
+  }
+
+  for tab in tabs { tab.click("Save") }
+  expect tabs.map(tab => tab.count(css(".problem"))) == [0, 1]
+  expect tabs.map(tab => tab.count(css("tbody tr"))) == [6, 6]
 }
 
 test "a removed song leaves the sets and the requests" {
