@@ -3,6 +3,7 @@ import ./invitations { Invitation }
 import ./lineups
 import ./music { Song }
 import ./school { School }
+import ./sets
 import ./students { Placement }
 
 // The placements that could be added. Students who are in fewer groups come first.
@@ -68,8 +69,8 @@ fn can_play(school: School, placements: [Placement], song: Song) -> Bool {
 
 // How many requests these placements meet, and how many of the seconds that the host wants.
 fn coverage(school: School, invitation: Invitation, placements: [Placement]) -> (Int, Int) {
-  group = school.members(placements)
-  playable = school.songs.filter(song => lineups.find(group, song) is not none)
+  playable = sets.playable(school.members(placements), school.songs)
   requests = playable.count(song => invitation.booking.requests.has(song.id))
-  (requests, min(playable.sum(song => Int(song.seconds)), 60 * invitation.booking.minutes))
+  seconds = sets.once_each(playable).sum(song => Int(song.seconds))
+  (requests, min(seconds, 60 * invitation.booking.minutes))
 }

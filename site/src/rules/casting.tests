@@ -1,4 +1,4 @@
-import ./fixtures { invite, school_of, small_world, song, student }
+import ./fixtures { invite, retitled, school_of, small_world, song, student }
 import ./standings { Standing }
 
 fn guitarists() -> School {
@@ -21,6 +21,22 @@ test "a group that needs nobody is given nobody" {
   invite(edit made, [2], requests: [1])
   expect suggest(made, made.invitations[0]).is_empty()
   expect reinforcements(made, made.invitations[0], made.songs[0]).is_empty()
+}
+
+test "nobody is brought in for a second entry of a song that the group already plays" {
+  var made = school_of(
+    [song(1, [:guitar]), song(2, [:vihuela])],
+    [
+      student(3, [:guitar], knows: [(1, :guitar, :g)]),
+      student(4, [:vihuela], knows: [(2, :vihuela, :g)]),
+    ],
+  )
+  invite(edit made, [3])
+  added = suggest(made, made.invitations[0])
+  expect added.map(it => Int(it.student)) == [4]
+  repeated = retitled(made, "Song 2", "Song 1")
+  expect suggest(repeated, made.invitations[0]).is_empty()
+  expect repeated.playable_count(made.invitations[0].placements + added) == 1
 }
 
 fn shortfall(made: School, added: [Placement]) -> (Int, Int) {

@@ -1,4 +1,5 @@
 // Short ways to write songs and groups in tests, and small random worlds to try the rules on.
+import json
 import random
 import ./invitations { Booking, InvitationId, MinuteOfDay, Minutes }
 import ./music { MusicKey, Part, Role, Seconds, Song, SongId }
@@ -48,6 +49,12 @@ pub fn school_of(songs: [Song], students: [Student]) -> School {
   for each in songs { expect made.save_song(each) == each.id }
   for each in students { expect made.save_student(each) == each.id }
   made
+}
+
+// Gives a song any title, even another's, as only a file or an earlier version of the page could.
+pub fn retitled(made: School, from: Str, to: Str) -> School {
+  json.try_decode<School>(json.encode(made).replace(json.encode(from), json.encode(to)))
+    else panic("a school with two entries of one title can be read")
 }
 
 // Adds an invitation for Saturday, and places the numbered students on all of their roles.

@@ -4,6 +4,7 @@ import ./lineups { can_take }
 import ./music { MusicKey, Part, Song }
 import ./school { School }
 import ./seating { Seat, StudentId }
+import ./sets
 import ./students { Member, Skill, Student }
 
 // What one student would unlock by learning one part. The song would join the set of each of the
@@ -35,7 +36,8 @@ fn gather(school: School) -> List<Lesson> {
   var found = Map<(StudentId, Skill), Lesson>()
   for invitation in school.weekend() {
     group = school.members(invitation.placements)
-    for song in school.songs.filter(song => lineups.find(group, song) is none) {
+    titles = sets.playable(group, school.songs).map(song => song.title_key())
+    for song in school.songs.filter(song => not titles.has(song.title_key())) {
       for lesson in lessons_for(group, song) {
         found.get_or_insert((lesson.student.id, lesson.skill), lesson).add_group(invitation)
       }

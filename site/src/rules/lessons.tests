@@ -1,4 +1,4 @@
-import ./fixtures { invite, school_of, small_world, song, student }
+import ./fixtures { invite, retitled, school_of, small_world, song, student }
 import ./standings { Standing }
 
 fn summary(made: School) -> List<Text> {
@@ -42,6 +42,16 @@ test "among equals, someone who knows the part in another key comes first" {
   )
   invite(edit made, [2, 3, 4])
   expect ranked(made).map(it => Int(it.student.id)) == [3, 4, 2]
+}
+
+test "a second entry for a song that the group already plays is no new music" {
+  var made = school_of(
+    [song(1, [:guitar]), song(2, [:guitar])],
+    [student(3, [:guitar], knows: [(1, :guitar, :g)])],
+  )
+  invite(edit made, [3])
+  expect summary(made) == ["Student 3, Song 2 guitar: 180s, 0 asked"]
+  expect summary(retitled(made, "Song 2", "Song 1")).is_empty()
 }
 
 // The model really teaches the part, and measures the sets again.

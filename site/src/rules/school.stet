@@ -2,7 +2,6 @@
 // that has gone, as when another tab removed it, does nothing.
 import json { Json }
 import ./invitations { Booking, Invitation, InvitationId }
-import ./lineups
 import ./lists { include }
 import ./music { Name, Song, SongId }
 import ./seating { StudentId }
@@ -16,8 +15,9 @@ pub type School {
   pub readonly invitations: List<Invitation>,
   next_id: Int,
 }
-  // No two records share an id, which is what lets a set count each song once. A request is for a
-  // song in the book, and a placement is of a student who plays that instrument.
+  // No two records share an id. A request is for a song in the book, and a placement is of a
+  // student who plays that instrument. Titles are left to `save_song`, since a claim here would
+  // make a school that was saved with two of one title unreadable.
   // allow(slow-guard): A school has dozens of students and songs, and is only tested as it's read.
   claim sets.has_distinct_ids(@songs)
     and every i in 0..@students.size {
@@ -61,6 +61,12 @@ pub fn School.namesake(self, song: Song) -> read Song? {
   @songs.first_where(it => it.id != song.id and it.title_key() == title)
 }
 
+// One entry for each title that the songbook has more than once.
+pub fn School.repeated_songs(self) -> List<Song> {
+  kept = sets.once_each(@songs)
+  sets.once_each(@songs.filter(song => not kept.has(song)))
+}
+
 pub fn School.invitation(self, id: InvitationId) -> read Invitation? {
   @invitations.first_where(it => it.id == id)
 }
@@ -94,8 +100,7 @@ pub fn School.set_for(self, invitation: Invitation) -> SetList {
 }
 
 pub fn School.playable_count(self, placements: [Placement]) -> Int {
-  group = @members(placements)
-  @songs.count(song => lineups.find(group, song) is not none)
+  sets.once_each(sets.playable(@members(placements), @songs)).size
 }
 
 // The other invitations that need this student at the same time.

@@ -11,7 +11,7 @@ pub spec fn is_cast_from(group: [Member], number: Number) -> Bool {
     and is_first_key(group, number.song, number.lineup.key)
 }
 
-pub data SetList { numbers: List<Number>, seconds: Int }
+pub data SetList { numbers: List<Number>, seconds: Int, unplayable: List<Song> }
 
 pub spec fn has_distinct_ids(songs: [Song]) -> Bool {
   every later in 0..songs.size {
@@ -25,35 +25,83 @@ pub spec fn has_distinct_titles(songs: [Song]) -> Bool {
   }
 }
 
-// Lists all that the group can play. The songs that `order` names come first, in that order.
-pub fn build(group: [Member], songs: [Song], order: [SongId]) -> SetList {
-  claim is_permutation(
-    result.numbers.map(it => it.song),
-    songs.filter(song => is_playable(group, song)),
-  )
-  claim every it in result.numbers { is_cast_from(group, it) }
-  claim result.seconds == songs.filter(song => is_playable(group, song)).sum(song => song.seconds)
-
-  // However many keys a song is playable in, and however often `order` names it, it's listed once.
-  claim if has_distinct_ids(songs) { has_distinct_ids(result.numbers.map(it => it.song)) }
-
-  var numbers = playable(group, songs)
-  numbers.sort_by(it => order.find(it.song.id) else order.size)
-  seconds = numbers.sum(it => Int(it.song.seconds))
-  SetList { numbers, seconds }
+// `listed` has each title among `entries` once, from its longest entry.
+pub spec fn has_each_once(listed: [Song], entries: [Song]) -> Bool {
+  has_distinct_titles(listed)
+    and every song in listed { entries.has(song) }
+    and every entry in entries {
+      any song in listed {
+        song.title_key() == entry.title_key() and song.seconds >= entry.seconds
+      }
+    }
 }
 
-fn playable(group: [Member], songs: [Song]) -> List<Number> {
-  claim result.map(it => it.song) == songs.filter(song => is_playable(group, song))
+// Lists all that the group can play. The songs that `order` names come first, in that order.
+pub fn build(group: [Member], songs: [Song], order: [SongId]) -> SetList {
+  spec listed = result.numbers.map(it => it.song)
+  spec entries = songs.filter(song => is_playable(group, song))
+
+  // However many keys a song is playable in, however often `order` names it, and however many
+  // entries the songbook has for it, it's listed once and counted once.
+  claim has_each_once(listed, entries)
+  claim if has_distinct_ids(songs) { has_distinct_ids(listed) }
+  claim result.seconds == listed.sum(song => song.seconds)
+  claim if has_distinct_titles(songs) {
+    is_permutation(listed, entries) and result.seconds == entries.sum(song => song.seconds)
+  }
+
+  claim every it in result.numbers { is_cast_from(group, it) }
+  claim result.unplayable == songs.filter(song => not is_playable(group, song))
+
+  found = playable(group, songs)
+  var numbers = cast(group, once_each(found))
+  numbers.sort_by(it => order.find(it.song.id) else order.size)
+  seconds = numbers.sum(it => Int(it.song.seconds))
+  SetList { numbers, seconds, unplayable: songs.filter(song => not found.has(song)) }
+}
+
+// The songbook's entries that the group can play, of which two may have one title.
+pub fn playable(group: [Member], songs: [Song]) -> List<Song> {
+  claim result == songs.filter(song => is_playable(group, song))
+
+  songs.filter(song => lineups.find(group, song) is not none)
+}
+
+// A title can't be entered twice, but a school that was saved earlier or by hand may have one that
+// was. The longest entry is kept, so that placing another student never shortens a set.
+pub fn once_each(entries: [Song]) -> List<Song> {
+  claim has_each_once(result, entries)
+  claim if has_distinct_titles(entries) { result == entries }
+
+  var kept = List<Song>(), titles = List<Text>()
+  for done, entry in entries {
+    invariant titles.size == kept.size
+      and every at in 0..kept.size { titles[at] == kept[at].title_key() }
+    invariant has_each_once(kept, entries[..done])
+    invariant if has_distinct_titles(entries) { kept == entries[..done] }
+
+    title = entry.title_key()
+    if titles.find(title) is some(at) {
+      if entry.seconds > kept[at].seconds { kept[at] = entry }
+    } else {
+      kept.push(entry)
+      titles.push(title)
+    }
+  }
+
+  kept
+}
+
+fn cast(group: [Member], songs: [Song]) -> List<Number> {
+  proved require every song in songs { is_playable(group, song) }
+  claim result.map(it => it.song) == songs
   claim every it in result { is_cast_from(group, it) }
 
   var numbers = List<Number>()
   for song in songs {
-    lineup = lineups.find(group, song) else continue
+    lineup = lineups.find(group, song) else panic("the song is playable")
     numbers.push(Number { song, lineup: lineups.with_everyone(group, song, lineup) })
   }
 
   numbers
 }
-
-pub fn SetList.has(self, song: SongId) -> Bool { @numbers.any(it => it.song.id == song) }

@@ -22,14 +22,25 @@ test "a song counts once, though it's playable in two keys, by two students and 
   expect set.seconds == 103
 }
 
+test "of the entries with one title, only the longest that the group can play is counted" {
+  entries = [
+    song(3, [:guitar], seconds: 50),
+    song(1, [:guitar], seconds: 70),
+    song(2, [:guitar, :vihuela], seconds: 90),
+  ].map(it => Song { ..it, title: if it.seconds == 70 { "El Rey" } else { "el  rey" } })
+  set = build(guitarist(1), each(entries, entries.reversed()), [SongId(3)])
+  expect set.numbers.map(it => Int(it.song.id)) == [1] and set.seconds == 70
+  expect set.unplayable.map(it => Int(it.id)) == [2]
+}
+
 test "the order comes first, and can name songs that aren't playable" {
   set = build(guitarist(1), songs, [SongId(2), SongId(3), SongId(9)])
   expect set.numbers.map(it => Int(it.song.id)) == [3, 1]
-  expect set.has(SongId(3)) and not set.has(SongId(2))
+  expect set.unplayable.map(it => Int(it.id)) == [2]
 }
 
 test "nobody plays nothing" {
-  expect build([], songs, []) == SetList { numbers: [], seconds: 0 }
+  expect build([], songs, []) == SetList { numbers: [], seconds: 0, unplayable: songs }
 }
 
 test "a spare player doubles a part, but there's only one singer" {

@@ -21,6 +21,7 @@ pub data Standing {
 pub fn Standing.new(school: School, invitation: Invitation) -> Standing {
   // A host is never told yes for a song that the group can't play, or for more music than it has.
   spec playable = school.songs.filter(song => is_playable(result.members, song))
+  spec listed = result.set.numbers.map(it => it.song)
   claim if result.is_ready() {
     every song in school.songs {
       if invitation.booking.requests.has(song.id) { is_playable(result.members, song) }
@@ -28,7 +29,7 @@ pub fn Standing.new(school: School, invitation: Invitation) -> Standing {
   }
 
   claim if result.is_ready() {
-    playable.sum(song => song.seconds) >= 60 * invitation.booking.minutes
+    listed.sum(song => song.seconds) >= 60 * invitation.booking.minutes
   }
 
   // Nor is a group ready while one of its students is due somewhere else.
@@ -36,16 +37,16 @@ pub fn Standing.new(school: School, invitation: Invitation) -> Standing {
 
   // The group is the one that the teacher placed, and its set is all that it can play.
   claim result.members == school.members(invitation.placements)
-  claim is_permutation(result.set.numbers.map(it => it.song), playable)
+  claim sets.has_each_once(listed, playable)
+  claim if sets.has_distinct_titles(school.songs) { is_permutation(listed, playable) }
   claim every it in result.set.numbers { sets.is_cast_from(result.members, it) }
-  claim sets.has_distinct_ids(result.set.numbers.map(it => it.song))
-  claim result.set.seconds == playable.sum(song => song.seconds)
+  claim sets.has_distinct_ids(listed)
+  claim result.set.seconds == listed.sum(song => song.seconds)
   claim every song in result.unmet { not is_playable(result.members, song) }
 
   members = school.members(invitation.placements)
   set = school.set_for(invitation)
-  unmet =
-    school.songs.filter(song => invitation.booking.requests.has(song.id) and not set.has(song.id))
+  unmet = set.unplayable.filter(song => invitation.booking.requests.has(song.id))
   seconds_short = max(0, 60 * invitation.booking.minutes - set.seconds)
   clashes = find_clashes(school, invitation)
   Standing { invitation, members, set, unmet, seconds_short, clashes }

@@ -9,9 +9,7 @@ import ../words
 
 pub view Repertoire(standing: Standing, chosen: SongId?, on.choose: SongId) {
   live requests = standing.invitation.booking.requests
-  live others = planner.school.songs.filter(
-    song => not standing.set.has(song.id) and not @requests.has(song.id)
-  )
+  live others = standing.set.unplayable.filter(song => not @requests.has(song.id))
 
   <div class="repertoire">
     if not standing.unmet.is_empty() {

@@ -61,6 +61,11 @@ pub view Songbook() {
         <Icon name={icons.plus}/>"New song"
       </button>
     </header>
+    for song in planner.school.repeated_songs() {
+      <p class="alert warning" role="alert">
+        "{song.title} is in the songbook more than once, and a set counts only the longest entry that its group can play. Remove the others, or give each its own title."
+      </p>
+    }
     <section class="panel">
       <DataTable
         table={@table}

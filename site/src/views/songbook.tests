@@ -1,5 +1,6 @@
 import test_tabs { css, open_tab, role }
 import ../escuelita { open, open_with, playable }
+import ../rules/fixtures { invite, retitled, school_of, song, student }
 import ../rules/school { School }
 
 with test_tabs
@@ -79,6 +80,29 @@ test "two tabs can't each add a song with one title" {
   for tab in tabs { tab.click("Save") }
   expect tabs.map(tab => tab.count(css(".problem"))) == [0, 1]
   expect tabs.map(tab => tab.count(css("tbody tr"))) == [6, 6]
+}
+
+test "a school that was saved with El Rey twice is kept, counts it once, and says so" {
+  var made = school_of(
+    [song(1, [:guitar]), song(2, [:guitar])],
+    [student(3, [:guitar], knows: [(1, :guitar, :g), (2, :guitar, :g)])],
+  )
+  invite(edit made, [3], requests: [2], minutes: 6)
+  tab = open_with(retitled(retitled(made, "Song 1", "El Rey"), "Song 2", "El rey"))
+  expect playable(tab) == ["El Rey"] and tab.count(css(".others, .unmet")) == 0
+  expect tab.texts(css(".invitation .figures")) == ["3:00 of 6 min 1 of 1 request"]
+  expect tab.texts(css(".verdict")) == ["3:00 short"]
+
+  tab.click("Songbook")
+  expect tab.texts(css(".alert")) == [
+    "El rey is in the songbook more than once, and a set counts only the longest entry that its group can play. Remove the others, or give each its own title.",
+  ]
+  tab.click("Edit El rey")
+  tab.type("Title", "La Reina")
+  tab.click("Save")
+  expect tab.count(css(".alert")) == 0
+  tab.click("Weekend")
+  expect tab.texts(css(".verdict")) == ["Ready to play"]
 }
 
 test "a removed song leaves the sets and the requests" {
