@@ -1,6 +1,6 @@
 // A host's invitation, and the group that's formed to answer it.
 import ./lists { are_distinct }
-import ./music { Name, SongId }
+import ./music { Name, Role, SongId }
 import ./seating { StudentId }
 import ./students { Placement }
 
@@ -26,9 +26,23 @@ pub data Booking {
 } where are_distinct(requests)
 
 // These count minutes from the start of Friday, so that a serenade can run past midnight.
-pub fn Booking.begins(self) -> Int { Int(@day) * minutes_a_day + @start }
+pub fn Booking.begins(self) -> Int {
+  claim result
+    == @start
+      + 60 * match @day {
+        :friday => 0
+        :saturday => 24
+        :sunday => 48
+      }
 
-pub fn Booking.ends(self) -> Int { @begins() + @minutes }
+  Int(@day) * minutes_a_day + @start
+}
+
+pub fn Booking.ends(self) -> Int {
+  claim result - @begins() == @minutes
+
+  @begins() + @minutes
+}
 
 pub fn Booking.overlaps(self, other: Booking) -> Bool {
   claim result == any minute in @begins()..@ends() { other.begins() <= minute < other.ends() }
@@ -46,6 +60,8 @@ pub data Invitation {
 } where are_distinct(placements)
 
 pub fn Invitation.has(self, student: StudentId) -> Bool {
+  claim result == any role: Role { @placements.has(Placement { student, role }) }
+
   @placements.any(placement => placement.student == student)
 }
 

@@ -73,6 +73,11 @@ pub fn School.invitation(self, id: InvitationId) -> read Invitation? {
 
 // The invitations in the order that they happen.
 pub fn School.weekend(self) -> List<Invitation> {
+  claim is_permutation(result, @invitations)
+  claim every at in 1..result.size {
+    result[at - 1].booking.begins() <= result[at].booking.begins()
+  }
+
   @invitations.sorted_by(it => it.booking.begins())
 }
 
@@ -112,6 +117,8 @@ pub fn School.clashes(self, invitation: Invitation, student: StudentId) -> List<
         and other.has(student)
         and other.booking.overlaps(invitation.booking))
   }
+
+  claim result.all_distinct(other => other.id)
 
   @invitations.filter(
     other => other.id != invitation.id

@@ -27,6 +27,13 @@ claim every part: Part {
 }
 
 pub fn Seat.fits_with(self, other: Seat, overlaps: Bool) -> Bool {
+  // Two parts of one student's fit only if one is the vocal, and the other isn't a trumpet over it.
+  claim result
+    == if @student == other.student and @part != other.part {
+      (@part == :voice or other.part == :voice)
+        and not (overlaps and (@part.role == :trumpet or other.part.role == :trumpet))
+    }
+
   @student != other.student or @part == other.part or can_combine(@part, other.part, overlaps)
 }
 

@@ -1,10 +1,10 @@
 // How a group stands against what its host asked for.
 import ./invitations { Invitation }
 import ./lineups { is_playable }
-import ./music { Song }
+import ./music { Song, SongId }
 import ./school { School }
 import ./sets { SetList }
-import ./students { Member, Student }
+import ./students { Member, Placement, Student }
 
 // One of the group's students is also in `other`, which plays at the same time.
 pub data Clash { student: Student, other: Invitation }
@@ -19,44 +19,116 @@ pub data Standing {
 }
 
 pub fn Standing.new(school: School, invitation: Invitation) -> Standing {
-  // A host is never told yes for a song that the group can't play, or for more music than it has.
+  spec booking = invitation.booking
   spec playable = school.songs.filter(song => is_playable(result.members, song))
   spec listed = result.set.numbers.map(it => it.song)
-  claim if result.is_ready() {
-    every song in school.songs {
-      if invitation.booking.requests.has(song.id) { is_playable(result.members, song) }
+  spec seconds = listed.sum(song => song.seconds)
+
+  // A group is ready just when it can play every request, has enough music, and has no student who
+  // is due somewhere else.
+  claim result.is_ready()
+    == (every song in school.songs {
+      if booking.requests.has(song.id) { is_playable(result.members, song) }
     }
-  }
-
-  claim if result.is_ready() {
-    listed.sum(song => song.seconds) >= 60 * invitation.booking.minutes
-  }
-
-  // Nor is a group ready while one of its students is due somewhere else.
-  claim if result.is_ready() { has_no_clash(school, invitation) }
+      and seconds >= 60 * booking.minutes
+      and every clash: Clash { not is_clash(school, invitation, clash) })
 
   // The group is the one that the teacher placed, and its set is all that it can play.
-  claim result.members == school.members(invitation.placements)
-  claim sets.has_each_once(listed, playable)
+  claim result.invitation == invitation and result.members == school.members(invitation.placements)
+  claim sets.has_each_once(listed, playable) and sets.has_distinct_ids(listed)
   claim if sets.has_distinct_titles(school.songs) { is_permutation(listed, playable) }
   claim every it in result.set.numbers { sets.is_cast_from(result.members, it) }
-  claim sets.has_distinct_ids(listed)
-  claim result.set.seconds == listed.sum(song => song.seconds)
-  claim every song in result.unmet { not is_playable(result.members, song) }
+  claim result.set.unplayable == school.songs.filter(song => not is_playable(result.members, song))
+
+  // These are the figures on its card, whether or not it's ready.
+  claim result.set.seconds == seconds
+  claim result.seconds_short == max(0, 60 * booking.minutes - seconds)
+  claim result.unmet == school.songs.filter(
+    song => booking.requests.has(song.id) and not is_playable(result.members, song)
+  )
+  claim if school.invitations.has(invitation) {
+    result.requests_met() == playable.count(song => booking.requests.has(song.id))
+  }
+
+  claim every clash: Clash {
+    result.clashes.has(clash) == is_clash(school, invitation, clash)
+  }
+
+  claim result.clashes.all_distinct(it => (it.student.id, it.other.id))
 
   members = school.members(invitation.placements)
   set = school.set_for(invitation)
   unmet = set.unplayable.filter(song => invitation.booking.requests.has(song.id))
   seconds_short = max(0, 60 * invitation.booking.minutes - set.seconds)
   clashes = find_clashes(school, invitation)
+  prove if clashes.size > 0 { is_clash(school, invitation, clashes[0]) }
+  proof requests_split(members, school.songs, booking.requests)
+  prove unmet.is_empty() == every song in school.songs {
+    if booking.requests.has(song.id) { is_playable(members, song) }
+  }
+
+  prove if school.invitations.has(invitation) {
+    school.songs.count(song => booking.requests.has(song.id)) == booking.requests.size
+  } by {
+    each_request_names_one_song(school.songs, booking.requests)
+  }
+
   Standing { invitation, members, set, unmet, seconds_short, clashes }
 }
 
+// A song that's requested is either playable or unmet.
+proof fn requests_split(group: [Member], songs: [Song], requests: [SongId]) {
+  spec unmet = songs.filter(song => requests.has(song.id) and not is_playable(group, song))
+  claim songs.filter(song => not is_playable(group, song)).filter(song => requests.has(song.id))
+    == unmet
+  claim songs.filter(song => is_playable(group, song)).count(song => requests.has(song.id))
+      + unmet.size
+    == songs.count(song => requests.has(song.id))
+
+  if songs.size > 0 { requests_split(group, songs[..songs.size - 1], requests) }
+}
+
+proof fn each_request_names_one_song(songs: [Song], requests: [SongId]) {
+  require sets.has_distinct_ids(songs) and requests.all_distinct(id => id)
+  require every id in requests {
+    any song in songs { song.id == id }
+  }
+
+  claim songs.count(song => requests.has(song.id)) == requests.size
+
+  if requests.last() is some(last) {
+    rest = requests[..requests.size - 1]
+    each_request_names_one_song(songs, rest)
+    if songs.find_where(song => song.id == last) is some(at) {
+      count_differs_at(songs, at, song => requests.has(song.id), song => rest.has(song.id))
+    }
+  }
+}
+
+// The student is placed in both groups, and there's a minute when both are playing.
+spec fn is_clash(school: School, invitation: Invitation, clash: Clash) -> Bool {
+  school.students.has(clash.student)
+    and school.invitations.has(clash.other)
+    and clash.other.id != invitation.id
+    and any placed in invitation.placements { placed.student == clash.student.id }
+    and any placed in clash.other.placements { placed.student == clash.student.id }
+    and invitation.booking.begins() < clash.other.booking.ends()
+    and clash.other.booking.begins() < invitation.booking.ends()
+}
+
 fn find_clashes(school: School, invitation: Invitation) -> List<Clash> {
-  claim if result.is_empty() { has_no_clash(school, invitation) }
+  claim every clash: Clash { result.has(clash) == is_clash(school, invitation, clash) }
+  claim result.all_distinct(it => (it.student.id, it.other.id))
 
   var found = List<Clash>()
-  for student in school.students {
+  for done, student in school.students {
+    invariant every clash: Clash {
+      found.has(clash)
+        == (is_clash(school, invitation, clash) and school.students[..done].has(clash.student))
+    }
+
+    invariant found.all_distinct(it => (it.student.id, it.other.id))
+
     if not invitation.has(student.id) { continue }
     found.append(school.clashes(invitation, student.id).map(other => Clash { student, other }))
   }
@@ -64,9 +136,26 @@ fn find_clashes(school: School, invitation: Invitation) -> List<Clash> {
   found
 }
 
-spec fn has_no_clash(school: School, invitation: Invitation) -> Bool {
-  every student in school.students {
-    if invitation.has(student.id) { school.clashes(invitation, student.id).is_empty() }
+// A host is never told yes if another would need one of the same students at the same minute.
+pub proof fn nobody_is_promised_twice(
+  school: School,
+  first: Invitation,
+  second: Invitation,
+  here: Placement,
+  there: Placement,
+  minute: Int,
+) {
+  require school.invitations.has(first) and school.invitations.has(second) and first != second
+  require first.placements.has(here) and second.placements.has(there)
+  require here.student == there.student
+  require first.booking.begins() <= minute < first.booking.ends()
+  require second.booking.begins() <= minute < second.booking.ends()
+
+  claim not Standing(school, first).is_ready()
+
+  prove any student in school.students { student.id == here.student }
+  prove every student in school.students {
+    if student.id == here.student { is_clash(school, first, Clash { student, other: second }) }
   }
 }
 

@@ -1,5 +1,6 @@
 import test_tabs { css }
-import ../escuelita { open, open_invitation, playable }
+import ../escuelita { open, open_invitation, open_with, playable }
+import ../rules/fixtures { invite }
 
 with test_tabs
 
@@ -9,6 +10,34 @@ test "each card has its set's length and the requests that it meets" {
   expect tab.texts(css(".invitation .requests")) == ["1 of 2 requests", "0 of 1 request"]
   expect tab.texts(css(".verdict")) == ["1 request not playable", "1 request not playable"]
   expect tab.attribute(css(".invitation[aria-current] .meter span"), "style") == "width: 79%;"
+}
+
+test "each card names its most pressing problem, and shows all of its figures" {
+  var made = escuelita.build()
+  for it in copy made.invitations { made.remove_invitation(it.id) }
+  invite(edit made, [6, 7], requests: [2, 4], start: 500, minutes: 3)
+  invite(edit made, [6, 7], requests: [1, 3, 4], start: 400, minutes: 9)
+  invite(edit made, [7], start: 300, minutes: 2)
+  invite(edit made, [], requests: [4], start: 200, minutes: 1)
+  invite(edit made, [7, 9], requests: [1], start: 100, minutes: 5)
+  invite(edit made, [7], requests: [4], start: 104, minutes: 1)
+  tab = open_with(made)
+  expect tab.texts(css(".invitation .figures")) == [
+    "1:01 of 5 min 0 of 1 request",
+    "1:01 of 1 min 1 of 1 request",
+    "0:00 of 1 min 0 of 1 request",
+    "1:01 of 2 min No requests",
+    "3:11 of 9 min 1 of 3 requests",
+    "3:11 of 3 min 2 of 2 requests",
+  ]
+  expect tab.texts(css(".verdict")) == [
+    "Double-booked",
+    "Double-booked",
+    "No group yet",
+    "0:59 short",
+    "2 requests not playable",
+    "Ready to play",
+  ]
 }
 
 test "the playable list has each song once, with its key" {
