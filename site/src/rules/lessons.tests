@@ -44,6 +44,20 @@ test "among equals, someone who knows the part in another key comes first" {
   expect ranked(made).map(it => Int(it.student.id)) == [3, 4, 2]
 }
 
+test "a tie goes to a request, even over a change of key" {
+  var made = school_of(
+    [song(1, [:guitar, :violin_1], keys: [:g, :a]), song(2, [:vihuela])],
+    [
+      student(3, [:guitar], knows: [(1, :guitar, :a)]),
+      student(4, [:vihuela]),
+      student(5, [:violin], knows: [(1, :violin_1, :g)]),
+    ],
+  )
+  invite(edit made, [3, 4, 5], requests: [2])
+  expect ranked(made).map(it => (Int(it.student.id), it.requests, it.is_change_of_key()))
+    == [(4, 1, false), (3, 0, true), (5, 0, true)]
+}
+
 test "a second entry for a song that the group already plays is no new music" {
   var made = school_of(
     [song(1, [:guitar]), song(2, [:guitar])],
