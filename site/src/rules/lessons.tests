@@ -1,4 +1,5 @@
 import ./fixtures { invite, retitled, school_of, small_world, song, student }
+import ./music { MusicKey }
 import ./standings { Standing }
 
 fn summary(made: School) -> List<Text> {
