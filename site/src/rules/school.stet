@@ -209,7 +209,29 @@ pub fn School.remove_invitation(edit self, id: InvitationId) {
   @invitations.retain(it => it.id != id)
 }
 
+// All that differs is whether this student knows this skill.
+pub spec fn is_taught(
+  before: School,
+  after: School,
+  id: StudentId,
+  skill: Skill,
+  is_known: Bool,
+) -> Bool {
+  after.songs == before.songs
+    and after.invitations == before.invitations
+    and after.students.size == before.students.size
+    and every at, was in before.students {
+      now = after.students[at]
+      now == Student { ..was, skills: now.skills } and every other: Skill {
+        now.skills.has(other)
+          == if was.id == id and other == skill { is_known } else { was.skills.has(other) }
+      }
+    }
+}
+
 pub fn School.teach(edit self, id: StudentId, skill: Skill, is_known: Bool = true) {
+  claim is_taught(old self, self, id, skill, is_known)
+
   edit student = @students.first_where(it => it.id == id) else return
   include(edit student.skills, skill, is_known)
 }

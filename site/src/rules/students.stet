@@ -8,6 +8,8 @@ import ./seating { StudentId }
 pub data Skill { song: SongId, part: Part, key: MusicKey? } where (key is none) == (part == :voice)
 
 pub fn Skill.new(song: SongId, part: Part, key: MusicKey) -> Skill {
+  claim result.song == song and result.part == part and (part == :voice or result.key == key)
+
   Skill { song, part, key: if part == :voice { none } else { key } }
 }
 
