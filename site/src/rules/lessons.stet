@@ -54,8 +54,14 @@ spec fn are_the_lessons(school: School, lessons: [Lesson]) -> Bool {
     }
 }
 
-// More music comes first. A tie goes to more requests, and then to a change of key.
-spec fn outranks(first: Lesson, second: Lesson) -> Bool {
+pub type Ranking = most_music | most_requests
+
+// More music or more requests come first. A tie goes to the other, and then to a change of key.
+spec fn outranks(first: Lesson, second: Lesson, ranking: Ranking) -> Bool {
+  if ranking == :most_requests and first.requests != second.requests {
+    return first.requests > second.requests
+  }
+
   if first.seconds != second.seconds { return first.seconds > second.seconds }
   if first.requests != second.requests { return first.requests > second.requests }
   first.is_change_of_key() and not second.is_change_of_key()
@@ -65,12 +71,34 @@ spec fn outranks(first: Lesson, second: Lesson) -> Bool {
 pub fn ranked(school: School) -> List<Lesson> {
   claim are_the_lessons(school, result)
   claim every later in 0..result.size {
-    every earlier in 0..later { not outranks(result[later], result[earlier]) }
+    every earlier in 0..later { not outranks(result[later], result[earlier], :most_music) }
   }
 
   var lessons = gather(school)
-  lessons.sort_by(it => (-it.seconds, -it.requests, not it.is_change_of_key()))
+  lessons.sort_by(it => it.rank(:most_music))
   lessons
+}
+
+fn Lesson.rank(self, ranking: Ranking) -> (Int, Int, Bool) {
+  match ranking {
+    :most_music => (-@seconds, -@requests, not @is_change_of_key())
+    :most_requests => (-@requests, -@seconds, not @is_change_of_key())
+  }
+}
+
+// Lessons that unlock the same song for the same groups are alternatives, and share a row. A row is
+// ranked by its first lesson.
+pub fn rows(lessons: [Lesson], ranking: Ranking) -> List<List<Lesson>> {
+  claim every row in result {
+    row.size > 0 and row == lessons.filter(it => it.song.id == row[0].song.id and it.groups == row[0].groups)
+  }
+  claim every lesson in lessons { any row in result { row.has(lesson) } }
+  claim result.all_distinct(row => (row[0].song.id, row[0].groups))
+  claim every later in 0..result.size {
+    every earlier in 0..later { not outranks(result[later][0], result[earlier][0], ranking) }
+  }
+
+  lessons.group_by(it => (it.song.id, it.groups)).values().sorted_by(row => row[0].rank(ranking))
 }
 
 fn gather(school: School) -> List<Lesson> {

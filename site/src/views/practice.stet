@@ -2,24 +2,13 @@
 import avatar { Avatar }
 import icons { Icon }
 import ../planner
-import ../rules/lessons { Lesson }
+import ../rules/lessons { Lesson, Ranking }
 import ../words
 import ./invitation_card { GroupTag }
 
-// Lessons that unlock the same song for the same groups are alternatives, and share a row.
-fn alternatives(lessons: [Lesson]) -> List<List<Lesson>> {
-  lessons.group_by(it => (it.song.id, it.groups)).values()
-}
-
 pub view Practice() {
-  var puts_requests_first = false
-  live rows = alternatives(
-    if @puts_requests_first {
-      planner.lessons.sorted_by(it => -it.requests)
-    } else {
-      planner.lessons
-    }
-  )
+  var ranking = Ranking.most_music
+  live rows = lessons.rows(planner.lessons, @ranking)
 
   <main class="screen practice">
     <header class="screen-title">
@@ -28,10 +17,10 @@ pub view Practice() {
         <p>"Each of these becomes playable as soon as one student learns one part."</p>
       </hgroup>
       <div class="segmented" role="group" aria-label="Rank by">
-        <button aria-pressed={not @puts_requests_first} on.click={@puts_requests_first = false}>
+        <button aria-pressed={@ranking == :most_music} on.click={@ranking = :most_music}>
           "Most music"
         </button>
-        <button aria-pressed={@puts_requests_first} on.click={@puts_requests_first = true}>
+        <button aria-pressed={@ranking == :most_requests} on.click={@ranking = :most_requests}>
           "Most requests"
         </button>
       </div>

@@ -26,6 +26,8 @@ test "a part that serves two groups counts for both, unless requests are put fir
   expect tab.texts(css(".gain")) == ["+5:40", "+3:20 meets 1 request"]
   tab.click("Most requests")
   expect tab.texts(css(".unlock h2")) == ["Tres", "Cinco"]
+  tab.click("Most music")
+  expect tab.texts(css(".unlocked")) == ["Cinco Group 2 Group 3", "Tres Group 2"]
 }
 
 test "marking a part learned adds what was promised, and can be undone" {
