@@ -1,5 +1,6 @@
 // Why a group can't play a song: the nearest that it gets, and what's still missing.
-import ./lineups { Lineup }
+import ./lineups { Lineup, can_take, is_lineup, is_playable, is_playable_in }
+import ./lists { are_distinct }
 import ./music { MusicKey, Part, Song }
 import ./seating { Seat }
 import ./students { Member }
@@ -17,9 +18,27 @@ pub data Gap { part: Part, reason: Reason }
 // The lineup has no seat for the parts that are in `gaps`.
 pub data Attempt { lineup: Lineup, gaps: List<Gap> }
 
+// Those who are seated keep the rules, and each of the song's parts has one of them or is a gap.
+spec fn is_partial_lineup(group: [Member], song: Song, tried: Attempt) -> Bool {
+  seats = tried.lineup.seats
+  every seat in seats { can_take(group, song, tried.lineup.key, seat) }
+    and seats.count(seat => seat.part == :voice) <= 1
+    and every a in seats {
+      every b in seats { a.fits_with(b, song.trumpets_overlap_voice) }
+    }
+    and every part: Part {
+      (any gap in tried.gaps { gap.part == part })
+        == (song.parts.has(part) and every seat in seats { seat.part != part })
+    }
+}
+
 // Tries the song in each of its keys, and returns the try that leaves the fewest parts empty. A tie
 // goes to a key that a singer can manage, since no lesson would mend the other.
 pub fn nearest(group: [Member], song: Song) -> Attempt {
+  // The stage and the songbook call a song playable if it has no gaps.
+  claim result.gaps.is_empty() == is_playable(group, song)
+  claim song.keys.has(result.lineup.key) and is_partial_lineup(group, song, result)
+
   attempts = song.keys.map(key => attempt(group, song, key))
   attempts.min_by(it => (it.gaps.size, is_out_of_reach(group, song, it.lineup.key)))
     else panic("a song has at least one key")
@@ -31,18 +50,38 @@ fn is_out_of_reach(group: [Member], song: Song, key: MusicKey) -> Bool {
 }
 
 fn attempt(group: [Member], song: Song, key: MusicKey) -> Attempt {
-  claim every seat in result.lineup.seats { lineups.can_take(group, song, key, seat) }
+  proved require song.keys.has(key)
+  claim result.lineup.key == key and is_partial_lineup(group, song, result)
+  claim result.gaps.is_empty() == is_playable_in(group, song, key)
 
   offers = lineups.offers(group, song, key)
   var filled = List<Part>(), seats = List<Seat>()
 
   // Only a trumpet can get in the singer's way. So with the trumpets last, keeping each part that
   // still fits fills as many as can be filled.
-  for part in song.parts.sorted_by(part => part.role == :trumpet) {
-    seats = seating.fill(copy filled + [part], offers, song.trumpets_overlap_voice) else continue
+  trumpets_last = song.parts.sorted_by(part => part.role == :trumpet)
+  for done, part in trumpets_last {
+    invariant are_distinct(filled) and every it in filled { trumpets_last[..done].has(it) }
+    invariant seating.fills(seats, filled, offers, song.trumpets_overlap_voice)
+    invariant is_permutation(seats.map(seat => seat.part), filled)
+    invariant if is_playable_in(group, song, key) {
+      every it in trumpets_last[..done] { filled.has(it) }
+    }
+
+    wanted = copy filled + [part]
+    prove every whole: List<Seat> {
+      if is_lineup(group, song, key, whole) {
+        seating.fills(whole, wanted, offers, song.trumpets_overlap_voice)
+      }
+    }
+
+    seats = seating.fill(wanted, offers, song.trumpets_overlap_voice) else continue
     filled.push(part)
   }
 
+  proof seating.parts_are_not_doubled(seats, filled, :voice)
+  prove every seat in seats { seats.map(it => it.part).has(seat.part) }
+  prove every seat in seats { filled.has(seat.part) }
   lineup = Lineup { key, seats }
   empty = song.parts.filter(part => not filled.has(part))
   Attempt {

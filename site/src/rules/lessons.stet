@@ -90,9 +90,14 @@ fn Lesson.rank(self, ranking: Ranking) -> (Int, Int, Bool) {
 // ranked by its first lesson.
 pub fn rows(lessons: [Lesson], ranking: Ranking) -> List<List<Lesson>> {
   claim every row in result {
-    row.size > 0 and row == lessons.filter(it => it.song.id == row[0].song.id and it.groups == row[0].groups)
+    row.size > 0
+      and row == lessons.filter(it => it.song.id == row[0].song.id and it.groups == row[0].groups)
   }
-  claim every lesson in lessons { any row in result { row.has(lesson) } }
+
+  claim every lesson in lessons {
+    any row in result { row.has(lesson) }
+  }
+
   claim result.all_distinct(row => (row[0].song.id, row[0].groups))
   claim every later in 0..result.size {
     every earlier in 0..later { not outranks(result[later][0], result[earlier][0], ranking) }

@@ -76,13 +76,27 @@ pub fn find(group: [Member], song: Song) -> Lineup? {
   none
 }
 
+// The seat is an instrument's, and its student could take it as well as what they have.
+spec fn is_spare(song: Song, seats: [Seat], seat: Seat) -> Bool {
+  seat.part != :voice and every other in seats {
+    other != seat and seat.fits_with(other, song.trumpets_overlap_voice)
+  }
+}
+
 // A mariachi doubles its parts, so whoever is free and knows one in the lineup's key plays along.
 pub fn with_everyone(group: [Member], song: Song, lineup: Lineup) -> Lineup {
   proved require is_lineup(group, song, lineup.key, lineup.seats)
   claim result.key == lineup.key and is_lineup(group, song, result.key, result.seats)
+  claim every seat: Seat {
+    if can_take(group, song, lineup.key, seat) { not is_spare(song, result.seats, seat) }
+  }
 
   var seats = lineup.seats
-  for offer in offers(group, song, lineup.key) {
+  all = offers(group, song, lineup.key)
+  for done, offer in all {
+    invariant is_lineup(group, song, lineup.key, seats)
+    invariant every it in all[..done] { not is_spare(song, seats, it) }
+
     is_free =
       seats.all(seat => seat != offer and offer.fits_with(seat, song.trumpets_overlap_voice))
     if offer.part != :voice and is_free { seats.push(offer) }
