@@ -1,14 +1,25 @@
 // Suggesting whom to place, from among the students who are free at an invitation's time.
 import ./invitations { Invitation }
-import ./lineups
+import ./lineups { is_playable }
 import ./music { Song }
 import ./school { School }
 import ./sets
-import ./students { Placement }
+import ./students { Member, Placement }
+
+// The student plays that instrument, is free at that time, and isn't on it in this group yet.
+spec fn is_available(school: School, invitation: Invitation, placement: Placement) -> Bool {
+  any student in school.students {
+    student.id == placement.student and student.roles.has(placement.role)
+  }
+    and is_free(school, invitation, placement)
+    and not invitation.placements.has(placement)
+}
 
 // The placements that could be added. Students who are in fewer groups come first.
 fn available(school: School, invitation: Invitation) -> List<Placement> {
-  claim every placement in result { is_free(school, invitation, placement) }
+  claim every placement: Placement {
+    result.has(placement) == is_available(school, invitation, placement)
+  }
 
   least_busy =
     school.students.sorted_by(student => school.invitations.count(it => it.has(student.id)))
@@ -38,17 +49,33 @@ pub spec fn is_free(school: School, invitation: Invitation, placement: Placement
 
 // Each placement that would make the song playable by itself.
 pub fn reinforcements(school: School, invitation: Invitation, song: Song) -> List<Placement> {
-  claim every placement in result { is_free(school, invitation, placement) }
+  claim every placement: Placement {
+    result.has(placement)
+      == (is_available(school, invitation, placement)
+        and not is_playable(school.members(invitation.placements), song)
+        and is_playable(group_with(school, invitation, placement), song))
+  }
 
-  if can_play(school, invitation.placements, song) { return [] }
+  if lineups.find(school.members(invitation.placements), song) is not none { return [] }
   available(school, invitation)
-    .filter(it => can_play(school, copy invitation.placements + [it], song))
+    .filter(it => lineups.find(group_with(school, invitation, it), song) is not none)
+}
+
+fn group_with(school: School, invitation: Invitation, added: Placement) -> List<Member> {
+  claim every member: Member {
+    placement = Placement { student: member.student.id, role: member.role }
+    result.has(member)
+      == (school.students.has(member.student)
+        and (placement == added or invitation.placements.has(placement)))
+  }
+
+  school.members(copy invitation.placements + [added])
 }
 
 // Placements that meet as many requests as can be met, and fill the time as far as it can be
 // filled. None of them could be left out, though some other choice may need fewer.
 pub fn suggest(school: School, invitation: Invitation) -> List<Placement> {
-  claim every placement in result { is_free(school, invitation, placement) }
+  claim every placement in result { is_available(school, invitation, placement) }
 
   pool = available(school, invitation)
   var placed = invitation.placements + pool
@@ -61,10 +88,6 @@ pub fn suggest(school: School, invitation: Invitation) -> List<Placement> {
   }
 
   pool.filter(placement => placed.has(placement))
-}
-
-fn can_play(school: School, placements: [Placement], song: Song) -> Bool {
-  lineups.find(school.members(placements), song) is not none
 }
 
 // How many requests these placements meet, and how many of the seconds that the host wants.

@@ -45,10 +45,14 @@ fn shortfall(made: School, added: [Placement]) -> (Int, Int) {
   (standing.unmet.size, standing.seconds_short)
 }
 
-test "a suggestion does as well as the whole school would, and has nobody to spare" (seed: u32) {
+test "a suggestion does as well as the whole school would, and has nobody to spare" (
+  seed: u32,
+  repeats_a_title: Bool,
+) {
   (songs, students) = small_world(seed)
   var made = school_of(songs, students)
   invite(edit made, [4], requests: [2], minutes: 3)
+  if repeats_a_title { made = retitled(made, "Song 3", "Song 1") }
   everyone = students[1..].flat_map(it => it.roles.map(role => Placement { student: it.id, role }))
   suggested = suggest(made, made.invitations[0])
   expect shortfall(made, suggested) == shortfall(made, everyone)
