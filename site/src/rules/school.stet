@@ -139,6 +139,11 @@ pub fn School.save_song(edit self, song: Song) -> ignorable SongId? {
 
   claim if result is none { identical(self, old self) }
   claim if result is some(id) { @songs.has(Song { ..song, id }) }
+  claim if result is some(id) {
+    @songs.filter(it => it.id != id) == (old @songs).filter(it => it.id != song.id)
+  }
+
+  claim @students == old @students and @invitations == old @invitations
   claim if sets.has_distinct_titles(old @songs) { sets.has_distinct_titles(@songs) }
 
   if @namesake(song) is not none { return none }
@@ -155,6 +160,9 @@ pub fn School.save_song(edit self, song: Song) -> ignorable SongId? {
 
 // A student who gives up an instrument is taken off it in every group.
 pub fn School.save_student(edit self, student: Student) -> ignorable StudentId {
+  claim @students.has(Student { ..student, id: result }) and @songs == old @songs
+  claim every other in old @students { other.id == student.id or @students.has(other) }
+
   if @students.find_where(it => it.id == student.id) is some(at) {
     @students[at] = student
     for edit invitation in @invitations {
@@ -177,6 +185,17 @@ pub fn School.save_invitation(
   group_name: Name,
   take booking: Booking,
 ) -> ignorable InvitationId {
+  claim @students == old @students and @songs == old @songs
+  claim every other in old @invitations {
+    any now in @invitations {
+      now == other
+        or (other.id == id
+          and now.id == id
+          and now.placements == other.placements
+          and now.order == other.order)
+    }
+  }
+
   // allow(slow-guard): A host has few requests.
   booking.requests.retain(song => @song(song) is not none)
   if edit @invitations.first_where(it => it.id == id) is some(invitation) {
@@ -192,6 +211,11 @@ pub fn School.save_invitation(
 }
 
 pub fn School.remove_song(edit self, id: SongId) {
+  claim @songs == (old @songs).filter(it => it.id != id)
+  claim @students.size == old @students.size and every at, was in old @students {
+    @students[at] == Student { ..was, skills: was.skills.filter(skill => skill.song != id) }
+  }
+
   @songs.retain(it => it.id != id)
   for edit student in @students { student.skills.retain(skill => skill.song != id) }
   for edit invitation in @invitations {
@@ -201,6 +225,8 @@ pub fn School.remove_song(edit self, id: SongId) {
 }
 
 pub fn School.remove_student(edit self, id: StudentId) {
+  claim @students == (old @students).filter(it => it.id != id) and @songs == old @songs
+
   @students.retain(it => it.id != id)
   for edit invitation in @invitations { invitation.placements.retain(it => it.student != id) }
 }
@@ -237,6 +263,23 @@ pub fn School.teach(edit self, id: StudentId, skill: Skill, is_known: Bool = tru
 }
 
 pub fn School.place(edit self, id: InvitationId, placement: Placement, is_placed: Bool = true) {
+  spec can_play_it = any it in old @students {
+    it.id == placement.student and it.roles.has(placement.role)
+  }
+
+  claim @students == old @students and @songs == old @songs
+  claim @invitations.size == old @invitations.size and every at, was in old @invitations {
+    now = @invitations[at]
+    now.id == was.id and now.booking == was.booking and every other: Placement {
+      now.placements.has(other)
+        == if was.id == id and other == placement {
+          is_placed and can_play_it
+        } else {
+          was.placements.has(other)
+        }
+    }
+  }
+
   plays_it = @students.any(it => it.id == placement.student and it.roles.has(placement.role))
   edit invitation = @invitations.first_where(it => it.id == id) else return
 

@@ -44,6 +44,17 @@ test "removing a song or a student leaves no trace of them" {
   expect not made.invitations[0].has(StudentId(4))
 }
 
+test "a change that names something that has gone does nothing" {
+  var made = duo()
+  made.teach(StudentId(99), Skill(SongId(1), :guitar, :g))
+  made.place(InvitationId(99), Placement { student: StudentId(4), role: :guitar }, is_placed: false)
+  made.reorder(InvitationId(99), [SongId(1)])
+  made.remove_song(SongId(99))
+  made.remove_student(StudentId(99))
+  made.remove_invitation(InvitationId(99))
+  expect made == duo()
+}
+
 test "a student clashes only with another group that plays at the same time" {
   var made = duo()
   invite(edit made, [3], start: 609)
