@@ -19,6 +19,42 @@ test "an address that names no screen leads back to the weekend" {
   expect tab.is_visible("This weekend")
 }
 
+test "every screen gives the key that the group shares, and not the song's usual one" {
+  var made = school_of(
+    [song(1, [:guitar], keys: [:g, :a])],
+    [student(2, [:guitar], knows: [(1, :guitar, :a)])],
+  )
+  invite(edit made, [2])
+  tab = open_with(made)
+  expect tab.texts(css(".playable .key")) == ["A La"]
+  expect tab.texts(css(".now")) == ["Song 1 is playable in A La"]
+  tab.click("Set sheet")
+  expect tab.texts(css(".set-sheet tbody tr"))
+    == ["Song 1 Guitar: Student A (La) Instrumental 3:00 3:00"]
+  tab.visit("/?screen=songs")
+  expect tab.texts(css(".standing")) == ["A La"]
+}
+
+test "every screen names each student who is double-booked, and nobody else" {
+  var made = escuelita.build()
+  invite(edit made, [7, 8], start: 662)
+  tab = open_with(made, address: "/?group=11")
+  clashes: List<Text> = [
+    "Mateo is also with Group 3 on Saturday 11:02 am.",
+    "Sofía is also with Group 3 on Saturday 11:02 am.",
+  ]
+  expect tab.texts(css(".clashes li")) == clashes
+  tab.click("Set sheet")
+  expect tab.texts(css(".sheet-note.danger")) == clashes
+  tab.visit("/?screen=students")
+  expect tab.texts(css("tbody .group-tags")) == [
+    "Group 1",
+    "Group 1 Group 2 Group 3 Double-booked",
+    "Group 2",
+    "Group 2 Group 3 Double-booked",
+  ]
+}
+
 test "every screen fits a phone" {
   tab = open_tab("/")
   tab.resize(360, 740)

@@ -1,4 +1,4 @@
-import ./fixtures { invite, school_of, small_world, song, student }
+import ./fixtures { invite, retitled, school_of, small_world, song, student }
 
 fn duo() -> School {
   var made = school_of(
@@ -42,6 +42,13 @@ test "removing a song or a student leaves no trace of them" {
   expect made.invitations[0].booking.requests.is_empty()
   expect made.students.map(it => it.skills.size) == [1]
   expect not made.invitations[0].has(StudentId(4))
+}
+
+test "removing a song keeps the rest of the running order" {
+  var made = duo()
+  made.reorder(InvitationId(5), [SongId(1), SongId(2)])
+  made.remove_song(SongId(2))
+  expect made.invitations[0].order == [SongId(1)]
 }
 
 test "a change that names something that has gone does nothing" {
@@ -95,4 +102,11 @@ test "a song can keep or respell its own title, and a longer title is another so
   var made = school_of([Song { ..song(1, [:guitar]), title: "El Rey" }], [])
   expect made.save_song(Song { ..made.songs[0], title: "El rey" }) == SongId(1)
   expect made.save_song(Song { ..song(unsaved_id, [:guitar]), title: "El Rey 2" }) == SongId(2)
+}
+
+test "a title that a file has three times is reported once" {
+  made = school_of([1, 2, 3, 4].map(id => song(id, [:guitar])), [])
+  expect made.repeated_songs().is_empty()
+  repeated = retitled(retitled(made, "Song 2", "Song 1"), "Song 4", "Song 1")
+  expect repeated.repeated_songs().map(it => it.title) == ["Song 1"]
 }

@@ -1,5 +1,6 @@
 import test_tabs { css, open_tab }
 import ../escuelita { open, open_with, place, playable }
+import ../rules/fixtures { invite }
 import ../rules/invitations { Booking }
 
 with test_tabs
@@ -72,6 +73,14 @@ test "filling the gaps adds only who is needed, and a second time adds nobody" {
 test "filling the gaps says so when nobody can" {
   var made = escuelita.build()
   made.remove_student(made.students[2].id)
+  tab = open_with(made)
+  tab.click("Fill the gaps")
+  expect tab.is_visible("The students who are free at that time can’t add any more songs.")
+}
+
+test "a set that's short isn't said to fill its time, though it has no requests" {
+  var made = escuelita.build()
+  invite(edit made, [6, 7, 8, 9], start: 0, minutes: 60)
   tab = open_with(made)
   tab.click("Fill the gaps")
   expect tab.is_visible("The students who are free at that time can’t add any more songs.")

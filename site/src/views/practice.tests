@@ -30,6 +30,29 @@ test "a part that serves two groups counts for both, unless requests are put fir
   expect tab.texts(css(".unlocked")) == ["Cinco Group 2 Group 3", "Tres Group 2"]
 }
 
+test "a lesson for two groups, of which one asked, has the same figures wherever it's shown" {
+  var made = escuelita.build()
+  invite(edit made, [7, 8], requests: [5], start: 900)
+  tab = open_with(made)
+  expect tab.texts(css(".best-lesson small"))
+    == ["That one part unlocks the most music: 5:40, for 2 groups."]
+  tab.click(css(".best-lesson"))
+  expect tab.texts(css(".gain")) == ["+5:40 meets 1 request", "+3:20 meets 1 request"]
+  expect tab.texts(css(".unlock:first-child .tag:has(svg)")) == ["Group 3"]
+  tab.click("Mark learned: Sofía, the vocal, Cinco")
+  expect tab.is_visible("Cinco is now playable for 2 more groups.")
+  tab.click("Weekend")
+  expect tab.texts(css(".invitation .music"))
+    == ["3:11 of 4 min", "3:51 of 3 min", "3:51 of 10 min"]
+}
+
+test "the stage offers only the lessons for its own song" {
+  tab = open()
+  open_invitation(tab, "Plaza")
+  choose_song(tab, "Cinco")
+  expect tab.texts(css(".remedies .lesson")) == ["Sofía could learn the vocal"]
+}
+
 test "marking a part learned adds what was promised, and can be undone" {
   tab = open()
   open_invitation(tab, "Plaza")

@@ -30,6 +30,12 @@ test "once the trumpets no longer overlap the vocal, the trumpeter can sing it" 
   expect tab.texts(css(".playable .total")) == ["3 songs · 5:16"]
 }
 
+test "a new song's trumpets overlap the vocal until the teacher says that they don't" {
+  tab = open(address: songbook)
+  tab.click(role(:button, "New song"))
+  expect tab.is_checked(role(:switch))
+}
+
 test "a new song needs a title, a length, a key and a part" {
   tab = open_with(School(), address: songbook)
   expect tab.is_visible("There are no songs yet. Add the ones that your school teaches.")

@@ -1,6 +1,6 @@
 import test_tabs { css, open_tab }
 import ../escuelita { choose_song, open, open_invitation, open_with }
-import ../rules/fixtures
+import ../rules/fixtures { invite, school_of, song, student }
 
 with test_tabs
 
@@ -46,9 +46,24 @@ test "the other reasons for a gap are told" {
   ]
 }
 
+test "a part that's known in another key says which, and many gaps are counted" {
+  var made = school_of(
+    [song(1, [:vihuela, :guitar], keys: [:g, :a]), song(2, Part.all[..5])],
+    [
+      student(3, [:vihuela], knows: [(1, :vihuela, :g)]),
+      student(4, [:guitar], knows: [(1, :guitar, :a)]),
+    ],
+  )
+  invite(edit made, [3, 4])
+  tab = open_with(made)
+  expect tab.texts(css(".others small")) == ["Needs Guitar in G", "Needs 5 parts in G"]
+  choose_song(tab, "Song 1")
+  expect tab.texts(css(".gaps li")) == ["Guitar: Student 4 knows it in A, but not in G."]
+}
+
 test "a group with nobody in it says what to do" {
   var made = escuelita.build()
-  fixtures.invite(edit made, [], start: 0)
+  invite(edit made, [], start: 0)
   tab = open_with(made)
   expect tab.is_visible("Place students below, or pick a song to see whom it needs.")
   choose_song(tab, "Tres")
