@@ -94,7 +94,6 @@ pub fn with_everyone(group: [Member], song: Song, lineup: Lineup) -> Lineup {
   var seats = lineup.seats
   all = offers(group, song, lineup.key)
   for done, offer in all {
-    invariant is_lineup(group, song, lineup.key, seats)
     invariant every it in all[..done] { not is_spare(song, seats, it) }
 
     is_free =

@@ -68,9 +68,6 @@ pub proof fn parts_are_not_doubled(seats: [Seat], parts: [Part], part: Part) {
   claim seats.count(seat => seat.part == part) <= 1
 
   prove parts.count_of(part) <= 1
-
-  permutation_count_of(seats.map(seat => seat.part), parts, part)
-  prove seats.count(seat => seat.part == part) == seats.map(seat => seat.part).count_of(part)
 }
 
 spec fn includes(seats: [Seat], taken: [Seat]) -> Bool {

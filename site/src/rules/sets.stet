@@ -77,8 +77,9 @@ pub fn once_each(entries: [Song]) -> List<Song> {
   for done, entry in entries {
     invariant titles.size == kept.size
       and every at in 0..kept.size { titles[at] == kept[at].title_key() }
+
+    // Each title so far is kept, in its longest entry so far.
     invariant has_each_once(kept, entries[..done])
-    invariant if has_distinct_titles(entries) { kept == entries[..done] }
 
     title = entry.title_key()
     if titles.find(title) is some(at) {

@@ -99,9 +99,6 @@ proof fn each_request_names_one_song(songs: [Song], requests: [SongId]) {
   if requests.last() is some(last) {
     rest = requests[..requests.size - 1]
     each_request_names_one_song(songs, rest)
-    if songs.find_where(song => song.id == last) is some(at) {
-      count_differs_at(songs, at, song => requests.has(song.id), song => rest.has(song.id))
-    }
   }
 }
 

@@ -280,6 +280,8 @@ proof fn one_seat_completes(
     == (is_playable_in(group, song, key) or completes_in(group, song, key, student, skill))
 
   spec learned = Seat { part: skill.part, student }
+
+  // The lineups after the lesson are those that may use the learned seat, if it's of any use.
   prove every seats: List<Seat> {
     is_lineup(taught, song, key, seats)
       == if is_usable(group, song, key, student, skill) {
