@@ -83,13 +83,17 @@ spec fn is_spare(song: Song, seats: [Seat], seat: Seat) -> Bool {
   }
 }
 
+pub spec fn has_everyone(group: [Member], song: Song, lineup: Lineup) -> Bool {
+  every seat: Seat {
+    if can_take(group, song, lineup.key, seat) { not is_spare(song, lineup.seats, seat) }
+  }
+}
+
 // A mariachi doubles its parts, so whoever is free and knows one in the lineup's key plays along.
 pub fn with_everyone(group: [Member], song: Song, lineup: Lineup) -> Lineup {
   proved require is_lineup(group, song, lineup.key, lineup.seats)
   claim result.key == lineup.key and is_lineup(group, song, result.key, result.seats)
-  claim every seat: Seat {
-    if can_take(group, song, lineup.key, seat) { not is_spare(song, result.seats, seat) }
-  }
+  claim has_everyone(group, song, result)
 
   var seats = lineup.seats
   all = offers(group, song, lineup.key)

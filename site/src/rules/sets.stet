@@ -1,14 +1,16 @@
 // A group's playable list, and how long it lasts.
-import ./lineups { Lineup, is_first_key, is_lineup, is_playable }
+import ./lineups { Lineup, has_everyone, is_first_key, is_lineup, is_playable }
 import ./music { Song, SongId }
 import ./students { Member }
 
 pub data Number { song: Song, lineup: Lineup }
 
-// The number keeps the rules, in the first of its song's keys that the group shares.
+// The number keeps the rules, in the first of its song's keys that the group shares, and has all
+// who can play along.
 pub spec fn is_cast_from(group: [Member], number: Number) -> Bool {
   is_lineup(group, number.song, number.lineup.key, number.lineup.seats)
     and is_first_key(group, number.song, number.lineup.key)
+    and has_everyone(group, number.song, number.lineup)
 }
 
 pub data SetList { numbers: List<Number>, seconds: Int, unplayable: List<Song> }
