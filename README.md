@@ -37,36 +37,56 @@ Where the brief is silent, the page decides as follows.
   any key that the singer can manage. So a lesson never asks a singer for a new key.
 - A song has one singer, or none if it's an instrumental. It's tried in the keys that the school has
   it in, in their order. A key is just its tonic. Spare players who know a part double it.
+- A song is known by its title, whatever its case, accents or spacing, and the songbook refuses a
+  second entry for one. A school that was saved with two still opens, and the songbook warns of it.
+  A set then has the longest entry that its group can play, and no lesson is offered to that group
+  for the other. A request is met only if the entry that was ticked is playable.
 - Each invitation has one group, and its set is everything that the group can play, with no time
   added between songs. A song is marked as overlapping as a whole, for both trumpets.
 - "The most music" is the playing time that a lesson adds across all the groups. A tie goes to more
-  requests met, and then to a student who knows the part in another key.
+  requests met, and then to a student who knows the part in another key. *Most requests* puts
+  requests before time.
 - A student can be in several groups. If two overlap in time, the page allows it, but warns, and
   neither is ready. No time is allowed for travel.
 
 ## What's proved
 
-These are claims in site/src/rules, and hold for every school.
+These are claims in site/src/rules. They hold for every school, and say nothing of a call that
+panics or runs out of memory.
 
-- Every lineup in a set keeps rules 1 to 3, and a song is left out only if no such lineup exists.
-- A group's set has each playable song exactly once, and its length is their sum.
-- A group is never called ready while a request isn't playable, the set is too short, or one of its
-  students is in a group that overlaps it. That it is called ready otherwise is only tested, and so
-  is turning a day and a time into minutes.
-- For a member, a song and a key, the parts that are found to unlock it are just those that would.
-  The lessons are ranked by their total. Gathering them and adding up those totals is only tested.
-- *Fill the gaps* and the stage's offers never suggest a student who is busy at that time.
-- No change leaves two records with one id, a request for a missing song, or a student placed on
-  something that they don't play. A file or saved text is checked for the same as it's read.
+- **Lineups.** Every lineup in a set keeps rules 1 to 3. It has exactly one singer, or none for an
+  instrumental, is in the first of the song's keys that the group shares, and leaves no spare player
+  off a part that they could double.
+- **Sets.** A group's set has each title that it can play exactly once, and nothing else. Its length
+  is their sum. Which spellings make one title is only tested.
+- **Cards.** A group is ready if, and only if, it can play every request, its set is long enough,
+  and none of its students is in a group that shares a minute with it. Ready or not, its unmet
+  requests, the number met, the time that it's short and its clashes are exact.
+- **Lessons.** The list has, once each, every part that would add a new song to some group's set,
+  and no other. Each has exactly its groups, time and requests. They're in order, ties included,
+  and each is in one row of *One part away*, whose rows are in order under either ranking. Marking
+  a part learned makes playable just the songs that it was found to complete, and loses none.
+- **Gaps.** A song has gaps if, and only if, it isn't playable. Those on its stage still keep rules 1
+  to 3, and every part has a student or is a gap.
+- **Suggestions.** The students who are found to complete a song are exactly the free ones who
+  would. The stage shows the first two. *Fill the gaps* only adds a free student on something that
+  they play. That it adds anyone is only tested.
+- **Changes.** No change leaves two records with one id, a request for a missing song, or a student
+  placed on something that they don't play. A file or saved text is checked for the same as it's
+  read. A song is refused just when another has its title. Placing a student and marking a part
+  change that placement or part and no other. Saving or removing a song or a student leaves the
+  other songs and students, and saving an invitation leaves every group as it was.
+
+The proofs stop at the rules. No claim covers what a view draws, or what a form passes in.
 
 ## What's only tested
 
-- Against slow models, on small random schools: that the lessons and their totals are what really
-  teaching the part would add, that a song's gaps are as few as they can be, and that *Fill the
-  gaps* does as well as every free student would, with nobody to spare. It doesn't promise the
-  smallest group.
-- By examples: the reasons for gaps, the choice of key, the running order, and the page itself, with
-  its figures, stage, forms, undo, files and second tabs.
+- Against slow models, on small random schools: that a song's gaps are as few as they can be, and
+  that *Fill the gaps* does as well as every free student would, with nobody to spare. It doesn't
+  promise the smallest group. Models also check lineups and lessons, apart from their claims.
+- By examples: which titles match, the warning of a repeated title, the reasons for gaps, the
+  running order, a candidate's "+1 song", what saving or removing a record does to the invitations
+  beyond the above, and the page itself, with its figures, stage, forms, undo, files and second tabs.
 
 With 60 students, 80 songs and 8 groups, loading the page or filling a group's gaps took about half
 a second.
