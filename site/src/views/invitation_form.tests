@@ -1,4 +1,4 @@
-import test_tabs { css, role }
+import test_tabs { css, open_tab, role }
 import ../escuelita { open, open_with, playable }
 import ../rules/school { School }
 
@@ -69,4 +69,32 @@ test "a removed invitation comes back with its group" {
 
 test "an empty weekend says what to do" {
   expect open_with(School()).is_visible("There are no invitations yet")
+}
+
+test "a half-filled form stays open when another tab adds an earlier invitation" {
+  tab = open()
+  tab.click("Edit invitation")
+  tab.type("Host", "The García wedding")
+  other = open_tab("/")
+  other.click(role(:button, "New invitation"))
+  other.type("Host", "Serenade")
+  other.type("Day", "Friday")
+  other.click("Save")
+  expect tab.count(css("dialog")) == 1
+  tab.click("Save")
+  expect tab.texts(css(".host")) == ["Serenade", "The García wedding", "Plaza"]
+}
+
+test "Back asks before it throws away a half-filled form" {
+  tab = open(address: "/?screen=songs")
+  tab.click("Weekend")
+  tab.click(role(:button, "New invitation"))
+  tab.type("Host", "Serenade")
+  tab.back()
+  expect tab.is_visible("Discard your changes?")
+  tab.click("Keep editing")
+  expect tab.value("Host") == "Serenade"
+  tab.back()
+  tab.click("Discard")
+  expect tab.address() == "/?screen=songs" and tab.count(css("dialog")) == 0
 }
