@@ -1,9 +1,21 @@
 // The dialog that a student, a song or an invitation is edited in.
 import icons { Icon }
+import router
 import widgets/dialog
 
 // What's wrong with a form, as it's told to the teacher.
 pub data Problem { message: Text }
+
+const discard_question = "Discard your changes?"
+
+fn may_discard() -> Bool {
+  await dialog.confirm(
+    discard_question,
+    accept: "Discard",
+    decline: "Keep editing",
+    is_destructive: true,
+  )
+}
 
 // Nothing changes until Save. `problem` says why the last Save was turned down.
 pub view Editor(
@@ -16,18 +28,23 @@ pub view Editor(
   on.close,
   children: view(),
 ) {
-  // A stray click or Escape shouldn't cost a form that's half filled.
+  // A stray click, Escape, Back or a reload shouldn't cost a form that's half filled.
+  live leaving = router.hold_before_leaving(is_changed, discard_question)
+
   action leave() {
     skip if running
 
-    if not is_changed
-        or await dialog.confirm(
-          "Discard your changes?",
-          accept: "Discard",
-          decline: "Keep editing",
-          is_destructive: true,
-        ) {
+    if not is_changed or await may_discard() { await on.close() }
+  }
+
+  task ask_about_leaving {
+    run while @leaving.is_held
+
+    if await may_discard() {
       await on.close()
+      @leaving.go_on()
+    } else {
+      @leaving.cancel()
     }
   }
 

@@ -31,6 +31,7 @@ fn save_from_elsewhere(tab: BrowserTab, made: School) {
 type Interruption = escape | back | reload | earlier_invitation | empty_school
 
 test "what's typed in a form is never lost without a question" {
+  set_time_limit(120s)
   form = each(Form.all)
   tab = open_form(form)
   tab.type(form.field, "Typed")

@@ -6,7 +6,6 @@ import ../rules/standings { Standing }
 import ../words
 import ./chairs { Chairs }
 import ./invitation_card { color_of }
-import ./invitation_form { InvitationForm }
 import ./repertoire { Repertoire }
 import ./set_sheet { SetSheet }
 import ./stage { Stage }
@@ -17,9 +16,8 @@ fn song_on_stage(standing: Standing, chosen: SongId?) -> Song? {
   standing.set.numbers.first()?.song else standing.unmet.first()
 }
 
-pub view Group(standing: Standing) {
+pub view Group(standing: Standing, on.edit) {
   var chosen: SongId? = none
-  var is_editing = false
   var shows_sheet = false
   live song = song_on_stage(standing, @chosen)
   live booking = standing.invitation.booking
@@ -41,7 +39,7 @@ pub view Group(standing: Standing) {
             <button class="ghost" on.click={@shows_sheet = true}>
               <Icon name={icons.scroll_text}/>"Set sheet"
             </button>
-            <button class="ghost" on.click={@is_editing = true}>
+            <button class="ghost" on.click={on.edit()}>
               <Icon name={icons.pencil}/>"Edit invitation"
             </button>
           </div>
@@ -53,13 +51,6 @@ pub view Group(standing: Standing) {
     <Repertoire standing={standing} chosen={@song?.id} on.choose={choose(value)}/>
     if @shows_sheet {
       <SetSheet standing={standing} on.close={@shows_sheet = false}/>
-    }
-    if @is_editing {
-      <InvitationForm
-        key={standing.invitation.id}
-        invitation={copy standing.invitation}
-        on.close={@is_editing = false}
-      />
     }
   </div>
 }

@@ -98,3 +98,13 @@ test "Back asks before it throws away a half-filled form" {
   tab.click("Discard")
   expect tab.address() == "/?screen=songs" and tab.count(css("dialog")) == 0
 }
+
+test "a form that's discarded closes, even if Back stays on its screen" {
+  tab = open()
+  escuelita.open_invitation(tab, "Plaza")
+  tab.click("Edit invitation")
+  tab.type("Host", "Serenade")
+  tab.back()
+  tab.click("Discard")
+  expect tab.count(css("dialog")) == 0 and tab.texts(css(".stage h2")) == ["Group 1"]
+}

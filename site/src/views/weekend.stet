@@ -1,6 +1,7 @@
 // The first screen: the weekend's invitations, and the group for the one that's open.
 import icons { Icon }
 import ../planner
+import ../rules/invitations { Invitation }
 import ./group { Group }
 import ./invitation_card { InvitationCard }
 import ./invitation_form { InvitationForm }
@@ -8,6 +9,8 @@ import ./practice { BestLesson }
 
 // `open_id` comes from the address. If it names no invitation, the earliest is open.
 pub view Weekend(open_id: Int?) {
+  // The form is drawn here, since another tab's change can put a different group on show.
+  var editing: Invitation? = none
   var is_adding = false
   live open = planner.standings.first_where(it => Int(it.invitation.id) == open_id)
     else planner.standings.first()
@@ -41,9 +44,12 @@ pub view Weekend(open_id: Int?) {
       }
     </ul>
     if @open is some(standing) {
-      <Group key={standing.invitation.id} standing={standing}/>
+      <Group key={standing.invitation.id} standing={standing} on.edit={@editing = standing.invitation}/>
     }
     if @open is none { <FirstSteps/> }
+    if @editing is some(invitation) {
+      <InvitationForm key={invitation.id} invitation={invitation} on.close={@editing = none}/>
+    }
     if @is_adding {
       <InvitationForm key="new" invitation={none} on.close={@is_adding = false}/>
     }
