@@ -159,3 +159,26 @@ test "a part can be unticked in the song's form" {
   tab.click("Weekend")
   expect playable(tab) == ["Cuatro"]
 }
+
+test "saving a song keeps a part that another tab required meanwhile" {
+  first = open(address: songbook)
+  first.click("Edit Cuatro")
+  first.type("Length", "2:05")
+  second = open_tab(songbook)
+  second.click("Edit Cuatro")
+  second.click(role(:checkbox, "Guitarrón"))
+  second.click("Save")
+  first.click("Save")
+  expect first.texts(css("tbody tr"))[1] == "Cuatro Son 2:05 G, A 1 part short 1 part short"
+}
+
+test "a form that's left open can't overwrite or remove another school's song" {
+  first = open(address: songbook)
+  first.click("Edit Uno")
+  second = open_tab(songbook)
+  second.click("Your school")
+  second.click("Open the sample school")
+  second.click("Replace")
+  first.click(each("Save", "Remove"))
+  expect second.is_visible("Edit De Colores")
+}
