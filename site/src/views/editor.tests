@@ -1,8 +1,8 @@
 // What all three forms have to do, whichever record they hold.
 import json
-import test_tabs { BrowserTab, css, role }
+import test_tabs { BrowserTab, css, open_tab, role }
 import ../escuelita { open }
-import ../rules/fixtures { invite }
+import ../rules/fixtures { invite, retitled }
 import ../rules/school { School }
 
 with test_tabs
@@ -59,4 +59,79 @@ test "a form that wasn't touched is left without a question" {
   tab = open_form(each(Form.all))
   if each(true, false) { tab.back() } else { tab.reload() }
   expect tab.count(css("dialog")) == 0 and tab.browser_messages().is_empty()
+}
+
+type Edit = write(field: Text, text: Text) | toggle(label: Text)
+
+// One edit for each field but the name, and both an addition and a removal for each list.
+fn edits_for(form: Form) -> List<Edit> {
+  match form {
+    :student | :new_student => [
+      :toggle("Guitar"), :toggle("Trumpet"), :toggle("A"), :toggle("D"), :toggle("Uno: the vocal"),
+      :toggle("Dos: the vocal"),
+    ]
+    :song | :new_song => [
+      :write("Style", "Vals"), :write("Length", "2:05"), :toggle("D"), :toggle("A"),
+      :toggle("Vihuela"), :toggle("Guitar"), :toggle(overlap_switch), :toggle("Diego: the vocal"),
+    ]
+    :invitation | :new_invitation => [
+      :write("Group’s name", "Los Dos"), :write("Day", "Sunday"), :write("Starts at", "09:30"),
+      :write("Minutes of music", "45"), :toggle("Dos"), :toggle("Uno"),
+    ]
+  }
+}
+
+const overlap_switch = "The trumpets overlap the vocal, so a trumpeter can’t sing it"
+
+fn make(tab: BrowserTab, change: Edit) {
+  match change {
+    :write(field, text) => tab.type(field, text)
+    :toggle(label) =>
+      tab.click(if label == overlap_switch { label } else { role(:checkbox, label) })
+  }
+}
+
+fn saved(tab: BrowserTab) -> School {
+  json.decode<School>(tab.stored(:local, "mariachi-school") else "")
+}
+
+const of_saved_records: List<Form> = [:student, :song, :invitation]
+
+test "two tabs' edits to one record come out as if they had been made in turn" {
+  set_time_limit(120s)
+  form = each(of_saved_records)
+  edits = edits_for(form)
+  mine = each(edits)
+  tab = open_form(form)
+  make(tab, mine)
+
+  other = open_tab("/")
+  other.click(role(:link, form.screen))
+  other.click(role(:button, form.button))
+  for theirs in edits.filter(it => it != mine) { make(other, theirs) }
+  other.click("Save")
+  between = saved(other)
+  tab.click("Save")
+  at_once = saved(tab)
+
+  save_from_elsewhere(tab, between)
+  tab.click(role(:button, form.button))
+  make(tab, mine)
+  tab.click("Save")
+  expect at_once == saved(tab) and at_once != between
+}
+
+test "a form changes nothing once its record has gone, or another has its number" {
+  set_time_limit(120s)
+  form = each(of_saved_records)
+  tab = open_form(form)
+  make(tab, edits_for(form)[0])
+  var lookalike = escuelita.build()
+  for name in ["Diego", "Uno", "Wedding"] { lookalike = retitled(lookalike, name, "Another") }
+  replacement = each(School(), lookalike)
+  save_from_elsewhere(tab, replacement)
+  tab.click(each("Save", "Remove"))
+  expect saved(tab) == replacement
+  expect tab.texts(css(".problem"))
+    == ["This has been renamed or removed since the form opened, so nothing was changed."]
 }
