@@ -23,7 +23,7 @@ pub live can_undo = @history.can_undo()
 pub live can_redo = @history.can_redo()
 
 // Every change to the school comes through here, so that each is saved and can be undone.
-pub fn change<R: Owned>(make_change: pure fn(edit School) -> R) -> ignorable R {
+pub fn change<R: Owned, E>(make_change: pure fn(edit School) -> R fails E) -> ignorable R fails E {
   before = copy @school
   answer = @saved.change(make_change)
   if @school != before {

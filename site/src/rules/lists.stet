@@ -19,10 +19,26 @@ pub fn include<T: Equal + Copy + Owned>(edit items: List<T>, item: T, is_include
 
 // Makes the changes that turned `before` into `after` on a list that has changed meanwhile.
 pub fn merged<T: Equal + Copy + Owned>(before: [T], after: [T], latest: [T]) -> List<T> {
+  claim every item: T {
+    result.has(item)
+      == if after.has(item) == before.has(item) { latest.has(item) } else { after.has(item) }
+  }
+
+  // A song's keys are tried in order, so a change to the order alone has to be kept too.
+  claim if latest == before { result == after }
+  claim if after == before { result == latest }
+
+  if latest == before { return after.list() }
   kept = latest.filter(item => after.has(item) or not before.has(item))
   kept + after.filter(item => not before.has(item) and not latest.has(item))
 }
 
+// The same for a single value. If both changed it, `after` wins.
+pub fn merged_value<T: Equal + Copy + Owned>(before: T, after: T, latest: T) -> T {
+  if after == before { latest } else { after }
+}
+
+expect merged([1, 2], [2, 1], [1, 2]) == [2, 1]
 expect merged([1, 2, 3], [1, 3, 4, 6], [1, 2, 5, 6]) == [1, 5, 6, 4]
 expect are_distinct([1, 2, 3]) and not are_distinct([1, 2, 1])
 

@@ -6,6 +6,12 @@ import widgets/dialog
 // What's wrong with a form, as it's told to the teacher.
 pub data Problem { message: Text }
 
+// Another school numbers its records from 1 too. So a form only changes a record that still has
+// both the id and the name that it had when the form opened.
+pub const record_has_gone = Problem {
+  message: "This has been renamed or removed since the form opened, so nothing was changed.",
+}
+
 const discard_question = "Discard your changes?"
 
 fn may_discard() -> Bool {

@@ -4,10 +4,10 @@ import time { TimeOfDay }
 import unicode
 import ../planner
 import ../rules/invitations { Booking, Day, Invitation, InvitationId, Minutes, minutes_a_day }
-import ../rules/lists { include }
+import ../rules/lists { include, merged, merged_value }
 import ../rules/music { SongId }
-import ../rules/school { unsaved_id }
-import ./editor { Editor, Pill, Pills, Problem }
+import ../rules/school { School, unsaved_id }
+import ./editor { Editor, Pill, Pills, Problem, record_has_gone }
 
 data Draft {
   host: Text = "",
@@ -31,6 +31,26 @@ fn Draft.of(invitation: Invitation?) -> Draft {
   }
 }
 
+fn latest_of(school: School, opened: Invitation) -> Invitation {
+  school.invitations.first_where(
+    it => it.id == opened.id and it.booking.host == opened.booking.host
+  ) else fail record_has_gone
+}
+
+// Only what was changed in this form is saved, since another tab may have changed the rest.
+fn Draft.merged_into(self, school: School, opened: Invitation?) -> Draft {
+  invitation = opened else return self
+  (before, latest) = (Draft.of(invitation), Draft.of(latest_of(school, invitation)))
+  Draft {
+    host: @host,
+    group_name: merged_value(before.group_name, @group_name, latest.group_name),
+    day: merged_value(before.day, @day, latest.day),
+    start: merged_value(before.start, @start, latest.start),
+    minutes: merged_value(before.minutes, @minutes, latest.minutes),
+    requests: merged(before.requests, @requests, latest.requests),
+  }
+}
+
 fn Draft.booking(self) -> Booking {
   host = unicode.trim(@host)
   if host.is_empty() { fail Problem { message: "Say who the host is." } }
@@ -46,27 +66,39 @@ fn Draft.name_for_group(self) -> Text {
   if name.is_empty() { "Mariachi for {unicode.trim(@host)}" } else { name }
 }
 
+fn Draft.save(self, edit school: School, opened: Invitation?) -> InvitationId {
+  whole = @merged_into(school, opened)
+  booking = whole.booking()
+  school.save_invitation(opened?.id else InvitationId(unsaved_id), whole.name_for_group(), booking)
+}
+
+// `invitation` is the record as it was when the form opened.
 pub view InvitationForm(invitation: Invitation?, on.close) {
   var draft = Draft.of(invitation)
   var problem: Text? = none
 
   fn save() {
-    booking = @draft.booking() catch refusal {
+    (edited, opened) = (copy @draft, copy invitation)
+    saved = planner.change(school => edited.save(edit school, opened)) catch refusal {
       @problem = refusal.message
       return
     }
 
-    (id, name) = (invitation?.id else InvitationId(unsaved_id), @draft.name_for_group())
-    saved = planner.change(school => school.save_invitation(id, name, booking))
     on.close()
     router.replace("/?group={Int(saved)}")
   }
 
   fn remove() {
     removed = copy (invitation else return)
-    on.close()
-    planner.change(school => school.remove_invitation(removed.id))
+    planner.change(
+      school => school.remove_invitation(latest_of(school, removed).id)
+    ) catch refusal {
+      @problem = refusal.message
+      return
+    }
+
     planner.announce("Removed the invitation from {removed.booking.host}.")
+    on.close()
   }
 
   <Editor

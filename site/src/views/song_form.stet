@@ -1,14 +1,14 @@
 // The form for a new song, or for changing one.
 import unicode
 import ../planner
-import ../rules/lists { include }
+import ../rules/lists { include, merged, merged_value }
 import ../rules/music { MusicKey, Part, Seconds, Song, SongId, Style }
-import ../rules/school { unsaved_id }
+import ../rules/school { School, unsaved_id }
 import ../rules/seating { StudentId }
 import ../rules/students { Skill, Student }
 import ../words
 import ./checklist { Checklist, ChecklistRow }
-import ./editor { Editor, Pill, Pills, Problem }
+import ./editor { Editor, Pill, Pills, Problem, record_has_gone }
 
 // A new song assumes that the trumpets overlap, since that never promises too much.
 data Draft {
@@ -31,6 +31,28 @@ fn Draft.of(song: Song?) -> Draft {
     keys: saved.keys,
     parts: saved.parts,
     trumpets_overlap_voice: saved.trumpets_overlap_voice,
+  }
+}
+
+fn latest_of(school: School, opened: Song) -> Song {
+  school.songs.first_where(it => it.id == opened.id and it.title == opened.title)
+    else fail record_has_gone
+}
+
+// Only what was changed in this form is saved, since another tab may have changed the rest.
+fn Draft.merged_into(self, school: School, opened: Song?) -> Draft {
+  song = opened else return self
+  (before, latest) = (Draft.of(song), Draft.of(latest_of(school, song)))
+  Draft {
+    title: @title,
+    style: merged_value(before.style, @style, latest.style),
+    length: merged_value(before.length, @length, latest.length),
+    keys: merged(before.keys, @keys, latest.keys),
+    parts: merged(before.parts, @parts, latest.parts),
+    trumpets_overlap_voice: merged_value(
+      before.trumpets_overlap_voice, @trumpets_overlap_voice, latest.trumpets_overlap_voice,
+    ),
+    ticks: @ticks,
   }
 }
 
@@ -62,6 +84,20 @@ fn Draft.song(self, id: SongId) -> Song {
   }
 }
 
+fn Draft.save(self, edit school: School, opened: Song?) {
+  song = @merged_into(school, opened).song(opened?.id else SongId(unsaved_id))
+  if school.namesake(song) is some(other) {
+    fail Problem {
+      message: "The songbook already has {other.title}. Change that entry, or use another title.",
+    }
+  }
+
+  saved = school.save_song(song) else panic("no other song has its title")
+  for (student, skill), is_known in @ticks {
+    school.teach(student, Skill { ..skill, song: saved }, is_known: is_known)
+  }
+}
+
 fn Draft.skills_of(self, student: Student) -> List<Skill> {
   var skills = student.skills
   for (who, skill), is_known in @ticks {
@@ -71,37 +107,29 @@ fn Draft.skills_of(self, student: Student) -> List<Skill> {
   skills
 }
 
+// `song` is the record as it was when the form opened.
 pub view SongForm(song: Song?, on.close) {
   var draft = Draft.of(song)
   var problem: Text? = none
   live id = song?.id else SongId(unsaved_id)
 
   fn save() {
-    edited = @draft.song(@id) catch refusal {
+    (edited, opened) = (copy @draft, copy song)
+    planner.change(school => edited.save(edit school, opened)) catch refusal {
       @problem = refusal.message
       return
     }
 
-    ticks = copy @draft.ticks
-    namesake = planner.change(school => {
-      saved = school.save_song(edited) else return copy school.namesake(edited)
-      for (student, skill), is_known in ticks {
-        school.teach(student, Skill { ..skill, song: saved }, is_known: is_known)
-      }
-
-      none
-    })
-
-    if namesake is some(other) {
-      @problem = "The songbook already has {other.title}. Change that entry, or use another title."
-    } else {
-      on.close()
-    }
+    on.close()
   }
 
   fn remove() {
     removed = copy (song else return)
-    planner.change(school => school.remove_song(removed.id))
+    planner.change(school => school.remove_song(latest_of(school, removed).id)) catch refusal {
+      @problem = refusal.message
+      return
+    }
+
     planner.announce("Removed {removed.title}.")
     on.close()
   }

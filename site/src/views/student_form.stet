@@ -3,11 +3,11 @@ import unicode
 import ../planner
 import ../rules/lists { include, merged }
 import ../rules/music { MusicKey, Role }
-import ../rules/school { unsaved_id }
+import ../rules/school { School, unsaved_id }
 import ../rules/seating { StudentId }
 import ../rules/students { Skill, Student }
 import ./checklist { Checklist, ChecklistRow }
-import ./editor { Editor, Pill, Pills, Problem }
+import ./editor { Editor, Pill, Pills, Problem, record_has_gone }
 
 data Draft {
   name: Text = "",
@@ -19,6 +19,23 @@ data Draft {
 fn Draft.of(student: Student?) -> Draft {
   saved = student else return Draft {}
   Draft { name: saved.name, roles: saved.roles, voice_keys: saved.voice_keys, skills: saved.skills }
+}
+
+fn latest_of(school: School, opened: Student) -> Student {
+  school.students.first_where(it => it.id == opened.id and it.name == opened.name)
+    else fail record_has_gone
+}
+
+// Only what was changed in this form is saved, since another tab may have changed the rest.
+fn Draft.merged_into(self, school: School, opened: Student?) -> Draft {
+  student = opened else return self
+  (before, latest) = (Draft.of(student), Draft.of(latest_of(school, student)))
+  Draft {
+    name: @name,
+    roles: merged(before.roles, @roles, latest.roles),
+    voice_keys: merged(before.voice_keys, @voice_keys, latest.voice_keys),
+    skills: merged(before.skills, @skills, latest.skills),
+  }
 }
 
 fn Draft.student(self, id: StudentId, others: [Student]) -> Student {
@@ -42,6 +59,12 @@ fn Draft.student(self, id: StudentId, others: [Student]) -> Student {
   }
 }
 
+fn Draft.save(self, edit school: School, opened: Student?) {
+  id = opened?.id else StudentId(unsaved_id)
+  student = @merged_into(school, opened).student(id, school.students)
+  school.save_student(student)
+}
+
 // `student` is the record as it was when the form opened.
 pub view StudentForm(student: Student?, on.close) {
   var draft = Draft.of(student)
@@ -50,27 +73,22 @@ pub view StudentForm(student: Student?, on.close) {
     planner.school.songs.filter(song => song.parts.any(part => @draft.roles.has(part.role)))
 
   fn save() {
-    edited = @draft.student(
-      student?.id else StudentId(unsaved_id),
-      planner.school.students,
-    ) catch refusal {
+    (edited, opened) = (copy @draft, copy student)
+    planner.change(school => edited.save(edit school, opened)) catch refusal {
       @problem = refusal.message
       return
     }
-
-    // Another tab may have marked a part as learned while this form was open.
-    before = Draft.of(student).skills
-    planner.change(school => {
-      skills = merged(before, edited.skills, school.student(edited.id)?.skills else before)
-      school.save_student(Student { ..edited, skills })
-    })
 
     on.close()
   }
 
   fn remove() {
     removed = copy (student else return)
-    planner.change(school => school.remove_student(removed.id))
+    planner.change(school => school.remove_student(latest_of(school, removed).id)) catch refusal {
+      @problem = refusal.message
+      return
+    }
+
     planner.announce("Removed {removed.name}.")
     on.close()
   }

@@ -44,7 +44,11 @@ pub view Weekend(open_id: Int?) {
       }
     </ul>
     if @open is some(standing) {
-      <Group key={standing.invitation.id} standing={standing} on.edit={@editing = standing.invitation}/>
+      <Group
+        key={standing.invitation.id}
+        standing={standing}
+        on.edit={@editing = standing.invitation}
+      />
     }
     if @open is none { <FirstSteps/> }
     if @editing is some(invitation) {
