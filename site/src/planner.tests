@@ -25,3 +25,35 @@ test "Undo spares a song that was added while its tab was asleep" {
   tab.click("Undo the last change")
   expect stored(tab).songs.size == 6
 }
+
+type Step = take_someone_off | undo | redo
+
+fn take_step(tab: BrowserTab, step: Step) {
+  match step {
+    :take_someone_off => tab.click(css("[data-role=trumpet] .chip-remove"))
+    :undo => tab.press_in("Your school", "ctrl+z")
+    :redo => tab.press_in("Your school", "ctrl+shift+z")
+  }
+}
+
+test "no step erases a change that its tab didn't hear of, and nor does undoing it" {
+  tab = open()
+  place(tab, "Singer", "Sofía")
+  place(tab, "Vihuela", "Paola")
+  take_step(tab, :undo)
+  add_song_unheard(tab)
+  for step in [each(Step.all), :undo, :undo, :redo] {
+    take_step(tab, step)
+    expect stored(tab).songs.size == 6
+  }
+}
+
+test "changes that couldn't be saved stay on the page, and can be undone one at a time" {
+  tab = open()
+  tab.set_storage_full(true)
+  place(tab, "Singer", "Sofía")
+  place(tab, "Vihuela", "Paola")
+  expect tab.count(css(".chip")) == 6
+  take_step(tab, :undo)
+  expect tab.count(css(".chip")) == 5
+}
