@@ -24,7 +24,7 @@ pub live can_redo = @history.can_redo()
 
 // Every change to the school comes through here, so that each is saved and can be undone.
 pub fn change<R: Owned, E>(make_change: pure fn(edit School) -> R fails E) -> ignorable R fails E {
-  before = copy @school
+  before = newest()
   answer = @saved.change(make_change)
   if @school != before {
     @history.record(before)
@@ -41,15 +41,21 @@ pub fn place_all(id: InvitationId, placements: [Placement]) {
 }
 
 pub fn undo() {
-  var restored = copy @school
+  var restored = newest()
   if @history.undo(edit restored) { @saved.set(restored) }
   announce.stop()
 }
 
 pub fn redo() {
-  var restored = copy @school
+  var restored = newest()
   if @history.redo(edit restored) { @saved.set(restored) }
   announce.stop()
+}
+
+// A tab that was frozen hasn't heard of what others saved meanwhile.
+pub fn newest() -> School {
+  @saved.read_again()
+  @school
 }
 
 fn forget_history() {

@@ -2,6 +2,7 @@ import json
 import test_tabs { BrowserTab, css }
 import ./escuelita { open, place }
 import ./rules/fixtures { song }
+import ./rules/seating
 
 with test_tabs
 
@@ -10,12 +11,16 @@ fn stored(tab: BrowserTab) -> School {
 }
 
 // A tab that's frozen, or in the back/forward cache, isn't told of what another one saves.
-fn add_song_unheard(tab: BrowserTab) {
+fn change_unheard(tab: BrowserTab, make_change: fn(edit School)) {
   var made = stored(tab)
-  made.save_song(song(0, [:guitar]))
+  make_change(edit made)
   tab.hide()
   tab.store(:local, "mariachi-school", json.encode(made), is_heard: false)
   tab.show()
+}
+
+fn add_song_unheard(tab: BrowserTab) {
+  change_unheard(tab, made => _ = made.save_song(song(0, [:guitar])))
 }
 
 test "Undo spares a song that was added while its tab was asleep" {
@@ -46,6 +51,22 @@ test "no step erases a change that its tab didn't hear of, and nor does undoing 
     take_step(tab, step)
     expect stored(tab).songs.size == 6
   }
+}
+
+test "taking one student off a chair spares another whom the tab didn't hear of" {
+  tab = open()
+  paola = Placement { student: seating.StudentId(9), role: :vihuela }
+  change_unheard(tab, made => made.place(InvitationId(10), paola))
+  tab.click(css("[data-role=vihuela] .chip-remove"))
+  expect stored(tab).invitations[0].placements.filter(it => it.role == :vihuela) == [paola]
+}
+
+test "a saved file has the changes that the tab didn't hear of" {
+  tab = open()
+  add_song_unheard(tab)
+  tab.click("Your school")
+  tab.click("Save to a file")
+  expect tab.downloads().map(it => it.text()) == [json.encode(stored(tab))]
 }
 
 test "changes that couldn't be saved stay on the page, and can be undone one at a time" {

@@ -58,9 +58,12 @@ view Chair(standing: Standing, role: Role) {
   live placed = standing.members.filter(it => it.role == role).map(it => it.student)
   live able = words.by_name(planner.school.students.filter(it => it.roles.has(role)))
 
+  // Only those who were just added or taken off are changed, since another tab may have placed
+  // more.
   fn choose(options: [Option]) {
     id = standing.invitation.id
-    choices = @able.map(
+    changed = @able.filter(student => options.has(option_for(student)) != @placed.has(student))
+    choices = changed.map(
       student => (Placement { student: student.id, role }, options.has(option_for(student)))
     )
     planner.change(

@@ -10,9 +10,7 @@ import ../planner
 import ../rules/school { School }
 import ../sample
 
-fn has_own_work() -> Bool {
-  planner.school != sample.build() and planner.school != School()
-}
+fn is_own_work(school: School) -> Bool { school != sample.build() and school != School() }
 
 // Undo doesn't outlast a reload, which is too little to protect a term's records.
 fn is_confirmed() -> Bool {
@@ -28,15 +26,16 @@ action replace_school(next: School, message: Text) {
   skip if running
 
   menus.close_popover()
-  if next == planner.school { return toasts.show("That’s the school that’s already open.") }
-  if has_own_work() and not await is_confirmed() { return }
+  current = planner.newest()
+  if next == current { return toasts.show("That’s the school that’s already open.") }
+  if is_own_work(current) and not await is_confirmed() { return }
   planner.change(school => school = copy next)
   planner.announce(message)
 }
 
 fn save_file() {
   menus.close_popover()
-  Files.download(File([json.encode(planner.school)], "mariachi-school.json"))
+  Files.download(File([json.encode(planner.newest())], "mariachi-school.json"))
 }
 
 action open_file(file: File) {
