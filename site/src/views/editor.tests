@@ -135,3 +135,19 @@ test "a form changes nothing once its record has gone, or another has its number
   expect tab.texts(css(".problem"))
     == ["This has been renamed or removed since the form opened, so nothing was changed."]
 }
+
+// A zero-width space comes along with text that's pasted from a message or a web page.
+test "a name that can't be seen is asked for again, and the form stays open" {
+  form = each(of_saved_records)
+  tab = open_form(form)
+  tab.type(form.field, each("\u{200b}", " \u{2060}\u{a0}"))
+  tab.click("Save")
+  expect tab.count(css(".problem")) == 1 and saved(tab) == escuelita.build()
+}
+
+test "a group whose name can't be seen is called after its host" {
+  tab = open_form(:invitation)
+  tab.type("Group’s name", "\u{200b}")
+  tab.click("Save")
+  expect tab.texts(css(".stage h2")) == ["Mariachi for Wedding"]
+}
