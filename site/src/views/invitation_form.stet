@@ -5,7 +5,7 @@ import unicode
 import ../planner
 import ../rules/invitations { Booking, Day, Invitation, InvitationId, Minutes, minutes_a_day }
 import ../rules/lists { include, merged, merged_value }
-import ../rules/music { SongId }
+import ../rules/music { Name, SongId }
 import ../rules/school { School, unsaved_id }
 import ./editor { Editor, Pill, Pills, Problem, record_has_gone }
 
@@ -52,8 +52,7 @@ fn Draft.merged_into(self, school: School, opened: Invitation?) -> Draft {
 }
 
 fn Draft.booking(self) -> Booking {
-  host = unicode.trim(@host)
-  if host.is_empty() { fail Problem { message: "Say who the host is." } }
+  host = Name.of(unicode.trim(@host)) else fail Problem { message: "Say who the host is." }
   start = @start else fail Problem { message: "Give the time that the music starts." }
   minutes = Minutes.of(@minutes else 0)
     else fail Problem { message: "The music has to last from 1 to {minutes_a_day} minutes." }
@@ -61,9 +60,8 @@ fn Draft.booking(self) -> Booking {
 }
 
 // A group that's left unnamed is called after its host.
-fn Draft.name_for_group(self) -> Text {
-  name = unicode.trim(@group_name)
-  if name.is_empty() { "Mariachi for {unicode.trim(@host)}" } else { name }
+fn Draft.name_for_group(self) -> Name {
+  Name.of(unicode.trim(@group_name)) else "Mariachi for {unicode.trim(@host)}"
 }
 
 fn Draft.save(self, edit school: School, opened: Invitation?) -> InvitationId {

@@ -2,7 +2,7 @@
 import unicode
 import ../planner
 import ../rules/lists { include, merged, merged_value }
-import ../rules/music { MusicKey, Part, Seconds, Song, SongId, Style }
+import ../rules/music { MusicKey, Name, Part, Seconds, Song, SongId, Style }
 import ../rules/school { School, unsaved_id }
 import ../rules/seating { StudentId }
 import ../rules/students { Skill, Student }
@@ -66,8 +66,7 @@ fn read_length(typed: Str) -> Seconds? {
 }
 
 fn Draft.song(self, id: SongId) -> Song {
-  title = unicode.trim(@title)
-  if title.is_empty() { fail Problem { message: "Give the song a title." } }
+  title = Name.of(unicode.trim(@title)) else fail Problem { message: "Give the song a title." }
   seconds = read_length(@length)
     else fail Problem { message: "Write the length as minutes and seconds, such as 3:05." }
   if @keys.is_empty() { fail Problem { message: "Choose at least one key." } }
