@@ -90,3 +90,12 @@ test "an empty roster says what to do" {
   expect open_with(School(), address: roster)
     .is_visible("There are no students yet. Add your first one.")
 }
+
+test "a student can't be entered again with an extra space" {
+  tab = open_tab(roster)
+  tab.click(role(:button, "New student"))
+  tab.type("Name", "Ana  Reyes")
+  tab.click(role(:checkbox, "Trumpet"))
+  tab.click("Save")
+  expect tab.count(css(".problem")) == 1 and tab.count(css(".record", text: "Ana Reyes")) == 1
+}

@@ -182,3 +182,13 @@ test "a form that's left open can't overwrite or remove another school's song" {
   first.click(each("Save", "Remove"))
   expect second.is_visible("Edit De Colores")
 }
+
+test "Volver, Volver can't be entered again without its comma" {
+  tab = open_tab(songbook)
+  tab.click(role(:button, "New song"))
+  tab.type("Title", "Volver Volver")
+  tab.click(role(:checkbox, "G"))
+  tab.click("Save")
+  expect tab.texts(css(".problem"))
+    == ["The songbook already has Volver, Volver. Change that entry, or use another title."]
+}
