@@ -99,3 +99,19 @@ test "a student can't be entered again with an extra space" {
   tab.click("Save")
   expect tab.count(css(".problem")) == 1 and tab.count(css(".record", text: "Ana Reyes")) == 1
 }
+
+test "a name that's drawn like another student's is refused, and one with an accent isn't" {
+  (name, problems) = each(
+    ("Ana\u{a0}Reyes", 1),
+    ("Ana \u{200b}Reyes\u{200e}", 1),
+    ("Ana Re\u{ad}yes", 1),
+    ("ANA\u{2003} REYES", 1),
+    ("Aná Reyes", 0),
+    ("Ana Reyes B.", 0),
+  )
+  tab = open_tab(roster)
+  tab.click("Edit Beto Salazar")
+  tab.type("Name", name)
+  tab.click("Save")
+  expect tab.count(css(".problem")) == problems
+}
