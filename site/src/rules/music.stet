@@ -58,6 +58,16 @@ pub table Style | label: Str {
 pub type SongId = distinct Int
 pub type Name = Text where not it.is_blank(), "can't be blank"
 
+// Names that have one key are drawn alike, apart from their case.
+pub fn name_key(name: Str) -> Text {
+  var visible = ""
+  for letter in name.chars {
+    if not unicode.is_default_ignorable(letter) { visible.push_char(letter) }
+  }
+
+  unicode.name_key(unicode.words(visible).join(" "))
+}
+
 // A song's length is written as minutes and seconds, up to 99:59.
 pub type Seconds = Int where 1 <= it < 6000
 
@@ -74,7 +84,13 @@ pub data Song {
 } where keys.size > 0 and parts.size > 0 and are_distinct(keys) and are_distinct(parts)
 
 // A host knows a song by its title, so entries whose titles have one key are one song. The key
-// leaves out case, accents and extra spaces.
+// is just the title's words, without their case or accents.
 pub fn Song.title_key(self) -> Text {
-  unicode.words(text_search.fold(unicode.name_key(@title))).list().join(" ")
+  folded = text_search.fold(name_key(@title))
+  unicode.split_where(folded, is_between_words).filter(word => not word.is_empty()).join(" ")
+}
+
+// Unicode counts # as punctuation, but in a title it's a sharp.
+fn is_between_words(letter: Char) -> Bool {
+  letter.is_space() or (letter != '#' and unicode.category(letter).label.starts_with("P"))
 }

@@ -2,7 +2,7 @@
 import unicode
 import ../planner
 import ../rules/lists { include, merged }
-import ../rules/music { MusicKey, Name, Role }
+import ../rules/music { MusicKey, Name, Role, name_key }
 import ../rules/school { School, unsaved_id }
 import ../rules/seating { StudentId }
 import ../rules/students { Skill, Student }
@@ -40,7 +40,7 @@ fn Draft.merged_into(self, school: School, opened: Student?) -> Draft {
 
 fn Draft.student(self, id: StudentId, others: [Student]) -> Student {
   name = Name.of(unicode.trim(@name)) else fail Problem { message: "Give the student a name." }
-  if others.any(it => it.id != id and unicode.name_key(it.name) == unicode.name_key(name)) {
+  if others.any(it => it.id != id and name_key(it.name) == name_key(name)) {
     fail Problem { message: "There’s already a {name}. Add an initial to tell them apart." }
   }
 
