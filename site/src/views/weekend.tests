@@ -1,6 +1,6 @@
 import test_tabs { css }
 import ../escuelita { open, open_invitation, open_with, playable }
-import ../rules/fixtures { invite }
+import ../rules/fixtures { invite, retitled, school_of, song, student }
 
 with test_tabs
 
@@ -70,4 +70,17 @@ test "the songs that are nearest to playable come first" {
   open_invitation(tab, "Plaza")
   expect tab.texts(css(".others .naming"))
     == ["Uno Needs Trumpet 1 in G", "Cinco Needs Vocal in A", "Dos Needs Vocal and Trumpet 1 in G"]
+}
+
+test "a request for El Rey is met by whichever of its entries the set has" {
+  also_knows = each(1, 3)
+  var made = school_of(
+    [song(1, [:guitar]), song(2, [:guitar]), song(3, [:guitar])],
+    [student(4, [:guitar], knows: [(1, :guitar, :g), (2, :guitar, :g), (also_knows, :guitar, :g)])],
+  )
+  invite(edit made, [4], requests: [3], minutes: 3)
+  tab = open_with(retitled(retitled(made, "Song 2", "El Rey"), "Song 3", "El Rey"))
+  expect tab.texts(css(".playable .naming")) == ["El Rey Request Son", "Song 1 Son"]
+  expect tab.texts(css(".invitation .requests")) == ["1 of 1 request"]
+  expect tab.texts(css(".verdict")) == ["Ready to play"] and tab.count(css(".unmet")) == 0
 }
