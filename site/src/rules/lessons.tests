@@ -76,9 +76,12 @@ fn gain(made: School, who: StudentId, skill: Skill) -> (Int, Int, List<Invitatio
   var seconds = 0, requests = 0, groups = List<InvitationId>()
   for it in made.weekend() {
     (before, after) = (Standing(made, it), Standing(taught, it))
-    seconds += after.set.seconds - before.set.seconds
     requests += before.unmet.size - after.unmet.size
-    if after.set.seconds > before.set.seconds { groups.push(it.id) }
+
+    // A longer entry for a song that the group already plays isn't new music.
+    if after.set.numbers.size == before.set.numbers.size { continue }
+    seconds += after.set.seconds - before.set.seconds
+    groups.push(it.id)
   }
 
   (seconds, requests, groups)
@@ -86,11 +89,13 @@ fn gain(made: School, who: StudentId, skill: Skill) -> (Int, Int, List<Invitatio
 
 test "the lessons are just the parts that would add music, with just what they would add" (
   seed: u32,
+  repeats_a_title: Bool,
 ) {
   (songs, students) = small_world(seed)
   var made = school_of(songs, students)
   invite(edit made, [4, 5, 6], requests: [1])
   invite(edit made, [5, 6, 7], requests: [1, 2], start: 700)
+  if repeats_a_title { made = retitled(made, "Song 2", "Song 1") }
   lessons = ranked(made)
   (who, tune) = (students[Int(seed) % 4].id, songs[Int(seed) / 4 % 3])
   for part in tune.parts {
@@ -99,7 +104,7 @@ test "the lessons are just the parts that would add music, with just what they w
       listed = lessons.filter(it => it.student.id == who and it.skill == skill)
       real = gain(made, who, skill)
       expect listed.map(it => (it.seconds, it.requests, it.groups))
-        == if real.0 > 0 { [real] } else { [] }
+        == if real.0 > 0 or real.1 > 0 { [real] } else { [] }
     }
   }
 }

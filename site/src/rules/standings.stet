@@ -33,6 +33,14 @@ pub fn Standing.new(school: School, invitation: Invitation) -> Standing {
       and seconds >= 60 * booking.minutes
       and every clash: Clash { not is_clash(school, invitation, clash) })
 
+  // A host is never refused a song that's in the set, nor promised one that isn't.
+  claim every song in school.songs {
+    if booking.requests.has(song.id) {
+      (any it in result.unmet { it.title_key() == song.title_key() })
+        != (any it in listed { it.title_key() == song.title_key() })
+    }
+  }
+
   // The group is the one that the teacher placed, and its set is all that it can play.
   claim result.invitation == invitation and result.members == school.members(invitation.placements)
   claim sets.has_each_once(listed, playable) and sets.has_distinct_ids(listed)
