@@ -92,8 +92,8 @@ pub fn suggest(school: School, invitation: Invitation) -> List<Placement> {
 
 // How many requests these placements meet, and how many of the seconds that the host wants.
 fn coverage(school: School, invitation: Invitation, placements: [Placement]) -> (Int, Int) {
-  playable = sets.playable(school.members(placements), school.songs)
-  requests = playable.count(song => invitation.booking.requests.has(song.id))
-  seconds = sets.once_each(playable).sum(song => Int(song.seconds))
+  listed = sets.once_each(sets.playable(school.members(placements), school.songs))
+  requests = school.requested(invitation.booking).count(song => sets.has_title_of(listed, song))
+  seconds = listed.sum(song => Int(song.seconds))
   (requests, min(seconds, 60 * invitation.booking.minutes))
 }

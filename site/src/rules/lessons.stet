@@ -1,7 +1,7 @@
 // Who could learn one part to unlock the most music.
 import ./invitations { Invitation, InvitationId }
 import ./music { Song }
-import ./school { School }
+import ./school { School, asks_for }
 import ./seating { StudentId }
 import ./students { Skill, Student }
 import ./unlocking { Assignment, assignments_for, unlocks }
@@ -36,7 +36,7 @@ spec fn is_accurate(school: School, lesson: Lesson) -> Bool {
     and helped.size > 0
     and lesson.groups == helped.map(it => it.id)
     and lesson.seconds == helped.size * lesson.song.seconds
-    and lesson.requests == helped.count(it => it.booking.requests.has(lesson.song.id))
+    and lesson.requests == helped.count(it => asks_for(school.songs, it.booking, lesson.song))
 }
 
 // Each part that would unlock something is listed once, and nothing else is.
@@ -194,13 +194,13 @@ fn appraise(school: School, prospects: [Prospect], assignment: Assignment) -> Le
     invariant requests
       == weekend[..done]
         .filter(it => unlocks(school, it, student.id, assignment.skill))
-        .count(it => it.booking.requests.has(song.id))
+        .count(it => asks_for(school.songs, it.booking, song))
     invariant if any it in prospects[..done] { it.assignments.has(assignment) } { groups.size > 0 }
 
     prove prospect.invitation == weekend[done]
     if not prospect.assignments.has(assignment) { continue }
     groups.push(prospect.invitation.id)
-    if prospect.invitation.booking.requests.has(song.id) { requests += 1 }
+    if school.is_requested(prospect.invitation.booking, song) { requests += 1 }
   }
 
   seconds = groups.size * song.seconds

@@ -96,11 +96,36 @@ pub fn School.members(self, placements: [Placement]) -> List<Member> {
   placements.filter_map(it => Member { student: try @student(it.student), role: it.role })
 }
 
+// One entry for each song that the host asked for. Any entry with its title meets the request.
+pub fn School.requested(self, booking: Booking) -> List<Song> {
+  spec ticked = @songs.filter(song => booking.requests.has(song.id))
+  claim sets.has_each_once(result, ticked)
+  claim if sets.has_distinct_titles(ticked) { result == ticked }
+
+  sets.once_each(@songs.filter(song => booking.requests.has(song.id)))
+}
+
+pub spec fn asks_for(songs: [Song], booking: Booking, song: Song) -> Bool {
+  opaque
+  any entry in songs {
+    booking.requests.has(entry.id) and entry.title_key() == song.title_key()
+  }
+}
+
+pub fn School.is_requested(self, booking: Booking, song: Song) -> Bool {
+  claim result == asks_for(@songs, booking, song)
+
+  title = song.title_key()
+  @songs.any(entry => booking.requests.has(entry.id) and entry.title_key() == title)
+}
+
+// The teacher's running order comes first, and then the requests.
 pub fn School.set_for(self, invitation: Invitation) -> SetList {
+  entries = @songs.filter(song => @is_requested(invitation.booking, song)).map(song => song.id)
   sets.build(
     @members(invitation.placements),
     @songs,
-    invitation.order + invitation.booking.requests,
+    invitation.order + invitation.booking.requests + entries,
   )
 }
 

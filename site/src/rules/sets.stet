@@ -27,6 +27,17 @@ pub spec fn has_distinct_titles(songs: [Song]) -> Bool {
   }
 }
 
+pub spec fn is_among(song: Song, songs: [Song]) -> Bool {
+  any it in songs { it.title_key() == song.title_key() }
+}
+
+pub fn has_title_of(songs: [Song], song: Song) -> Bool {
+  claim result == is_among(song, songs)
+
+  title = song.title_key()
+  songs.any(it => it.title_key() == title)
+}
+
 // `listed` has each title among `entries` once, from its longest entry.
 pub spec fn has_each_once(listed: [Song], entries: [Song]) -> Bool {
   has_distinct_titles(listed)

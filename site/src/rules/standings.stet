@@ -1,9 +1,9 @@
 // How a group stands against what its host asked for.
 import ./invitations { Invitation }
 import ./lineups { is_playable }
-import ./music { Song, SongId }
+import ./music { Song }
 import ./school { School }
-import ./sets { SetList }
+import ./sets { SetList, has_title_of, is_among }
 import ./students { Member, Placement, Student }
 
 // One of the group's students is also in `other`, which plays at the same time.
@@ -13,6 +13,7 @@ pub data Standing {
   invitation: Invitation,
   members: List<Member>,
   set: SetList,
+  requested: List<Song>,
   unmet: List<Song>,
   seconds_short: Int,
   clashes: List<Clash>,
@@ -24,22 +25,12 @@ pub fn Standing.new(school: School, invitation: Invitation) -> Standing {
   spec listed = result.set.numbers.map(it => it.song)
   spec seconds = listed.sum(song => song.seconds)
 
-  // A group is ready just when it can play every request, has enough music, and has no student who
+  // A group is ready just when its set has every request, has enough music, and has no student who
   // is due somewhere else.
   claim result.is_ready()
-    == (every song in school.songs {
-      if booking.requests.has(song.id) { is_playable(result.members, song) }
-    }
+    == (every song in result.requested { is_among(song, listed) }
       and seconds >= 60 * booking.minutes
       and every clash: Clash { not is_clash(school, invitation, clash) })
-
-  // A host is never refused a song that's in the set, nor promised one that isn't.
-  claim every song in school.songs {
-    if booking.requests.has(song.id) {
-      (any it in result.unmet { it.title_key() == song.title_key() })
-        != (any it in listed { it.title_key() == song.title_key() })
-    }
-  }
 
   // The group is the one that the teacher placed, and its set is all that it can play.
   claim result.invitation == invitation and result.members == school.members(invitation.placements)
@@ -51,12 +42,9 @@ pub fn Standing.new(school: School, invitation: Invitation) -> Standing {
   // These are the figures on its card, whether or not it's ready.
   claim result.set.seconds == seconds
   claim result.seconds_short == max(0, 60 * booking.minutes - seconds)
-  claim result.unmet == school.songs.filter(
-    song => booking.requests.has(song.id) and not is_playable(result.members, song)
-  )
-  claim if school.invitations.has(invitation) {
-    result.requests_met() == playable.count(song => booking.requests.has(song.id))
-  }
+  claim result.requested == school.requested(booking)
+  claim result.unmet == result.requested.filter(song => not is_among(song, listed))
+  claim result.requests_met() == result.requested.count(song => is_among(song, listed))
 
   claim every clash: Clash {
     result.clashes.has(clash) == is_clash(school, invitation, clash)
@@ -66,48 +54,25 @@ pub fn Standing.new(school: School, invitation: Invitation) -> Standing {
 
   members = school.members(invitation.placements)
   set = school.set_for(invitation)
-  unmet = set.unplayable.filter(song => invitation.booking.requests.has(song.id))
+  requested = school.requested(invitation.booking)
+  unmet = left_out(requested, set.numbers.map(it => it.song))
   seconds_short = max(0, 60 * invitation.booking.minutes - set.seconds)
   clashes = find_clashes(school, invitation)
   prove if clashes.size > 0 { is_clash(school, invitation, clashes[0]) }
-  proof requests_split(members, school.songs, booking.requests)
-  prove unmet.is_empty() == every song in school.songs {
-    if booking.requests.has(song.id) { is_playable(members, song) }
-  }
-
-  prove if school.invitations.has(invitation) {
-    school.songs.count(song => booking.requests.has(song.id)) == booking.requests.size
-  } by {
-    each_request_names_one_song(school.songs, booking.requests)
-  }
-
-  Standing { invitation, members, set, unmet, seconds_short, clashes }
+  Standing { invitation, members, set, requested, unmet, seconds_short, clashes }
 }
 
-// A song that's requested is either playable or unmet.
-proof fn requests_split(group: [Member], songs: [Song], requests: [SongId]) {
-  spec unmet = songs.filter(song => requests.has(song.id) and not is_playable(group, song))
-  claim songs.filter(song => not is_playable(group, song)).filter(song => requests.has(song.id))
-    == unmet
-  claim songs.filter(song => is_playable(group, song)).count(song => requests.has(song.id))
-      + unmet.size
-    == songs.count(song => requests.has(song.id))
+fn left_out(requested: [Song], listed: [Song]) -> List<Song> {
+  claim result == requested.filter(song => not is_among(song, listed))
+  claim result.is_empty() == every song in requested { is_among(song, listed) }
+  claim requested.size - result.size == requested.count(song => is_among(song, listed))
 
-  if songs.size > 0 { requests_split(group, songs[..songs.size - 1], requests) }
-}
-
-proof fn each_request_names_one_song(songs: [Song], requests: [SongId]) {
-  require sets.has_distinct_ids(songs) and requests.all_distinct(id => id)
-  require every id in requests {
-    any song in songs { song.id == id }
+  var found = List<Song>()
+  for song in requested {
+    if not has_title_of(listed, song) { found.push(song) }
   }
 
-  claim songs.count(song => requests.has(song.id)) == requests.size
-
-  if requests.last() is some(last) {
-    rest = requests[..requests.size - 1]
-    each_request_names_one_song(songs, rest)
-  }
+  found
 }
 
 // The student is placed in both groups, and there's a minute when both are playing.
@@ -141,6 +106,17 @@ fn find_clashes(school: School, invitation: Invitation) -> List<Clash> {
   found
 }
 
+// A host is never refused a song that's in the set, nor promised one that isn't.
+pub proof fn a_request_is_in_the_set_or_unmet(school: School, invitation: Invitation) {
+  spec standing = Standing(school, invitation)
+  spec listed = standing.set.numbers.map(it => it.song)
+  claim every song in school.songs {
+    if invitation.booking.requests.has(song.id) {
+      is_among(song, standing.unmet) != is_among(song, listed)
+    }
+  }
+}
+
 // A host is never told yes if another would need one of the same students at the same minute.
 pub proof fn nobody_is_promised_twice(
   school: School,
@@ -168,7 +144,9 @@ pub fn Standing.is_ready(self) -> Bool {
   @unmet.is_empty() and @seconds_short == 0 and @clashes.is_empty()
 }
 
-pub fn Standing.requests_met(self) -> Int { @invitation.booking.requests.size - @unmet.size }
+pub fn Standing.requests_met(self) -> Int { @requested.size - @unmet.size }
+
+pub fn Standing.is_requested(self, song: Song) -> Bool { has_title_of(@requested, song) }
 
 // Each student once, in the order of the instruments that they're placed on.
 pub fn Standing.students(self) -> List<Student> {

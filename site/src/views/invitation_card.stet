@@ -10,7 +10,7 @@ pub fn color_of(invitation: Invitation) -> Int { Int(invitation.id).floor_mod(6)
 pub view InvitationCard(standing: Standing, is_open: Bool) {
   live invitation = standing.invitation
   live wanted = 60 * @invitation.booking.minutes
-  live asked = @invitation.booking.requests.size
+  live asked = standing.requested.size
 
   <a
     class="invitation color-{color_of(@invitation)}"

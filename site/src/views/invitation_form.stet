@@ -18,7 +18,7 @@ data Draft {
   requests: List<SongId> = [],
 }
 
-fn Draft.of(invitation: Invitation?) -> Draft {
+fn Draft.of(invitation: read Invitation?) -> Draft {
   saved = invitation else return Draft {}
   booking = saved.booking
   Draft {

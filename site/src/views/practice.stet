@@ -52,7 +52,7 @@ view Unlock(lessons: [Lesson]) {
         for invitation in best.groups.filter_map(id => copy planner.school.invitation(id)) {
           <GroupTag
             invitation={invitation}
-            is_requested={invitation.booking.requests.has(best.song.id)}
+            is_requested={planner.school.is_requested(invitation.booking, best.song)}
           />
         }
       </div>

@@ -8,8 +8,7 @@ import ../rules/standings { Standing }
 import ../words
 
 pub view Repertoire(standing: Standing, chosen: SongId?, on.choose: SongId) {
-  live requests = standing.invitation.booking.requests
-  live others = standing.set.unplayable.filter(song => not @requests.has(song.id))
+  live others = standing.set.unplayable.filter(song => not standing.unmet.has(song))
 
   <div class="repertoire">
     if not standing.unmet.is_empty() {
@@ -68,7 +67,7 @@ view Playable(standing: Standing, chosen: SongId?, on.choose: SongId) {
         view row(number) {
           <SongButton
             song={number.song}
-            is_requested={standing.invitation.booking.requests.has(number.song.id)}
+            is_requested={standing.is_requested(number.song)}
             chosen={chosen}
             on.choose={on.choose(value)}
           >
@@ -100,7 +99,7 @@ view Unplayable(standing: Standing, songs: [Song], chosen: SongId?, on.choose: S
       <li>
         <SongButton
           song={song}
-          is_requested={standing.invitation.booking.requests.has(song.id)}
+          is_requested={standing.is_requested(song)}
           chosen={chosen}
           on.choose={on.choose(value)}
         >

@@ -22,7 +22,7 @@ data Draft {
   ticks: Map<(StudentId, Skill), Bool> = Map(),
 }
 
-fn Draft.of(song: Song?) -> Draft {
+fn Draft.of(song: read Song?) -> Draft {
   saved = song else return Draft {}
   Draft {
     title: saved.title,

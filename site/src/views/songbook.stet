@@ -109,7 +109,7 @@ view GroupCell(standing: Standing, song: Song) {
     } else {
       <small>"{attempt.gaps.size.with_noun("part", "parts")} short"</small>
     }
-    if standing.invitation.booking.requests.has(song.id) {
+    if standing.is_requested(song) {
       <span class="heart" role="img" aria-label="Requested"><Icon name={icons.heart}/></span>
     }
   </span>

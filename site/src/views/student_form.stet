@@ -16,7 +16,7 @@ data Draft {
   skills: List<Skill> = [],
 }
 
-fn Draft.of(student: Student?) -> Draft {
+fn Draft.of(student: read Student?) -> Draft {
   saved = student else return Draft {}
   Draft { name: saved.name, roles: saved.roles, voice_keys: saved.voice_keys, skills: saved.skills }
 }
