@@ -1,5 +1,6 @@
 import test_tabs { css }
-import ../escuelita { open, place, playable }
+import ../escuelita { open, open_with, place, playable }
+import ../rules/music { SongId }
 
 with test_tabs
 
@@ -33,4 +34,15 @@ test "a move that's given up changes nothing" {
   tab.press("up")
   tab.press("escape")
   expect playable(tab) == ["Cuatro", "Dos"] and tab.is_disabled("Undo the last change")
+}
+
+test "a song keeps its place in the running order while it isn't playable" {
+  var made = escuelita.build()
+  made.reorder(made.invitations[0].id, [1, 4, 2].map(id => SongId(id)))
+  tab = open_with(made)
+  tab.press_in(css(".running-order li:last-child button:not(.song)"), "space")
+  tab.press("up")
+  tab.press("space")
+  place(tab, "Singer", "Sofía")
+  expect playable(tab) == ["Uno", "Dos", "Cuatro"]
 }
