@@ -17,6 +17,12 @@ pub fn include<T: Equal + Copy + Owned>(edit items: List<T>, item: T, is_include
   if is_included { items.push_unique(item) } else { items.retain(other => other != item) }
 }
 
+// `after` has the moved items in their new order, and every other where it was.
+pub spec fn is_rearranged<T: Equal + Copy + Owned>(before: [T], moved: [T], after: [T]) -> Bool {
+  after.filter(item => moved.has(item)) == moved
+    and every at, item in before { moved.has(item) or after.get(at) == item }
+}
+
 // Makes the changes that turned `before` into `after` on a list that has changed meanwhile.
 pub fn merged<T: Equal + Copy + Owned>(before: [T], after: [T], latest: [T]) -> List<T> {
   claim every item: T {

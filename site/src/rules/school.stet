@@ -2,7 +2,7 @@
 // that has gone, as when another tab removed it, does nothing.
 import json { Json }
 import ./invitations { Booking, Invitation, InvitationId }
-import ./lists { include }
+import ./lists { include, is_rearranged }
 import ./music { Name, Song, SongId }
 import ./seating { StudentId }
 import ./sets { SetList }
@@ -312,7 +312,15 @@ pub fn School.place(edit self, id: InvitationId, placement: Placement, is_placed
   include(edit invitation.placements, placement, is_placed and plays_it)
 }
 
+// `order` has the songs that are playable now. Any other keeps its place, for when it is again.
 pub fn School.reorder(edit self, id: InvitationId, order: [SongId]) {
+  claim @students == old @students and @songs == old @songs
+  claim @invitations.size == old @invitations.size and every at, was in old @invitations {
+    now = @invitations[at]
+    now == Invitation { ..was, order: now.order }
+      and if was.id == id { is_rearranged(was.order, order, now.order) } else { now == was }
+  }
+
   edit invitation = @invitations.first_where(it => it.id == id) else return
   invitation.order = order
 }
