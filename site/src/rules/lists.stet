@@ -20,7 +20,38 @@ pub fn include<T: Equal + Copy + Owned>(edit items: List<T>, item: T, is_include
 // `after` has the moved items in their new order, and every other where it was.
 pub spec fn is_rearranged<T: Equal + Copy + Owned>(before: [T], moved: [T], after: [T]) -> Bool {
   after.filter(item => moved.has(item)) == moved
-    and every at, item in before { moved.has(item) or after.get(at) == item }
+    and if before.all_distinct(item => item) {
+      every at, item in before { moved.has(item) or after.get(at) == item }
+    }
+}
+
+// The moved items fill the places that they had between them, and any that had none go last.
+pub fn rearranged<T: Equal + Copy + Owned>(before: [T], moved: [T]) -> List<T> {
+  claim is_rearranged(before, moved, result)
+
+  // No place is left empty, unless a file that was written by hand names an item twice.
+  prove if before.all_distinct(it => it) { before.count(it => moved.has(it)) <= moved.size } by {
+    pigeonhole(before.filter(it => moved.has(it)), it => it, moved)
+  }
+
+  var after = List<T>(), next = 0
+  for done, item in before {
+    invariant 0 <= next <= moved.size and after.filter(it => moved.has(it)) == moved[..next]
+    invariant if before.count(it => moved.has(it)) <= moved.size {
+      after.size == done
+        and next == before[..done].count(it => moved.has(it))
+        and every at in 0..done { moved.has(before[at]) or after[at] == before[at] }
+    }
+
+    if not moved.has(item) {
+      after.push(item)
+    } else if next < moved.size {
+      after.push(moved[next])
+      next += 1
+    }
+  }
+
+  after + moved[next..]
 }
 
 // Makes the changes that turned `before` into `after` on a list that has changed meanwhile.
@@ -44,6 +75,7 @@ pub fn merged_value<T: Equal + Copy + Owned>(before: T, after: T, latest: T) -> 
   if after == before { latest } else { after }
 }
 
+expect rearranged([1, 2, 3, 4], [5, 4, 2]) == [1, 5, 3, 4, 2]
 expect merged([1, 2], [2, 1], [1, 2]) == [2, 1]
 expect merged([1, 2, 3], [1, 3, 4, 6], [1, 2, 5, 6]) == [1, 5, 6, 4]
 expect are_distinct([1, 2, 3]) and not are_distinct([1, 2, 1])

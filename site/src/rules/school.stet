@@ -2,7 +2,7 @@
 // that has gone, as when another tab removed it, does nothing.
 import json { Json }
 import ./invitations { Booking, Invitation, InvitationId }
-import ./lists { include, is_rearranged }
+import ./lists { include, is_rearranged, rearranged }
 import ./music { Name, Song, SongId }
 import ./seating { StudentId }
 import ./sets { SetList }
@@ -322,5 +322,5 @@ pub fn School.reorder(edit self, id: InvitationId, order: [SongId]) {
   }
 
   edit invitation = @invitations.first_where(it => it.id == id) else return
-  invitation.order = order
+  invitation.order = rearranged(invitation.order, order)
 }
