@@ -115,3 +115,21 @@ test "a name that's drawn like another student's is refused, and one with an acc
   tab.click("Save")
   expect tab.count(css(".problem")) == problems
 }
+
+test "a part that was ticked for a song that has gone isn't known in a later song" {
+  first = open(address: roster)
+  first.click(role(:button, "New student"))
+  first.type("Name", "Renata")
+  first.click(role(:checkbox, "Trumpet"))
+  first.click("Dos: Trumpet 1 in G")
+  second = open_tab("/?screen=songs")
+  second.click("Your school")
+  second.click("Start an empty school")
+  second.click("Replace")
+  first.click("Save")
+  second.click(role(:button, "New song"))
+  second.type("Title", "Seis")
+  second.click(role(:checkbox, "G"))
+  second.click("Save")
+  expect first.texts(css("tbody td:nth-child(4)")) == ["0"]
+}
