@@ -168,7 +168,15 @@ pub fn School.save_song(edit self, song: Song) -> ignorable SongId? {
     @songs.filter(it => it.id != id) == (old @songs).filter(it => it.id != song.id)
   }
 
-  claim @students == old @students and @invitations == old @invitations
+  // Nobody knows a song that's just been added, whatever they were saved with. Nothing else is
+  // lost.
+  spec is_added = result is some(id) and not (old @songs).any(it => it.id == id)
+  claim @students.size == old @students.size and every at, was in old @students {
+    @students[at]
+      == Student { ..was, skills: was.skills.filter(it => not (is_added and it.song == result)) }
+  }
+
+  claim @invitations == old @invitations
   claim if sets.has_distinct_titles(old @songs) { sets.has_distinct_titles(@songs) }
 
   if @namesake(song) is not none { return none }
