@@ -188,6 +188,7 @@ pub fn School.save_song(edit self, song: Song) -> ignorable SongId? {
   id = SongId(@next_id)
   @next_id += 1
   @songs.push(Song { ..song, id })
+  for edit student in @students { student.skills.retain(skill => skill.song != id) }
   id
 }
 
