@@ -1,7 +1,8 @@
 import test_tabs { css, open_tab }
 import ../escuelita { open, open_with, place, playable }
-import ../rules/fixtures { invite }
-import ../rules/invitations { Booking }
+import ../rules/fixtures { invite, school_of, song, student }
+import ../rules/invitations { Booking, Minutes }
+import ../rules/school { School }
 
 with test_tabs
 
@@ -93,4 +94,27 @@ test "the stage offers a free student who would complete its song" {
   tab.click("Place Sofía as a singer")
   expect tab.texts(css(".now")) == ["Uno is playable in G Sol"]
   expect tab.count(css(".offer")) == 0
+}
+
+// The guitarist's song lasts three minutes. The free student knows the second, and nobody the
+// third.
+fn soloist(requests: List<Int>, minutes: Minutes, has_free_student: Bool = true) -> School {
+  var made = school_of(
+    [song(1, [:guitar]), song(2, [:vihuela]), song(3, [:violin_1])],
+    [
+      student(4, [:guitar], knows: [(1, :guitar, :g)]),
+      student(5, [:vihuela], knows: [(2, :vihuela, :g)]),
+    ],
+  )
+  invite(edit made, [4], requests: requests, minutes: minutes)
+  if not has_free_student { invite(edit made, [5]) }
+  made
+}
+
+test "a full set that lacks a request isn't told that nobody could add a song" {
+  tab = open_with(soloist([3], 3))
+  tab.click("Fill the gaps")
+  expect tab.is_visible("The students who are free at that time can’t meet any more requests.")
+  tab.type("Vihuela", "S")
+  expect tab.texts(css(".candidate small")) == ["+1 song"]
 }
