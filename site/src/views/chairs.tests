@@ -118,3 +118,15 @@ test "a full set that lacks a request isn't told that nobody could add a song" {
   tab.type("Vihuela", "S")
   expect tab.texts(css(".candidate small")) == ["+1 song"]
 }
+
+test "whatever filling the gaps says is true" {
+  (request, minutes, has_free_student) = (each(1..=3), each(3, 9), each(true, false))
+  tab = open_with(soloist([request], minutes, has_free_student: has_free_student))
+  tab.click("Fill the gaps")
+  says = tab.texts(css(".toast")).join(" ")
+  if says.contains("Placed") { expect playable(tab).size == 2 }
+  if says.contains("already meets") { expect request == 1 and minutes == 3 }
+  if says.contains("any more songs") { expect not has_free_student }
+  if says.contains("any more requests") { expect request == 3 or not has_free_student }
+  expect ["Placed", "already meets", "any more"].any(it => says.contains(it))
+}
