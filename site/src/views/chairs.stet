@@ -42,10 +42,12 @@ fn fill_gaps(standing: Standing) {
   added = casting.suggest(planner.school, standing.invitation)
   if not added.is_empty() {
     planner.place_all(standing.invitation.id, added)
-  } else if standing.unmet.is_empty() and standing.seconds_short == 0 {
-    toasts.show("This group already meets its requests and fills its time.")
-  } else {
+  } else if standing.seconds_short > 0 {
     toasts.show("The students who are free at that time can’t add any more songs.")
+  } else if not standing.unmet.is_empty() {
+    toasts.show("The students who are free at that time can’t meet any more requests.")
+  } else {
+    toasts.show("This group already meets its requests and fills its time.")
   }
 }
 
