@@ -1,5 +1,5 @@
 import json
-import test_tabs { BrowserTab, css, open_blank_tab, open_tab }
+import test_tabs { BrowserTab, css, open_blank_tab, open_tab, role }
 import ../escuelita { open, playable }
 
 with test_tabs
@@ -69,4 +69,11 @@ test "the page says so when what it saved can't be read" {
   expect tab.is_visible(
     "The school that this browser had saved can’t be read, so this is the sample one."
   )
+}
+
+test "the students' screen doesn't pass off the sample as a school that can't be read" {
+  tab = open_blank_tab()
+  tab.store(:local, "mariachi-school", "damaged")
+  tab.visit("/?screen=students")
+  expect tab.count(role(:alert)) == 1
 }
