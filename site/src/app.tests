@@ -1,5 +1,5 @@
 import random
-import test_tabs { css, open_tab }
+import test_tabs { css, open_tab, role }
 import ./escuelita { open, open_with }
 import ./rules/fixtures { invite, school_of, song, student }
 import ./rules/music { MusicKey, Part, Role }
@@ -118,4 +118,13 @@ test "saving a form that wasn't touched changes nothing" {
   tab.click(button)
   tab.click("Save")
   expect tab.count(css("dialog")) == 0 and tab.is_disabled("Undo the last change")
+}
+
+test "every screen says so when the saved school can't be read" {
+  tab = open(address: "/?screen={each(Screen.all).name}")
+  expect tab.count(role(:alert)) == 0
+  tab.store(:local, "mariachi-school", "damaged")
+  tab.reload()
+  expect tab.texts(role(:alert))
+    == ["The school that this browser had saved can’t be read, so this is the sample one."]
 }
