@@ -75,6 +75,11 @@ view Frame(screen: Screen, group: Int?) {
         <SchoolMenu/>
       </div>
     </header>
+    if planner.is_unreadable {
+      <p class="alert danger unreadable" role="alert">
+        "The school that this browser had saved can’t be read, so this is the sample one."
+      </p>
+    }
     match screen {
       :weekend => <Weekend open_id={group}/>
       :practice => <Practice/>

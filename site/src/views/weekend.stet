@@ -16,11 +16,6 @@ pub view Weekend(open_id: Int?) {
     else planner.standings.first()
 
   <main class="screen">
-    if planner.is_unreadable {
-      <p class="alert danger" role="alert">
-        "The school that this browser had saved can’t be read, so this is the sample one."
-      </p>
-    }
     <header class="screen-title">
       <hgroup>
         <h1>"This weekend"</h1>
