@@ -35,6 +35,7 @@ test "a file that isn't a school, or that breaks its rules, changes nothing" {
       "\{}",
       saved.replace(`"id":2,`, `"id":1,`),
       saved.replace(`"requests":[3]`, `"requests":[77]`),
+      saved.replace(`"next_id":12`, `"next_id":9223372036854775807`),
     ),
   )
   expect tab.is_visible("That file isn’t a school that this page saved. Nothing was changed.")
