@@ -78,3 +78,17 @@ test "the students' screen doesn't pass off the sample as a school that can't be
   tab.visit("/?screen=students")
   expect tab.count(role(:alert)) == 1
 }
+
+test "a file either is refused, or can take more records" {
+  next_id = each(12, Int(2).pow(53) + 1, Int(2).pow(62), Int.max_value() - 1, Int.max_value())
+  tab = open_tab("/")
+  open_text(tab, json.encode(escuelita.build()).replace(`"next_id":12`, "\"next_id\":{next_id}"))
+  before = tab.count(css(".invitation"))
+  for host in ["Serenade", "Kermés"] {
+    tab.click(role(:button, "New invitation"))
+    tab.type("Host", host)
+    tab.click("Save")
+  }
+
+  expect tab.count(css(".invitation")) == before + 2
+}
