@@ -49,6 +49,12 @@ pub fn School.new() -> School {
   School { students: [], songs: [], invitations: [], next_id: 1 }
 }
 
+// No school could use up half of the ids, so a file that has is damaged.
+pub fn School.from_file(text: Str) -> School? {
+  opened = try json.try_decode<School>(text)
+  if opened.next_id <= Int.max_value() / 2 { opened } else { none }
+}
+
 pub fn School.student(self, id: StudentId) -> read Student? {
   @students.first_where(it => it.id == id)
 }

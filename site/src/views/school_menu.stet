@@ -41,7 +41,7 @@ fn save_file() {
 action open_file(file: File) {
   queue if running
 
-  if await Files.read_text(file) is some(text) and json.try_decode<School>(text) is some(opened) {
+  if await Files.read_text(file) is some(text) and School.from_file(text) is some(opened) {
     replace_school(
       opened,
       "Opened a school of {opened.students.size.with_noun("student", "students")}.",

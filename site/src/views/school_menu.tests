@@ -83,6 +83,9 @@ test "a file either is refused, or can take more records" {
   next_id = each(12, Int(2).pow(53) + 1, Int(2).pow(62), Int.max_value() - 1, Int.max_value())
   tab = open_tab("/")
   open_text(tab, json.encode(escuelita.build()).replace(`"next_id":12`, "\"next_id\":{next_id}"))
+
+  // The menu stays open after a refusal, and covers the button.
+  tab.press("escape")
   before = tab.count(css(".invitation"))
   for host in ["Serenade", "Kermés"] {
     tab.click(role(:button, "New invitation"))
