@@ -202,6 +202,10 @@ pub fn School.save_song(edit self, song: Song) -> ignorable SongId? {
 pub fn School.save_student(edit self, student: Student) -> ignorable StudentId {
   claim @students.has(Student { ..student, id: result }) and @songs == old @songs
   claim every other in old @students { other.id == student.id or @students.has(other) }
+  claim @invitations.size == old @invitations.size and every at, was in old @invitations {
+    placements = was.placements.filter(it => it.student != student.id or student.roles.has(it.role))
+    @invitations[at] == Invitation { ..was, placements }
+  }
 
   if @students.find_where(it => it.id == student.id) is some(at) {
     @students[at] = student
@@ -225,6 +229,14 @@ pub fn School.save_invitation(
   group_name: Name,
   take booking: Booking,
 ) -> ignorable InvitationId {
+  spec requests = (old booking).requests.filter(asked => (old @songs).any(song => song.id == asked))
+  claim any now in @invitations {
+    now.id == result
+      and now.group_name == group_name
+      and now.booking == Booking { ..old booking, requests }
+  }
+
+  claim if (old @invitations).any(it => it.id == id) { result == id }
   claim @students == old @students and @songs == old @songs
   claim every other in old @invitations {
     any now in @invitations {
@@ -256,6 +268,11 @@ pub fn School.remove_song(edit self, id: SongId) {
     @students[at] == Student { ..was, skills: was.skills.filter(skill => skill.song != id) }
   }
 
+  claim @invitations.size == old @invitations.size and every at, was in old @invitations {
+    booking = Booking { ..was.booking, requests: was.booking.requests.filter(song => song != id) }
+    @invitations[at] == Invitation { ..was, booking, order: was.order.filter(song => song != id) }
+  }
+
   @songs.retain(it => it.id != id)
   for edit student in @students { student.skills.retain(skill => skill.song != id) }
   for edit invitation in @invitations {
@@ -266,12 +283,19 @@ pub fn School.remove_song(edit self, id: SongId) {
 
 pub fn School.remove_student(edit self, id: StudentId) {
   claim @students == (old @students).filter(it => it.id != id) and @songs == old @songs
+  claim @invitations.size == old @invitations.size and every at, was in old @invitations {
+    @invitations[at]
+      == Invitation { ..was, placements: was.placements.filter(it => it.student != id) }
+  }
 
   @students.retain(it => it.id != id)
   for edit invitation in @invitations { invitation.placements.retain(it => it.student != id) }
 }
 
 pub fn School.remove_invitation(edit self, id: InvitationId) {
+  claim @invitations == (old @invitations).filter(it => it.id != id)
+  claim @students == old @students and @songs == old @songs
+
   @invitations.retain(it => it.id != id)
 }
 
@@ -310,7 +334,7 @@ pub fn School.place(edit self, id: InvitationId, placement: Placement, is_placed
   claim @students == old @students and @songs == old @songs
   claim @invitations.size == old @invitations.size and every at, was in old @invitations {
     now = @invitations[at]
-    now.id == was.id and now.booking == was.booking and every other: Placement {
+    now == Invitation { ..was, placements: now.placements } and every other: Placement {
       now.placements.has(other)
         == if was.id == id and other == placement {
           is_placed and can_play_it
