@@ -11,6 +11,19 @@ requests, and who could learn one part to unlock the most music.
 It's written in Stet, whose pages are experimental. It has no server, and has only been tried in
 Chromium.
 
+## Questions for the owner
+
+- **Should the school outlast a crash?** A browser that's killed can lose about its last minute of
+  changes. Stet has a storage area that doesn't, but every saved school would have to move to it,
+  and an older version of the page wouldn't find it there.
+- **Should a school that can't be read be offered as a file?** The page warns of it and shows the
+  sample. The next change ends the warning, and sets the old text aside where no screen reaches it.
+- **Should lessons look beyond who is placed?** They're only for students on an instrument that
+  they're already placed on. A free student who would have to join and learn a part isn't named.
+- **Should a double-booked student's lesson count for both groups?** It does, though they could only
+  play it for one host.
+- **Are "La Peña" and "La Pena" one song?** They are here, since ñ is treated as an accent.
+
 ## Using it
 
 It opens on a sample school, whose people and arrangements are made up.
@@ -22,6 +35,9 @@ It opens on a sample school, whose people and arrangements are made up.
 - **Students** and **Songbook** hold who knows which part in which key, and what each song requires.
 - **Your school** saves to a file, opens one, or starts empty. The school is otherwise kept only in
   this browser. Undo goes back up to 100 changes, until a reload or a change in another tab.
+- A form asks before Escape, Back or a reload discards it. It saves only what was changed in it, so
+  another tab's edits are kept. If its record has been renamed or removed meanwhile, it says so and
+  changes nothing.
 
 ## The rules
 
@@ -37,12 +53,14 @@ Where the brief is silent, the page decides as follows.
   any key that the singer can manage. So a lesson never asks a singer for a new key.
 - A song has one singer, or none if it's an instrumental. It's tried in the keys that the school has
   it in, in their order. A key is just its tonic. Spare players who know a part double it.
-- A song is known by its title, whatever its case, accents or spacing, and the songbook refuses a
-  second entry for one. A school that was saved with two still opens, and the songbook warns of it.
-  A set then has the longest entry that its group can play, and no lesson is offered to that group
-  for the other. A request is met only if the entry that was ticked is playable.
+- A song is known by the words of its title, whatever their case, accents, spacing or punctuation,
+  and the songbook refuses a second entry for one. A school that was saved with two still opens, and
+  the songbook warns of it. A set then has the longest entry that its group can play, and no lesson
+  is offered to that group for the other. Either entry meets a request for the song.
+- Two students can't have names that differ only in case, spacing or invisible characters.
 - Each invitation has one group, and its set is everything that the group can play, with no time
   added between songs. A song is marked as overlapping as a whole, for both trumpets.
+- A song keeps its place in the running order while it isn't playable.
 - "The most music" is the playing time that a lesson adds across all the groups. A tie goes to more
   requests met, and then to a student who knows the part in another key. *Most requests* puts
   requests before time.
@@ -59,23 +77,28 @@ panics or runs out of memory.
   off a part that they could double.
 - **Sets.** A group's set has each title that it can play exactly once, and nothing else. Its length
   is their sum. Which spellings make one title is only tested.
-- **Cards.** A group is ready if, and only if, it can play every request, its set is long enough,
+- **Cards.** A group is ready if, and only if, its set has every request, its set is long enough,
   and none of its students is in a group that shares a minute with it. Ready or not, its unmet
-  requests, the number met, the time that it's short and its clashes are exact.
-- **Lessons.** The list has, once each, every part that would add a new song to some group's set,
-  and no other. Each has exactly its groups, time and requests. They're in order, ties included,
-  and each is in one row of *One part away*, whose rows are in order under either ranking. Marking
-  a part learned makes playable just the songs that it was found to complete, and loses none.
+  requests, the number met, the time that it's short and its clashes are exact. Each requested song
+  is either in the set or unmet, and never both.
+- **Lessons.** The list has, once each, every part that a placed student could learn to add a new
+  song to some group's set, and no other. Each has exactly its groups, time and requests. They're in
+  order, ties included, and each is in one row of *One part away*, whose rows are in order under
+  either ranking. Marking a part learned makes playable just the songs that it was found to
+  complete, and loses none.
 - **Gaps.** A song has gaps if, and only if, it isn't playable. Those on its stage still keep rules 1
   to 3, and every part has a student or is a gap.
 - **Suggestions.** The students who are found to complete a song are exactly the free ones who
-  would. The stage shows the first two. *Fill the gaps* only adds a free student on something that
-  they play. That it adds anyone is only tested.
+  would. *Fill the gaps* only adds a free student on something that they play. That it adds anyone
+  is only tested.
 - **Changes.** No change leaves two records with one id, a request for a missing song, or a student
   placed on something that they don't play. A file or saved text is checked for the same as it's
   read. A song is refused just when another has its title. Placing a student and marking a part
   change that placement or part and no other. Saving or removing a song or a student leaves the
-  other songs and students, and saving an invitation leaves every group as it was.
+  other songs and students, and takes from the invitations only what names something that has gone.
+  Nobody knows a song that has just been added. Saving an invitation records its booking and leaves
+  every group as it was, and removing one removes no other. Reordering a set leaves the other songs
+  in their places, unless a file's order names a song twice.
 
 The proofs stop at the rules. No claim covers what a view draws, or what a form passes in.
 
@@ -84,12 +107,15 @@ The proofs stop at the rules. No claim covers what a view draws, or what a form 
 - Against slow models, on small random schools: that a song's gaps are as few as they can be, and
   that *Fill the gaps* does as well as every free student would, with nobody to spare. It doesn't
   promise the smallest group. Models also check lineups and lessons, apart from their claims.
-- By examples: which titles match, the warning of a repeated title, the reasons for gaps, the
-  running order, a candidate's "+1 song", what saving or removing a record does to the invitations
-  beyond the above, and the page itself, with its figures, stage, forms, undo, files and second tabs.
+- On drawn titles: which of them are one song.
+- For each form: that what's typed isn't lost without a question, and that another tab's edits to
+  the same record are kept.
+- By examples: which students' names match, the warning of a repeated title, the reasons for gaps,
+  that a set follows the running order, a candidate's "+1 song", and the page itself, with its
+  figures, stage, forms, undo, files and second tabs.
 
 With 60 students, 80 songs and 8 groups, loading the page or filling a group's gaps took about half
-a second.
+a second. With 120 students and 200 songs, filling the gaps took five seconds.
 
 ## The code
 
