@@ -184,25 +184,19 @@ fn appraise(school: School, prospects: [Prospect], assignment: Assignment) -> Le
 
   student = school.student(assignment.student) else panic("an assignment is for a student")
   song = school.song(assignment.skill.song) else panic("an assignment is for a song")
-  var groups = List<InvitationId>(), requests = 0
+  var helped = List<Invitation>()
   spec weekend = school.weekend()
   for done, prospect in prospects {
-    invariant groups
-      == weekend[..done]
-        .filter(it => unlocks(school, it, student.id, assignment.skill))
-        .map(it => it.id)
-    invariant requests
-      == weekend[..done]
-        .filter(it => unlocks(school, it, student.id, assignment.skill))
-        .count(it => asks_for(school.songs, it.booking, song))
-    invariant if any it in prospects[..done] { it.assignments.has(assignment) } { groups.size > 0 }
+    invariant helped
+      == weekend[..done].filter(it => unlocks(school, it, student.id, assignment.skill))
+    invariant if any it in prospects[..done] { it.assignments.has(assignment) } { helped.size > 0 }
 
     prove prospect.invitation == weekend[done]
-    if not prospect.assignments.has(assignment) { continue }
-    groups.push(prospect.invitation.id)
-    if school.is_requested(prospect.invitation.booking, song) { requests += 1 }
+    if prospect.assignments.has(assignment) { helped.push(prospect.invitation) }
   }
 
+  groups = helped.map(it => it.id)
+  requests = helped.count(it => school.is_requested(it.booking, song))
   seconds = groups.size * song.seconds
   Lesson { student, song, skill: assignment.skill, groups, seconds, requests }
 }
