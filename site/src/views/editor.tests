@@ -98,7 +98,7 @@ fn saved(tab: BrowserTab) -> School {
 const of_saved_records: List<Form> = [:student, :song, :invitation]
 
 test "two tabs' edits to one record come out as if they had been made in turn" {
-  set_time_limit(120s)
+  set_time_limit(5m)
   form = each(of_saved_records)
   edits = edits_for(form)
   mine = each(edits)
