@@ -13,9 +13,6 @@ Chromium.
 
 ## Questions for the owner
 
-- **Should the school outlast a crash?** A browser that's killed can lose about its last minute of
-  changes. Stet has a storage area that doesn't, but every saved school would have to move to it,
-  and an older version of the page wouldn't find it there.
 - **Should a school that can't be read be offered as a file?** The page warns of it and shows the
   sample. The next change ends the warning, and sets the old text aside where no screen reaches it.
 - **Should lessons look beyond who is placed?** They're only for students on an instrument that
@@ -38,6 +35,16 @@ It opens on a sample school, whose people and arrangements are made up.
 - A form asks before Escape, Back or a reload discards it. It saves only what was changed in it, so
   another tab's edits are kept. If its record has been renamed or removed meanwhile, it says so and
   changes nothing.
+
+## Keeping the school
+
+A school that has been saved is never replaced by an older copy or by the sample, unless you ask.
+
+- A change that has been on the screen for two seconds outlasts a killed browser. The page may open
+  on an earlier school, and the latest comes back a moment later.
+- A school that an earlier version of the page saved opens as it is, even if the storage is full.
+  Its next change moves it, which needs room for a second copy. From then on the earlier version
+  doesn't find it, and a school that it saves isn't used.
 
 ## The rules
 

@@ -123,7 +123,7 @@ test "saving a form that wasn't touched changes nothing" {
 test "every screen says so when the saved school can't be read" {
   tab = open(address: "/?screen={each(Screen.all).name}")
   expect tab.count(role(:alert)) == 0
-  tab.store(:local, "mariachi-school", "damaged")
+  tab.store(:unsent, "mariachi-school", "damaged")
   tab.reload()
   expect tab.texts(role(:alert))
     == ["The school that this browser had saved can’t be read, so this is the sample one."]

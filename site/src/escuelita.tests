@@ -4,7 +4,7 @@
 // Mateo can't play both parts of Tres, and Diego can't sing Cinco in A.
 // The plaza's group can play only Cuatro. Paola could learn Tres, and Sofía could learn Cinco.
 import json
-import test_tabs { BrowserTab, css, open_blank_tab }
+import test_tabs { BrowserTab, css, open_tab }
 import ./rules/fixtures { invite, school_of, song, student }
 import ./rules/invitations { Booking }
 import ./rules/music { Song }
@@ -54,9 +54,9 @@ pub fn build() -> School {
 }
 
 pub fn open_with(made: School, address: Str = "/") -> BrowserTab {
-  tab = open_blank_tab()
-  tab.store(:local, "mariachi-school", json.encode(made))
-  tab.visit(address)
+  tab = open_tab(address)
+  tab.store(:unsent, "mariachi-school", json.encode(made), is_heard: false)
+  tab.reload()
   tab
 }
 

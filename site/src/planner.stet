@@ -1,5 +1,4 @@
 // The page's state: the school, which is saved in the browser, and all that follows from it.
-import storage
 import extra/undo { History }
 import widgets/toasts
 import ./rules/invitations { InvitationId }
@@ -7,11 +6,11 @@ import ./rules/lessons { ranked }
 import ./rules/school { School }
 import ./rules/standings { Standing }
 import ./rules/students { Placement }
-import ./sample
+import ./saving { saved_school }
 import ./words
 
 // Undo would erase what another tab has saved, so that forgets this tab's history.
-live saved = storage.slot("mariachi-school", sample.build(), on.outside_change: forget_history())
+live saved = saved_school(on.outside_change: forget_history())
 
 var history = History<School>.new(max_steps: 100)
 

@@ -7,7 +7,7 @@ import ./rules/seating
 with test_tabs
 
 fn stored(tab: BrowserTab) -> School {
-  json.decode<School>(tab.stored(:local, "mariachi-school") else "")
+  json.decode<School>(tab.stored(:unsent, "mariachi-school") else "")
 }
 
 // A tab that's frozen, or in the back/forward cache, isn't told of what another one saves.
@@ -15,7 +15,7 @@ fn change_unheard(tab: BrowserTab, make_change: fn(edit School)) {
   var made = stored(tab)
   make_change(edit made)
   tab.hide()
-  tab.store(:local, "mariachi-school", json.encode(made), is_heard: false)
+  tab.store(:unsent, "mariachi-school", json.encode(made), is_heard: false)
   tab.show()
 }
 

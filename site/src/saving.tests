@@ -1,9 +1,18 @@
-import json
-import test_tabs { BrowserTab, TabStorageArea, css, open_blank_tab, open_tab, role }
-import ./escuelita { open, place }
-import ./rules/school { School }
+import test_tabs { BrowserTab, TabStorageArea, css, open_tab, role }
+import ./escuelita { place }
 
 with test_tabs
+
+// Where the old page saved its school, and where this one does.
+const areas: List<TabStorageArea> = [:local, :unsent]
+
+fn open_holding(area: TabStorageArea, key: Str, text: Str, is_full: Bool = false) -> BrowserTab {
+  tab = open_tab("/")
+  tab.store(area, key, text, is_heard: false)
+  tab.set_storage_full(is_full)
+  tab.reload()
+  tab
+}
 
 fn texts_in(tab: BrowserTab, area: TabStorageArea) -> Map<Text, Text?> {
   Map.of(tab.stored_keys(area), key => (key, tab.stored(area, key)))
@@ -72,8 +81,8 @@ fn make(tab: BrowserTab, change: Change) {
 }
 
 test "every kind of change outlasts a crash" {
-  set_time_limit(120s)
-  tab = open()
+  set_time_limit(5m)
+  tab = open_holding(each(areas), school_key, json.encode(escuelita.build()))
   at_first = Disk(tab)
   place(tab, "Singer", "Sofía")
   make(tab, :placing)
@@ -84,4 +93,89 @@ test "every kind of change outlasts a crash" {
   after = shown(tab)
   crash(tab, disk)
   expect shown(tab) == after and after != before
+}
+
+// The sample, once Renata has learned her part.
+fn rehearsed_text() -> Text {
+  tab = open_tab("/?screen=practice", browser: "another")
+  tab.click("Mark learned: Renata Mora, Trumpet 2 in G, El Son de la Negra")
+  json.encode(shown(tab))
+}
+
+// What the card for Marisol’s quinceañera reads.
+fn card(tab: BrowserTab) -> Text {
+  tab.texts(css(".invitation[href$='group=29'] .music, .invitation[href$='group=29'] .verdict"))
+    .join(", ")
+}
+
+const rehearsed_card = "32:35 of 30 min, Ready to play"
+const card_without_beto = "0:00 of 30 min, 4 requests not playable"
+
+fn take_beto_off(tab: BrowserTab) { tab.click("Remove: Beto Salazar") }
+
+test "the old page's school opens whole in every tab, even if the storage is full" {
+  text = rehearsed_text()
+  tab = open_holding(:local, school_key, text, is_full: each(false, true))
+  expect card(tab) == rehearsed_card and tab.count(role(:alert)) == 0
+  tab.reload()
+  for opened in [tab, open_tab("/")] {
+    expect card(opened) == rehearsed_card and opened.count(role(:alert)) == 0
+    expect json.encode(shown(opened)) == text
+  }
+}
+
+test "after a change, the old page's school doesn't come back" {
+  tab = open_holding(:local, school_key, rehearsed_text())
+  disk = Disk(tab)
+  take_beto_off(tab)
+  expect tab.stored(:local, school_key) is none
+  crash(tab, disk)
+  expect card(tab) == card_without_beto
+  tab.reload()
+  expect card(tab) == card_without_beto
+}
+
+test "the old page's school doesn't come back in place of an empty one" {
+  tab = open_holding(:local, school_key, rehearsed_text())
+  make(tab, :empty_school)
+  tab.reload()
+  expect tab.is_visible("There are no invitations yet") and shown(tab) == School()
+}
+
+test "the old page's school stays until a change to it has been saved" {
+  tab = open_holding(:local, school_key, rehearsed_text(), is_full: true)
+  take_beto_off(tab)
+  expect card(tab) == card_without_beto and tab.count(role(:alert)) == 1
+  tab.reload()
+  expect card(tab) == rehearsed_card
+}
+
+test "the change that moves a school shows in another tab, and can be undone" {
+  tab = open_holding(:local, school_key, rehearsed_text())
+  other = open_tab("/")
+  take_beto_off(tab)
+  expect card(other) == card_without_beto
+  make(tab, :undo)
+  expect card(tab) == rehearsed_card and card(other) == rehearsed_card
+}
+
+test "the first change keeps what a tab with the old page has saved meanwhile" {
+  text = rehearsed_text()
+  tab = open_holding(:local, school_key, text)
+  theirs = text.replace("Parish kermés", "Serenade")
+  tab.store(:local, school_key, theirs, is_heard: each(true, false))
+  take_beto_off(tab)
+  expect card(tab) == card_without_beto and tab.is_visible("Serenade")
+  make(tab, :undo)
+  expect json.encode(shown(tab)) == theirs
+}
+
+test "opening the page writes nothing, so it can't cover what a crash has yet to put back" {
+  tab = open_tab("/")
+  expect tab.stored_keys(:unsent).is_empty()
+  tab.store(each(areas), school_key, each("damaged", json.encode(School())), is_heard: false)
+  before = Disk(tab)
+  tab.reload()
+  test_tabs.wait(1m)
+  expect Disk(tab) == before
 }

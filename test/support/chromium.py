@@ -9,6 +9,7 @@ import subprocess
 import tempfile
 import threading
 import time
+from pathlib import Path
 
 PROGRAM = os.environ.get("CHROME") or os.environ.get("CHROME_PATH") or "chromium"
 PATIENCE = 30  # Seconds.
@@ -93,7 +94,18 @@ class Browser:
         self.expect(f"{matches}.map(it => it.textContent)", wanted)
 
     def click(self, label):
-        button = f"""[...document.querySelectorAll("button")]
+        button = f"""[...document.querySelectorAll("button:enabled, [role=button]")]
             .find(it => (it.ariaLabel ?? it.textContent) == {json.dumps(label)})"""
-        self.expect(f"{button}?.disabled", False)
+        self.expect(f"{button} != undefined", True)
         self.evaluate(f"{button}.click()")
+
+    def download(self, label):
+        """Clicks the button, and gives the text of the file that it offers."""
+        with tempfile.TemporaryDirectory() as folder:
+            self.call("Page.setDownloadBehavior", behavior="allow", downloadPath=folder)
+            self.click(label)
+            deadline = time.monotonic() + PATIENCE
+            while not (files := [it for it in Path(folder).glob("*.json") if it.stat().st_size]):
+                assert time.monotonic() < deadline, f"{label} gave no file"
+                time.sleep(0.05)
+            return files[0].read_bytes().decode()

@@ -25,7 +25,7 @@ fn open_form(form: Form) -> BrowserTab {
 }
 
 fn save_from_elsewhere(tab: BrowserTab, made: School) {
-  tab.store(:local, "mariachi-school", json.encode(made))
+  tab.store(:unsent, "mariachi-school", json.encode(made))
 }
 
 type Interruption = escape | back | reload | earlier_invitation | empty_school
@@ -92,7 +92,7 @@ fn make(tab: BrowserTab, change: Edit) {
 }
 
 fn saved(tab: BrowserTab) -> School {
-  json.decode<School>(tab.stored(:local, "mariachi-school") else "")
+  json.decode<School>(tab.stored(:unsent, "mariachi-school") else "")
 }
 
 const of_saved_records: List<Form> = [:student, :song, :invitation]
