@@ -179,3 +179,32 @@ test "opening the page writes nothing, so it can't cover what a crash has yet to
   test_tabs.wait(1m)
   expect Disk(tab) == before
 }
+
+// De Colores lasts 0 seconds.
+fn damaged_text() -> Text { rehearsed_text().replace(`"seconds":150`, `"seconds":0`) }
+
+const sample_card = "29:30 of 30 min, 1 request not playable"
+
+const sample_warning =
+  "The school that this browser had saved can’t be read, so this is the sample one."
+
+const set_aside_warning =
+  "A school that this browser had saved couldn’t be read, and has been set aside."
+
+fn rescued(tab: BrowserTab) -> Text {
+  before = tab.downloads().size
+  tab.click("Download the unreadable school")
+  expect tab.downloads()[before..].map(it => it.name) == ["mariachi-school-unreadable.json"]
+  last_download(tab)
+}
+
+test "a school with one bad value can be downloaded, mended and opened" {
+  text = damaged_text()
+  tab = open_holding(each(areas), school_key, text)
+  expect tab.is_visible(sample_warning) and card(tab) == sample_card
+  before = Disk(tab)
+  expect rescued(tab) == text
+  expect Disk(tab) == before and tab.is_visible(sample_warning)
+  open_text(tab, text.replace(`"seconds":0`, `"seconds":150`))
+  expect card(tab) == rehearsed_card and tab.is_visible(set_aside_warning)
+}
