@@ -208,3 +208,89 @@ test "a school with one bad value can be downloaded, mended and opened" {
   open_text(tab, text.replace(`"seconds":0`, `"seconds":150`))
   expect card(tab) == rehearsed_card and tab.is_visible(set_aside_warning)
 }
+
+type Step = change | change_without_room | reload | write_to_disk | crash | damage | keep | discard
+type Steps = List<Step> where it.size <= 12
+type OldSchool = missing | readable | unreadable
+
+fn hosts(tab: BrowserTab) -> List<Text> { tab.texts(css(".invitation .host")) }
+
+fn rename_first_host(tab: BrowserTab, name: Str) {
+  tab.click("Edit invitation")
+  tab.type("Host", name)
+  tab.click("Save")
+}
+
+fn discard(tab: BrowserTab) { click_each(tab, ["Discard it", "Discard"]) }
+
+// After each step, compares the page with what the teacher has a right to expect.
+fn follow(old_school: OldSchool, was_set_aside: Bool, steps: [Step]) {
+  tab = open_tab("/")
+  sample_hosts = hosts(tab)
+  var wanted_hosts = copy sample_hosts, warning = set_aside_warning
+  var unreadable: Text? = none
+  if was_set_aside {
+    unreadable = "set aside"
+    tab.store(:local, "mariachi-school.unread", unreadable)
+  }
+
+  match old_school {
+    :missing => {}
+    :readable => {
+      tab.store(:local, school_key, json.encode(escuelita.build()))
+      wanted_hosts = ["Wedding", "Plaza"]
+    }
+    :unreadable => {
+      unreadable = "damaged"
+      tab.store(:local, school_key, unreadable)
+      warning = sample_warning
+    }
+  }
+
+  tab.reload()
+  var disk = Disk(tab)
+  for number, step in steps {
+    match step {
+      :change => {
+        rename_first_host(tab, "{number}")
+        wanted_hosts[0] = "{number}"
+        warning = set_aside_warning
+      }
+      :change_without_room => {
+        tab.set_storage_full(true)
+        rename_first_host(tab, "X")
+        tab.reload()
+        tab.set_storage_full(false)
+      }
+      :reload => tab.reload()
+      :write_to_disk => disk = Disk(tab)
+      :crash => crash(tab, disk)
+      :damage => {
+        unreadable = "damaged {number}"
+        tab.store(:unsent, school_key, unreadable)
+        disk = Disk(tab)
+        tab.reload()
+        wanted_hosts = copy sample_hosts
+        warning = sample_warning
+      }
+      :keep => if unreadable is not none { click_each(tab, ["Discard it", "Cancel"]) }
+      :discard => if unreadable.take() is not none { discard(tab) }
+    }
+
+    expect hosts(tab) == wanted_hosts
+    if unreadable is some(text) {
+      expect tab.is_visible(warning) and rescued(tab) == text
+    } else {
+      expect tab.count(role(:alert)) == 0
+    }
+  }
+}
+
+test "the latest school stays open, and the latest unreadable one is offered until it's discarded" (
+  old_school: OldSchool,
+  was_set_aside: Bool,
+  steps: Steps,
+) {
+  set_time_limit(5m)
+  follow(old_school, was_set_aside, steps)
+}
