@@ -13,8 +13,6 @@ Chromium.
 
 ## Questions for the owner
 
-- **Should a school that can't be read be offered as a file?** The page warns of it and shows the
-  sample. The next change ends the warning, and sets the old text aside where no screen reaches it.
 - **Should lessons look beyond who is placed?** They're only for students on an instrument that
   they're already placed on. A free student who would have to join and learn a part isn't named.
 - **Should a double-booked student's lesson count for both groups?** It does, though they could only
@@ -45,6 +43,18 @@ A school that has been saved is never replaced by an older copy or by the sample
 - A school that an earlier version of the page saved opens as it is, even if the storage is full.
   Its next change moves it, which needs room for a second copy. From then on the earlier version
   doesn't find it, and a school that it saves isn't used.
+
+The latest school that couldn't be read can be downloaded, exactly as it was saved, until you
+discard it.
+
+- The page opens the sample in its place, and warns on every screen, through changes, reloads and
+  crashes. After the first change, the warning says that the school has been set aside. So does a
+  tab that already had a school open, which keeps it on the screen.
+- *Download the unreadable school* gives its text, to mend and open as a file. *Save to a file*
+  gives the school on the screen.
+- *Discard it* asks first, ends the warning for good, and leaves the open school as it is. If
+  another school has become unreadable since the question, it says so and discards nothing.
+- **Only one is kept.** A second school that can't be read takes the place of the first.
 
 ## The rules
 

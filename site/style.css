@@ -25,8 +25,6 @@ h2 { font-family: var(--font-heading) }
 
 .shell > header { padding-inline: max(var(--margin), 50% - 42rem + var(--margin)) }
 
-.unreadable { margin: 1.1rem var(--margin) 0 }
-
 .screen {
   display: grid;
   grid-template-columns: minmax(0, 1fr);

@@ -9,7 +9,10 @@ import ./views/practice { Practice }
 import ./views/roster { Roster }
 import ./views/school_menu { SchoolMenu }
 import ./views/songbook { Songbook }
+import ./views/unreadable { UnreadableWarning }
 import ./views/weekend { Weekend }
+
+claim before planner.discard_unreadable() { dialog.confirm returned true }
 
 table Screen | label: Str      | icon: icons.Drawing {
   weekend    | "Weekend"       | icons.calendar_heart
@@ -75,11 +78,7 @@ view Frame(screen: Screen, group: Int?) {
         <SchoolMenu/>
       </div>
     </header>
-    if planner.is_unreadable {
-      <p class="alert danger unreadable" role="alert">
-        "The school that this browser had saved can’t be read, so this is the sample one."
-      </p>
-    }
+    <UnreadableWarning/>
     match screen {
       :weekend => <Weekend open_id={group}/>
       :practice => <Practice/>

@@ -17,7 +17,8 @@ var history = History<School>.new(max_steps: 100)
 pub live school = @saved.value
 pub live standings = @school.weekend().map(invitation => Standing(@school, invitation))
 pub live lessons = ranked(@school)
-pub live is_unreadable = @saved.is_unreadable
+pub live unreadable = @saved.unreadable
+pub live is_sample_standing_in = @saved.is_sample_standing_in
 pub live can_undo = @history.can_undo()
 pub live can_redo = @history.can_redo()
 
@@ -56,6 +57,13 @@ pub fn newest() -> School {
   @saved.read_again()
   @school
 }
+
+pub fn newest_unreadable() -> Text? {
+  @saved.read_again()
+  @unreadable
+}
+
+pub fn discard_unreadable() { @saved.discard_unreadable() }
 
 fn forget_history() {
   @history.clear()

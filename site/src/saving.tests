@@ -210,8 +210,10 @@ test "a school with one bad value can be downloaded, mended and opened" {
 }
 
 type Step = change | change_without_room | reload | write_to_disk | crash | damage | keep | discard
-type Steps = List<Step> where it.size <= 12
 type OldSchool = missing | readable | unreadable
+
+// Each step is followed by a download, and Chromium drops all but ten of those in a second.
+type Steps = List<Step> where it.size <= 10
 
 fn hosts(tab: BrowserTab) -> List<Text> { tab.texts(css(".invitation .host")) }
 
@@ -293,4 +295,45 @@ test "the latest school stays open, and the latest unreadable one is offered unt
 ) {
   set_time_limit(5m)
   follow(old_school, was_set_aside, steps)
+}
+
+test "after a change, every screen offers the unreadable school until it's discarded" {
+  text = damaged_text()
+  tab = open_holding(each(areas), school_key, text)
+  take_beto_off(tab)
+  for screen in ["practice", "students", "songs", "weekend"] {
+    tab.visit("/?screen={screen}")
+    expect tab.is_visible(set_aside_warning) and rescued(tab) == text
+  }
+
+  click_each(tab, ["Discard it", "Cancel"])
+  expect tab.is_visible(set_aside_warning) and rescued(tab) == text
+  discard(tab)
+  expect tab.count(role(:alert)) == 0 and card(tab) == card_without_beto
+  tab.reload()
+  expect tab.count(role(:alert)) == 0 and card(tab) == card_without_beto
+}
+
+test "any text is downloaded exactly, and discarding it leaves the sample" {
+  text = each("damaged", "", "null", "\u{feff} \{\"ñ\": \u{0}🎺\r\n")
+  tab = open_holding(each(areas), school_key, text, is_full: each(false, true))
+  expect tab.is_visible(sample_warning) and rescued(tab) == text
+  discard(tab)
+  expect tab.count(role(:alert)) == 0
+  tab.reload()
+  expect tab.count(role(:alert)) == 0 and card(tab) == sample_card
+}
+
+test "what the old page set aside is offered, and discarding it spares that page's school" {
+  text = damaged_text()
+  old_page = open_tab("/", browser: "old")
+  take_beto_off(old_page)
+  tab = open_holding(:local, school_key, json.encode(shown(old_page)))
+  tab.store(:local, "mariachi-school.unread", text)
+  tab.reload()
+  expect card(tab) == card_without_beto and tab.is_visible(set_aside_warning)
+  expect rescued(tab) == text
+  discard(tab)
+  tab.reload()
+  expect tab.count(role(:alert)) == 0 and card(tab) == card_without_beto
 }
