@@ -337,3 +337,83 @@ test "what the old page set aside is offered, and discarding it spares that page
   tab.reload()
   expect tab.count(role(:alert)) == 0 and card(tab) == card_without_beto
 }
+
+test "a second unreadable school takes the first one's place, and discarding it brings none back" {
+  follow(each(OldSchool.all), each(false, true), [
+    :change,
+    :crash,
+    :damage,
+    each(Step.reload, Step.change),
+    :discard,
+    :crash,
+  ])
+}
+
+test "a tab keeps its school when the saved one is damaged, and still has it after a discard" {
+  tab = open_holding(:unsent, school_key, rehearsed_text())
+  take_beto_off(tab)
+  tab.store(:unsent, school_key, "damaged")
+  expect tab.is_visible(set_aside_warning) and card(tab) == card_without_beto
+  expect rescued(tab) == "damaged"
+  discard(tab)
+  expect tab.count(role(:alert)) == 0 and card(tab) == card_without_beto
+  tab.reload()
+  expect tab.count(role(:alert)) == 0 and card(tab) == card_without_beto
+}
+
+test "Undo sets aside a damaged text, whether or not its tab had heard of it" {
+  tab = open_holding(:unsent, school_key, rehearsed_text())
+  take_beto_off(tab)
+  tab.store(:unsent, school_key, "damaged", is_heard: each(true, false))
+  make(tab, :undo)
+  tab.reload()
+  expect rescued(tab) == "damaged" and card(tab) == rehearsed_card
+}
+
+test "another tab's warning follows a change and a discard, and Undo doesn't bring it back" {
+  tab = open_holding(each(areas), school_key, each("damaged", ""))
+  other = open_tab("/")
+  take_beto_off(tab)
+  expect other.is_visible(set_aside_warning)
+  discard(if each(true, false) { tab } else { other })
+  make(tab, :undo)
+  for opened in [tab, other] {
+    expect opened.count(role(:alert)) == 0 and card(opened) == sample_card
+  }
+}
+
+test "a school that becomes unreadable while the question is open isn't discarded" {
+  tab = open_holding(each(areas), school_key, "first")
+  tab.click("Discard it")
+  tab.store(:unsent, school_key, "second", is_heard: each(true, false))
+  tab.click("Discard")
+  expect tab.is_visible("Another school has become unreadable since, so nothing was discarded.")
+  expect rescued(tab) == "second"
+}
+
+test "a change that had no room outlasts a discard, and the next save brings no warning back" {
+  tab = open_holding(each(areas), school_key, "damaged", is_full: true)
+  take_beto_off(tab)
+  expect tab.is_visible(set_aside_warning) and rescued(tab) == "damaged"
+  tab.set_storage_full(each(true, false))
+  discard(tab)
+  expect not tab.is_visible("Discard it") and card(tab) == card_without_beto
+  tab.set_storage_full(false)
+  rename_first_host(tab, "Serenade")
+  tab.reload()
+  expect not tab.is_visible("Discard it") and card(tab) == card_without_beto
+}
+
+test "saving an untouched form isn't the first change" {
+  tab = open_holding(each(areas), school_key, "damaged")
+  click_each(tab, ["Edit invitation", "Save"])
+  expect tab.is_visible(sample_warning) and shown(tab) == sample.build()
+}
+
+test "the warning and its buttons fit a phone" {
+  tab = open_holding(:unsent, each(school_key, set_aside_key), "damaged")
+  tab.resize(320, 640)
+  expect tab.is_visible("Discard it")
+  expect not tab.overflows_horizontally(css("html"))
+  expect not tab.overflows_horizontally(css(".unreadable"))
+}
