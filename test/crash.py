@@ -42,6 +42,7 @@ def rehearsed_text():
 def start_after_old_page(browser, key, text):
     browser.start("/icon.svg")
     browser.evaluate(f"localStorage.setItem({json.dumps(key)}, {json.dumps(text)})")
+    time.sleep(1)  # Even a browser that's closed can drop what has only just been stored.
     browser.quit()
     browser.start()
 

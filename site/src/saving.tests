@@ -1,4 +1,4 @@
-import test_tabs { BrowserTab, TabStorageArea, css, open_tab, role }
+import test_tabs { BrowserTab, TabStorageArea, css, open_tab, role, wait }
 import ./escuelita { place }
 
 with test_tabs
@@ -176,7 +176,7 @@ test "opening the page writes nothing, so it can't cover what a crash has yet to
   tab.store(each(areas), school_key, each("damaged", json.encode(School())), is_heard: false)
   before = Disk(tab)
   tab.reload()
-  test_tabs.wait(1m)
+  wait(1m)
   expect Disk(tab) == before
 }
 
@@ -192,6 +192,7 @@ const set_aside_warning =
   "A school that this browser had saved couldn’t be read, and has been set aside."
 
 fn rescued(tab: BrowserTab) -> Text {
+  wait(1s)  // A browser drops all but ten downloads in a second.
   before = tab.downloads().size
   tab.click("Download the unreadable school")
   expect tab.downloads()[before..].map(it => it.name) == ["mariachi-school-unreadable.json"]
@@ -211,9 +212,7 @@ test "a school with one bad value can be downloaded, mended and opened" {
 
 type Step = change | change_without_room | reload | write_to_disk | crash | damage | keep | discard
 type OldSchool = missing | readable | unreadable
-
-// Each step is followed by a download, and Chromium drops all but ten of those in a second.
-type Steps = List<Step> where it.size <= 10
+type Steps = List<Step> where it.size <= 6
 
 fn hosts(tab: BrowserTab) -> List<Text> { tab.texts(css(".invitation .host")) }
 
@@ -297,6 +296,10 @@ test "the latest school stays open, and the latest unreadable one is offered unt
   follow(old_school, was_set_aside, steps)
 }
 
+test "the unreadable school is still offered after many changes and downloads" {
+  follow(:readable, true, List.filled(11, Step.change))
+}
+
 test "after a change, every screen offers the unreadable school until it's discarded" {
   text = damaged_text()
   tab = open_holding(each(areas), school_key, text)
@@ -339,6 +342,7 @@ test "what the old page set aside is offered, and discarding it spares that page
 }
 
 test "a second unreadable school takes the first one's place, and discarding it brings none back" {
+  set_time_limit(5m)
   follow(each(OldSchool.all), each(false, true), [
     :change,
     :crash,
