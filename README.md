@@ -11,14 +11,6 @@ requests, and who could learn one part to unlock the most music.
 It's written in Stet, whose pages are experimental. It has no server, and has only been tried in
 Chromium.
 
-## Questions for the owner
-
-- **Should lessons look beyond who is placed?** They're only for students on an instrument that
-  they're already placed on. A free student who would have to join and learn a part isn't named.
-- **Should a double-booked student's lesson count for both groups?** It does, though they could only
-  play it for one host.
-- **Are "La Peña" and "La Pena" one song?** They are here, since ñ is treated as an accent.
-
 ## Using it
 
 It opens on a sample school, whose people and arrangements are made up.
@@ -74,15 +66,20 @@ Where the brief is silent, the page decides as follows.
   and the songbook refuses a second entry for one. A school that was saved with two still opens, and
   the songbook warns of it. A set then has the longest entry that its group can play, and no lesson
   is offered to that group for the other. Either entry meets a request for the song.
+- In a title, ñ matches n. "Las Mananitas" beside "Las Mañanitas" is far likelier than two songs
+  that differ only so.
 - Two students can't have names that differ only in case, spacing or invisible characters.
 - Each invitation has one group, and its set is everything that the group can play, with no time
   added between songs. A song is marked as overlapping as a whole, for both trumpets.
 - A song keeps its place in the running order while it isn't playable.
+- Lessons are only for students on something that they're already placed on.
 - "The most music" is the playing time that a lesson adds across all the groups. A tie goes to more
   requests met, and then to a student who knows the part in another key. *Most requests* puts
   requests before time.
 - A student can be in several groups. If two overlap in time, the page allows it, but warns, and
   neither is ready. No time is allowed for travel.
+- A double-booked student's lesson counts for both groups, since both sets would gain the song, and
+  the cards already warn of the clash.
 
 ## What's proved
 

@@ -23,6 +23,13 @@ test "a short song for two groups is more music than a longer one for one" {
     == ["Student 4, Song 2 guitar: 300s, 0 asked", "Student 5, Song 1 vihuela: 200s, 1 asked"]
 }
 
+test "a double-booked student's lesson counts for both groups, and a free student has none" {
+  var made = school_of([song(1, [:guitar])], [student(2, [:guitar]), student(3, [:guitar])])
+  invite(edit made, [2], start: 600)
+  invite(edit made, [2], start: 600)
+  expect summary(made) == ["Student 2, Song 1 guitar: 360s, 0 asked"]
+}
+
 test "a vocal counts once however many keys it suits, and never outside the singer's keys" {
   var made = school_of(
     [song(1, [:voice], keys: [:g, :a])],

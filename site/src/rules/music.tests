@@ -55,3 +55,5 @@ test "two titles are one song just when they have the same words" (
 test "punctuation parts two words as a space does" {
   expect key_of("Volver{each(Separator.all).text}Volver") == key_of("Volver Volver")
 }
+
+test "in a title, ñ matches n" { expect key_of("Las Mañanitas") == key_of("Las Mananitas") }
