@@ -7,6 +7,7 @@ requests, and who could learn one part to unlock the most music.
     stet run --watch    # serves it at http://127.0.0.1:8080
     stet prove          # proves the claims
     stet test           # runs the tests, some of them in Chromium
+    stet test --scripts # also kills a real Chromium, from Python
 
 It's written in Stet, whose pages are experimental. It has no server, and has only been tried in
 Chromium.
@@ -47,6 +48,21 @@ discard it.
 - *Discard it* asks first, ends the warning for good, and leaves the open school as it is. If
   another school has become unreadable since the question, it says so and discards nothing.
 - **Only one is kept.** A second school that can't be read takes the place of the first.
+
+A crash can still lose these:
+
+- A change from its last two seconds, and a form that was never saved.
+- A change that the storage had no room for, of which the page warns. A reload loses that too. A
+  text that was discarded while the storage was full may be offered again.
+- A change that's made in the moment after a crash before the latest school is back, since that
+  school takes its place.
+- The last minute of what an earlier version of the page saved, until the school has moved.
+
+test/crash.py checks this by killing Chromium with SIGKILL two seconds after a learned part, the
+first change to an old school, a change beside an unreadable one, and a discard, and then opening
+the same profile. Undo, Redo, forms, files and starting over go through an imitation of that crash
+in saving.tests. A full storage and a change just after a crash were each tried once with a real
+kill. A power cut wasn't tried. Only a file outlasts clearing the browser's data.
 
 ## The rules
 
@@ -114,7 +130,9 @@ panics or runs out of memory.
   every group as it was, and removing one removes no other. Reordering a set leaves the other songs
   in their places, unless a file's order names a song twice.
 
-The proofs stop at the rules. No claim covers what a view draws, or what a form passes in.
+One claim in app.stet is about the page: the step that discards an unreadable school only follows a
+yes to a question. That nothing else removes one is only tested. No claim covers what's saved, what
+a view draws, or what a form passes in.
 
 ## What's only tested
 
@@ -122,6 +140,8 @@ The proofs stop at the rules. No claim covers what a view draws, or what a form 
   that *Fill the gaps* does as well as every free student would, with nobody to spare. It doesn't
   promise the smallest group. Models also check lineups and lessons, apart from their claims.
 - On drawn titles: which of them are one song.
+- On drawn runs of changes, damage, reloads, imitated crashes and discards: that the latest school
+  is open, and the latest unreadable one is offered.
 - For each form: that what's typed isn't lost without a question, and that another tab's edits to
   the same record are kept.
 - By examples: which students' names match, the warning of a repeated title, the reasons for gaps,
@@ -134,8 +154,8 @@ a second. With 120 students and 200 songs, filling the gaps took five seconds.
 ## The code
 
 site/src/rules has the rules, with no vars or views. Begin at lineups.stet. planner.stet is the
-state, words.stet the wording, and site/src/views the screens. escuelita.tests is the small school
-that the page tests work out by hand.
+state, saving.stet keeps it in the browser, words.stet has the wording, and site/src/views the
+screens. escuelita.tests is the small school that the page tests work out by hand.
 
 It uses Stet's look, data_table, sortable, undo, MultiSelect, dialog, toasts, menus, tooltips,
 shortcuts, uploads, avatar and icons. It leaves out these parts:
