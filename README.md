@@ -19,6 +19,9 @@ It opens on a sample school, whose people and arrangements are made up.
 - **Weekend.** Open an invitation, and place students on instruments and as singers, or press *Fill
   the gaps*. Pick a song to see it on stage, where a missing part is an outline, with the reason and
   any one step that would mend it. Drag the playable songs into order, and print the *Set sheet*.
+- **Programs.** *Start a program* to plan an invitation's concert. Add songs from the playable list
+  or press *Fill the time*, drag them into order, and choose singers, keys and a pause. The card,
+  the stage and the set sheet then follow the program.
 - **One part away** ranks the parts that are worth learning. *Mark learned* records one.
 - **Students** and **Songbook** hold who knows which part in which key, and what each song requires.
 - **Your school** saves to a file, opens one, or starts empty. The school is otherwise kept only in
@@ -71,6 +74,11 @@ kill. A power cut wasn't tried. Only a file outlasts clearing the browser's data
 3. A trumpeter can't also sing a song whose trumpets overlap the vocal. Anyone else can sing and
    play at once.
 4. Set length counts each song once.
+5. Every song that a program counts keeps rules 1 to 3, with the singer and key that were chosen,
+   and is counted once.
+6. A group with a program is ready just when it has nothing to fix, every request, enough time, and
+   nobody double-booked.
+7. *Fill the time* keeps what was planned, and runs over as little as its rules allow.
 
 Where the brief is silent, the page decides as follows.
 
@@ -96,6 +104,39 @@ Where the brief is silent, the page decides as follows.
   neither is ready. No time is allowed for travel.
 - A double-booked student's lesson counts for both groups, since both sets would gain the song, and
   the cards already warn of the clash.
+
+## Programs
+
+- A program starts with the playable requests, in running order. Playable songs are added at its
+  end, and never join by themselves. It has each title once at most.
+- Its length is its songs, plus one pause of 0 to 120 whole seconds between each two.
+- *Fill the time* only adds, at the end, and skips what was taken out, which is marked "Left out"
+  until it's added back. First come the missing playable requests. Then come the other playable
+  songs that reach the booked minutes with the least time over, or all of them if none do. Each lot
+  is in running order, and a tie goes to the choice with the earliest song that the other lacks.
+- A song's singer and key are each *Any* until chosen. The ones offered are those that the group
+  could perform it with, given the other choice. It's in the first of its keys that works.
+- A song that can't be played as chosen is a *song to fix*. It keeps its place and choices, says
+  why, adds no time or pause, and meets no request, until it can be played again.
+- Deleting a song takes it out of every program. Deleting a student, or a song's key, resets that
+  choice to *Any*.
+- A card shows the first verdict that applies: double-booked, no group, songs to fix, requests not
+  playable, requests not in the program, short, ready.
+- The sheet lists only the songs that count, with when each ends, and names the songs to fix and the
+  missing requests underneath.
+- A group is busy until its booking or its program ends, whichever is later, to the second.
+- The playable list, the songbook, *Fill the gaps* and lessons go by everything playable.
+
+Where the ticket was silent:
+
+- Making a song an instrumental resets its singer to *Any*.
+- Removing a program forgets what was left out of it.
+- The singers' counts include the songs that the page settles, and leave out songs to fix.
+- Placing a student can mend a song, and so lengthen the program. They're only called free if they
+  wouldn't be double-booked once that has happened.
+- If the songbook has a title twice, a program keeps the entry that was added, and "Left out" covers
+  both. Only a file that was edited by hand can have both in one program. It opens, with the later
+  one as a song to fix.
 
 ## What's proved
 
