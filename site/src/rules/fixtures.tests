@@ -2,7 +2,9 @@
 import json
 import random
 import ./invitations { Booking, InvitationId, MinuteOfDay, Minutes }
+import ./lineups { Choice }
 import ./music { MusicKey, Part, Role, Seconds, Song, SongId }
+import ./programs { Entry }
 import ./school { School }
 import ./seating { Seat, StudentId }
 import ./students { Member, Placement, Skill, Student }
@@ -26,6 +28,10 @@ pub fn song(
 }
 
 pub fn seat(part: Part, student: Int) -> Seat { Seat { part, student: StudentId(student) } }
+
+pub fn entry(id: Int, singer: Int? = none, key: MusicKey? = none) -> Entry {
+  Entry { song: SongId(id), choice: Choice { singer: singer.map(it => StudentId(it)), key } }
+}
 
 // `knows` has a song's number, a part and a key for each skill.
 pub fn student(

@@ -1,6 +1,7 @@
 // A host's invitation, and the group that's formed to answer it.
 import ./lists { are_distinct }
 import ./music { Name, Role, SongId }
+import ./programs { Program }
 import ./seating { StudentId }
 import ./students { Placement }
 
@@ -16,7 +17,7 @@ pub type InvitationId = distinct Int
 pub type MinuteOfDay = Int where 0 <= it < minutes_a_day
 pub type Minutes = Int where 1 <= it <= minutes_a_day
 
-// What the host asked for. The group plays for `minutes`, and is busy for that long.
+// What the host asked for. The group is busy for `minutes`, or longer if its program runs over.
 pub data Booking {
   host: Name,
   day: Day,
@@ -57,6 +58,7 @@ pub data Invitation {
   booking: Booking,
   placements: List<Placement> = [],
   order: List<SongId> = [],
+  program: Program? = none,
 } where are_distinct(placements)
 
 pub fn Invitation.has(self, student: StudentId) -> Bool {

@@ -1,10 +1,13 @@
 // When a group can play a song. `is_lineup` is the rule, and the rest is proved against it.
 import ./music { MusicKey, Song }
-import ./seating { Seat }
+import ./seating { Seat, StudentId }
 import ./students { Member }
 
 // Who takes each part of a song, and the key that they all share.
 pub data Lineup { key: MusicKey, seats: List<Seat> }
+
+// The singer and the key that the teacher chose for a song. None stands for any.
+pub data Choice { singer: StudentId? = none, key: MusicKey? = none }
 
 // The student is placed on the part's instrument, and can perform the part in this key.
 pub spec fn can_take(group: [Member], song: Song, key: MusicKey, seat: Seat) -> Bool {

@@ -4,6 +4,7 @@ import json { Json }
 import ./invitations { Booking, Invitation, InvitationId }
 import ./lists { include, is_rearranged, rearranged }
 import ./music { Name, Song, SongId }
+import ./programs { Program }
 import ./seating { StudentId }
 import ./sets { SetList }
 import ./students { Member, Placement, Skill, Student }
@@ -38,6 +39,10 @@ pub type School {
         }
       }
     }
+  // A program names only songs, keys and students that the school has.
+  claim every invitation in @invitations {
+    if invitation.program is some(program) { program.is_within(@songs, @students) }
+  }
   claim @next_id > unsaved_id
   claim every song in @songs { unsaved_id < Int(song.id) < @next_id }
   claim every student in @students { unsaved_id < Int(student.id) < @next_id }
@@ -182,12 +187,22 @@ pub fn School.save_song(edit self, song: Song) -> ignorable SongId? {
       == Student { ..was, skills: was.skills.filter(it => not (is_added and it.song == result)) }
   }
 
-  claim @invitations == old @invitations
+  // Programs lose only the choices that the song no longer offers.
+  claim if result is not none {
+    @invitations.size == old @invitations.size and every at, was in old @invitations {
+      @invitations[at] == Invitation { ..was, program: was.program.map(it => it.fitted_to(song)) }
+    }
+  }
+
   claim if sets.has_distinct_titles(old @songs) { sets.has_distinct_titles(@songs) }
 
   if @namesake(song) is not none { return none }
   if @songs.find_where(it => it.id == song.id) is some(at) {
     @songs[at] = song
+    for edit invitation in @invitations {
+      invitation.program = invitation.program.map(it => it.fitted_to(song))
+    }
+
     return song.id
   }
 
@@ -244,7 +259,8 @@ pub fn School.save_invitation(
         or (other.id == id
           and now.id == id
           and now.placements == other.placements
-          and now.order == other.order)
+          and now.order == other.order
+          and now.program == other.program)
     }
   }
 
@@ -270,7 +286,9 @@ pub fn School.remove_song(edit self, id: SongId) {
 
   claim @invitations.size == old @invitations.size and every at, was in old @invitations {
     booking = Booking { ..was.booking, requests: was.booking.requests.filter(song => song != id) }
-    @invitations[at] == Invitation { ..was, booking, order: was.order.filter(song => song != id) }
+    order = was.order.filter(song => song != id)
+    program = was.program.map(it => it.without_song(id))
+    @invitations[at] == Invitation { ..was, booking, order, program }
   }
 
   @songs.retain(it => it.id != id)
@@ -278,18 +296,23 @@ pub fn School.remove_song(edit self, id: SongId) {
   for edit invitation in @invitations {
     invitation.booking.requests.retain(song => song != id)
     invitation.order.retain(song => song != id)
+    invitation.program = invitation.program.map(it => it.without_song(id))
   }
 }
 
 pub fn School.remove_student(edit self, id: StudentId) {
   claim @students == (old @students).filter(it => it.id != id) and @songs == old @songs
   claim @invitations.size == old @invitations.size and every at, was in old @invitations {
-    @invitations[at]
-      == Invitation { ..was, placements: was.placements.filter(it => it.student != id) }
+    placements = was.placements.filter(it => it.student != id)
+    program = was.program.map(it => it.without_singer(id))
+    @invitations[at] == Invitation { ..was, placements, program }
   }
 
   @students.retain(it => it.id != id)
-  for edit invitation in @invitations { invitation.placements.retain(it => it.student != id) }
+  for edit invitation in @invitations {
+    invitation.placements.retain(it => it.student != id)
+    invitation.program = invitation.program.map(it => it.without_singer(id))
+  }
 }
 
 pub fn School.remove_invitation(edit self, id: InvitationId) {
@@ -362,4 +385,16 @@ pub fn School.reorder(edit self, id: InvitationId, order: [SongId]) {
 
   edit invitation = @invitations.first_where(it => it.id == id) else return
   invitation.order = rearranged(invitation.order, order)
+}
+
+pub fn School.set_program(edit self, id: InvitationId, program: Program?) {
+  spec is_sound = if program is some(it) { it.is_within(old @songs, old @students) }
+  claim @students == old @students and @songs == old @songs
+  claim @invitations.size == old @invitations.size and every at, was in old @invitations {
+    @invitations[at] == if was.id == id and is_sound { Invitation { ..was, program } } else { was }
+  }
+
+  if program is some(it) and not it.is_within(@songs, @students) { return }
+  edit invitation = @invitations.first_where(it => it.id == id) else return
+  invitation.program = program
 }

@@ -1,0 +1,94 @@
+// The concert that the teacher has planned for one booking, as it's saved.
+import ./lineups { Choice }
+import ./lists { are_distinct }
+import ./music { Song, SongId }
+import ./seating { StudentId }
+import ./students { Student }
+
+pub const longest_pause = 120
+
+// The seconds between two songs.
+pub type Pause = Int where 0 <= it <= longest_pause
+
+pub data Entry { song: SongId, choice: Choice = Choice {} }
+
+// `left_out` has the songs that the teacher took out, and hasn't added back.
+pub data Program { entries: List<Entry> = [], pause: Pause = 0, left_out: List<SongId> = [] }
+  where are_distinct(entries.map(it => it.song))
+
+// The song has the key, and a vocal for the singer.
+fn suits(choice: Choice, song: Song) -> Bool {
+  (choice.singer is none or song.parts.has(:voice))
+    and (choice.key is none or song.keys.any(key => key == choice.key))
+}
+
+// It names no song, key or student that isn't there.
+pub fn Program.is_within(self, songs: [Song], students: [Student]) -> Bool {
+  @entries.all(entry => songs.any(it => it.id == entry.song and suits(entry.choice, it)))
+    and @entries.all(
+      entry => entry.choice.singer is none or students.any(it => it.id == entry.choice.singer)
+    )
+    and @left_out.all(id => songs.any(it => it.id == id))
+}
+
+pub fn Program.without_song(self, id: SongId) -> Program {
+  claim result.entries == @entries.filter(it => it.song != id)
+  claim result.left_out == @left_out.filter(it => it != id) and result.pause == @pause
+
+  Program {
+    entries: @entries.filter(it => it.song != id),
+    pause: @pause,
+    left_out: @left_out.filter(it => it != id),
+  }
+}
+
+// The songs, their order, the pause and what's left out are the same.
+pub spec fn differs_only_in_choices(before: Program, after: Program) -> Bool {
+  after.pause == before.pause
+    and after.left_out == before.left_out
+    and after.entries.size == before.entries.size
+    and every at, was in before.entries { after.entries[at].song == was.song }
+}
+
+pub fn Program.without_singer(self, id: StudentId) -> Program {
+  claim differs_only_in_choices(self, result)
+  claim every at, was in @entries {
+    result.entries[at].choice
+      == if was.choice.singer == id { Choice { key: was.choice.key } } else { was.choice }
+  }
+
+  entries = @entries.map(it => if it.choice.singer == id {
+    Entry { ..it, choice: Choice { key: it.choice.key } }
+  } else {
+    it
+  })
+
+  Program { ..self, entries }
+}
+
+// Forgets a key that the song no longer has, and its singer if it has become an instrumental.
+pub fn Program.fitted_to(self, song: Song) -> Program {
+  claim differs_only_in_choices(self, result)
+  claim every at, was in @entries {
+    now = result.entries[at].choice
+    is_sung = was.song != song.id or song.parts.has(:voice)
+    has_key = was.song != song.id or any key in song.keys { key == was.choice.key }
+    now.singer == (if is_sung { was.choice.singer } else { none })
+      and now.key == (if has_key { was.choice.key } else { none })
+  }
+
+  entries = @entries.map(it => if it.song == song.id {
+    Entry { ..it, choice: fitted(it.choice, song) }
+  } else {
+    it
+  })
+
+  Program { ..self, entries }
+}
+
+fn fitted(choice: Choice, song: Song) -> Choice {
+  Choice {
+    singer: if song.parts.has(:voice) { choice.singer } else { none },
+    key: if song.keys.any(key => key == choice.key) { choice.key } else { none },
+  }
+}
