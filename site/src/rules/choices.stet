@@ -1,0 +1,103 @@
+// Playing a song with the singer and the key that the teacher chose.
+import ./lineups { Choice, Lineup, can_take, has_everyone, is_lineup }
+import ./music { MusicKey, Song }
+import ./seating { Seat, StudentId }
+import ./sets { Number }
+import ./students { Member, Student }
+
+// The lineup keeps the rules, in the chosen key, and nobody but the chosen singer sings.
+pub spec fn is_lineup_as(
+  group: [Member],
+  song: Song,
+  choice: Choice,
+  key: MusicKey,
+  seats: [Seat],
+) -> Bool {
+  is_lineup(group, song, key, seats)
+    and (choice.key is none or choice.key == key)
+    and every seat in seats {
+      if seat.part == :voice { choice.singer is none or choice.singer == seat.student }
+    }
+}
+
+pub spec fn works_in(group: [Member], song: Song, choice: Choice, key: MusicKey) -> Bool {
+  any seats: List<Seat> { is_lineup_as(group, song, choice, key, seats) }
+}
+
+pub spec fn is_playable_as(group: [Member], song: Song, choice: Choice) -> Bool {
+  any key: MusicKey { works_in(group, song, choice, key) }
+}
+
+// The lineup is as chosen, in the first of the song's keys that works.
+spec fn is_settled(group: [Member], song: Song, choice: Choice, lineup: Lineup) -> Bool {
+  is_lineup_as(group, song, choice, lineup.key, lineup.seats) and any at in 0..song.keys.size {
+    song.keys[at] == lineup.key
+      and every earlier in 0..at { not works_in(group, song, choice, song.keys[earlier]) }
+  }
+}
+
+pub spec fn is_cast_as(group: [Member], choice: Choice, number: Number) -> Bool {
+  is_settled(group, number.song, choice, number.lineup)
+    and has_everyone(group, number.song, number.lineup)
+}
+
+// With nothing chosen, this is the number that the playable list has.
+pub fn cast(group: [Member], song: Song, choice: Choice) -> Number? {
+  claim (result is not none) == is_playable_as(group, song, choice)
+  claim if result is some(number) { number.song == song and is_cast_as(group, choice, number) }
+
+  lineup = try find(group, song, choice)
+  Number { song, lineup: lineups.with_everyone(group, song, lineup) }
+}
+
+fn find(group: [Member], song: Song, choice: Choice) -> Lineup? {
+  claim (result is not none) == is_playable_as(group, song, choice)
+  claim if result is some(lineup) { is_settled(group, song, choice, lineup) }
+
+  for key in song.keys {
+    if seats_in(group, song, choice, key) is some(seats) { return Lineup { key, seats } }
+  }
+
+  none
+}
+
+fn seats_in(group: [Member], song: Song, choice: Choice, key: MusicKey) -> List<Seat>? {
+  proved require song.keys.has(key)
+  claim (result is not none) == works_in(group, song, choice, key)
+  claim if result is some(seats) { is_lineup_as(group, song, choice, key, seats) }
+
+  if choice.key is not none and choice.key != key { return none }
+  offers = lineups.offers(group, song, key)
+    .filter(seat => seat.part != :voice or choice.singer is none or choice.singer == seat.student)
+  seats = try seating.fill(song.parts, offers, song.trumpets_overlap_voice)
+  proof seating.parts_are_not_doubled(seats, song.parts, :voice)
+  seats
+}
+
+// The singers that the group could perform the song with, given the choice of key.
+pub fn singers_for(group: [Member], song: Song, choice: Choice) -> List<Student> {
+  claim every id: StudentId {
+    (any student in result { student.id == id })
+      == (song.parts.has(:voice) and is_playable_as(group, song, Choice { ..choice, singer: id }))
+  }
+
+  if not song.parts.has(:voice) { return [] }
+  singers(group).filter(it => find(group, song, Choice { ..choice, singer: it.id }) is not none)
+}
+
+// The keys that the group could perform the song in, given the choice of singer.
+pub fn keys_for(group: [Member], song: Song, choice: Choice) -> List<MusicKey> {
+  claim every key: MusicKey {
+    result.has(key) == is_playable_as(group, song, Choice { ..choice, key })
+  }
+
+  song.keys.filter(key => find(group, song, Choice { ..choice, key }) is not none)
+}
+
+pub fn singers(group: [Member]) -> List<Student> {
+  claim every student: Student {
+    result.has(student) == group.has(Member { student, role: :singer })
+  }
+
+  group.filter(it => it.role == :singer).map(it => it.student)
+}
