@@ -1,6 +1,7 @@
 // All that the teacher has entered, and the only ways to change it. A change that names something
 // that has gone, as when another tab removed it, does nothing.
 import json { Json }
+import ./concerts { Concert }
 import ./invitations { Booking, Invitation, InvitationId }
 import ./lists { include, is_rearranged, rearranged }
 import ./music { Name, Song, SongId }
@@ -138,6 +139,13 @@ pub fn School.set_for(self, invitation: Invitation) -> SetList {
     @songs,
     invitation.order + invitation.booking.requests + entries,
   )
+}
+
+pub fn School.concert(self, placements: [Placement], program: Program) -> Concert {
+  spec planned = concerts.look_up(program, @songs)
+  claim concerts.is_concert(@members(placements), planned, program.pause, result)
+
+  Concert(@members(placements), concerts.look_up(program, @songs), program.pause)
 }
 
 pub fn School.playable_count(self, placements: [Placement]) -> Int {

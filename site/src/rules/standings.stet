@@ -1,4 +1,5 @@
 // How a group stands against what its host asked for.
+import ./concerts { Concert, is_concert }
 import ./invitations { Invitation }
 import ./lineups { is_playable }
 import ./music { Song }
@@ -9,12 +10,16 @@ import ./students { Member, Placement, Student }
 // One of the group's students is also in `other`, which plays at the same time.
 pub data Clash { student: Student, other: Invitation }
 
+// `set` is all that the group can play, and `concert` what it will, which differ if it has a
+// program. The `unmet` requests aren't in the set, and the `missing` ones aren't in the concert.
 pub data Standing {
   invitation: Invitation,
   members: List<Member>,
   set: SetList,
+  concert: Concert,
   requested: List<Song>,
   unmet: List<Song>,
+  missing: List<Song>,
   seconds_short: Int,
   clashes: List<Clash>,
 }
@@ -23,12 +28,14 @@ pub fn Standing.new(school: School, invitation: Invitation) -> Standing {
   spec booking = invitation.booking
   spec playable = school.songs.filter(song => is_playable(result.members, song))
   spec listed = result.set.numbers.map(it => it.song)
-  spec seconds = listed.sum(song => song.seconds)
+  spec played = result.concert.numbers.map(it => it.song)
+  spec seconds = concerts.length_of(played, invitation.program?.pause else 0)
 
-  // A group is ready just when its set has every request, has enough music, and has no student who
-  // is due somewhere else.
+  // A group is ready just when its concert has nothing to fix, has every request, has enough music,
+  // and has no student who is due somewhere else.
   claim result.is_ready()
-    == (every song in result.requested { is_among(song, listed) }
+    == (result.concert.to_fix.is_empty()
+      and every song in result.requested { is_among(song, played) }
       and seconds >= 60 * booking.minutes
       and every clash: Clash { not is_clash(school, invitation, clash) })
 
@@ -39,12 +46,27 @@ pub fn Standing.new(school: School, invitation: Invitation) -> Standing {
   claim every it in result.set.numbers { sets.is_cast_from(result.members, it) }
   claim result.set.unplayable == school.songs.filter(song => not is_playable(result.members, song))
 
+  claim result.set.seconds == listed.sum(song => song.seconds)
+
+  // Its concert is its program, or else its whole set.
+  claim if invitation.program is some(program) {
+    is_concert(
+      result.members,
+      concerts.look_up(program, school.songs),
+      program.pause,
+      result.concert,
+    )
+  } else {
+    result.concert.numbers == result.set.numbers and result.concert.to_fix.is_empty()
+  }
+
   // These are the figures on its card, whether or not it's ready.
-  claim result.set.seconds == seconds
+  claim result.concert.seconds == seconds
   claim result.seconds_short == max(0, 60 * booking.minutes - seconds)
   claim result.requested == school.requested(booking)
   claim result.unmet == result.requested.filter(song => not is_among(song, listed))
-  claim result.requests_met() == result.requested.count(song => is_among(song, listed))
+  claim result.missing == result.requested.filter(song => not is_among(song, played))
+  claim result.requests_met() == result.requested.count(song => is_among(song, played))
 
   claim every clash: Clash {
     result.clashes.has(clash) == is_clash(school, invitation, clash)
@@ -54,15 +76,21 @@ pub fn Standing.new(school: School, invitation: Invitation) -> Standing {
 
   members = school.members(invitation.placements)
   set = school.set_for(invitation)
+  concert = match invitation.program {
+    some(program) => school.concert(invitation.placements, program)
+    none => Concert.of_set(set)
+  }
+
   requested = school.requested(invitation.booking)
-  unmet = left_out(requested, set.numbers.map(it => it.song))
-  seconds_short = max(0, 60 * invitation.booking.minutes - set.seconds)
+  unmet = not_among(requested, set.numbers.map(it => it.song))
+  missing = not_among(requested, concert.numbers.map(it => it.song))
+  seconds_short = max(0, 60 * invitation.booking.minutes - concert.seconds)
   clashes = find_clashes(school, invitation)
   prove if clashes.size > 0 { is_clash(school, invitation, clashes[0]) }
-  Standing { invitation, members, set, requested, unmet, seconds_short, clashes }
+  Standing { invitation, members, set, concert, requested, unmet, missing, seconds_short, clashes }
 }
 
-fn left_out(requested: [Song], listed: [Song]) -> List<Song> {
+fn not_among(requested: [Song], listed: [Song]) -> List<Song> {
   claim result == requested.filter(song => not is_among(song, listed))
   claim result.is_empty() == every song in requested { is_among(song, listed) }
   claim requested.size - result.size == requested.count(song => is_among(song, listed))
@@ -141,10 +169,15 @@ pub proof fn nobody_is_promised_twice(
 }
 
 pub fn Standing.is_ready(self) -> Bool {
-  @unmet.is_empty() and @seconds_short == 0 and @clashes.is_empty()
+  @concert.to_fix.is_empty() and @missing.is_empty() and @seconds_short == 0 and @clashes.is_empty()
 }
 
-pub fn Standing.requests_met(self) -> Int { @requested.size - @unmet.size }
+pub fn Standing.requests_met(self) -> Int { @requested.size - @missing.size }
+
+// How far all that the group can play falls short of the booking, whatever its program has.
+pub fn Standing.set_seconds_short(self) -> Int {
+  max(0, 60 * @invitation.booking.minutes - @set.seconds)
+}
 
 pub fn Standing.is_requested(self, song: Song) -> Bool { has_title_of(@requested, song) }
 

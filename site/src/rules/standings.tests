@@ -1,4 +1,5 @@
-import ./fixtures { invite, school_of, song, student }
+import ./fixtures { entry, invite, retitled, school_of, song, student }
+import ./programs { Program }
 
 fn soloist() -> School {
   school_of(
@@ -37,4 +38,25 @@ test "a student who is in two places at once holds a group back" {
   expect standing.clashes.map(it => (it.student.name, it.other.group_name))
     == [("Student 3", "Group 2")]
   expect not standing.is_ready()
+}
+
+test "a song to fix holds a group back, and adds no time or pause" {
+  var made = soloist()
+  id = invite(edit made, [3], requests: [1], minutes: 2)
+  made.set_program(id, Program { entries: [entry(2), entry(1)], pause: 30 })
+  standing = first_standing(made)
+  expect standing.concert.seconds == 120 and standing.missing.is_empty() and not standing.is_ready()
+  expect standing.concert.to_fix.map(it => it.song.title) == ["Song 2"]
+}
+
+test "a title that a file has twice in one program is counted once" {
+  var made = school_of(
+    [song(1, [:guitar], seconds: 100), song(2, [:guitar], seconds: 200)],
+    [student(3, [:guitar], knows: [(1, :guitar, :g), (2, :guitar, :g)])],
+  )
+  id = invite(edit made, [3], requests: [2], minutes: 1)
+  made.set_program(id, Program { entries: [entry(1), entry(2)] })
+  standing = first_standing(retitled(made, "Song 2", "song 1"))
+  expect standing.concert.seconds == 100 and standing.requests_met() == 1
+  expect standing.concert.to_fix.map(it => it.song.title) == ["song 1"]
 }

@@ -42,7 +42,7 @@ fn fill_gaps(standing: Standing) {
   added = casting.suggest(planner.school, standing.invitation)
   if not added.is_empty() {
     planner.place_all(standing.invitation.id, added)
-  } else if standing.seconds_short > 0 {
+  } else if standing.set_seconds_short() > 0 {
     toasts.show("The students who are free at that time can’t add any more songs.")
   } else if not standing.unmet.is_empty() {
     toasts.show("The students who are free at that time can’t meet any more requests.")

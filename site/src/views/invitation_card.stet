@@ -24,7 +24,7 @@ pub view InvitationCard(standing: Standing, is_open: Bool) {
     </span>
     <span class="figures">
       <span class="music">
-        "{words.length(standing.set.seconds)} of {@invitation.booking.minutes} min"
+        "{words.length(standing.concert.seconds)} of {@invitation.booking.minutes} min"
       </span>
       <span class="requests">
         if @asked == 0 {
@@ -46,10 +46,19 @@ view Verdict(standing: Standing) {
     <span class="verdict danger"><Icon name={icons.calendar_x}/>"Double-booked"</span>
   } else if standing.members.is_empty() {
     <span class="verdict muted"><Icon name={icons.users}/>"No group yet"</span>
+  } else if not standing.concert.to_fix.is_empty() {
+    <span class="verdict warning">
+      <Icon name={icons.wrench}/>"{standing.concert.to_fix.size.with_noun("song", "songs")} to fix"
+    </span>
   } else if not standing.unmet.is_empty() {
     <span class="verdict warning">
       <Icon name={icons.circle_alert}/>
       "{standing.unmet.size.with_noun("request", "requests")} not playable"
+    </span>
+  } else if not standing.missing.is_empty() {
+    <span class="verdict warning">
+      <Icon name={icons.circle_alert}/>
+      "{standing.missing.size.with_noun("request", "requests")} not in the program"
     </span>
   } else {
     <span class="verdict warning">

@@ -83,11 +83,8 @@ view Playable(standing: Standing, chosen: SongId?, on.choose: SongId) {
 fn summary(standing: Standing) -> Text {
   total =
     "{standing.set.numbers.size.with_noun("song", "songs")} · {words.length(standing.set.seconds)}"
-  if standing.seconds_short == 0 {
-    total
-  } else {
-    "{total} · {words.length(standing.seconds_short)} short"
-  }
+  short = standing.set_seconds_short()
+  if short == 0 { total } else { "{total} · {words.length(short)} short" }
 }
 
 view Unplayable(standing: Standing, songs: [Song], chosen: SongId?, on.choose: SongId) {

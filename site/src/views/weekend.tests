@@ -1,6 +1,7 @@
 import test_tabs { css }
 import ../escuelita { open, open_invitation, open_with, playable }
-import ../rules/fixtures { invite, retitled, school_of, song, student }
+import ../rules/fixtures { entry, invite, retitled, school_of, song, student }
+import ../rules/programs { Entry, Program }
 
 with test_tabs
 
@@ -38,6 +39,54 @@ test "each card names its most pressing problem, and shows all of its figures" {
     "2 requests not playable",
     "Ready to play",
   ]
+}
+
+test "with a program, a card has the program's figures and its first problem" {
+  var made = escuelita.build()
+  for it in copy made.invitations { made.remove_invitation(it.id) }
+  all: List<Entry> = [entry(4), entry(1), entry(2)]
+  rows: List<(List<Int>, List<Int>, List<Entry>)> = [
+    ([], [4], all),
+    ([6, 7], [1, 2], [entry(4), entry(1), entry(2, singer: 8)]),
+    ([6, 7], [1, 2], [entry(4)]),
+    ([6, 7], [2, 4], []),
+    ([6, 7], [2], [entry(2)]),
+    ([6, 7, 8], [1], all),
+  ]
+  for at, (students, requests, entries) in rows {
+    id = invite(edit made, students, requests: requests, start: 100 * at, minutes: 5)
+    made.set_program(id, Program { entries, pause: 5 })
+  }
+
+  tab = open_with(made)
+  expect tab.texts(css(".invitation .figures")) == [
+    "0:00 of 5 min 0 of 1 request",
+    "1:01 of 5 min 0 of 2 requests",
+    "1:01 of 5 min 0 of 2 requests",
+    "0:00 of 5 min 0 of 2 requests",
+    "2:10 of 5 min 1 of 1 request",
+    "5:01 of 5 min 1 of 1 request",
+  ]
+  expect tab.texts(css(".verdict")) == [
+    "No group yet",
+    "2 songs to fix",
+    "1 request not playable",
+    "2 requests not in the program",
+    "2:50 short",
+    "Ready to play",
+  ]
+}
+
+test "the playable list and Fill the gaps go by everything playable, and not by the program" {
+  var made = escuelita.build()
+  made.set_program(made.invitations[0].id, Program {})
+  tab = open_with(made)
+  expect tab.texts(css(".playable .total")) == ["2 songs · 3:11 · 0:49 short"]
+  tab.click("Fill the gaps")
+  expect tab.texts(css(".playable .total")) == ["3 songs · 4:51"]
+  expect tab.texts(css(".invitation .music"))[0] == "0:00 of 4 min"
+  tab.click("Fill the gaps")
+  expect tab.is_visible("This group already meets its requests and fills its time.")
 }
 
 test "the playable list has each song once, with its key" {
