@@ -1,8 +1,9 @@
 import random
 import test_tabs { css, open_tab, role }
 import ./escuelita { open, open_with }
-import ./rules/fixtures { invite, school_of, song, student }
+import ./rules/fixtures { entry, invite, school_of, song, student }
 import ./rules/music { MusicKey, Part, Role }
+import ./rules/programs { Program }
 import ./rules/school { School }
 
 with test_tabs
@@ -53,6 +54,23 @@ test "every screen names each student who is double-booked, and nobody else" {
     "Group 2",
     "Group 2 Group 3 Double-booked",
   ]
+}
+
+test "every screen counts a program that runs into the next booking" {
+  var made = escuelita.build()
+  invite(edit made, [6], start: 604)
+  invite(edit made, [8], start: 605)
+  made.set_program(made.invitations[0].id, Program { entries: [4, 2, 1].map(id => entry(id)), pause: 50 })
+  tab = open_with(made)
+  expect tab.texts(css(".verdict.danger")) == ["Double-booked", "Double-booked"]
+  expect tab.texts(css(".clashes li")) == ["Diego is also with Group 3 on Saturday 10:04 am."]
+
+  // The program ends at 10:04:01, but Sofía would mend Uno.
+  tab.type("Singer", "S")
+  expect tab.texts(css(".candidate small")) == ["Busy with Group 4"]
+  tab.visit("/?screen=students")
+  expect tab.texts(css("tbody .group-tags"))
+    == ["Group 1 Group 3 Double-booked", "Group 1 Group 2", "Group 2", "Group 4 Group 2"]
 }
 
 test "every screen fits a phone" {

@@ -2,16 +2,17 @@
 import ./invitations { Invitation }
 import ./lineups { is_playable }
 import ./music { Song }
-import ./school { School }
+import ./school { School, are_busy_at_once }
 import ./sets
 import ./students { Member, Placement }
 
-// The student plays that instrument, is free at that time, and isn't on it in this group yet.
+// The student plays that instrument, is free at that time, and isn't on it in this group yet. They
+// may mend a song of its program, so the time is the one that it would take with them.
 spec fn is_available(school: School, invitation: Invitation, placement: Placement) -> Bool {
   any student in school.students {
     student.id == placement.student and student.roles.has(placement.role)
   }
-    and is_free(school, invitation, placement)
+    and is_free(school, invitation.joined_by([placement]), placement)
     and not invitation.placements.has(placement)
 }
 
@@ -33,9 +34,10 @@ fn available(school: School, invitation: Invitation) -> List<Placement> {
 
 fn can_add(school: School, invitation: Invitation, placement: Placement) -> Bool {
   claim result
-    == (is_free(school, invitation, placement) and not invitation.placements.has(placement))
+    == (is_free(school, invitation.joined_by([placement]), placement)
+      and not invitation.placements.has(placement))
 
-  school.clashes(invitation, placement.student).is_empty()
+  school.clashes(invitation.joined_by([placement]), placement.student).is_empty()
     and not invitation.placements.has(placement)
 }
 
@@ -43,7 +45,7 @@ pub spec fn is_free(school: School, invitation: Invitation, placement: Placement
   every other in school.invitations {
     other.id == invitation.id
       or not other.has(placement.student)
-      or not other.booking.overlaps(invitation.booking)
+      or not are_busy_at_once(school, invitation, other)
   }
 }
 
@@ -76,8 +78,23 @@ fn group_with(school: School, invitation: Invitation, added: Placement) -> List<
 // filled. None of them could be left out, though some other choice may need fewer.
 pub fn suggest(school: School, invitation: Invitation) -> List<Placement> {
   claim every placement in result { is_available(school, invitation, placement) }
+  claim every placement in result { is_free(school, invitation.joined_by(result), placement) }
 
-  pool = available(school, invitation)
+  var pool = available(school, invitation)
+  loop {
+    added = needed(school, invitation, pool)
+
+    // Together they may mend a song that makes the program run into one of their other bookings.
+    joined = invitation.joined_by(added)
+    late =
+      added.last_where(it => not school.clashes(joined, it.student).is_empty()) else return added
+    pool.retain(it => it != late)
+  }
+}
+
+fn needed(school: School, invitation: Invitation, pool: [Placement]) -> List<Placement> {
+  claim every placement in result { pool.has(placement) }
+
   var placed = invitation.placements + pool
   best = coverage(school, invitation, placed)
 

@@ -1,4 +1,5 @@
-import ./fixtures { invite, retitled, school_of, small_world, song, student }
+import ./fixtures { entry, invite, retitled, school_of, small_world, song, student }
+import ./programs { Program }
 import ./standings { Standing }
 
 fn guitarists() -> School {
@@ -14,6 +15,40 @@ test "a student who is busy then is passed over, and so is one who already has a
   expect suggest(made, made.invitations[2]).map(it => Int(it.student)) == [4]
   expect reinforcements(made, made.invitations[2], made.songs[0]).map(it => Int(it.student))
     == [4, 3]
+}
+
+test "a student whose other group is still playing its program is passed over" {
+  var made = guitarists()
+  earlier = invite(edit made, [2, 3, 4], start: 598, minutes: 1)
+  invite(edit made, [], start: 600)
+  expect suggest(made, made.invitations[1]).size == 1
+  made.set_program(earlier, Program { entries: [entry(1)] })
+  expect suggest(made, made.invitations[1]).is_empty()
+  expect reinforcements(made, made.invitations[1], made.songs[0]).is_empty()
+}
+
+test "nobody is suggested who would mend a song, and so be late for another group" {
+  var made = guitarists()
+  made.set_program(invite(edit made, [], start: 600, minutes: 1), Program { entries: [entry(1)] })
+  invite(edit made, [2, 3], start: 602)
+  invite(edit made, [4], start: 603)
+  expect suggest(made, made.invitations[0]).map(it => Int(it.student)) == [4]
+  expect reinforcements(made, made.invitations[0], made.songs[0]).map(it => Int(it.student)) == [4]
+}
+
+test "nor is anyone who would be late once several have mended a song together" {
+  var made = school_of(
+    [song(1, [:guitar, :vihuela])],
+    [
+      student(2, [:guitar], knows: [(1, :guitar, :g)]),
+      student(3, [:vihuela], knows: [(1, :vihuela, :g)]),
+      student(4, [:vihuela], knows: [(1, :vihuela, :g)]),
+    ],
+  )
+  made.set_program(invite(edit made, [], start: 600, minutes: 1), Program { entries: [entry(1)] })
+  invite(edit made, [3], start: 602)
+  invite(edit made, [4], start: 603)
+  expect suggest(made, made.invitations[0]).map(it => Int(it.student)) == [2, 4]
 }
 
 test "a group that needs nobody is given nobody" {

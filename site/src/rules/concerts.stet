@@ -92,6 +92,13 @@ pub fn Concert.new(group: [Member], planned: [Planned], pause: Pause) -> Concert
   Concert { planned, numbers, to_fix, pause, seconds }
 }
 
+// No group could make the program last longer than this, which is quick to work out.
+pub fn longest(program: Program, songs: [Song]) -> Int {
+  program.entries.sum(
+    entry => Int(songs.first_where(it => it.id == entry.song)?.seconds else 0) + program.pause
+  )
+}
+
 fn length(songs: [Song], pause: Pause) -> Int {
   claim result == length_of(songs, pause)
 

@@ -67,6 +67,16 @@ pub fn Invitation.has(self, student: StudentId) -> Bool {
   @placements.any(placement => placement.student == student)
 }
 
+// The invitation as it would be with more students placed.
+pub fn Invitation.joined_by(self, added: [Placement]) -> Invitation {
+  claim result == Invitation { ..self, placements: result.placements }
+  claim every it: Placement { result.placements.has(it) == (@placements.has(it) or added.has(it)) }
+
+  var placements = copy @placements
+  for it in added { placements.push_unique(it) }
+  Invitation { ..self, placements }
+}
+
 test "bookings overlap only if they share a minute" {
   late = Booking { host: "A serenade", day: :friday, start: 23 * 60 + 50, minutes: 20 }
   expect late.overlaps(Booking { ..late, day: :saturday, start: 9 })

@@ -152,6 +152,38 @@ pub fn School.playable_count(self, placements: [Placement]) -> Int {
   sets.once_each(sets.playable(@members(placements), @songs)).size
 }
 
+// The second, counted from the start of Friday, when the booking or its program ends, whichever is
+// later.
+pub spec fn busy_until(school: School, invitation: Invitation) -> Int {
+  opaque
+  program = invitation.program else return 60 * invitation.booking.ends()
+  group = school.members(invitation.placements)
+  songs = concerts.counted(group, concerts.look_up(program, school.songs))
+  max(
+    60 * invitation.booking.ends(),
+    60 * invitation.booking.begins() + concerts.length_of(songs, program.pause),
+  )
+}
+
+pub spec fn are_busy_at_once(school: School, first: Invitation, second: Invitation) -> Bool {
+  60 * first.booking.begins() < busy_until(school, second)
+    and 60 * second.booking.begins() < busy_until(school, first)
+}
+
+fn School.overlap(self, first: Invitation, second: Invitation) -> Bool {
+  claim result == are_busy_at_once(self, first, second)
+
+  first.booking.overlaps(second.booking) or @runs_into(first, second) or @runs_into(second, first)
+}
+
+// The first one's program is under way when the second is due to begin.
+fn School.runs_into(self, first: Invitation, second: Invitation) -> Bool {
+  program = first.program else return false
+  room = 60 * (second.booking.begins() - first.booking.begins())
+  0 <= room < concerts.longest(program, @songs)
+    and room < @concert(first.placements, program).seconds
+}
+
 // The other invitations that need this student at the same time.
 pub fn School.clashes(self, invitation: Invitation, student: StudentId) -> List<Invitation> {
   claim every other: Invitation {
@@ -159,15 +191,13 @@ pub fn School.clashes(self, invitation: Invitation, student: StudentId) -> List<
       == (@invitations.has(other)
         and other.id != invitation.id
         and other.has(student)
-        and other.booking.overlaps(invitation.booking))
+        and are_busy_at_once(self, invitation, other))
   }
 
   claim result.all_distinct(other => other.id)
 
   @invitations.filter(
-    other => other.id != invitation.id
-      and other.has(student)
-      and other.booking.overlaps(invitation.booking)
+    other => other.id != invitation.id and other.has(student) and @overlap(invitation, other)
   )
 }
 

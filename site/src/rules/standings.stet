@@ -3,7 +3,7 @@ import ./concerts { Concert, is_concert }
 import ./invitations { Invitation }
 import ./lineups { is_playable }
 import ./music { Song }
-import ./school { School }
+import ./school { School, are_busy_at_once, busy_until }
 import ./sets { SetList, has_title_of, is_among }
 import ./students { Member, Placement, Student }
 
@@ -103,15 +103,14 @@ fn not_among(requested: [Song], listed: [Song]) -> List<Song> {
   found
 }
 
-// The student is placed in both groups, and there's a minute when both are playing.
+// The student is placed in both groups, and there's a second when both are busy.
 spec fn is_clash(school: School, invitation: Invitation, clash: Clash) -> Bool {
   school.students.has(clash.student)
     and school.invitations.has(clash.other)
     and clash.other.id != invitation.id
     and any placed in invitation.placements { placed.student == clash.student.id }
     and any placed in clash.other.placements { placed.student == clash.student.id }
-    and invitation.booking.begins() < clash.other.booking.ends()
-    and clash.other.booking.begins() < invitation.booking.ends()
+    and are_busy_at_once(school, invitation, clash.other)
 }
 
 fn find_clashes(school: School, invitation: Invitation) -> List<Clash> {
@@ -145,20 +144,27 @@ pub proof fn a_request_is_in_the_set_or_unmet(school: School, invitation: Invita
   }
 }
 
-// A host is never told yes if another would need one of the same students at the same minute.
+// The second falls in the booked time, or in the time that the card gives a program.
+spec fn is_playing_at(school: School, invitation: Invitation, second: Int) -> Bool {
+  since = second - 60 * invitation.booking.begins()
+  0 <= since < 60 * invitation.booking.minutes
+    or (invitation.program is not none
+      and 0 <= since < Standing(school, invitation).concert.seconds)
+}
+
+// A host is never told yes if another would need one of the same students at the same moment.
 pub proof fn nobody_is_promised_twice(
   school: School,
   first: Invitation,
   second: Invitation,
   here: Placement,
   there: Placement,
-  minute: Int,
+  moment: Int,
 ) {
   require school.invitations.has(first) and school.invitations.has(second) and first != second
   require first.placements.has(here) and second.placements.has(there)
   require here.student == there.student
-  require first.booking.begins() <= minute < first.booking.ends()
-  require second.booking.begins() <= minute < second.booking.ends()
+  require is_playing_at(school, first, moment) and is_playing_at(school, second, moment)
 
   claim not Standing(school, first).is_ready()
 

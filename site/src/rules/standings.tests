@@ -60,3 +60,15 @@ test "a title that a file has twice in one program is counted once" {
   expect standing.concert.seconds == 100 and standing.requests_met() == 1
   expect standing.concert.to_fix.map(it => it.song.title) == ["song 1"]
 }
+
+test "a group is busy until its booking or its program ends, to the second" {
+  var made = school_of(
+    [song(1, [:guitar], seconds: 100), song(2, [:guitar], seconds: 70), song(3, [:vihuela])],
+    [student(4, [:guitar], knows: [(1, :guitar, :g), (2, :guitar, :g)])],
+  )
+  (minutes, pause, clash_count) = each((1, 10, 0), (1, 11, 1), (3, 0, 0), (4, 0, 1))
+  id = invite(edit made, [4], start: 600, minutes: minutes)
+  invite(edit made, [4], start: 603)
+  made.set_program(id, Program { entries: [entry(1), entry(3), entry(2)], pause })
+  expect made.invitations.all(it => Standing(made, it).clashes.size == clash_count)
+}

@@ -106,13 +106,12 @@ view Chair(standing: Standing, role: Role) {
 
 // Says what placing this student would bring, before the teacher does it.
 view Candidate(standing: Standing, student: Student, role: Role) {
-  invitation = standing.invitation
-  placements = invitation.placements + [Placement { student: student.id, role }]
-  gained = planner.school.playable_count(placements) - standing.set.numbers.size
+  joined = standing.invitation.joined_by([Placement { student: student.id, role }])
+  gained = planner.school.playable_count(joined.placements) - standing.set.numbers.size
 
   <span class="candidate">
     <span>{student.name}</span>
-    if planner.school.clashes(invitation, student.id).first() is some(other) {
+    if planner.school.clashes(joined, student.id).first() is some(other) {
       <small class="danger">"Busy with {other.group_name}"</small>
     } else if gained > 0 {
       <small class="success">"+{gained.with_noun("song", "songs")}"</small>
