@@ -31,6 +31,36 @@ pub fn Program.is_within(self, songs: [Song], students: [Student]) -> Bool {
     and @left_out.all(id => songs.any(it => it.id == id))
 }
 
+pub fn Program.songs(self) -> List<SongId> { @entries.map(it => it.song) }
+
+// The songs go at the end, with any singer and key.
+pub fn Program.followed_by(self, songs: [Song]) -> Program {
+  claim result.entries == @entries + songs.map(it => Entry { song: it.id })
+  claim result.pause == @pause and result.left_out == @left_out
+
+  Program { ..self, entries: @entries + songs.map(it => Entry { song: it.id }) }
+}
+
+// A song that `order` doesn't name, since another tab has just added it, stays at the end.
+pub fn Program.in_order(self, order: [SongId]) -> Program {
+  claim is_permutation(result.entries, @entries)
+  claim result.entries.is_sorted_by(it => order.find(it.song) else order.size)
+  claim result.pause == @pause and result.left_out == @left_out
+
+  Program { ..self, entries: @entries.sorted_by(it => order.find(it.song) else order.size) }
+}
+
+pub fn Program.leaving_out(self, id: SongId) -> Program {
+  claim result.entries == @entries.filter(it => it.song != id) and result.pause == @pause
+  claim every song: SongId {
+    result.left_out.has(song) == (@left_out.has(song) or (song == id and @songs().has(id)))
+  }
+
+  if not @songs().has(id) { return self }
+  rest = @without_song(id)
+  Program { ..rest, left_out: rest.left_out + [id] }
+}
+
 pub fn Program.without_song(self, id: SongId) -> Program {
   claim result.entries == @entries.filter(it => it.song != id)
   claim result.left_out == @left_out.filter(it => it != id) and result.pause == @pause
@@ -48,6 +78,19 @@ pub spec fn differs_only_in_choices(before: Program, after: Program) -> Bool {
     and after.left_out == before.left_out
     and after.entries.size == before.entries.size
     and every at, was in before.entries { after.entries[at].song == was.song }
+}
+
+pub fn Program.with_choice(self, id: SongId, choice: Choice) -> Program {
+  claim differs_only_in_choices(self, result)
+  claim every at, was in @entries {
+    result.entries[at].choice == if was.song == id { choice } else { was.choice }
+  }
+
+  Program { ..self, entries: @entries.map(it => if it.song == id { Entry { ..it, choice } } else { it }) }
+}
+
+pub fn Program.choice_for(self, id: SongId) -> Choice {
+  @entries.first_where(it => it.song == id)?.choice else Choice {}
 }
 
 pub fn Program.without_singer(self, id: StudentId) -> Program {

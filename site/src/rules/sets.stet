@@ -38,6 +38,16 @@ pub fn has_title_of(songs: [Song], song: Song) -> Bool {
   songs.any(it => it.title_key() == title)
 }
 
+// The songs whose titles none of the others has.
+pub fn not_among(songs: [Song], others: [Song]) -> List<Song> {
+  claim result == songs.filter(song => not is_among(song, others))
+  claim result.is_empty() == every song in songs { is_among(song, others) }
+  claim songs.size - result.size == songs.count(song => is_among(song, others))
+
+  titles = others.map(it => it.title_key())
+  songs.filter(song => not titles.has(song.title_key()))
+}
+
 // `listed` has each title among `entries` once, from its longest entry.
 pub spec fn has_each_once(listed: [Song], entries: [Song]) -> Bool {
   has_distinct_titles(listed)

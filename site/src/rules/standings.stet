@@ -4,7 +4,7 @@ import ./invitations { Invitation }
 import ./lineups { is_playable }
 import ./music { Song }
 import ./school { School, are_busy_at_once, busy_until }
-import ./sets { SetList, has_title_of, is_among }
+import ./sets { SetList, has_title_of, is_among, not_among }
 import ./students { Member, Placement, Student }
 
 // One of the group's students is also in `other`, which plays at the same time.
@@ -88,19 +88,6 @@ pub fn Standing.new(school: School, invitation: Invitation) -> Standing {
   clashes = find_clashes(school, invitation)
   prove if clashes.size > 0 { is_clash(school, invitation, clashes[0]) }
   Standing { invitation, members, set, concert, requested, unmet, missing, seconds_short, clashes }
-}
-
-fn not_among(requested: [Song], listed: [Song]) -> List<Song> {
-  claim result == requested.filter(song => not is_among(song, listed))
-  claim result.is_empty() == every song in requested { is_among(song, listed) }
-  claim requested.size - result.size == requested.count(song => is_among(song, listed))
-
-  var found = List<Song>()
-  for song in requested {
-    if not has_title_of(listed, song) { found.push(song) }
-  }
-
-  found
 }
 
 // The student is placed in both groups, and there's a second when both are busy.

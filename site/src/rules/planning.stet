@@ -1,0 +1,77 @@
+// The steps that the teacher takes to plan a program. Each is worked out from the school as it is
+// then, so one that another tab has made pointless does nothing.
+import ./invitations { Invitation, InvitationId }
+import ./lineups { Choice }
+import ./music { MusicKey, Song, SongId }
+import ./programs { Entry, Pause, Program }
+import ./school { School, asks_for }
+import ./seating { StudentId }
+import ./sets { is_among, not_among }
+
+pub type Step =
+  | start
+  | remove
+  | add(SongId)
+  | take_out(SongId)
+  | reorder(List<SongId>)
+  | set_pause(Pause)
+  | choose_singer(SongId, StudentId?)
+  | choose_key(SongId, MusicKey?)
+
+pub fn take_step(edit school: School, id: InvitationId, step: Step) {
+  program = program_after(school, school.invitation(id) else return, step)
+  school.set_program(id, program)
+}
+
+fn program_after(school: School, invitation: Invitation, step: Step) -> Program? {
+  program = invitation.program
+    else return if step == :start { started(school, invitation) } else { none }
+  match step {
+    :start => program
+    :remove => none
+    :add(song) => with_song(school, invitation, program, song)
+    :take_out(song) => program.leaving_out(song)
+    :reorder(order) => program.in_order(order)
+    :set_pause(pause) => Program { ..program, pause }
+    :choose_singer(song, singer) =>
+      program.with_choice(song, Choice { ..program.choice_for(song), singer })
+    :choose_key(song, key) => program.with_choice(song, Choice { ..program.choice_for(song), key })
+  }
+}
+
+// The playable list, in running order.
+fn playable(school: School, invitation: Invitation) -> List<Song> {
+  school.set_for(invitation).numbers.map(it => it.song)
+}
+
+fn started(school: School, invitation: Invitation) -> Program {
+  spec requests =
+    playable(school, invitation).filter(it => asks_for(school.songs, invitation.booking, it))
+  claim result.entries == requests.map(it => Entry { song: it.id })
+  claim result.pause == 0 and result.left_out.is_empty()
+
+  Program {}.followed_by(
+    playable(school, invitation).filter(it => school.is_requested(invitation.booking, it))
+  )
+}
+
+// The playable songs whose titles the program doesn't have.
+fn addable(school: School, invitation: Invitation, program: Program) -> List<Song> {
+  claim result == playable(school, invitation)
+    .filter(it => not is_among(it, school.songs_with(program.songs())))
+
+  not_among(playable(school, invitation), school.songs_with(program.songs()))
+}
+
+fn with_song(school: School, invitation: Invitation, program: Program, id: SongId) -> Program {
+  claim if addable(school, invitation, program).any(it => it.id == id) {
+    result.entries == program.entries + [Entry { song: id }] and result.pause == program.pause
+  } else {
+    result == program
+  }
+
+  song =
+    copy addable(school, invitation, program).first_where(it => it.id == id) else return program
+  left_out = not_among(school.songs_with(program.left_out), [song]).map(it => it.id)
+  Program { ..program.followed_by([song]), left_out }
+}
