@@ -4,7 +4,7 @@
 // Mateo can't play both parts of Tres, and Diego can't sing Cinco in A.
 // The plaza's group can play only Cuatro. Paola could learn Tres, and Sofía could learn Cinco.
 import json
-import test_tabs { BrowserTab, css, open_tab }
+import test_tabs { BrowserTab, css, open_tab, wait }
 import ./rules/fixtures { invite, school_of, song, student }
 import ./rules/invitations { Booking }
 import ./rules/music { Song }
@@ -73,4 +73,22 @@ pub fn choose_song(tab: BrowserTab, title: Str) { tab.click(css(".song .title", 
 pub fn place(tab: BrowserTab, role: Str, name: Str) {
   tab.type(role, name)
   tab.click(css("[role=option] .candidate > span", text: name))
+}
+
+pub fn program(tab: BrowserTab) -> List<Text> { tab.texts(css(".program .title")) }
+
+// The open invitation's time, requests and verdict.
+pub fn card(tab: BrowserTab) -> List<Text> {
+  tab.texts(css(".invitation[aria-current] :is(.music, .requests, .verdict)"))
+}
+
+// A press that comes straight after one in the same place would be taken for a double click.
+pub fn press(tab: BrowserTab, button: Str) {
+  wait(1s)
+  tab.click(button)
+}
+
+pub fn set_pause(tab: BrowserTab, typed: Str) {
+  tab.type("Pause between songs", typed)
+  tab.press("enter")
 }

@@ -3,6 +3,7 @@ import extra/undo { History }
 import widgets/toasts
 import ./rules/invitations { InvitationId }
 import ./rules/lessons { ranked }
+import ./rules/planning
 import ./rules/school { School }
 import ./rules/standings { Standing }
 import ./rules/students { Placement }
@@ -39,6 +40,8 @@ pub fn place_all(id: InvitationId, placements: [Placement]) {
   change(school => for placement in placements { school.place(id, placement) })
   announce("Placed {words.list(@school.members(placements).map(words.member))}.")
 }
+
+pub fn plan(id: InvitationId, step: planning.Step) { change(school => planning.take_step(edit school, id, step)) }
 
 pub fn undo() {
   var restored = newest()

@@ -8,6 +8,12 @@ import ./rules/students { Member, Skill, Student }
 
 pub fn length(seconds: Int) -> Text { "{seconds / 60}:{(seconds % 60).zero_pad(2)}" }
 
+// Sums up a list of songs, as in "2 songs · 3:11 · 0:49 short".
+pub fn total(count: Int, seconds: Int, seconds_short: Int) -> Text {
+  sum = "{count.with_noun("song", "songs")} · {length(seconds)}"
+  if seconds_short == 0 { sum } else { "{sum} · {length(seconds_short)} short" }
+}
+
 pub fn time_of_day(minute: Int) -> Text {
   hour = minute % minutes_a_day / 60
   "{(hour + 11) % 12 + 1}:{(minute % 60).zero_pad(2)} {if hour < 12 { "am" } else { "pm" }}"

@@ -1,7 +1,7 @@
 // What a group makes of a program today: the songs that count, those to fix, and how long it lasts.
 import ./choices { is_cast_as, is_playable_as }
 import ./lineups { Choice }
-import ./music { Song }
+import ./music { Song, SongId }
 import ./programs { Pause, Program }
 import ./sets { Number, SetList }
 import ./students { Member }
@@ -91,6 +91,8 @@ pub fn Concert.new(group: [Member], planned: [Planned], pause: Pause) -> Concert
   seconds = length(numbers.map(it => it.song), pause)
   Concert { planned, numbers, to_fix, pause, seconds }
 }
+
+pub fn Concert.number(self, id: SongId) -> read Number? { @numbers.first_where(it => it.song.id == id) }
 
 // No group could make the program last longer than this, which is quick to work out.
 pub fn longest(program: Program, songs: [Song]) -> Int {

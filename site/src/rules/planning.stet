@@ -19,7 +19,8 @@ pub type Step =
   | choose_key(SongId, MusicKey?)
 
 pub fn take_step(edit school: School, id: InvitationId, step: Step) {
-  program = program_after(school, school.invitation(id) else return, step)
+  invitation = school.invitation(id) else return
+  program = program_after(school, invitation, step)
   school.set_program(id, program)
 }
 

@@ -22,6 +22,7 @@ pub data Standing {
   missing: List<Song>,
   seconds_short: Int,
   clashes: List<Clash>,
+  left_out_titles: List<Text>,
 }
 
 pub fn Standing.new(school: School, invitation: Invitation) -> Standing {
@@ -86,8 +87,9 @@ pub fn Standing.new(school: School, invitation: Invitation) -> Standing {
   missing = not_among(requested, concert.numbers.map(it => it.song))
   seconds_short = max(0, 60 * invitation.booking.minutes - concert.seconds)
   clashes = find_clashes(school, invitation)
+  left_out_titles = school.songs_with(invitation.program?.left_out else []).map(it => it.title_key())
   prove if clashes.size > 0 { is_clash(school, invitation, clashes[0]) }
-  Standing { invitation, members, set, concert, requested, unmet, missing, seconds_short, clashes }
+  Standing { invitation, members, set, concert, requested, unmet, missing, seconds_short, clashes, left_out_titles }
 }
 
 // The student is placed in both groups, and there's a second when both are busy.
@@ -173,6 +175,10 @@ pub fn Standing.set_seconds_short(self) -> Int {
 }
 
 pub fn Standing.is_requested(self, song: Song) -> Bool { has_title_of(@requested, song) }
+
+pub fn Standing.is_left_out(self, song: Song) -> Bool {
+  not @left_out_titles.is_empty() and @left_out_titles.has(song.title_key())
+}
 
 // Each student once, in the order of the instruments that they're placed on.
 pub fn Standing.students(self) -> List<Student> {

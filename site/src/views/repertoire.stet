@@ -6,11 +6,13 @@ import ../rules/gaps { Attempt }
 import ../rules/music { MusicKey, Song, SongId }
 import ../rules/standings { Standing }
 import ../words
+import ./program { AddButton, ProgramPanel }
 
 pub view Repertoire(standing: Standing, chosen: SongId?, on.choose: SongId) {
   live others = standing.set.unplayable.filter(song => not standing.unmet.has(song))
 
   <div class="repertoire">
+    <ProgramPanel standing={standing} chosen={chosen} on.choose={on.choose(value)}/>
     if not standing.unmet.is_empty() {
       <section class="panel unmet">
         <header><h2>"Requested, but not playable"</h2></header>
@@ -38,6 +40,8 @@ pub view Repertoire(standing: Standing, chosen: SongId?, on.choose: SongId) {
 }
 
 view Playable(standing: Standing, chosen: SongId?, on.choose: SongId) {
+  live planned_titles = standing.concert.planned.map(it => it.song.title_key())
+
   fn reorder(move: sortable.Move<SongId>) {
     var order = standing.set.numbers.map(it => it.song.id)
     move.apply(edit order, id => id)
@@ -48,7 +52,7 @@ view Playable(standing: Standing, chosen: SongId?, on.choose: SongId) {
   <section class="panel playable">
     <header>
       <h2>"Playable"</h2>
-      <p class="total">{summary(standing)}</p>
+      <p class="total">{words.total(standing.set.numbers.size, standing.set.seconds, standing.set_seconds_short())}</p>
     </header>
     if standing.set.numbers.is_empty() {
       <p class="nothing">
@@ -66,25 +70,25 @@ view Playable(standing: Standing, chosen: SongId?, on.choose: SongId) {
       >
         view row(number) {
           <SongButton
+            standing={standing}
             song={number.song}
-            is_requested={standing.is_requested(number.song)}
             chosen={chosen}
             on.choose={on.choose(value)}
           >
             view detail() { {number.song.style.label} }
             <KeyBadge music_key={number.lineup.key}/>
           </SongButton>
+          if standing.invitation.program is not none {
+            <AddButton
+              standing={standing}
+              song={number.song}
+              is_added={@planned_titles.has(number.song.title_key())}
+            />
+          }
         }
       </Sortable>
     }
   </section>
-}
-
-fn summary(standing: Standing) -> Text {
-  total =
-    "{standing.set.numbers.size.with_noun("song", "songs")} · {words.length(standing.set.seconds)}"
-  short = standing.set_seconds_short()
-  if short == 0 { total } else { "{total} · {words.length(short)} short" }
 }
 
 view Unplayable(standing: Standing, songs: [Song], chosen: SongId?, on.choose: SongId) {
@@ -95,8 +99,8 @@ view Unplayable(standing: Standing, songs: [Song], chosen: SongId?, on.choose: S
     for (song, attempt) in @attempts key song.id {
       <li>
         <SongButton
+          standing={standing}
           song={song}
-          is_requested={standing.is_requested(song)}
           chosen={chosen}
           on.choose={on.choose(value)}
         >
@@ -118,9 +122,9 @@ fn needs(attempt: Attempt) -> Text {
   "Needs {missing} in {attempt.lineup.key.label}"
 }
 
-view SongButton(
+pub view SongButton(
+  standing: Standing,
   song: Song,
-  is_requested: Bool,
   chosen: SongId?,
   on.choose: SongId,
   detail: view(),
@@ -129,9 +133,13 @@ view SongButton(
   <button class="plain song" aria-pressed={chosen == song.id} on.click={on.choose(song.id)}>
     <span class="naming">
       <span class="title">{song.title}</span>
-      if is_requested {
+      if standing.is_requested(song) {
         " "
         <span class="request"><Icon name={icons.heart}/>"Request"</span>
+      }
+      if standing.is_left_out(song) {
+        " "
+        <span class="badge left-out">"Left out"</span>
       }
       <small>detail()</small>
     </span>

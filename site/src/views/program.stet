@@ -1,0 +1,141 @@
+// The concert that the teacher plans for one booking.
+import icons { Icon }
+import extra/sortable { Sortable }
+import widgets/toasts
+import ../planner
+import ../rules/concerts { Planned }
+import ../rules/music { Song, SongId }
+import ../rules/programs { Pause, Program, longest_pause }
+import ../rules/standings { Standing }
+import ../words
+import ./repertoire { KeyBadge, SongButton }
+
+pub view ProgramPanel(standing: Standing, chosen: SongId?, on.choose: SongId) {
+  live id = standing.invitation.id
+
+  fn remove() {
+    planner.plan(@id, :remove)
+    planner.announce("Removed the program.")
+  }
+
+  <section class="panel program" tabindex="-1" aria-label="Program">
+    <header>
+      <h2>"Program"</h2>
+      if standing.invitation.program is none {
+        <button class="small" on.click={planner.plan(@id, :start)}>
+          <Icon name={icons.list_music}/>"Start a program"
+        </button>
+      } else {
+        <p class="total">
+          {words.total(
+            standing.concert.numbers.size, standing.concert.seconds, standing.seconds_short,
+          )}
+        </p>
+      }
+    </header>
+    if standing.invitation.program is some(program) {
+      <Controls standing={standing} program={program}/>
+      <Songs standing={standing} chosen={chosen} on.choose={on.choose(value)}/>
+      <footer>
+        <button class="small ghost" on.click={remove()}>
+          <Icon name={icons.trash}/>"Remove the program"
+        </button>
+      </footer>
+    } else {
+      <p class="hint">
+        "Choose the songs, singers and keys. Until then, the set is all that’s playable."
+      </p>
+    }
+  </section>
+}
+
+fn read_pause(typed: Str) -> Pause? { Pause.of(try typed.trim().parse_digits(10)) }
+
+view Controls(standing: Standing, program: Program) {
+  fn set_pause(typed: Str) {
+    pause = read_pause(typed) else return toasts.show(
+      "A pause has to be a whole number of seconds, from 0 to {longest_pause}.",
+      kind: :error,
+    )
+    planner.plan(standing.invitation.id, :set_pause(pause))
+  }
+
+  <div class="controls">
+    <div class="pause">
+      <label for="pause">"Pause between songs"</label>
+      <input
+        id="pause"
+        inputmode="numeric"
+        aria-describedby="pause-unit"
+        value="{program.pause}"
+        on.change={set_pause(value)}
+      />
+      <span id="pause-unit" class="muted">"sec"</span>
+    </div>
+  </div>
+}
+
+view Songs(standing: Standing, chosen: SongId?, on.choose: SongId) {
+  fn reorder(move: sortable.Move<SongId>) {
+    var order = standing.concert.planned.map(it => it.song.id)
+    move.apply(edit order, id => id)
+    planner.plan(standing.invitation.id, :reorder(order))
+  }
+
+  if standing.concert.planned.is_empty() {
+    <p class="hint">"No songs yet. Add some from the playable list."</p>
+  } else {
+    <Sortable
+      class="program-order"
+      items={standing.concert.planned}
+      id={it => it.song.id}
+      name={it => "{it.song.title} in the program"}
+      label="Program’s order"
+      by_handle_only={true}
+      on.move={reorder(value)}
+    >
+      view row(planned) {
+        <Row standing={standing} planned={planned} chosen={chosen} on.choose={on.choose(value)}/>
+      }
+    </Sortable>
+  }
+}
+
+view Row(standing: Standing, planned: Planned, chosen: SongId?, on.choose: SongId) {
+  live song = planned.song
+  live number = standing.concert.number(@song.id)
+
+  <div class="planned">
+    <SongButton standing={standing} song={@song} chosen={chosen} on.choose={on.choose(value)}>
+      view detail() { {@song.style.label} }
+      if @number is some(number) { <KeyBadge music_key={number.lineup.key}/> }
+    </SongButton>
+    <button
+      class="ghost icon small"
+      aria-label="Take out {@song.title}"
+      data-tip="Take out"
+      on.click={planner.plan(standing.invitation.id, :take_out(@song.id))}
+    >
+      <Icon name={icons.x}/>
+    </button>
+  </div>
+}
+
+// It stays once its song is in the program, so that the keyboard keeps its place.
+pub view AddButton(standing: Standing, song: Song, is_added: Bool) {
+  <button
+    class="ghost icon small add"
+    aria-label={if is_added { "{song.title} is in the program" } else { "Add {song.title}" }}
+    aria-disabled={is_added}
+    data-tip={if is_added { "In the program" } else { "Add to the program" }}
+    on.click={planner.plan(standing.invitation.id, :add(song.id))}
+  >
+    <Icon name={if is_added { icons.check } else { icons.plus }}/>
+  </button>
+}
+
+expect read_pause("0") == 0 and read_pause(" 120 ") == 120
+
+expect ["", "121", "-1", "1.5", "1,0", "1e1", "ten", "99999999999999999999"].all(
+  it => read_pause(it) is none
+)
