@@ -1,5 +1,7 @@
 // The steps that the teacher takes to plan a program. Each is worked out from the school as it is
 // then, so one that another tab has made pointless does nothing.
+import ./concerts
+import ./filling
 import ./invitations { Invitation, InvitationId }
 import ./lineups { Choice }
 import ./music { MusicKey, Song, SongId }
@@ -12,6 +14,7 @@ pub type Step =
   | start
   | remove
   | add(SongId)
+  | fill_time
   | take_out(SongId)
   | reorder(List<SongId>)
   | set_pause(Pause)
@@ -31,6 +34,7 @@ fn program_after(school: School, invitation: Invitation, step: Step) -> Program?
     :start => program
     :remove => none
     :add(song) => with_song(school, invitation, program, song)
+    :fill_time => filled(school, invitation, program)
     :take_out(song) => program.leaving_out(song)
     :reorder(order) => program.in_order(order)
     :set_pause(pause) => Program { ..program, pause }
@@ -75,4 +79,34 @@ fn with_song(school: School, invitation: Invitation, program: Program, id: SongI
     copy addable(school, invitation, program).first_where(it => it.id == id) else return program
   left_out = not_among(school.songs_with(program.left_out), [song]).map(it => it.id)
   Program { ..program.followed_by([song]), left_out }
+}
+
+fn filled(school: School, invitation: Invitation, program: Program) -> Program {
+  spec allowed = addable(school, invitation, program)
+    .filter(it => not is_among(it, school.songs_with(program.left_out)))
+  spec asked = allowed.filter(it => asks_for(school.songs, invitation.booking, it))
+  spec unasked = allowed.filter(it => not asks_for(school.songs, invitation.booking, it))
+  spec counted =
+    concerts.counted(school.members(invitation.placements), concerts.look_up(program, school.songs))
+
+  // What was planned stays as it was. The requests follow it, and then the best of the others.
+  claim result.pause == program.pause and result.left_out == program.left_out
+  claim any added: List<Song> {
+    result.entries == program.entries + (asked + added).map(it => Entry { song: it.id })
+      and filling.is_best_fill(
+        counted + asked,
+        unasked,
+        program.pause,
+        60 * invitation.booking.minutes,
+        added,
+      )
+  }
+
+  spare = not_among(addable(school, invitation, program), school.songs_with(program.left_out))
+  requests = spare.filter(it => school.is_requested(invitation.booking, it))
+  others = spare.filter(it => not school.is_requested(invitation.booking, it))
+  kept = school.concert(invitation.placements, program).numbers.map(it => it.song) + requests
+  program.followed_by(
+    requests + filling.fill(kept, others, program.pause, 60 * invitation.booking.minutes)
+  )
 }

@@ -1,4 +1,5 @@
 import ./fixtures { entry, invite, retitled, school_of, song, student }
+import ./invitations { Booking }
 import ./students { Placement, Skill }
 
 const first = InvitationId(6)
@@ -56,6 +57,23 @@ test "each choice leaves the other, and moves with its song" {
     == [entry(1), entry(3, key: :g)]
 }
 
+test "a fill adds the missing requests first, even to a program that's long enough" {
+  var made = soloist()
+  made.reorder(first, [2, 1, 3].map(id => SongId(id)))
+  made.set_program(first, Program {})
+  expect after(made, [:fill_time])?.entries == [entry(1), entry(3), entry(2)]
+  made.save_invitation(first, "Sol", Booking { ..made.invitations[0].booking, minutes: 1 })
+  expect after(made, [:add(SongId(2)), :fill_time])?.entries == [entry(2), entry(1), entry(3)]
+}
+
+test "a fill keeps a song to fix, and makes up its time" {
+  var made = soloist()
+  made.save_invitation(first, "Sol", Booking { ..made.invitations[0].booking, minutes: 5 })
+  expect after(made, [:start, :fill_time]) == after(made, [:start])
+  expect after(made, [:start, :choose_key(SongId(3), :a), :fill_time])?.entries
+    == [entry(3, key: :a), entry(1), entry(2)]
+}
+
 test "a step that another tab has made pointless does nothing" {
   planned: List<Step> = [:start, :set_pause(9)]
   late: Step = each(
@@ -77,6 +95,8 @@ test "a title that the songbook has twice is in a program once, and is left out 
   // The longer entry now takes the other's place in the playable list.
   for part in made.songs[3].parts.list() { made.teach(StudentId(5), Skill(SongId(4), part, :g)) }
   expect after(made, [:add(SongId(4))])?.entries == [entry(3), entry(1)]
+  expect after(made, [:fill_time])?.entries == [entry(3), entry(1), entry(2)]
+  expect after(made, [:take_out(SongId(3)), :fill_time])?.entries == [entry(1), entry(2)]
   expect after(made, [:take_out(SongId(3)), :add(SongId(4))])
     == Program { entries: [entry(1), entry(4)] }
 }

@@ -4,8 +4,10 @@ import extra/sortable { Sortable }
 import widgets/toasts
 import ../planner
 import ../rules/concerts { Planned }
+import ../rules/invitations { InvitationId }
 import ../rules/music { Song, SongId }
 import ../rules/programs { Pause, Program, longest_pause }
+import ../rules/sets
 import ../rules/standings { Standing }
 import ../words
 import ./repertoire { KeyBadge, SongButton }
@@ -49,6 +51,34 @@ pub view ProgramPanel(standing: Standing, chosen: SongId?, on.choose: SongId) {
   </section>
 }
 
+fn fill_time(id: InvitationId) {
+  before = planner.newest().invitation(id)?.program?.entries.size else return
+  planner.plan(id, :fill_time)
+  standing = planner.standings.first_where(it => it.invitation.id == id) else return
+  added = standing.concert.planned.size - before
+  if added > 0 {
+    planner.announce("Added {added.with_noun("song", "songs")} to the program.")
+  } else {
+    toasts.show("Nothing was added. {why_not_filled(standing)}")
+  }
+}
+
+fn why_not_filled(standing: Standing) -> Str {
+  playable = standing.set.numbers.map(it => it.song)
+  lacking = sets.not_among(playable, standing.concert.planned.map(it => it.song))
+  if playable.is_empty() {
+    "This group can’t play anything yet."
+  } else if lacking.is_empty() {
+    "The program already has every playable song."
+  } else if standing.seconds_short > 0 {
+    "You left out every other playable song."
+  } else if lacking.any(song => standing.is_requested(song)) {
+    "The time is already filled, and you left out the playable requests that are missing."
+  } else {
+    "The time is already filled, and the program has every playable request."
+  }
+}
+
 fn read_pause(typed: Str) -> Pause? { Pause.of(try typed.trim().parse_digits(10)) }
 
 view Controls(standing: Standing, program: Program) {
@@ -72,6 +102,13 @@ view Controls(standing: Standing, program: Program) {
       />
       <span id="pause-unit" class="muted">"sec"</span>
     </div>
+    <button
+      class="small"
+      data-tip="Adds the missing requests, then the songs that best fit the time"
+      on.click={fill_time(standing.invitation.id)}
+    >
+      <Icon name={icons.wand_sparkles}/>"Fill the time"
+    </button>
   </div>
 }
 

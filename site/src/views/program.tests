@@ -11,6 +11,11 @@ fn planned() -> BrowserTab {
   tab
 }
 
+fn says_why(tab: BrowserTab, why: Str) -> Bool {
+  press(tab, "Fill the time")
+  tab.is_visible("Nothing was added. {why}")
+}
+
 test "a program starts with the playable requests, and songs don't join it by themselves" {
   tab = open()
   expect tab.count(css(".add")) == 0
@@ -48,6 +53,33 @@ test "a pause that's refused says so, and the field goes back" {
   set_pause(tab, each("121", "", "x"))
   expect tab.is_visible("A pause has to be a whole number of seconds, from 0 to 120.")
   expect tab.value("Pause between songs") == "120" and card(tab)[0] == "5:11 of 4 min"
+}
+
+test "a fill says what it added, or why it added nothing" {
+  tab = open()
+  press(tab, "Start a program")
+  press(tab, "Fill the time")
+  expect tab.is_visible("Added 1 song to the program.") and program(tab) == ["Cuatro", "Dos"]
+  expect says_why(tab, "The program already has every playable song.")
+  press(tab, "Take out Dos")
+  expect says_why(tab, "You left out every other playable song.")
+  tab.click(css("[data-role=guitar] .chip-remove"))
+  tab.click(css("[data-role=trumpet] .chip-remove"))
+  expect says_why(tab, "This group can’t play anything yet.")
+}
+
+test "a fill says when the time is already filled" {
+  tab = open()
+  place(tab, "Singer", "Sofía")
+  press(tab, "Start a program")
+  set_pause(tab, "120")
+  expect says_why(tab, "The time is already filled, and the program has every playable request.")
+  press(tab, "Add Dos")
+  press(tab, "Take out Uno")
+  expect says_why(
+    tab,
+    "The time is already filled, and you left out the playable requests that are missing.",
+  )
 }
 
 test "each change is one Undo" {
