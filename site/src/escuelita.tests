@@ -92,3 +92,8 @@ pub fn set_pause(tab: BrowserTab, typed: Str) {
   tab.type("Pause between songs", typed)
   tab.press("enter")
 }
+
+// `choice` is "Singer" or "Key".
+pub fn offered(tab: BrowserTab, choice: Str, title: Str) -> List<Text> {
+  tab.texts(css("select[aria-label='{choice} for {title}'] option:not([disabled])"))
+}

@@ -56,8 +56,13 @@ pub fn clash(found: Clash) -> Text {
   "{found.student.name} is also with {found.other.group_name} on {when(found.other.booking)}."
 }
 
-// Says why a part is empty when the song is tried in this key.
-pub fn why_empty(gap: Gap, key: MusicKey) -> Text {
+// Says why a part is empty when the song is tried in this key, with any singer or a chosen one.
+pub fn why_empty(gap: Gap, key: MusicKey, singer: Student?) -> Text {
+  if gap.part == :voice and singer is some(chosen) {
+    if gap.reason == :nobody_placed { return "{chosen.name} isn’t placed as a singer." }
+    if gap.reason == :not_learned { return "{chosen.name} hasn’t learned it." }
+  }
+
   match gap.reason {
     :nobody_placed => "Nobody is placed {chair(gap.part.role)}."
     :not_learned => "Nobody placed {chair(gap.part.role)} has learned it."

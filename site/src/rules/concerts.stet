@@ -3,6 +3,7 @@ import ./choices { is_cast_as, is_playable_as }
 import ./lineups { Choice }
 import ./music { Song, SongId }
 import ./programs { Pause, Program }
+import ./seating { Seat, StudentId }
 import ./sets { Number, SetList }
 import ./students { Member }
 
@@ -93,6 +94,10 @@ pub fn Concert.new(group: [Member], planned: [Planned], pause: Pause) -> Concert
 }
 
 pub fn Concert.number(self, id: SongId) -> read Number? { @numbers.first_where(it => it.song.id == id) }
+
+pub fn Concert.vocals(self, student: StudentId) -> Int {
+  @numbers.count(it => it.lineup.seats.has(Seat { part: :voice, student }))
+}
 
 // No group could make the program last longer than this, which is quick to work out.
 pub fn longest(program: Program, songs: [Song]) -> Int {

@@ -1,5 +1,6 @@
 // Why a group can't play a song: the nearest that it gets, and what's still missing.
-import ./lineups { Lineup, can_take, is_lineup, is_playable, is_playable_in }
+import ./choices { is_playable_as }
+import ./lineups { Choice, Lineup, can_take, is_lineup, is_playable, is_playable_in }
 import ./lists { are_distinct }
 import ./music { MusicKey, Part, Song }
 import ./seating { Seat }
@@ -42,6 +43,15 @@ pub fn nearest(group: [Member], song: Song) -> Attempt {
   attempts = song.keys.map(key => attempt(group, song, key))
   attempts.min_by(it => (it.gaps.size, is_out_of_reach(group, song, it.lineup.key)))
     else panic("a song has at least one key")
+}
+
+// The same with a chosen singer or key, so that the gaps say why a song is one to fix.
+pub fn nearest_as(group: [Member], song: Song, choice: Choice) -> Attempt {
+  require if choice.key is some(key) { song.keys.has(key) }
+  claim result.gaps.is_empty() == is_playable_as(group, song, choice)
+
+  allowed = group.filter(it => it.role != :singer or choice.singer is none or choice.singer == it.student.id)
+  if choice.key is some(key) { attempt(allowed, song, key) } else { nearest(allowed, song) }
 }
 
 fn is_out_of_reach(group: [Member], song: Song, key: MusicKey) -> Bool {

@@ -10,10 +10,13 @@ import ./repertoire { Repertoire }
 import ./set_sheet { SetSheet }
 import ./stage { Stage }
 
-// Until a song is chosen, the stage shows the one that opens the set, or else a request.
+// Until a song is chosen, the stage shows the one that opens the concert, or else a request.
 fn song_on_stage(standing: Standing, chosen: SongId?) -> Song? {
   if chosen is some(id) and planner.school.song(id) is some(song) { return song }
-  standing.set.numbers.first()?.song else standing.unmet.first()
+  standing.concert.numbers.first()?.song
+    else standing.concert.to_fix.first()?.song
+    else standing.set.numbers.first()?.song
+    else standing.unmet.first()
 }
 
 pub view Group(standing: Standing, on.edit) {

@@ -27,4 +27,26 @@
 
 .add { flex: none }
 
-footer { display: flex; justify-content: end; margin-top: 0.25rem }
+.why, .choosing { grid-column: 1 / -1; margin: 0.15rem 0.6rem 0.25rem; font-size: 0.85rem }
+.choosing { display: flex; gap: 0.75rem }
+.choosing label { display: flex; align-items: center; gap: 0.4rem; min-width: 0; font-size: inherit; font-weight: 400 }
+.choosing label:last-child { flex: none; margin-inline-start: auto }
+.choosing select { width: auto; min-width: 4.5rem; min-height: 1.9rem; padding-block: 0 }
+
+.to-fix { border-radius: 8px; background: color-mix(in oklab, var(--gold) 18%, var(--card)) }
+.to-fix :global(.length) { text-decoration: line-through }
+
+footer {
+  display: flex;
+  flex-wrap: wrap;
+  align-items: center;
+  gap: 0.25rem 0.75rem;
+  padding-top: 0.5rem;
+  border-top: 1px solid var(--border);
+}
+
+footer button { margin-inline-start: auto }
+
+.vocals { display: flex; flex-wrap: wrap; gap: 0.15rem 0.75rem; margin: 0; padding: 0 0.6rem; font-size: 0.875rem; list-style: none }
+.vocals li { margin: 0 }
+.vocals :global(svg) { margin-inline-end: 0.25em; color: var(--group) }

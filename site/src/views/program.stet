@@ -3,14 +3,18 @@ import icons { Icon }
 import extra/sortable { Sortable }
 import widgets/toasts
 import ../planner
+import ../rules/choices
 import ../rules/concerts { Planned }
+import ../rules/gaps
 import ../rules/invitations { InvitationId }
 import ../rules/music { Song, SongId }
 import ../rules/programs { Pause, Program, longest_pause }
-import ../rules/sets
+import ../rules/seating { StudentId }
+import ../rules/sets { Number }
 import ../rules/standings { Standing }
+import ../rules/students { Student }
 import ../words
-import ./repertoire { KeyBadge, SongButton }
+import ./repertoire { KeyBadge, SongButton, needs }
 
 pub view ProgramPanel(standing: Standing, chosen: SongId?, on.choose: SongId) {
   live id = standing.invitation.id
@@ -39,6 +43,7 @@ pub view ProgramPanel(standing: Standing, chosen: SongId?, on.choose: SongId) {
       <Controls standing={standing} program={program}/>
       <Songs standing={standing} chosen={chosen} on.choose={on.choose(value)}/>
       <footer>
+        <Vocals standing={standing}/>
         <button class="small ghost" on.click={remove()}>
           <Icon name={icons.trash}/>"Remove the program"
         </button>
@@ -142,9 +147,9 @@ view Row(standing: Standing, planned: Planned, chosen: SongId?, on.choose: SongI
   live song = planned.song
   live number = standing.concert.number(@song.id)
 
-  <div class="planned">
+  <div class="planned" class.to-fix={@number is none}>
     <SongButton standing={standing} song={@song} chosen={chosen} on.choose={on.choose(value)}>
-      view detail() { {@song.style.label} }
+      view detail() { {@number.map(sung_by) else "Song to fix"} }
       if @number is some(number) { <KeyBadge music_key={number.lineup.key}/> }
     </SongButton>
     <button
@@ -155,7 +160,101 @@ view Row(standing: Standing, planned: Planned, chosen: SongId?, on.choose: SongI
     >
       <Icon name={icons.x}/>
     </button>
+    if @number is none { <p class="why">{why_to_fix(standing, planned)}</p> }
+    <div class="choosing">
+      if @song.parts.has(:voice) { <SingerSelect standing={standing} planned={planned}/> }
+      <KeySelect standing={standing} planned={planned}/>
+    </div>
   </div>
+}
+
+pub fn singer_of(id: StudentId?) -> Student? { copy planner.school.student(try id) }
+
+fn short_name(student: Student) -> Text { words.short_name(student, planner.school.students) }
+
+fn sung_by(number: Number) -> Text {
+  singer = singer_of(number.lineup.seats.first_where(seat => seat.part == :voice)?.student)
+    else return "Instrumental"
+  "{short_name(singer)} sings"
+}
+
+pub const repeat_warning = "An earlier song in the program has the same title."
+
+// The stage gives every reason, where there are too many for here.
+pub fn why_to_fix(standing: Standing, planned: Planned) -> Text {
+  if planned.is_repeat { return repeat_warning }
+  attempt = gaps.nearest_as(standing.members, planned.song, planned.choice)
+  if attempt.gaps.size > 3 { return "{needs(attempt)}." }
+  singer = singer_of(planned.choice.singer)
+  attempt.gaps
+    .map(gap => "{gap.part.label}: {words.why_empty(gap, attempt.lineup.key, singer)}")
+    .join(" ")
+}
+
+// Here and below, a choice that no longer works is still shown, but isn't offered.
+view SingerSelect(standing: Standing, planned: Planned) {
+  live offered = choices.singers_for(standing.members, planned.song, planned.choice)
+  live chosen = singer_of(planned.choice.singer)
+
+  fn choose(id: Int?) {
+    planner.plan(
+      standing.invitation.id,
+      :choose_singer(planned.song.id, id.map(it => StudentId(it))),
+    )
+  }
+
+  <label>
+    "Singer"
+    <select
+      aria-label="Singer for {planned.song.title}"
+      value={planned.choice.singer.map(id => Int(id))}
+      on.change={choose(value)}
+    >
+      <option value="">"Any"</option>
+      for student in @offered {
+        <option value="{Int(student.id)}">{short_name(student)}</option>
+      }
+      if @chosen is some(student) and not @offered.any(it => it.id == student.id) {
+        <option value="{Int(student.id)}" disabled>{short_name(student)}</option>
+      }
+    </select>
+  </label>
+}
+
+view KeySelect(standing: Standing, planned: Planned) {
+  live offered = choices.keys_for(standing.members, planned.song, planned.choice)
+
+  <label>
+    "Key"
+    <select
+      aria-label="Key for {planned.song.title}"
+      value={planned.choice.key}
+      on.change={planner.plan(standing.invitation.id, :choose_key(planned.song.id, value))}
+    >
+      <option value="">"Any"</option>
+      for key in @offered { <option value={key.name}>{key.label}</option> }
+      if planned.choice.key is some(key) and not @offered.has(key) {
+        <option value={key.name} disabled>{key.label}</option>
+      }
+    </select>
+  </label>
+}
+
+// How many of the songs that count each singer has, with the busiest first.
+view Vocals(standing: Standing) {
+  live singers = choices.singers(standing.members).sorted_by(it => -standing.concert.vocals(it.id))
+
+  if not @singers.is_empty() {
+    <ul class="vocals" aria-label="Songs for each singer">
+      for student in @singers {
+        <li>
+          <Icon name={icons.mic_vocal}/>
+          "{short_name(student)} "
+          <b>{standing.concert.vocals(student.id)}</b>
+        </li>
+      }
+    </ul>
+  }
 }
 
 // It stays once its song is in the program, so that the keyboard keeps its place.

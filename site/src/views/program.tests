@@ -1,5 +1,9 @@
 import test_tabs { BrowserTab, css, open_tab }
-import ../escuelita { card, open, open_invitation, place, playable, press, program, set_pause }
+import ../rules/fixtures { entry, retitled }
+import ../rules/students { Placement }
+import ../escuelita {
+  card, offered, open, open_invitation, open_with, place, playable, press, program, set_pause,
+}
 
 with test_tabs
 
@@ -80,6 +84,70 @@ test "a fill says when the time is already filled" {
     tab,
     "The time is already filled, and you left out the playable requests that are missing.",
   )
+}
+
+test "an instrumental has no singer to choose, and each singer's songs are counted" {
+  tab = planned()
+  place(tab, "Singer", "Sofía")
+  expect tab.texts(css(".program .naming small")) == ["Instrumental", "Diego sings"]
+  expect offered(tab, "Singer", "Dos") == ["Any", "Diego"]
+    and offered(tab, "Singer", "Cuatro").is_empty()
+  expect tab.texts(css(".vocals li")) == ["Diego 1", "Sofía 0"]
+}
+
+test "a chosen key is the program's and the stage's, but not the playable list's or the songbook's" {
+  tab = planned()
+  tab.type("Key for Cuatro", "A")
+  expect tab.texts(css(".program .key")) == ["A La", "G Sol"]
+  expect tab.texts(css(".now")) == ["Cuatro is planned in A La"]
+  expect tab.texts(css(".playable .key")) == ["G Sol", "G Sol"]
+  press(tab, "Undo the last change")
+  expect tab.value("Key for Cuatro") == ""
+  press(tab, "Redo")
+  expect tab.value("Key for Cuatro") == "a"
+  tab.visit("/?screen=songs")
+  expect tab.count(css(".standing", text: "A La")) == 0 and tab.count(css(".standing.plays")) == 3
+}
+
+test "a song to fix says why, in its row and on the stage" {
+  (planned, why) = each(
+    (entry(1, singer: 9), "Vocal: Paola isn’t placed as a singer."),
+    (entry(2, singer: 8), "Vocal: Sofía hasn’t learned it."),
+    (entry(5, singer: 6), "Vocal: Diego knows it, but can’t sing in A."),
+    (entry(1, singer: 6), "Trumpet 1: Diego is singing, and the trumpets overlap the vocal."),
+    (entry(3), "Guitar: Mateo is already playing Vihuela."),
+    (
+      entry(1, key: :a),
+      "Trumpet 1: Diego knows it in G, but not in A. Guitar: Mateo knows it in G, but not in A.",
+    ),
+  )
+  var made = escuelita.build()
+  id = made.invitations[0].id
+  made.place(id, Placement { student: StudentId(8), role: :singer })
+  made.set_program(id, Program { entries: [planned] })
+  tab = open_with(made)
+  expect tab.texts(css(".why")) == [why] and tab.texts(css(".gaps li")).join(" ") == why
+  expect tab.has_text(css(".now"), "is a song to fix") and card(tab)[2] == "1 song to fix"
+  expect tab.texts(css(".vocals li")) == ["Diego 0", "Sofía 0"]
+}
+
+test "a choice that stops working is still shown, but isn't offered" {
+  tab = planned()
+  tab.type("Singer for Dos", "Diego")
+  tab.type("Key for Dos", "G")
+  tab.click(css("[data-role=trumpet] .chip-remove"))
+  expect tab.value("Singer for Dos") == "6" and tab.value("Key for Dos") == "g"
+  expect offered(tab, "Singer", "Dos") == ["Any"] and offered(tab, "Key", "Dos") == ["Any"]
+  place(tab, "Trumpet", "Diego")
+  expect tab.value("Singer for Dos") == "6" and tab.value("Key for Dos") == "g"
+  expect tab.count(css(".why")) == 0
+}
+
+test "a title that a file has twice in one program says so" {
+  var made = escuelita.build()
+  made.set_program(made.invitations[0].id, Program { entries: [entry(4), entry(2)] })
+  tab = open_with(retitled(made, "Dos", "CUATRO"))
+  expect tab.texts(css(".why")) == [repeat_warning] and card(tab)[0] == "1:01 of 4 min"
 }
 
 test "each change is one Undo" {

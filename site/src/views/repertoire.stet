@@ -112,7 +112,7 @@ view Unplayable(standing: Standing, songs: [Song], chosen: SongId?, on.choose: S
   </ul>
 }
 
-fn needs(attempt: Attempt) -> Text {
+pub fn needs(attempt: Attempt) -> Text {
   missing = if attempt.gaps.size > 3 {
     "{attempt.gaps.size} parts"
   } else {

@@ -1,5 +1,6 @@
 // The group on stage, with each student on the part that they take in one song.
 import ../planner
+import ../rules/concerts { Planned }
 import ../rules/gaps { Attempt }
 import ../rules/music { Part, Role, Song }
 import ../rules/standings { Standing }
@@ -7,6 +8,7 @@ import ../rules/students { Student }
 import ../words
 import ./bunting { Bunting }
 import ./musician { Musician }
+import ./program { repeat_warning, singer_of }
 import ./remedies { Remedies }
 import ./repertoire { KeyBadge }
 
@@ -23,6 +25,13 @@ const room_on_stage = 10
 pub fn attempt_at(standing: Standing, song: Song) -> Attempt {
   number = standing.set.numbers.first_where(it => it.song.id == song.id)
     else return gaps.nearest(standing.members, song)
+  Attempt { lineup: number.lineup, gaps: [] }
+}
+
+// A program's song is shown as it's planned, or as near to that as the group gets.
+fn planned_attempt(standing: Standing, planned: Planned) -> Attempt {
+  number = standing.concert.number(planned.song.id)
+    else return gaps.nearest_as(standing.members, planned.song, planned.choice)
   Attempt { lineup: number.lineup, gaps: [] }
 }
 
@@ -46,7 +55,9 @@ fn performers(standing: Standing, attempt: Attempt?) -> List<Performer> {
 }
 
 pub view Stage(standing: Standing, song: Song?) {
-  live attempt = song.map(it => attempt_at(standing, it))
+  live planned = standing.concert.planned.first_where(it => it.song.id == song?.id)
+  live attempt =
+    @planned.map(it => planned_attempt(standing, it)) else song.map(it => attempt_at(standing, it))
   live is_playing = @attempt?.gaps.is_empty() else false
 
   <div class="scene">
@@ -58,7 +69,7 @@ pub view Stage(standing: Standing, song: Song?) {
     </ul>
   </div>
   if song is some(shown) and @attempt is some(attempt) {
-    <Caption song={shown} attempt={attempt}/>
+    <Caption song={shown} attempt={attempt} planned={@planned}/>
     <Remedies key={shown.id} song={shown} invitation={standing.invitation}/>
   } else {
     <p class="caption now">"Place students below, or pick a song to see whom it needs."</p>
@@ -93,21 +104,29 @@ view Standee(performer: Performer, has_song: Bool) {
   </li>
 }
 
-view Caption(song: Song, attempt: Attempt) {
+fn standing_words(attempt: Attempt, planned: Planned?) -> Str {
+  match planned {
+    none if attempt.gaps.is_empty() => "is playable in"
+    none => "isn’t playable yet. It’s nearest in"
+    some(it) if attempt.gaps.is_empty() and not it.is_repeat => "is planned in"
+    some(_) => "is a song to fix. It’s nearest in"
+  }
+}
+
+view Caption(song: Song, attempt: Attempt, planned: Planned?) {
+  live singer = singer_of(planned?.choice.singer)
+
   <div class="caption" role="status">
     <p class="now">
       <strong>{song.title}</strong>
-      if attempt.gaps.is_empty() {
-        " is playable in "
-      } else {
-        " isn’t playable yet. It’s nearest in "
-      }
+      " {standing_words(attempt, planned)} "
       <KeyBadge music_key={attempt.lineup.key}/>
     </p>
+    if planned?.is_repeat else false { <p class="gaps">{repeat_warning}</p> }
     if not attempt.gaps.is_empty() {
       <ul class="gaps" class.many={attempt.gaps.size > 3}>
         for gap in attempt.gaps key gap.part {
-          <li><b>"{gap.part.label}:"</b>" {words.why_empty(gap, attempt.lineup.key)}"</li>
+          <li><b>"{gap.part.label}:"</b>" {words.why_empty(gap, attempt.lineup.key, @singer)}"</li>
         }
       </ul>
     }
