@@ -1,13 +1,14 @@
-// A group's set on one sheet, to print and hand out.
+// A group's program, or else its set, on one sheet, to print and hand out.
 import fields
 import icons { Icon }
 import extra/data_table { Column }
 import widgets/dialog
 import ../planner
-import ../rules/music { Part }
+import ../rules/music { Part, Song }
 import ../rules/sets { Number }
 import ../rules/standings { Standing }
 import ../words
+import ./program { why_to_fix }
 
 data SheetRow {
   id: Int,
@@ -22,16 +23,17 @@ data SheetRow {
 SheetRow is fields.Fields
 
 fn rows(standing: Standing) -> List<SheetRow> {
-  var so_far = 0
-  standing.set.numbers.map(number => {
-    so_far += number.song.seconds
+  var starts = 0
+  standing.concert.numbers.map(number => {
+    ends = starts + number.song.seconds
+    starts = ends + standing.concert.pause
     instruments = number.song.parts.filter(part => part != :voice)
     SheetRow {
       id: Int(number.song.id),
       song: number.song.title,
       music_key: "{number.lineup.key.label} ({number.lineup.key.solfege})",
       length: words.length(number.song.seconds),
-      so_far: words.length(so_far),
+      so_far: words.length(ends),
       singer: if number.song.parts.has(:voice) { names_on(number, :voice) } else { "Instrumental" },
       players: instruments.map(part => "{part.label}: {names_on(number, part)}").join(" · "),
     }
@@ -59,13 +61,17 @@ fn columns() -> List<Column> {
 
 pub view SetSheet(standing: Standing, on.close) {
   live booking = standing.invitation.booking
+  live pause = standing.concert.pause
   live table = data_table.table(rows(standing), row => "{row.id}", columns(), is_paged: false)
 
   <dialog.Dialog class="set-sheet" aria-label="Set sheet" on.close={on.close()}>
     <header>
       <hgroup>
         <h2>{standing.invitation.group_name}</h2>
-        <p>"{@booking.host} · {words.when(@booking)} · {@booking.minutes} min"</p>
+        <p>
+          "{@booking.host} · {words.when(@booking)} · {@booking.minutes} min"
+          if @pause > 0 { " · {@pause} sec between songs" }
+        </p>
       </hgroup>
       <div class="row sheet-buttons">
         <button on.click={on.close()}>"Close"</button>
@@ -74,7 +80,17 @@ pub view SetSheet(standing: Standing, on.close) {
         </button>
       </div>
     </header>
-    <data_table.Table table={@table} label="The set" empty="This group can’t play anything yet.">
+    <data_table.Table
+      table={@table}
+      label="The set"
+      empty={
+        if standing.invitation.program is none {
+          "This group can’t play anything yet."
+        } else {
+          "The program has nothing to play yet."
+        }
+      }
+    >
       view cell(row, field) {
         if field == "song" {
           <div><b>{row.song}</b><small class="players">{row.players}</small></div>
@@ -83,13 +99,26 @@ pub view SetSheet(standing: Standing, on.close) {
         }
       }
     </data_table.Table>
-    if not standing.unmet.is_empty() {
+    for planned in standing.concert.to_fix key planned.song.id {
       <p class="sheet-note">
-        "Requested, but not playable: {standing.unmet.map(song => "{song.title}").join(" · ")}"
+        "Song to fix: {planned.song.title} · {why_to_fix(standing, planned)}"
       </p>
     }
+    <Note label="Requested, but not playable" songs={standing.unmet}/>
+    <Note label="Requested, but not in the program" songs={unplanned_requests(standing)}/>
     for clash in standing.clashes key (clash.student.id, clash.other.id) {
       <p class="sheet-note danger">{words.clash(clash)}</p>
     }
   </dialog.Dialog>
+}
+
+// The missing requests that aren't already named as unplayable, or as songs to fix.
+fn unplanned_requests(standing: Standing) -> List<Song> {
+  sets.not_among(standing.missing, standing.unmet + standing.concert.to_fix.map(it => it.song))
+}
+
+view Note(label: Str, songs: [Song]) {
+  if not songs.is_empty() {
+    <p class="sheet-note">"{label}: {songs.map(song => "{song.title}").join(" · ")}"</p>
+  }
 }
