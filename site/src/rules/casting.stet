@@ -1,6 +1,7 @@
 // Suggesting whom to place, from among the students who are free at an invitation's time.
+import ./choices { is_playable_as }
 import ./invitations { Invitation }
-import ./lineups { is_playable }
+import ./lineups { Choice }
 import ./music { Song }
 import ./school { School, are_busy_at_once }
 import ./sets
@@ -49,18 +50,23 @@ pub spec fn is_free(school: School, invitation: Invitation, placement: Placement
   }
 }
 
-// Each placement that would make the song playable by itself.
-pub fn reinforcements(school: School, invitation: Invitation, song: Song) -> List<Placement> {
+// Each placement that would make the song playable by itself, with the chosen singer and key.
+pub fn reinforcements(
+  school: School,
+  invitation: Invitation,
+  song: Song,
+  choice: Choice = Choice {},
+) -> List<Placement> {
   claim every placement: Placement {
     result.has(placement)
       == (is_available(school, invitation, placement)
-        and not is_playable(school.members(invitation.placements), song)
-        and is_playable(group_with(school, invitation, placement), song))
+        and not is_playable_as(school.members(invitation.placements), song, choice)
+        and is_playable_as(group_with(school, invitation, placement), song, choice))
   }
 
-  if lineups.find(school.members(invitation.placements), song) is not none { return [] }
+  if choices.find(school.members(invitation.placements), song, choice) is not none { return [] }
   available(school, invitation)
-    .filter(it => lineups.find(group_with(school, invitation, it), song) is not none)
+    .filter(it => choices.find(group_with(school, invitation, it), song, choice) is not none)
 }
 
 fn group_with(school: School, invitation: Invitation, added: Placement) -> List<Member> {

@@ -1,5 +1,5 @@
 // Playing a song with the singer and the key that the teacher chose.
-import ./lineups { Choice, Lineup, can_take, has_everyone, is_lineup }
+import ./lineups { Choice, Lineup, can_take, has_everyone, is_lineup, is_playable }
 import ./music { MusicKey, Song }
 import ./seating { Seat, StudentId }
 import ./sets { Number }
@@ -28,6 +28,12 @@ pub spec fn is_playable_as(group: [Member], song: Song, choice: Choice) -> Bool 
   any key: MusicKey { works_in(group, song, choice, key) }
 }
 
+// Choosing never makes a song playable, and choosing nothing loses none.
+pub proof fn choices_only_narrow(group: [Member], song: Song, choice: Choice) {
+  claim if is_playable_as(group, song, choice) { is_playable(group, song) }
+  claim is_playable_as(group, song, Choice {}) == is_playable(group, song)
+}
+
 // The lineup is as chosen, in the first of the song's keys that works.
 spec fn is_settled(group: [Member], song: Song, choice: Choice, lineup: Lineup) -> Bool {
   is_lineup_as(group, song, choice, lineup.key, lineup.seats) and any at in 0..song.keys.size {
@@ -50,7 +56,7 @@ pub fn cast(group: [Member], song: Song, choice: Choice) -> Number? {
   Number { song, lineup: lineups.with_everyone(group, song, lineup) }
 }
 
-fn find(group: [Member], song: Song, choice: Choice) -> Lineup? {
+pub fn find(group: [Member], song: Song, choice: Choice) -> Lineup? {
   claim (result is not none) == is_playable_as(group, song, choice)
   claim if result is some(lineup) { is_settled(group, song, choice, lineup) }
 

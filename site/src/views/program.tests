@@ -143,6 +143,15 @@ test "a choice that stops working is still shown, but isn't offered" {
   expect tab.count(css(".why")) == 0
 }
 
+test "a student is only said to complete a song to fix if they'd mend it as it's chosen" {
+  var made = escuelita.build()
+  made.set_program(made.invitations[0].id, Program { entries: [entry(1, singer: 6)] })
+  tab = open_with(made)
+  expect tab.count(css(".offer")) == 0
+  tab.type("Singer for Uno", "Any")
+  expect tab.texts(css(".offer")) == ["Sofía is free, and would complete it as a singer"]
+}
+
 test "a title that a file has twice in one program says so" {
   var made = escuelita.build()
   made.set_program(made.invitations[0].id, Program { entries: [entry(4), entry(2)] })

@@ -2,6 +2,7 @@
 import ../planner
 import ../rules/concerts { Planned }
 import ../rules/gaps { Attempt }
+import ../rules/lineups { Choice }
 import ../rules/music { Part, Role, Song }
 import ../rules/standings { Standing }
 import ../rules/students { Student }
@@ -70,7 +71,7 @@ pub view Stage(standing: Standing, song: Song?) {
   </div>
   if song is some(shown) and @attempt is some(attempt) {
     <Caption song={shown} attempt={attempt} planned={@planned}/>
-    <Remedies key={shown.id} song={shown} invitation={standing.invitation}/>
+    <Remedies key={shown.id} song={shown} invitation={standing.invitation} choice={@planned?.choice else Choice {}}/>
   } else {
     <p class="caption now">"Place students below, or pick a song to see whom it needs."</p>
   }
