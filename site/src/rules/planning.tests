@@ -1,5 +1,7 @@
-import ./fixtures { entry, invite, retitled, school_of, song, student }
+import random
+import ./fixtures { entry, invite, retitled, school_of, small_world, song, student }
 import ./invitations { Booking }
+import ./standings { Standing }
 import ./students { Placement, Skill }
 
 const first = InvitationId(6)
@@ -99,4 +101,86 @@ test "a title that the songbook has twice is in a program once, and is left out 
   expect after(made, [:take_out(SongId(3)), :fill_time])?.entries == [entry(1), entry(2)]
   expect after(made, [:take_out(SongId(3)), :add(SongId(4))])
     == Program { entries: [entry(1), entry(4)] }
+}
+
+fn standing(made: School) -> Standing { Standing(made, made.invitations[0]) }
+
+// A group that has been planned for at random, while its students and songs came and went.
+fn drawn_school(seed: u32) -> School {
+  (songs, students) = small_world(seed)
+  var made = school_of(songs, students), rng = random.new(seed)
+  id = invite(edit made, [4, 5, 6, 7], requests: [1 + rng.below(3)], minutes: 1 + rng.below(6))
+  if rng.below(4) == 0 { made = retitled(made, "Song 3", "Song 1") }
+  take_step(edit made, id, :start)
+  for _ in 0..rng.below(12) {
+    (tune, who) = (SongId(1 + rng.below(3)), StudentId(4 + rng.below(4)))
+    match rng.below(14) {
+      0..=2 => take_step(edit made, id, :add(tune))
+      3 => take_step(edit made, id, :take_out(tune))
+      4..=5 => take_step(edit made, id, :choose_singer(tune, who))
+      6 => take_step(edit made, id, :choose_key(tune, if rng.below(2) == 0 { :g } else { :a }))
+      7 => take_step(edit made, id, :set_pause(rng.below(121)))
+      8 => take_step(edit made, id, :reorder([tune]))
+      9 => made.remove_student(who)
+      10 => made.remove_song(tune)
+      else => made.place(
+        id,
+        Placement { student: who, role: music.Role.all[rng.below(6)] },
+        is_placed: rng.below(2) == 0,
+      )
+    }
+  }
+
+  made
+}
+
+// Whether the song would be playable if the group had no other singer, and the song no other key.
+fn model_counts(made: School, planned: Entry) -> Bool {
+  tune = made.song(planned.song) else panic("a program's songs are in the songbook")
+  singer = planned.choice.singer
+  placements = made.invitations[0].placements.filter(
+    it => it.role != :singer or singer is none or singer == it.student
+  )
+  keys = if planned.choice.key is some(key) { [key].list() } else { tune.keys }
+  lineups.find(made.members(placements), Song { ..tune, keys }) is not none
+}
+
+test "whatever has happened, a program has each title once, and its card adds up" (seed: u32) {
+  made = drawn_school(seed)
+  program = made.invitations[0].program else panic("it was started")
+  expect sets.once_each(made.songs_with(program.songs())).size == program.entries.size
+
+  played = made.songs_with(program.entries.filter(it => model_counts(made, it)).map(it => it.song))
+  seconds = played.sum(it => Int(it.seconds)) + program.pause * max(0, played.size - 1)
+  requests = made.songs_with(made.invitations[0].booking.requests)
+  expect standing(made).concert.seconds == seconds
+  expect standing(made).is_ready()
+    == (played.size == program.entries.size
+      and requests.all(asked => played.any(it => it.title == asked.title))
+      and seconds >= 60 * made.invitations[0].booking.minutes)
+}
+
+test "no songs that are added by hand would do better on the card than a fill" (seed: u32) {
+  made = drawn_school(seed)
+  before = standing(made)
+  var by_fill = copy made
+  take_step(edit by_fill, before.invitation.id, :fill_time)
+  best = standing(by_fill)
+  expect best.concert.planned.starts_with(before.concert.planned)
+  expect best.concert.to_fix == before.concert.to_fix
+  expect not best.concert.planned.any(it => before.is_left_out(it.song))
+
+  allowed = before.set.numbers.map(it => it.song).filter(it => not before.is_left_out(it))
+  for way in 0..8 {
+    var by_hand = copy made
+    for at, it in allowed {
+      if (way >> at) % 2 == 1 or before.is_requested(it) {
+        take_step(edit by_hand, before.invitation.id, :add(it.id))
+      }
+    }
+
+    other = standing(by_hand)
+    expect best.requests_met() == other.requests_met() and best.seconds_short <= other.seconds_short
+    if other.seconds_short == 0 { expect best.concert.seconds <= other.concert.seconds }
+  }
 }
