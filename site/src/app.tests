@@ -60,7 +60,11 @@ test "every screen counts a program that runs into the next booking" {
   var made = escuelita.build()
   invite(edit made, [6], start: 604)
   invite(edit made, [8], start: 605)
-  made.set_program(made.invitations[0].id, Program { entries: [4, 2, 1].map(id => entry(id)), pause: 50 })
+  made.set_program(made.invitations[0].id, Program {
+    entries: [4, 2, 1].map(id => entry(id)),
+    pause: 50,
+  })
+
   tab = open_with(made)
   expect tab.texts(css(".verdict.danger")) == ["Double-booked", "Double-booked"]
   expect tab.texts(css(".clashes li")) == ["Diego is also with Group 3 on Saturday 10:04 am."]

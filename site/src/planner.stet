@@ -41,7 +41,9 @@ pub fn place_all(id: InvitationId, placements: [Placement]) {
   announce("Placed {words.list(@school.members(placements).map(words.member))}.")
 }
 
-pub fn plan(id: InvitationId, step: planning.Step) { change(school => planning.take_step(edit school, id, step)) }
+pub fn plan(id: InvitationId, step: planning.Step) {
+  change(school => planning.take_step(edit school, id, step))
+}
 
 pub fn undo() {
   var restored = newest()

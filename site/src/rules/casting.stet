@@ -88,14 +88,30 @@ pub fn suggest(school: School, invitation: Invitation) -> List<Placement> {
 
   var pool = available(school, invitation)
   loop {
+    invariant every placement in pool { is_available(school, invitation, placement) }
+
     added = needed(school, invitation, pool)
 
     // Together they may mend a song that makes the program run into one of their other bookings.
-    joined = invitation.joined_by(added)
-    late =
-      added.last_where(it => not school.clashes(joined, it.student).is_empty()) else return added
+    late = last_due_elsewhere(school, invitation.joined_by(added), added) else return added
     pool.retain(it => it != late)
   }
+}
+
+fn last_due_elsewhere(
+  school: School,
+  invitation: Invitation,
+  placements: [Placement],
+) -> Placement? {
+  claim if result is none {
+    every it in placements { is_free(school, invitation, it) }
+  }
+
+  for it in reverse placements {
+    if not school.clashes(invitation, it.student).is_empty() { return it }
+  }
+
+  none
 }
 
 fn needed(school: School, invitation: Invitation, pool: [Placement]) -> List<Placement> {

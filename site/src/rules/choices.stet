@@ -25,6 +25,7 @@ pub spec fn works_in(group: [Member], song: Song, choice: Choice, key: MusicKey)
 }
 
 pub spec fn is_playable_as(group: [Member], song: Song, choice: Choice) -> Bool {
+  opaque
   any key: MusicKey { works_in(group, song, choice, key) }
 }
 
@@ -43,6 +44,7 @@ spec fn is_settled(group: [Member], song: Song, choice: Choice, lineup: Lineup) 
 }
 
 pub spec fn is_cast_as(group: [Member], choice: Choice, number: Number) -> Bool {
+  opaque
   is_settled(group, number.song, choice, number.lineup)
     and has_everyone(group, number.song, number.lineup)
 }

@@ -2,10 +2,10 @@
 import ./choices { is_cast_as, is_playable_as }
 import ./lineups { Choice }
 import ./music { Song, SongId }
-import ./programs { Pause, Program }
+import ./programs { Entry, Pause, Program }
 import ./seating { Seat, StudentId }
 import ./sets { Number, SetList }
-import ./students { Member }
+import ./students { Member, Student }
 
 // One of a program's songs. It's a repeat if an earlier one has its title, which only a file that
 // was edited by hand can bring about.
@@ -27,9 +27,8 @@ pub fn Concert.of_set(set: SetList) -> Concert {
 
 pub spec fn marks_repeats(planned: [Planned]) -> Bool {
   every at, it in planned {
-    it.is_repeat == any earlier in 0..at {
-      planned[earlier].song.title_key() == it.song.title_key()
-    }
+    it.is_repeat
+      == any earlier in 0..at { planned[earlier].song.title_key() == it.song.title_key() }
   }
 }
 
@@ -37,14 +36,24 @@ pub spec fn marks_repeats(planned: [Planned]) -> Bool {
 pub fn look_up(program: Program, songs: [Song]) -> List<Planned> {
   claim marks_repeats(result)
   claim every it in result { songs.has(it.song) }
-  claim if every entry in program.entries { any song in songs { song.id == entry.song } } {
+  claim result.sum(it => it.song.seconds + program.pause)
+    <= program.entries.sum(entry => seconds_of(entry, songs) + program.pause)
+  claim if every entry in program.entries {
+    any song in songs { song.id == entry.song }
+  } {
     result.size == program.entries.size and every at, entry in program.entries {
       result[at].song.id == entry.song and result[at].choice == entry.choice
     }
   }
 
   var planned = List<Planned>(), titles = List<Text>()
-  for entry in program.entries {
+  for done, entry in program.entries {
+    invariant marks_repeats(planned)
+    invariant planned.sum(it => it.song.seconds + program.pause)
+      <= program.entries[..done].sum(it => seconds_of(it, songs) + program.pause)
+    invariant titles.size == planned.size
+      and every at, it in planned { titles[at] == it.song.title_key() }
+
     song = songs.first_where(it => it.id == entry.song) else continue
     title = song.title_key()
     planned.push(Planned { song, choice: entry.choice, is_repeat: titles.has(title) })
@@ -67,13 +76,18 @@ pub spec fn length_of(songs: [Song], pause: Int) -> Int {
   songs.sum(song => song.seconds) + pause * max(0, songs.size - 1)
 }
 
+spec fn is_cast(group: [Member], planned: [Planned], numbers: [Number]) -> Bool {
+  numbers.size == planned.size and every at, number in numbers {
+    number.song == planned[at].song and is_cast_as(group, planned[at].choice, number)
+  }
+}
+
 pub spec fn is_concert(group: [Member], planned: [Planned], pause: Int, concert: Concert) -> Bool {
-  kept = planned.filter(it => counts(group, it))
   concert.planned == planned
     and concert.pause == pause
     and concert.to_fix == planned.filter(it => not counts(group, it))
     and concert.numbers.map(it => it.song) == counted(group, planned)
-    and every at, number in concert.numbers { is_cast_as(group, kept[at].choice, number) }
+    and is_cast(group, planned.filter(it => counts(group, it)), concert.numbers)
     and concert.seconds == length_of(counted(group, planned), pause)
 }
 
@@ -81,7 +95,10 @@ pub fn Concert.new(group: [Member], planned: [Planned], pause: Pause) -> Concert
   claim is_concert(group, planned, pause, result)
 
   var numbers = List<Number>(), to_fix = List<Planned>()
-  for it in planned {
+  for done, it in planned {
+    invariant is_cast(group, planned[..done].filter(each => counts(group, each)), numbers)
+    invariant to_fix == planned[..done].filter(each => not counts(group, each))
+
     if not it.is_repeat and choices.cast(group, it.song, it.choice) is some(number) {
       numbers.push(number)
     } else {
@@ -93,7 +110,9 @@ pub fn Concert.new(group: [Member], planned: [Planned], pause: Pause) -> Concert
   Concert { planned, numbers, to_fix, pause, seconds }
 }
 
-pub fn Concert.number(self, id: SongId) -> read Number? { @numbers.first_where(it => it.song.id == id) }
+pub fn Concert.number(self, id: SongId) -> read Number? {
+  @numbers.first_where(it => it.song.id == id)
+}
 
 pub fn Concert.vocals(self, student: StudentId) -> Int {
   @numbers.count(it => it.lineup.seats.has(Seat { part: :voice, student }))
@@ -101,13 +120,74 @@ pub fn Concert.vocals(self, student: StudentId) -> Int {
 
 // No group could make the program last longer than this, which is quick to work out.
 pub fn longest(program: Program, songs: [Song]) -> Int {
-  program.entries.sum(
-    entry => Int(songs.first_where(it => it.id == entry.song)?.seconds else 0) + program.pause
-  )
+  program.entries.sum(entry => seconds_of(entry, songs) + program.pause)
+}
+
+fn seconds_of(entry: Entry, songs: [Song]) -> Size {
+  songs.first_where(it => it.id == entry.song)?.seconds else 0
+}
+
+pub proof fn none_lasts_longer(group: [Member], planned: [Planned], pause: Pause) {
+  claim length_of(counted(group, planned), pause) <= planned.sum(it => it.song.seconds + pause)
+
+  prove counted(group, planned).sum(song => song.seconds + pause)
+    <= planned.sum(it => it.song.seconds + pause)
 }
 
 fn length(songs: [Song], pause: Pause) -> Int {
   claim result == length_of(songs, pause)
 
   songs.sum(song => Int(song.seconds)) + pause * max(0, songs.size - 1)
+}
+
+// No title is counted twice, even in a file that was edited by hand.
+pub proof fn each_is_counted_once(group: [Member], planned: [Planned]) {
+  require marks_repeats(planned)
+  claim sets.has_distinct_titles(counted(group, planned))
+
+  if planned.last() is some(last) {
+    spec before = planned[..planned.size - 1]
+    each_is_counted_once(group, before)
+    prove planned == before + [last]
+    prove if counts(group, last) {
+      every song in counted(group, before) { song.title_key() != last.song.title_key() }
+    }
+  }
+}
+
+// A host never hears another singer or key than the teacher chose. This is said without the helpers
+// that choices are written in.
+pub proof fn choices_are_kept(
+  group: [Member],
+  program: Program,
+  songs: [Song],
+  students: [Student],
+  concert: Concert,
+) {
+  require program.is_within(songs, students) and sets.has_distinct_ids(songs)
+  require look_up(program, songs) returns _
+  require is_concert(group, look_up(program, songs), program.pause, concert)
+
+  claim concert.numbers.size + concert.to_fix.size == program.entries.size
+  claim every number in concert.numbers {
+    (song, lineup) = (number.song, number.lineup)
+    lineups.is_lineup(group, song, lineup.key, lineup.seats) and any entry in program.entries {
+      entry.song == song.id
+        and (if entry.choice.key is some(key) { lineup.key == key })
+        and if entry.choice.singer is some(student) {
+          lineup.seats.has(Seat { part: :voice, student })
+        }
+    }
+  }
+
+  prove every it in concert.planned {
+    any entry in program.entries { entry.song == it.song.id and entry.choice == it.choice }
+  }
+
+  prove every it in concert.planned { it.choice.singer is none or it.song.parts.has(:voice) }
+  prove every number in concert.numbers {
+    any it in concert.planned {
+      it.song == number.song and is_cast_as(group, it.choice, number)
+    }
+  }
 }

@@ -50,7 +50,9 @@ pub fn nearest_as(group: [Member], song: Song, choice: Choice) -> Attempt {
   require if choice.key is some(key) { song.keys.has(key) }
   claim result.gaps.is_empty() == is_playable_as(group, song, choice)
 
-  allowed = group.filter(it => it.role != :singer or choice.singer is none or choice.singer == it.student.id)
+  allowed = group.filter(
+    it => it.role != :singer or choice.singer is none or choice.singer == it.student.id
+  )
   if choice.key is some(key) { attempt(allowed, song, key) } else { nearest(allowed, song) }
 }
 

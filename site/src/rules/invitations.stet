@@ -70,7 +70,9 @@ pub fn Invitation.has(self, student: StudentId) -> Bool {
 // The invitation as it would be with more students placed.
 pub fn Invitation.joined_by(self, added: [Placement]) -> Invitation {
   claim result == Invitation { ..self, placements: result.placements }
-  claim every it: Placement { result.placements.has(it) == (@placements.has(it) or added.has(it)) }
+  claim every it: Placement {
+    result.placements.has(it) == (@placements.has(it) or added.has(it))
+  }
 
   var placements = copy @placements
   for it in added { placements.push_unique(it) }

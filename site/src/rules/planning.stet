@@ -4,6 +4,7 @@ import ./concerts
 import ./filling
 import ./invitations { Invitation, InvitationId }
 import ./lineups { Choice }
+import ./lists { are_distinct }
 import ./music { MusicKey, Song, SongId }
 import ./programs { Entry, Pause, Program }
 import ./school { School, asks_for }
@@ -46,7 +47,29 @@ fn program_after(school: School, invitation: Invitation, step: Step) -> Program?
 
 // The playable list, in running order.
 fn playable(school: School, invitation: Invitation) -> List<Song> {
+  spec group = school.members(invitation.placements)
+  claim sets.has_each_once(result, school.songs.filter(it => lineups.is_playable(group, it)))
+  claim are_distinct(result)
+
   school.set_for(invitation).numbers.map(it => it.song)
+}
+
+// The songs that the host asked for, and the others.
+fn by_request(school: School, invitation: Invitation, songs: [Song]) -> (List<Song>, List<Song>) {
+  claim result.0 == songs.filter(it => asks_for(school.songs, invitation.booking, it))
+  claim if are_distinct(songs) { are_distinct(result.1) }
+  claim result.1 == songs.filter(it => not asks_for(school.songs, invitation.booking, it))
+
+  var requests = List<Song>(), others = List<Song>()
+  for song in songs {
+    if school.is_requested(invitation.booking, song) {
+      requests.push(song)
+    } else {
+      others.push(song)
+    }
+  }
+
+  (requests, others)
 }
 
 fn started(school: School, invitation: Invitation) -> Program {
@@ -55,15 +78,14 @@ fn started(school: School, invitation: Invitation) -> Program {
   claim result.entries == requests.map(it => Entry { song: it.id })
   claim result.pause == 0 and result.left_out.is_empty()
 
-  Program {}.followed_by(
-    playable(school, invitation).filter(it => school.is_requested(invitation.booking, it))
-  )
+  Program {}.followed_by(by_request(school, invitation, playable(school, invitation)).0)
 }
 
 // The playable songs whose titles the program doesn't have.
 fn addable(school: School, invitation: Invitation, program: Program) -> List<Song> {
   claim result == playable(school, invitation)
     .filter(it => not is_among(it, school.songs_with(program.songs())))
+  claim are_distinct(result)
 
   not_among(playable(school, invitation), school.songs_with(program.songs()))
 }
@@ -103,10 +125,18 @@ fn filled(school: School, invitation: Invitation, program: Program) -> Program {
   }
 
   spare = not_among(addable(school, invitation, program), school.songs_with(program.left_out))
-  requests = spare.filter(it => school.is_requested(invitation.booking, it))
-  others = spare.filter(it => not school.is_requested(invitation.booking, it))
+  (requests, others) = by_request(school, invitation, spare)
+  prove spare == allowed
+  prove requests == asked and others == unasked
   kept = school.concert(invitation.placements, program).numbers.map(it => it.song) + requests
-  program.followed_by(
-    requests + filling.fill(kept, others, program.pause, 60 * invitation.booking.minutes)
+  prove kept == counted + asked
+  added = filling.fill(kept, others, program.pause, 60 * invitation.booking.minutes)
+  prove filling.is_best_fill(
+    counted + asked,
+    unasked,
+    program.pause,
+    60 * invitation.booking.minutes,
+    added,
   )
+  program.followed_by(requests + added)
 }

@@ -86,7 +86,10 @@ pub fn Program.with_choice(self, id: SongId, choice: Choice) -> Program {
     result.entries[at].choice == if was.song == id { choice } else { was.choice }
   }
 
-  Program { ..self, entries: @entries.map(it => if it.song == id { Entry { ..it, choice } } else { it }) }
+  Program {
+    ..self,
+    entries: @entries.map(it => if it.song == id { Entry { ..it, choice } } else { it }),
+  }
 }
 
 pub fn Program.choice_for(self, id: SongId) -> Choice {

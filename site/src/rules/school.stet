@@ -158,6 +158,9 @@ pub fn School.playable_count(self, placements: [Placement]) -> Int {
 // later.
 pub spec fn busy_until(school: School, invitation: Invitation) -> Int {
   opaque
+
+  claim result >= 60 * invitation.booking.ends()
+
   program = invitation.program else return 60 * invitation.booking.ends()
   group = school.members(invitation.placements)
   songs = concerts.counted(group, concerts.look_up(program, school.songs))
@@ -180,7 +183,19 @@ fn School.overlap(self, first: Invitation, second: Invitation) -> Bool {
 
 // The first one's program is under way when the second is due to begin.
 fn School.runs_into(self, first: Invitation, second: Invitation) -> Bool {
+  spec second_begins = 60 * second.booking.begins()
+  claim if result {
+    60 * first.booking.begins() <= second_begins < busy_until(self, first)
+  }
+
+  claim if 60 * first.booking.ends() <= second_begins < busy_until(self, first) { result }
+
   program = first.program else return false
+  proof concerts.none_lasts_longer(
+    @members(first.placements),
+    concerts.look_up(program, @songs),
+    program.pause,
+  )
   room = 60 * (second.booking.begins() - first.booking.begins())
   0 <= room < concerts.longest(program, @songs)
     and room < @concert(first.placements, program).seconds

@@ -1,5 +1,6 @@
 // A group's playable list, and how long it lasts.
 import ./lineups { Lineup, has_everyone, is_first_key, is_lineup, is_playable }
+import ./lists { are_distinct }
 import ./music { Song, SongId }
 import ./students { Member }
 
@@ -42,6 +43,7 @@ pub fn has_title_of(songs: [Song], song: Song) -> Bool {
 pub fn not_among(songs: [Song], others: [Song]) -> List<Song> {
   claim result == songs.filter(song => not is_among(song, others))
   claim result.is_empty() == every song in songs { is_among(song, others) }
+  claim if are_distinct(songs) { are_distinct(result) }
   claim songs.size - result.size == songs.count(song => is_among(song, others))
 
   titles = others.map(it => it.title_key())

@@ -3,7 +3,7 @@ import ./concerts { Concert, is_concert }
 import ./invitations { Invitation }
 import ./lineups { is_playable }
 import ./music { Song }
-import ./school { School, are_busy_at_once, busy_until }
+import ./school { School, are_busy_at_once }
 import ./sets { SetList, has_title_of, is_among, not_among }
 import ./students { Member, Placement, Student }
 
@@ -61,6 +61,8 @@ pub fn Standing.new(school: School, invitation: Invitation) -> Standing {
     result.concert.numbers == result.set.numbers and result.concert.to_fix.is_empty()
   }
 
+  claim sets.has_distinct_titles(played)
+
   // These are the figures on its card, whether or not it's ready.
   claim result.concert.seconds == seconds
   claim result.seconds_short == max(0, 60 * booking.minutes - seconds)
@@ -82,14 +84,27 @@ pub fn Standing.new(school: School, invitation: Invitation) -> Standing {
     none => Concert.of_set(set)
   }
 
+  proof concerts.each_is_counted_once(members, concert.planned)
   requested = school.requested(invitation.booking)
   unmet = not_among(requested, set.numbers.map(it => it.song))
   missing = not_among(requested, concert.numbers.map(it => it.song))
   seconds_short = max(0, 60 * invitation.booking.minutes - concert.seconds)
   clashes = find_clashes(school, invitation)
-  left_out_titles = school.songs_with(invitation.program?.left_out else []).map(it => it.title_key())
+  left_out_titles =
+    school.songs_with(invitation.program?.left_out else []).map(it => it.title_key())
   prove if clashes.size > 0 { is_clash(school, invitation, clashes[0]) }
-  Standing { invitation, members, set, concert, requested, unmet, missing, seconds_short, clashes, left_out_titles }
+  Standing {
+    invitation,
+    members,
+    set,
+    concert,
+    requested,
+    unmet,
+    missing,
+    seconds_short,
+    clashes,
+    left_out_titles,
+  }
 }
 
 // The student is placed in both groups, and there's a second when both are busy.
@@ -134,11 +149,11 @@ pub proof fn a_request_is_in_the_set_or_unmet(school: School, invitation: Invita
 }
 
 // The second falls in the booked time, or in the time that the card gives a program.
-spec fn is_playing_at(school: School, invitation: Invitation, second: Int) -> Bool {
-  since = second - 60 * invitation.booking.begins()
-  0 <= since < 60 * invitation.booking.minutes
-    or (invitation.program is not none
-      and 0 <= since < Standing(school, invitation).concert.seconds)
+spec fn is_playing_at(standing: Standing, second: Int) -> Bool {
+  booking = standing.invitation.booking
+  since = second - 60 * booking.begins()
+  0 <= since < 60 * booking.minutes
+    or (standing.invitation.program is not none and 0 <= since < standing.concert.seconds)
 }
 
 // A host is never told yes if another would need one of the same students at the same moment.
@@ -153,13 +168,16 @@ pub proof fn nobody_is_promised_twice(
   require school.invitations.has(first) and school.invitations.has(second) and first != second
   require first.placements.has(here) and second.placements.has(there)
   require here.student == there.student
-  require is_playing_at(school, first, moment) and is_playing_at(school, second, moment)
 
-  claim not Standing(school, first).is_ready()
+  claim if Standing(school, first) returns ours and Standing(school, second) returns theirs {
+    if is_playing_at(ours, moment) and is_playing_at(theirs, moment) { not ours.is_ready() }
+  }
 
   prove any student in school.students { student.id == here.student }
   prove every student in school.students {
-    if student.id == here.student { is_clash(school, first, Clash { student, other: second }) }
+    if student.id == here.student and are_busy_at_once(school, first, second) {
+      is_clash(school, first, Clash { student, other: second })
+    }
   }
 }
 

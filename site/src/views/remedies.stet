@@ -15,7 +15,8 @@ const most_shown = 2
 pub view Remedies(song: Song, invitation: Invitation, choice: Choice) {
   live lessons =
     planner.lessons.filter(it => it.song.id == song.id and it.groups.has(invitation.id))
-  live free = planner.school.members(casting.reinforcements(planner.school, invitation, song, choice: choice))
+  live free =
+    planner.school.members(casting.reinforcements(planner.school, invitation, song, choice: choice))
 
   if not @lessons.is_empty() or not @free.is_empty() {
     <div class="remedies">

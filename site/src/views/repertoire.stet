@@ -52,7 +52,9 @@ view Playable(standing: Standing, chosen: SongId?, on.choose: SongId) {
   <section class="panel playable">
     <header>
       <h2>"Playable"</h2>
-      <p class="total">{words.total(standing.set.numbers.size, standing.set.seconds, standing.set_seconds_short())}</p>
+      <p class="total">
+        {words.total(standing.set.numbers.size, standing.set.seconds, standing.set_seconds_short())}
+      </p>
     </header>
     if standing.set.numbers.is_empty() {
       <p class="nothing">
@@ -98,12 +100,7 @@ view Unplayable(standing: Standing, songs: [Song], chosen: SongId?, on.choose: S
   <ul>
     for (song, attempt) in @attempts key song.id {
       <li>
-        <SongButton
-          standing={standing}
-          song={song}
-          chosen={chosen}
-          on.choose={on.choose(value)}
-        >
+        <SongButton standing={standing} song={song} chosen={chosen} on.choose={on.choose(value)}>
           view detail() { {needs(attempt)} }
           <Pips song={song} attempt={attempt}/>
         </SongButton>

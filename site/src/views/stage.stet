@@ -71,7 +71,12 @@ pub view Stage(standing: Standing, song: Song?) {
   </div>
   if song is some(shown) and @attempt is some(attempt) {
     <Caption song={shown} attempt={attempt} planned={@planned}/>
-    <Remedies key={shown.id} song={shown} invitation={standing.invitation} choice={@planned?.choice else Choice {}}/>
+    <Remedies
+      key={shown.id}
+      song={shown}
+      invitation={standing.invitation}
+      choice={@planned?.choice else Choice {}}
+    />
   } else {
     <p class="caption now">"Place students below, or pick a song to see whom it needs."</p>
   }
