@@ -30,6 +30,10 @@ fn available(school: School, invitation: Invitation) -> List<Placement> {
     role,
   }))
 
+  prove every it in all {
+    any student in school.students { student.id == it.student and student.roles.has(it.role) }
+  }
+
   all.filter(it => can_add(school, invitation, it))
 }
 
@@ -43,6 +47,7 @@ fn can_add(school: School, invitation: Invitation, placement: Placement) -> Bool
 }
 
 pub spec fn is_free(school: School, invitation: Invitation, placement: Placement) -> Bool {
+  opaque
   every other in school.invitations {
     other.id == invitation.id
       or not other.has(placement.student)

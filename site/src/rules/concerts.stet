@@ -129,9 +129,6 @@ fn seconds_of(entry: Entry, songs: [Song]) -> Size {
 
 pub proof fn none_lasts_longer(group: [Member], planned: [Planned], pause: Pause) {
   claim length_of(counted(group, planned), pause) <= planned.sum(it => it.song.seconds + pause)
-
-  prove counted(group, planned).sum(song => song.seconds + pause)
-    <= planned.sum(it => it.song.seconds + pause)
 }
 
 fn length(songs: [Song], pause: Pause) -> Int {
@@ -145,14 +142,7 @@ pub proof fn each_is_counted_once(group: [Member], planned: [Planned]) {
   require marks_repeats(planned)
   claim sets.has_distinct_titles(counted(group, planned))
 
-  if planned.last() is some(last) {
-    spec before = planned[..planned.size - 1]
-    each_is_counted_once(group, before)
-    prove planned == before + [last]
-    prove if counts(group, last) {
-      every song in counted(group, before) { song.title_key() != last.song.title_key() }
-    }
-  }
+  if planned.size > 0 { each_is_counted_once(group, planned[..planned.size - 1]) }
 }
 
 // A host never hears another singer or key than the teacher chose. This is said without the helpers

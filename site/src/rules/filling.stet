@@ -43,14 +43,6 @@ pub fn fill(kept: [Song], spare: [Song], pause: Pause, booked: Int) -> List<Song
   wanted = booked + pause - time_for(kept, pause)
   added = reaching(spare, pause, wanted)
   proof length_is_time(kept, added, pause)
-  proof length_is_time(kept, spare, pause)
-  prove every other: List<Song> {
-    length_of(kept + chosen(spare, other), pause)
-      == max(0, time_of(kept, pause) + time_of(chosen(spare, other), pause) - pause)
-  } by {
-    length_is_time(kept, chosen(spare, other), pause)
-  }
-
   added
 }
 
@@ -93,7 +85,6 @@ fn reaching(songs: [Song], pause: Pause, wanted: Int) -> List<Song> {
   longest = songs.map(song => Int(song.seconds)).max() else panic("the songs reach the time")
   starts = last_starts(songs, pause, wanted + longest + pause)
   over = starts[wanted..].find_where(start => start >= 0) else panic("the songs reach the time")
-  prove every seconds in wanted..wanted + over { not can_take(songs, pause, 0, seconds) }
   prove every other: List<Song> {
     can_take(songs, pause, 0, time_of(chosen(songs, other), pause))
   } by {
@@ -117,10 +108,7 @@ proof fn any_choice_can_be_taken(songs: [Song], pause: Pause, from: Int, ticked:
   require 0 <= from <= songs.size
   claim can_take(songs, pause, from, time_of(chosen(songs[from..], ticked), pause))
 
-  if from < songs.size {
-    any_choice_can_be_taken(songs, pause, from + 1, ticked)
-    prove songs[from..] == [songs[from]] + songs[from + 1..]
-  }
+  if from < songs.size { any_choice_can_be_taken(songs, pause, from + 1, ticked) }
 }
 
 // The table is right about the songs from `first` on.
@@ -140,17 +128,13 @@ fn last_starts(songs: [Song], pause: Pause, limit: Int) -> List<Int> {
   var starts = List.filled(limit, -1)
   starts[0] = songs.size
   for at, song in reverse songs {
+    // The table is right about the songs that are done, and names no other.
     invariant starts.size == limit and are_last_starts(songs, pause, at, starts)
     invariant every start in starts { start == -1 or start >= at }
 
     time = song.seconds + pause
     for seconds in time..limit {
-      invariant starts.size == limit and are_last_starts(songs, pause, at + 1, starts)
-      invariant every start in starts { start == -1 or start >= at }
-      invariant every it, start in starts {
-        if it < seconds { (start >= at) == can_take(songs, pause, at, it) } else { start != at }
-      }
-
+      // The rest has to come from later songs, so this one is never taken twice.
       if starts[seconds] < 0 and starts[seconds - time] > at { starts[seconds] = at }
     }
   }

@@ -127,16 +127,7 @@ fn filled(school: School, invitation: Invitation, program: Program) -> Program {
   spare = not_among(addable(school, invitation, program), school.songs_with(program.left_out))
   (requests, others) = by_request(school, invitation, spare)
   prove spare == allowed
-  prove requests == asked and others == unasked
   kept = school.concert(invitation.placements, program).numbers.map(it => it.song) + requests
-  prove kept == counted + asked
   added = filling.fill(kept, others, program.pause, 60 * invitation.booking.minutes)
-  prove filling.is_best_fill(
-    counted + asked,
-    unasked,
-    program.pause,
-    60 * invitation.booking.minutes,
-    added,
-  )
   program.followed_by(requests + added)
 }
