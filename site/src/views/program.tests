@@ -157,6 +157,8 @@ test "a title that a file has twice in one program says so" {
   made.set_program(made.invitations[0].id, Program { entries: [entry(4), entry(2)] })
   tab = open_with(retitled(made, "Dos", "CUATRO"))
   expect tab.texts(css(".why")) == [repeat_warning] and card(tab)[0] == "1:01 of 4 min"
+  press(tab, "Take out CUATRO")
+  expect program(tab) == ["Cuatro"] and tab.count(css(".why, .left-out")) == 0
 }
 
 test "each change is one Undo" {
