@@ -7,7 +7,7 @@ requests, and who could learn one part to unlock the most music.
     stet run --watch    # serves it at http://127.0.0.1:8080
     stet prove          # proves the claims
     stet test           # runs the tests, some of them in Chromium
-    stet test --scripts # also kills a real Chromium, from Python
+    stet test --scripts # also kills a real Chromium, and times a fill, from Python
 
 It's written in Stet, whose pages are experimental. It has no server, and has only been tried in
 Chromium.
@@ -94,7 +94,8 @@ Where the brief is silent, the page decides as follows.
   that differ only so.
 - Two students can't have names that differ only in case, spacing or invisible characters.
 - Each invitation has one group, and its set is everything that the group can play, with no time
-  added between songs. A song is marked as overlapping as a whole, for both trumpets.
+  added between songs. Without a program, that's what it performs.
+- A song is marked as overlapping as a whole, for both trumpets.
 - A song keeps its place in the running order while it isn't playable.
 - Lessons are only for students on something that they're already placed on.
 - "The most music" is the playing time that a lesson adds across all the groups. A tie goes to more
@@ -132,11 +133,13 @@ Where the ticket was silent:
 - Making a song an instrumental resets its singer to *Any*.
 - Removing a program forgets what was left out of it.
 - The singers' counts include the songs that the page settles, and leave out songs to fix.
+- The stage suggests placing a student for a song to fix only if that would mend it as it's chosen.
 - Placing a student can mend a song, and so lengthen the program. They're only called free if they
   wouldn't be double-booked once that has happened.
 - If the songbook has a title twice, a program keeps the entry that was added, and "Left out" covers
   both. Only a file that was edited by hand can have both in one program. It opens, with the later
   one as a song to fix.
+- An earlier version of the page opens a school that has programs, but drops them when it saves.
 
 ## What's proved
 
@@ -148,28 +151,42 @@ panics or runs out of memory.
   off a part that they could double.
 - **Sets.** A group's set has each title that it can play exactly once, and nothing else. Its length
   is their sum. Which spellings make one title is only tested.
-- **Cards.** A group is ready if, and only if, its set has every request, its set is long enough,
-  and none of its students is in a group that shares a minute with it. Ready or not, its unmet
-  requests, the number met, the time that it's short and its clashes are exact. Each requested song
-  is either in the set or unmet, and never both.
+- **Programs.** A song counts if, and only if, the group can play it as chosen and no earlier one in
+  the program has its title. It then keeps rules 1 to 3, has the chosen singer and key, and is in
+  the first key that works. Every other is a song to fix. No title is counted twice, and the length
+  is the songs that count, with a pause between each two. The singers and keys that are found for a
+  song are exactly those that work with the other choice.
+- **Planning.** A program starts with just the playable requests, and only a playable song whose
+  title it lacks can be added. Taking out, reordering and choosing change nothing else in it. *Fill
+  the time* keeps every song and choice, skips what's left out, and adds the missing playable
+  requests. It then adds the songs that run over least, with ties settled as above, or all of them
+  if they fall short. That the card then shows that length, that songs come in running order, and
+  that each button takes the right step are only tested.
+- **Cards.** A group is ready if, and only if, it has no song to fix, its program (or else its set)
+  has every request and is long enough, and none of its students is in a group that's busy in the
+  same second. Ready or not, its unplayable and missing requests, the number met, the time that it's
+  short and its clashes are exact. Each requested song is either in the set or unplayable, and never
+  both. Which verdict comes first is only tested.
 - **Lessons.** The list has, once each, every part that a placed student could learn to add a new
   song to some group's set, and no other. Each has exactly its groups, time and requests. They're in
   order, ties included, and each is in one row of *One part away*, whose rows are in order under
   either ranking. Marking a part learned makes playable just the songs that it was found to
   complete, and loses none.
 - **Gaps.** A song has gaps if, and only if, it isn't playable. Those on its stage still keep rules 1
-  to 3, and every part has a student or is a gap.
+  to 3, and every part has a student or is a gap. With a singer or key chosen, it has gaps if, and
+  only if, it can't be played that way.
 - **Suggestions.** The students who are found to complete a song are exactly the free ones who
-  would. *Fill the gaps* only adds a free student on something that they play. That it adds anyone
-  is only tested.
-- **Changes.** No change leaves two records with one id, a request for a missing song, or a student
-  placed on something that they don't play. A file or saved text is checked for the same as it's
-  read. A song is refused just when another has its title. Placing a student and marking a part
-  change that placement or part and no other. Saving or removing a song or a student leaves the
-  other songs and students, and takes from the invitations only what names something that has gone.
-  Nobody knows a song that has just been added. Saving an invitation records its booking and leaves
-  every group as it was, and removing one removes no other. Reordering a set leaves the other songs
-  in their places, unless a file's order names a song twice.
+  would. *Fill the gaps* only adds a free student on something that they play, and none whom it
+  adds is then double-booked with that group. That it adds anyone is only tested.
+- **Changes.** No change leaves two records with one id, a request for a missing song, a student
+  placed on something that they don't play, or a program that names a missing song, key or student.
+  A file or saved text is checked for the same as it's read. A song is refused just when another has
+  its title. Placing a student and marking a part change that placement or part and no other. Saving
+  or removing a song or a student leaves the other songs and students, and takes from the
+  invitations only what names something that has gone. Nobody knows a song that has just been added.
+  Saving an invitation records its booking and leaves every group as it was, and removing one
+  removes no other. Reordering a set leaves the other songs in their places, unless a file's order
+  names a song twice.
 
 One claim in app.stet is about the page: the step that discards an unreadable school only follows a
 yes to a question. That nothing else removes one is only tested. No claim covers what's saved, what
@@ -180,28 +197,35 @@ a view draws, or what a form passes in.
 - Against slow models, on small random schools: that a song's gaps are as few as they can be, and
   that *Fill the gaps* does as well as every free student would, with nobody to spare. It doesn't
   promise the smallest group. Models also check lineups and lessons, apart from their claims.
+- On drawn runs of planning: that a program has each title once, that its card adds up, and that no
+  songs added by hand do better than *Fill the time*.
 - On drawn titles: which of them are one song.
 - On drawn runs of changes, damage, reloads, imitated crashes and discards: that the latest school
   is open, and the latest unreadable one is offered.
 - For each form: that what's typed isn't lost without a question, and that another tab's edits to
   the same record are kept.
 - By examples: which students' names match, the warning of a repeated title, the reasons for gaps,
-  that a set follows the running order, a candidate's "+1 song", and the page itself, with its
-  figures, stage, forms, undo, files and second tabs.
+  that a set follows the running order, a candidate's "+1 song", the singers' counts, "Left
+  out", and the page itself, with its figures, stage, sheet, forms, undo, files and second tabs.
 
 With 60 students, 80 songs and 8 groups, loading the page or filling a group's gaps took about half
-a second. With 120 students and 200 songs, filling the gaps took five seconds.
+a second. With 120 students and 200 songs, filling the gaps took four or five seconds. A change
+there took a quarter of a second, and up to a second with all 200 songs in each of 8 programs.
+Filling 24 hours from 200 songs took a tenth of a second.
 
 ## The code
 
-site/src/rules has the rules, with no vars or views. Begin at lineups.stet. planner.stet is the
-state, saving.stet keeps it in the browser, words.stet has the wording, and site/src/views the
-screens. escuelita.tests is the small school that the page tests work out by hand.
+site/src/rules has the rules, with no vars or views. Begin at lineups.stet, and for programs at
+programs.stet, concerts.stet and planning.stet. planner.stet is the state, saving.stet keeps it in
+the browser, words.stet has the wording, and site/src/views the screens. escuelita.tests is the
+small school that the page tests work out by hand.
 
 It uses Stet's look, data_table, sortable, undo, MultiSelect, dialog, toasts, menus, tooltips,
 shortcuts, uploads, avatar and icons. It leaves out these parts:
 
 - tabs, since screens and invitations are links that Back and a reload should keep.
 - sortable's board for placing students, since a student can be on several instruments at once.
+- sortable's board for adding to a program, since a song stays in the playable list too.
+- menus' select for a singer or key, since plain names suit the browser's own.
 - panes, since the two columns scroll with the page and stack on a phone.
 - MultiSelect for keys, parts and requests, where checkboxes keep every choice in sight.
