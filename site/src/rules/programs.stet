@@ -24,6 +24,17 @@ fn suits(choice: Choice, song: Song) -> Bool {
 
 // It names no song, key or student that isn't there.
 pub fn Program.is_within(self, songs: [Song], students: [Student]) -> Bool {
+  claim if result {
+    every entry in @entries {
+      any song in songs {
+        song.id == entry.song and if entry.choice.key is some(key) { song.keys.has(key) }
+      }
+        and if entry.choice.singer is some(id) {
+          any student in students { student.id == id }
+        }
+    }
+  }
+
   @entries.all(entry => songs.any(it => it.id == entry.song and suits(entry.choice, it)))
     and @entries.all(
       entry => entry.choice.singer is none or students.any(it => it.id == entry.choice.singer)
@@ -31,7 +42,13 @@ pub fn Program.is_within(self, songs: [Song], students: [Student]) -> Bool {
     and @left_out.all(id => songs.any(it => it.id == id))
 }
 
-pub fn Program.songs(self) -> List<SongId> { @entries.map(it => it.song) }
+pub fn Program.songs(self) -> List<SongId> {
+  claim every id: SongId {
+    result.has(id) == any entry in @entries { entry.song == id }
+  }
+
+  @entries.map(it => it.song)
+}
 
 // The songs go at the end, with any singer and key.
 pub fn Program.followed_by(self, songs: [Song]) -> Program {

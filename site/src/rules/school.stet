@@ -67,7 +67,11 @@ pub fn School.student(self, id: StudentId) -> read Student? {
 
 pub fn School.song(self, id: SongId) -> read Song? { @songs.first_where(it => it.id == id) }
 
-pub fn School.songs_with(self, ids: [SongId]) -> List<Song> { @songs.filter(it => ids.has(it.id)) }
+pub fn School.songs_with(self, ids: [SongId]) -> List<Song> {
+  claim every song: Song { result.has(song) == (@songs.has(song) and ids.has(song.id)) }
+
+  @songs.filter(it => ids.has(it.id))
+}
 
 // Another entry in the songbook that has this song's title.
 pub fn School.namesake(self, song: Song) -> read Song? {

@@ -195,7 +195,9 @@ pub fn Standing.set_seconds_short(self) -> Int {
 pub fn Standing.is_requested(self, song: Song) -> Bool { has_title_of(@requested, song) }
 
 pub fn Standing.is_left_out(self, song: Song) -> Bool {
-  not @left_out_titles.is_empty() and @left_out_titles.has(song.title_key()) and not has_title_of(@concert.planned.map(it => it.song), song)
+  not @left_out_titles.is_empty()
+    and @left_out_titles.has(song.title_key())
+    and not has_title_of(@concert.planned.map(it => it.song), song)
 }
 
 // Each student once, in the order of the instruments that they're placed on.
