@@ -170,6 +170,8 @@ pub proof fn choices_are_kept(
     }
   }
 
+  prove concert.planned.size == program.entries.size
+  prove concert.numbers.size + concert.to_fix.size == concert.planned.size
   prove every it in concert.planned {
     any entry in program.entries { entry.song == it.song.id and entry.choice == it.choice }
   }
