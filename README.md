@@ -20,8 +20,8 @@ It opens on a sample school, whose people and arrangements are made up.
   the gaps*. Pick a song to see it on stage, where a missing part is an outline, with the reason and
   any one step that would mend it. Drag the playable songs into order, and print the *Set sheet*.
 - **Programs.** *Start a program* to plan an invitation's concert. Add songs from the playable list
-  or press *Fill the time*, drag them into order, and choose singers, keys and a pause. The card,
-  the stage and the set sheet then follow the program.
+  or press *Fill the time*, drag them into order, and choose singers, second voices, keys and a
+  pause. The card, the stage and the set sheet then follow the program.
 - **One part away** ranks the parts that are worth learning. *Mark learned* records one.
 - **Students** and **Songbook** hold who knows which part in which key, and what each song requires.
 - **Your school** saves to a file, opens one, or starts empty. The school is otherwise kept only in
@@ -79,13 +79,17 @@ kill. A power cut wasn't tried. Only a file outlasts clearing the browser's data
 6. A group with a program is ready just when it has nothing to fix, every request, enough time, and
    nobody double-booked.
 7. *Fill the time* keeps what was planned, and runs over as little as its rules allow.
+8. A duet is sung by two different students, and its second voice is the one that was chosen.
+9. A program with no duets has the singers, keys, time and verdict that it had before there were
+   duets.
 
 Where the brief is silent, the page decides as follows.
 
 - An instrument's part is learned in one key at a time. A vocal is learned once, and can be sung in
   any key that the singer can manage. So a lesson never asks a singer for a new key.
-- A song has one singer, or none if it's an instrumental. It's tried in the keys that the school has
-  it in, in their order. A key is just its tonic. Spare players who know a part double it.
+- A song has one singer, or none if it's an instrumental, and only a program can add a second voice.
+  It's tried in the keys that the school has it in, in their order. A key is just its tonic. Spare
+  players who know a part double it.
 - A song is known by the words of its title, whatever their case, accents, spacing or punctuation,
   and the songbook refuses a second entry for one. A school that was saved with two still opens, and
   the songbook warns of it. A set then has the longest entry that its group can play, and no lesson
@@ -116,7 +120,7 @@ Where the brief is silent, the page decides as follows.
   songs that reach the booked minutes with the least time over, or all of them if none do. Each lot
   is in running order, and a tie goes to the choice with the earliest song that the other lacks.
 - A song's singer and key are each *Any* until chosen. The ones offered are those that the group
-  could perform it with, given the other choice. It's in the first of its keys that works.
+  could perform it with, given the other choices. It's in the first of its keys that works.
 - A song that can't be played as chosen is a *song to fix*. It keeps its place and choices, says
   why, adds no time or pause, and meets no request, until it can be played again.
 - Deleting a song takes it out of every program. Deleting a student, or a song's key, resets that
@@ -140,6 +144,29 @@ Where the ticket was silent:
   both. Only a file that was edited by hand can have both in one program. It opens, with the later
   one as a song to fix.
 - An earlier version of the page opens a school that has programs, but drops them when it saves.
+
+## Duets
+
+- Each sung song in a program has a *Second voice*, which is *None* until chosen. The page never
+  picks one, so *Fill the time* keeps the duets and adds solos.
+- It's one of the group's singers who has learned the song's vocal, and takes no other lesson.
+- The chosen singer isn't offered as the second voice, nor the other way round. With *Singer* on
+  *Any*, someone else leads.
+- The row and the sheet name the lead first, and the stage says which is the second voice.
+- A duet lasts as long as the solo, and is one song for each of the two in the singers' counts.
+- A duet whose second voice can't sing it is a song to fix. Deleting that student, or making the
+  song an instrumental, resets the second voice to *None*.
+
+Where the ticket was silent:
+
+- **Rules 1 and 3 hold for the second voice too.** So a singer who has learned the vocal is only
+  offered if the group could perform the duet: in a key that both can manage, and with someone else
+  on any trumpet that overlaps the vocal. With *Key* on *Any*, choosing one can change the key.
+- Deleting the lead resets *Singer* to *Any*, and keeps the second voice. If nobody else can lead,
+  it's a song to fix, and doesn't become a solo.
+- If another tab has just given a student one voice, choosing them for the other does nothing. A
+  file that gives one student both is refused.
+- An earlier version of the page opens a school that has duets, but drops them when it saves.
 
 ## What's proved
 
