@@ -29,8 +29,9 @@ pub fn song(
 
 pub fn seat(part: Part, student: Int) -> Seat { Seat { part, student: StudentId(student) } }
 
-pub fn entry(id: Int, singer: Int? = none, key: MusicKey? = none) -> Entry {
-  Entry { song: SongId(id), choice: Choice { singer: singer.map(it => StudentId(it)), key } }
+pub fn entry(id: Int, singer: Int? = none, key: MusicKey? = none, second: Int? = none) -> Entry {
+  choice = Choice { singer: singer.map(it => StudentId(it)), key, second_voice: second.map(it => StudentId(it)) }
+  Entry { song: SongId(id), choice }
 }
 
 // `knows` has a song's number, a part and a key for each skill.

@@ -6,8 +6,12 @@ import ./students { Member }
 // Who takes each part of a song, and the key that they all share.
 pub data Lineup { key: MusicKey, seats: List<Seat> }
 
-// The singer and the key that the teacher chose for a song. None stands for any.
-pub data Choice { singer: StudentId? = none, key: MusicKey? = none }
+// What the teacher chose for a song. None stands for any singer, any key, and no second voice.
+pub data Choice { singer: StudentId? = none, key: MusicKey? = none, second_voice: StudentId? = none }
+
+pub fn Choice.gives_one_student_both_voices(self) -> Bool {
+  @singer is not none and @singer == @second_voice
+}
 
 // The student is placed on the part's instrument, and can perform the part in this key.
 pub spec fn can_take(group: [Member], song: Song, key: MusicKey, seat: Seat) -> Bool {

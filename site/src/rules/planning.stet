@@ -20,6 +20,7 @@ pub type Step =
   | reorder(List<SongId>)
   | set_pause(Pause)
   | choose_singer(SongId, StudentId?)
+  | choose_second_voice(SongId, StudentId?)
   | choose_key(SongId, MusicKey?)
 
 pub fn take_step(edit school: School, id: InvitationId, step: Step) {
@@ -41,6 +42,8 @@ fn program_after(school: School, invitation: Invitation, step: Step) -> Program?
     :set_pause(pause) => Program { ..program, pause }
     :choose_singer(song, singer) =>
       program.with_choice(song, Choice { ..program.choice_for(song), singer })
+    :choose_second_voice(song, second_voice) =>
+      program.with_choice(song, Choice { ..program.choice_for(song), second_voice })
     :choose_key(song, key) => program.with_choice(song, Choice { ..program.choice_for(song), key })
   }
 }

@@ -59,6 +59,29 @@ test "each choice leaves the other, and moves with its song" {
     == [entry(1), entry(3, key: :g)]
 }
 
+test "a second voice is kept by the other choices and by a fill, which adds only solos" {
+  var made = soloist()
+  other = made.save_student(student(0, [:singer]))
+  steps: List<Step> = [
+    :start,
+    :choose_second_voice(SongId(3), other),
+    :choose_singer(SongId(3), StudentId(5)),
+    :choose_key(SongId(3), :g),
+    :fill_time,
+  ]
+  expect after(made, steps)?.entries
+    == [entry(3, singer: 5, key: :g, second: Int(other)), entry(1), entry(2)]
+  expect after(made, steps + [:choose_second_voice(SongId(3), none)])?.entries
+    == [entry(3, singer: 5, key: :g), entry(1), entry(2)]
+}
+
+test "a student who has one voice isn't given the other" {
+  lead = Step.choose_singer(SongId(3), StudentId(5))
+  second = Step.choose_second_voice(SongId(3), StudentId(5))
+  expect after(soloist(), [:start, lead, second])?.entries == [entry(3, singer: 5), entry(1)]
+  expect after(soloist(), [:start, second, lead])?.entries == [entry(3, second: 5), entry(1)]
+}
+
 test "a fill adds the missing requests first, even to a program that's long enough" {
   var made = soloist()
   made.reorder(first, [2, 1, 3].map(id => SongId(id)))
@@ -83,6 +106,7 @@ test "a step that another tab has made pointless does nothing" {
     :take_out(SongId(2)),
     :reorder([3, 2, 1].map(id => SongId(id))),
     :choose_singer(SongId(1), StudentId(99)),
+    :choose_second_voice(SongId(1), StudentId(99)),
     :choose_key(SongId(1), :d),
     :choose_key(SongId(2), :g),
   )

@@ -11,15 +11,20 @@ pub const longest_pause = 120
 pub type Pause = Int where 0 <= it <= longest_pause
 
 pub data Entry { song: SongId, choice: Choice = Choice {} }
+  where not choice.gives_one_student_both_voices()
 
 // `left_out` has the songs that the teacher took out, and hasn't added back.
 pub data Program { entries: List<Entry> = [], pause: Pause = 0, left_out: List<SongId> = [] }
   where are_distinct(entries.map(it => it.song))
 
-// The song has the key, and a vocal for the singer.
+// The song has the key, and a vocal for the singers.
 fn suits(choice: Choice, song: Song) -> Bool {
-  (choice.singer is none or song.parts.has(:voice))
+  ((choice.singer is none and choice.second_voice is none) or song.parts.has(:voice))
     and (choice.key is none or song.keys.any(key => key == choice.key))
+}
+
+fn is_enrolled(chosen: StudentId?, students: [Student]) -> Bool {
+  chosen is none or students.any(it => it.id == chosen)
 }
 
 // It names no song, key or student that isn't there.
@@ -32,13 +37,15 @@ pub fn Program.is_within(self, songs: [Song], students: [Student]) -> Bool {
         and if entry.choice.singer is some(id) {
           any student in students { student.id == id }
         }
+        and if entry.choice.second_voice is some(id) {
+          any student in students { student.id == id }
+        }
     }
   }
 
   @entries.all(entry => songs.any(it => it.id == entry.song and suits(entry.choice, it)))
-    and @entries.all(
-      entry => entry.choice.singer is none or students.any(it => it.id == entry.choice.singer)
-    )
+    and @entries.all(entry => is_enrolled(entry.choice.singer, students))
+    and @entries.all(entry => is_enrolled(entry.choice.second_voice, students))
     and @left_out.all(id => songs.any(it => it.id == id))
 }
 
@@ -50,7 +57,7 @@ pub fn Program.songs(self) -> List<SongId> {
   @entries.map(it => it.song)
 }
 
-// The songs go at the end, with any singer and key.
+// The songs go at the end, with any singer and key, and no second voice.
 pub fn Program.followed_by(self, songs: [Song]) -> Program {
   claim result.entries == @entries + songs.map(it => Entry { song: it.id })
   claim result.pause == @pause and result.left_out == @left_out
@@ -97,12 +104,15 @@ pub spec fn differs_only_in_choices(before: Program, after: Program) -> Bool {
     and every at, was in before.entries { after.entries[at].song == was.song }
 }
 
+// A choice that gives one student both voices does nothing. Only a tab that's behind offers one.
 pub fn Program.with_choice(self, id: SongId, choice: Choice) -> Program {
+  spec is_allowed = choice.singer is none or choice.singer != choice.second_voice
   claim differs_only_in_choices(self, result)
   claim every at, was in @entries {
-    result.entries[at].choice == if was.song == id { choice } else { was.choice }
+    result.entries[at].choice == if was.song == id and is_allowed { choice } else { was.choice }
   }
 
+  if choice.gives_one_student_both_voices() { return self }
   Program {
     ..self,
     entries: @entries.map(it => if it.song == id { Entry { ..it, choice } } else { it }),
@@ -116,12 +126,17 @@ pub fn Program.choice_for(self, id: SongId) -> Choice {
 pub fn Program.without_singer(self, id: StudentId) -> Program {
   claim differs_only_in_choices(self, result)
   claim every at, was in @entries {
-    result.entries[at].choice
-      == if was.choice.singer == id { Choice { key: was.choice.key } } else { was.choice }
+    now = result.entries[at].choice
+    now.singer == (if was.choice.singer == id { none } else { was.choice.singer })
+      and now.second_voice
+        == (if was.choice.second_voice == id { none } else { was.choice.second_voice })
+      and now.key == was.choice.key
   }
 
   entries = @entries.map(it => if it.choice.singer == id {
-    Entry { ..it, choice: Choice { key: it.choice.key } }
+    Entry { ..it, choice: Choice { ..it.choice, singer: none } }
+  } else if it.choice.second_voice == id {
+    Entry { ..it, choice: Choice { ..it.choice, second_voice: none } }
   } else {
     it
   })
@@ -129,7 +144,7 @@ pub fn Program.without_singer(self, id: StudentId) -> Program {
   Program { ..self, entries }
 }
 
-// Forgets a key that the song no longer has, and its singer if it has become an instrumental.
+// Forgets a key that the song no longer has, and its singers if it has become an instrumental.
 pub fn Program.fitted_to(self, song: Song) -> Program {
   claim differs_only_in_choices(self, result)
   claim every at, was in @entries {
@@ -137,6 +152,7 @@ pub fn Program.fitted_to(self, song: Song) -> Program {
     is_sung = was.song != song.id or song.parts.has(:voice)
     has_key = was.song != song.id or any key in song.keys { key == was.choice.key }
     now.singer == (if is_sung { was.choice.singer } else { none })
+      and now.second_voice == (if is_sung { was.choice.second_voice } else { none })
       and now.key == (if has_key { was.choice.key } else { none })
   }
 
@@ -153,5 +169,6 @@ fn fitted(choice: Choice, song: Song) -> Choice {
   Choice {
     singer: if song.parts.has(:voice) { choice.singer } else { none },
     key: if song.keys.any(key => key == choice.key) { choice.key } else { none },
+    second_voice: if song.parts.has(:voice) { choice.second_voice } else { none },
   }
 }

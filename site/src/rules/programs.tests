@@ -58,7 +58,7 @@ test "other changes to a song, a singer or a booking keep the program" {
 
 test "a program that names something that has gone isn't saved" {
   var made = with_programs()
-  gone = each(entry(9), entry(1, singer: 9), entry(1, key: :d))
+  gone = each(entry(9), entry(1, singer: 9), entry(1, key: :d), entry(1, second: 9))
   made.set_program(made.invitations[0].id, Program { entries: [gone] })
   expect made == with_programs()
 }
@@ -83,4 +83,43 @@ test "a school that was saved before there were programs opens with none" {
     + `"placements":[],"order":[]}],"next_id":2}`
   opened = School.from_file(saved) else panic("it can be read")
   expect opened.invitations[0].program is none and json.encode(opened) == saved
+}
+
+const duet = Program { entries: [entry(2, singer: 4, key: :a, second: 5)] }
+
+fn with_duets() -> School {
+  var made = with_programs()
+  for at in 0..2 { made.set_program(made.invitations[at].id, duet) }
+  made
+}
+
+test "deleting either voice of a duet, or its key, keeps the other choices" {
+  var made = with_duets()
+  (gone, left) = each((4, entry(2, key: :a, second: 5)), (5, entry(2, singer: 4, key: :a)))
+  made.remove_student(StudentId(gone))
+  expect both_have(made, Program { entries: [left] })
+
+  made = with_duets()
+  made.save_song(Song { ..made.songs[1], keys: [:g] })
+  expect both_have(made, Program { entries: [entry(2, singer: 4, second: 5)] })
+}
+
+test "a duet that's made an instrumental loses both voices" {
+  var made = with_duets()
+  made.save_song(Song { ..made.songs[1], parts: [:guitar] })
+  expect both_have(made, Program { entries: [entry(2, key: :a)] })
+}
+
+test "a duet reads back as it was saved, unless its second voice is missing or is the lead" {
+  saved = json.encode(with_duets())
+  expect both_have(with_duets(), duet) and School.from_file(saved) == with_duets()
+  damaged = each(`"second_voice":9`, `"second_voice":4`)
+  expect School.from_file(saved.replace(`"second_voice":5`, damaged)) is none
+}
+
+test "a program that was saved before there were duets opens with none" {
+  saved = `{"entries":[{"song":2,"choice":{"singer":4,"key":"a"}},`
+    + `{"song":1,"choice":{"singer":5,"key":"a"}}],"pause":30,"left_out":[3]}`
+  today = json.encode(with_programs())
+  expect today.contains(saved) and School.from_file(today) == with_programs()
 }
