@@ -1,11 +1,14 @@
-// Playing a song with the singer and the key that the teacher chose.
-import ./lineups { Choice, Lineup, can_take, has_everyone, is_lineup, is_playable }
+// Playing a song with the singer, the second voice and the key that the teacher chose.
+import ./lineups {
+  Choice, Lineup, can_take, has_everyone, is_lineup, is_playable, leave_free, leaves_free,
+}
 import ./music { MusicKey, Song }
 import ./seating { Seat, StudentId }
 import ./sets { Number }
 import ./students { Member, Student }
 
-// The lineup keeps the rules, in the chosen key, and nobody but the chosen singer sings.
+// The lineup keeps the rules, in the chosen key, and nobody but the chosen singer leads. A second
+// voice can sing in that key too, and is free to.
 pub spec fn is_lineup_as(
   group: [Member],
   song: Song,
@@ -17,6 +20,10 @@ pub spec fn is_lineup_as(
     and (choice.key is none or choice.key == key)
     and every seat in seats {
       if seat.part == :voice { choice.singer is none or choice.singer == seat.student }
+    }
+    and leave_free(song, seats, choice.second_voice)
+    and if choice.second_voice is some(student) {
+      can_take(group, song, key, Seat { part: :voice, student })
     }
 }
 
@@ -37,10 +44,12 @@ pub proof fn choices_only_narrow(group: [Member], song: Song, choice: Choice) {
 
 // The lineup is as chosen, in the first of the song's keys that works.
 spec fn is_settled(group: [Member], song: Song, choice: Choice, lineup: Lineup) -> Bool {
-  is_lineup_as(group, song, choice, lineup.key, lineup.seats) and any at in 0..song.keys.size {
-    song.keys[at] == lineup.key
-      and every earlier in 0..at { not works_in(group, song, choice, song.keys[earlier]) }
-  }
+  is_lineup_as(group, song, choice, lineup.key, lineup.seats)
+    and lineup.second_voice == choice.second_voice
+    and any at in 0..song.keys.size {
+      song.keys[at] == lineup.key
+        and every earlier in 0..at { not works_in(group, song, choice, song.keys[earlier]) }
+    }
 }
 
 pub spec fn is_cast_as(group: [Member], choice: Choice, number: Number) -> Bool {
@@ -63,7 +72,9 @@ pub fn find(group: [Member], song: Song, choice: Choice) -> Lineup? {
   claim if result is some(lineup) { is_settled(group, song, choice, lineup) }
 
   for key in song.keys {
-    if seats_in(group, song, choice, key) is some(seats) { return Lineup { key, seats } }
+    if seats_in(group, song, choice, key) is some(seats) {
+      return Lineup { key, seats, second_voice: choice.second_voice }
+    }
   }
 
   none
@@ -75,14 +86,19 @@ fn seats_in(group: [Member], song: Song, choice: Choice, key: MusicKey) -> List<
   claim if result is some(seats) { is_lineup_as(group, song, choice, key, seats) }
 
   if choice.key is not none and choice.key != key { return none }
+  if choice.second_voice is some(second) and not lineups.can_sing(group, song, key, second) {
+    return none
+  }
+
   offers = lineups.offers(group, song, key)
     .filter(seat => seat.part != :voice or choice.singer is none or choice.singer == seat.student)
+    .filter(seat => leaves_free(song, seat, choice.second_voice))
   seats = try seating.fill(song.parts, offers, song.trumpets_overlap_voice)
   proof seating.parts_are_not_doubled(seats, song.parts, :voice)
   seats
 }
 
-// The singers that the group could perform the song with, given the choice of key.
+// The singers that the group could perform the song with, given the other choices.
 pub fn singers_for(group: [Member], song: Song, choice: Choice) -> List<Student> {
   claim every id: StudentId {
     (any student in result { student.id == id })
@@ -93,7 +109,18 @@ pub fn singers_for(group: [Member], song: Song, choice: Choice) -> List<Student>
   singers(group).filter(it => find(group, song, Choice { ..choice, singer: it.id }) is not none)
 }
 
-// The keys that the group could perform the song in, given the choice of singer.
+// The second voices that the group could perform the song with, given the other choices.
+pub fn second_voices_for(group: [Member], song: Song, choice: Choice) -> List<Student> {
+  claim every id: StudentId {
+    (any student in result { student.id == id })
+      == is_playable_as(group, song, Choice { ..choice, second_voice: id })
+  }
+
+  singers(group)
+    .filter(it => find(group, song, Choice { ..choice, second_voice: it.id }) is not none)
+}
+
+// The keys that the group could perform the song in, given the other choices.
 pub fn keys_for(group: [Member], song: Song, choice: Choice) -> List<MusicKey> {
   claim every key: MusicKey {
     result.has(key) == is_playable_as(group, song, Choice { ..choice, key })

@@ -115,7 +115,12 @@ pub fn Concert.number(self, id: SongId) -> read Number? {
 }
 
 pub fn Concert.vocals(self, student: StudentId) -> Int {
-  @numbers.count(it => it.lineup.seats.has(Seat { part: :voice, student }))
+  // A duet is one song for each of the two.
+  claim result == @numbers.count(
+    it => it.lineup.seats.has(Seat { part: :voice, student }) or it.lineup.second_voice == student
+  )
+
+  @numbers.count(it => it.lineup.singers().has(student))
 }
 
 // No group could make the program last longer than this, which is quick to work out.

@@ -30,7 +30,12 @@ pub fn song(
 pub fn seat(part: Part, student: Int) -> Seat { Seat { part, student: StudentId(student) } }
 
 pub fn entry(id: Int, singer: Int? = none, key: MusicKey? = none, second: Int? = none) -> Entry {
-  choice = Choice { singer: singer.map(it => StudentId(it)), key, second_voice: second.map(it => StudentId(it)) }
+  choice = Choice {
+    singer: singer.map(it => StudentId(it)),
+    key,
+    second_voice: second.map(it => StudentId(it)),
+  }
+
   Entry { song: SongId(id), choice }
 }
 

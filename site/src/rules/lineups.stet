@@ -3,11 +3,27 @@ import ./music { MusicKey, Song }
 import ./seating { Seat, StudentId }
 import ./students { Member }
 
-// Who takes each part of a song, and the key that they all share.
-pub data Lineup { key: MusicKey, seats: List<Seat> }
+// Who takes each part of a song, and the key that they all share. In a duet, the vocal's seat is
+// the lead's.
+pub data Lineup { key: MusicKey, seats: List<Seat>, second_voice: StudentId? = none }
+
+// The lead comes first.
+pub fn Lineup.singers(self) -> List<StudentId> {
+  claim every student: StudentId {
+    result.has(student) == (@seats.has(Seat { part: :voice, student }) or @second_voice == student)
+  }
+
+  var found = @seats.filter(seat => seat.part == :voice).map(seat => seat.student)
+  if @second_voice is some(student) { found.push(student) }
+  found
+}
 
 // What the teacher chose for a song. None stands for any singer, any key, and no second voice.
-pub data Choice { singer: StudentId? = none, key: MusicKey? = none, second_voice: StudentId? = none }
+pub data Choice {
+  singer: StudentId? = none,
+  key: MusicKey? = none,
+  second_voice: StudentId? = none,
+}
 
 pub fn Choice.gives_one_student_both_voices(self) -> Bool {
   @singer is not none and @singer == @second_voice
@@ -32,6 +48,33 @@ pub spec fn is_lineup(group: [Member], song: Song, key: MusicKey, seats: [Seat])
     and every a in seats {
       every b in seats { a.fits_with(b, song.trumpets_overlap_voice) }
     }
+}
+
+// The second voice doesn't also lead, and can play only what the lead could while singing.
+pub fn leaves_free(song: Song, seat: Seat, second_voice: StudentId?) -> Bool {
+  claim result
+    == if second_voice == seat.student {
+      seat.part != :voice and not (seat.part.role == :trumpet and song.trumpets_overlap_voice)
+    }
+
+  second_voice != seat.student
+    or (seat.part != :voice and seating.can_combine(:voice, seat.part, song.trumpets_overlap_voice))
+}
+
+pub spec fn leave_free(song: Song, seats: [Seat], second_voice: StudentId?) -> Bool {
+  every seat in seats { leaves_free(song, seat, second_voice) }
+}
+
+// The student could sing in this key, if they had nothing to play.
+pub fn can_sing(group: [Member], song: Song, key: MusicKey, student: StudentId) -> Bool {
+  claim result == can_take(group, song, key, Seat { part: :voice, student })
+
+  song.parts.has(:voice)
+    and group.any(
+      it => it.student.id == student
+        and it.role == :singer
+        and it.student.can_perform(song.id, :voice, key)
+    )
 }
 
 pub spec fn is_playable_in(group: [Member], song: Song, key: MusicKey) -> Bool {
@@ -71,6 +114,7 @@ pub fn find(group: [Member], song: Song) -> Lineup? {
   claim if result is some(lineup) { is_lineup(group, song, lineup.key, lineup.seats) }
   claim if result is some(lineup) { is_first_key(group, song, lineup.key) }
   claim (result is not none) == is_playable(group, song)
+  claim result?.second_voice is none
 
   for key in song.keys {
     if seating.fill(song.parts, offers(group, song, key), song.trumpets_overlap_voice)
@@ -84,15 +128,17 @@ pub fn find(group: [Member], song: Song) -> Lineup? {
 }
 
 // The seat is an instrument's, and its student could take it as well as what they have.
-spec fn is_spare(song: Song, seats: [Seat], seat: Seat) -> Bool {
-  seat.part != :voice and every other in seats {
+spec fn is_spare(song: Song, seats: [Seat], second_voice: StudentId?, seat: Seat) -> Bool {
+  seat.part != :voice and leaves_free(song, seat, second_voice) and every other in seats {
     other != seat and seat.fits_with(other, song.trumpets_overlap_voice)
   }
 }
 
 pub spec fn has_everyone(group: [Member], song: Song, lineup: Lineup) -> Bool {
   every seat: Seat {
-    if can_take(group, song, lineup.key, seat) { not is_spare(song, lineup.seats, seat) }
+    if can_take(group, song, lineup.key, seat) {
+      not is_spare(song, lineup.seats, lineup.second_voice, seat)
+    }
   }
 }
 
@@ -100,19 +146,22 @@ pub spec fn has_everyone(group: [Member], song: Song, lineup: Lineup) -> Bool {
 pub fn with_everyone(group: [Member], song: Song, lineup: Lineup) -> Lineup {
   proved require is_lineup(group, song, lineup.key, lineup.seats)
   claim result.key == lineup.key and is_lineup(group, song, result.key, result.seats)
-  claim has_everyone(group, song, result)
+  claim has_everyone(group, song, result) and result.second_voice == lineup.second_voice
+  claim if leave_free(song, lineup.seats, lineup.second_voice) {
+    leave_free(song, result.seats, result.second_voice)
+  }
 
   var seats = lineup.seats
   all = offers(group, song, lineup.key)
   for done, offer in all {
-    invariant every it in all[..done] { not is_spare(song, seats, it) }
+    invariant every it in all[..done] { not is_spare(song, seats, lineup.second_voice, it) }
 
-    is_free =
-      seats.all(seat => seat != offer and offer.fits_with(seat, song.trumpets_overlap_voice))
+    is_free = leaves_free(song, offer, lineup.second_voice)
+      and seats.all(seat => seat != offer and offer.fits_with(seat, song.trumpets_overlap_voice))
     if offer.part != :voice and is_free { seats.push(offer) }
   }
 
-  Lineup { key: lineup.key, seats }
+  Lineup { ..lineup, seats }
 }
 
 // These say what must never happen on stage, without the helpers that the rule is written in.

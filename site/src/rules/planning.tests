@@ -138,7 +138,7 @@ fn drawn_school(seed: u32) -> School {
   take_step(edit made, id, :start)
   for _ in 0..rng.below(12) {
     (tune, who) = (SongId(1 + rng.below(3)), StudentId(4 + rng.below(4)))
-    match rng.below(14) {
+    match rng.below(16) {
       0..=2 => take_step(edit made, id, :add(tune))
       3 => take_step(edit made, id, :take_out(tune))
       4..=5 => take_step(edit made, id, :choose_singer(tune, who))
@@ -147,6 +147,7 @@ fn drawn_school(seed: u32) -> School {
       8 => take_step(edit made, id, :reorder([tune]))
       9 => made.remove_student(who)
       10 => made.remove_song(tune)
+      11..=12 => take_step(edit made, id, :choose_second_voice(tune, who))
       else => made.place(
         id,
         Placement { student: who, role: music.Role.all[rng.below(6)] },
@@ -159,14 +160,25 @@ fn drawn_school(seed: u32) -> School {
 }
 
 // Whether the song would be playable if the group had no other singer, and the song no other key.
+// A second voice rules out the keys that they can't sing it in, and can't lead or play over it.
 fn model_counts(made: School, planned: Entry) -> Bool {
   tune = made.song(planned.song) else panic("a program's songs are in the songbook")
-  singer = planned.choice.singer
-  placements = made.invitations[0].placements.filter(
+  (singer, second) = (planned.choice.singer, planned.choice.second_voice)
+  var placements = made.invitations[0].placements.filter(
     it => it.role != :singer or singer is none or singer == it.student
   )
-  keys = if planned.choice.key is some(key) { [key].list() } else { tune.keys }
-  lineups.find(made.members(placements), Song { ..tune, keys }) is not none
+  var keys = if planned.choice.key is some(key) { [key].list() } else { copy tune.keys }
+  if second is some(id) {
+    who = made.student(id) else panic("a program's singers are in the school")
+    is_placed = made.invitations[0].placements.has(Placement { student: id, role: :singer })
+    keys.retain(key => is_placed and who.can_perform(tune.id, :voice, key))
+    placements.retain(
+      it => it.student != id
+        or not (it.role == :singer or (it.role == :trumpet and tune.trumpets_overlap_voice))
+    )
+  }
+
+  not keys.is_empty() and lineups.find(made.members(placements), Song { ..tune, keys }) is not none
 }
 
 test "whatever has happened, a program has each title once, and its card adds up" (seed: u32) {

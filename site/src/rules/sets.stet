@@ -7,11 +7,12 @@ import ./students { Member }
 pub data Number { song: Song, lineup: Lineup }
 
 // The number keeps the rules, in the first of its song's keys that the group shares, and has all
-// who can play along.
+// who can play along. It's never a duet.
 pub spec fn is_cast_from(group: [Member], number: Number) -> Bool {
   is_lineup(group, number.song, number.lineup.key, number.lineup.seats)
     and is_first_key(group, number.song, number.lineup.key)
     and has_everyone(group, number.song, number.lineup)
+    and number.lineup.second_voice is none
 }
 
 pub data SetList { numbers: List<Number>, seconds: Int, unplayable: List<Song> }
