@@ -1,9 +1,9 @@
 // Why a group can't play a song: the nearest that it gets, and what's still missing.
 import ./choices { is_playable_as }
-import ./lineups { Choice, Lineup, can_take, is_lineup, is_playable, is_playable_in }
+import ./lineups { Choice, Lineup, can_take, is_lineup, is_playable, leave_free, leaves_free }
 import ./lists { are_distinct }
 import ./music { MusicKey, Part, Song }
-import ./seating { Seat }
+import ./seating { Seat, StudentId }
 import ./students { Member }
 
 // The reasons that name a student hold their name.
@@ -14,7 +14,13 @@ pub type Reason =
   | out_of_range(student: Text)
   | busy(student: Text, on: Part)
 
-pub data Gap { part: Part, reason: Reason }
+pub data Gap { part: Part, reason: Reason, is_second_voice: Bool = false }
+
+pub const second_voice_label = "Second voice"
+
+pub fn Gap.label(self) -> Text {
+  if @is_second_voice { second_voice_label } else { @part.label }
+}
 
 // The lineup has no seat for the parts that are in `gaps`.
 pub data Attempt { lineup: Lineup, gaps: List<Gap> }
@@ -40,20 +46,51 @@ pub fn nearest(group: [Member], song: Song) -> Attempt {
   claim result.gaps.is_empty() == is_playable(group, song)
   claim song.keys.has(result.lineup.key) and is_partial_lineup(group, song, result)
 
-  attempts = song.keys.map(key => attempt(group, song, key))
+  attempts = song.keys.map(key => attempt(group, song, key, none))
   attempts.min_by(it => (it.gaps.size, is_out_of_reach(group, song, it.lineup.key)))
     else panic("a song has at least one key")
 }
 
-// The same with a chosen singer or key, so that the gaps say why a song is one to fix.
+// The same with what the teacher chose, so that the gaps say why a song is one to fix.
 pub fn nearest_as(group: [Member], song: Song, choice: Choice) -> Attempt {
   require if choice.key is some(key) { song.keys.has(key) }
   claim result.gaps.is_empty() == is_playable_as(group, song, choice)
 
-  allowed = group.filter(
-    it => it.role != :singer or choice.singer is none or choice.singer == it.student.id
-  )
-  if choice.key is some(key) { attempt(allowed, song, key) } else { nearest(allowed, song) }
+  band = group.filter(it => it.role != :singer or can_lead(choice, it.student.id))
+  second = group.filter(it => choice.second_voice == it.student.id)
+  keys = song.keys.filter(key => choice.key is none or choice.key == key)
+  attempts = keys.map(key => attempt_as(band, second, song, key, choice.second_voice))
+  attempts.min_by(
+    it => (
+      it.gaps.size,
+      is_out_of_reach(band, song, it.lineup.key),
+      is_out_of_reach(second, song, it.lineup.key),
+    )
+  ) else panic("the song has the chosen key")
+}
+
+fn can_lead(choice: Choice, student: StudentId) -> Bool {
+  (choice.singer is none or choice.singer == student) and choice.second_voice != student
+}
+
+// `second` has the second voice's placements. One who can't sing is a gap, and is free to play.
+fn attempt_as(
+  band: [Member],
+  second: [Member],
+  song: Song,
+  key: MusicKey,
+  second_voice: StudentId?,
+) -> Attempt {
+  proved require song.keys.has(key)
+
+  if second_voice is some(student) and not lineups.can_sing(second, song, key, student) {
+    var solo = attempt(band, song, key, none)
+    reason = reason_for(second, song, solo.lineup, :voice)
+    solo.gaps.push(Gap { part: :voice, reason, is_second_voice: true })
+    return solo
+  }
+
+  attempt(band, song, key, second_voice)
 }
 
 fn is_out_of_reach(group: [Member], song: Song, key: MusicKey) -> Bool {
@@ -61,12 +98,25 @@ fn is_out_of_reach(group: [Member], song: Song, key: MusicKey) -> Bool {
     and not group.any(it => it.role == :singer and it.student.voice_keys.has(key))
 }
 
-fn attempt(group: [Member], song: Song, key: MusicKey) -> Attempt {
+spec fn is_playable_around(
+  group: [Member],
+  song: Song,
+  key: MusicKey,
+  second_voice: StudentId?,
+) -> Bool {
+  any seats: List<Seat> {
+    is_lineup(group, song, key, seats) and leave_free(song, seats, second_voice)
+  }
+}
+
+fn attempt(group: [Member], song: Song, key: MusicKey, second_voice: StudentId?) -> Attempt {
   proved require song.keys.has(key)
   claim result.lineup.key == key and is_partial_lineup(group, song, result)
-  claim result.gaps.is_empty() == is_playable_in(group, song, key)
+  claim result.lineup.second_voice == second_voice
+    and leave_free(song, result.lineup.seats, second_voice)
+  claim result.gaps.is_empty() == is_playable_around(group, song, key, second_voice)
 
-  offers = lineups.offers(group, song, key)
+  offers = lineups.offers(group, song, key).filter(seat => leaves_free(song, seat, second_voice))
   var filled = List<Part>(), seats = List<Seat>()
 
   // Only a trumpet can get in the singer's way. So with the trumpets last, keeping each part that
@@ -76,13 +126,13 @@ fn attempt(group: [Member], song: Song, key: MusicKey) -> Attempt {
     invariant are_distinct(filled) and every it in filled { trumpets_last[..done].has(it) }
     invariant seating.fills(seats, filled, offers, song.trumpets_overlap_voice)
     invariant is_permutation(seats.map(seat => seat.part), filled)
-    invariant if is_playable_in(group, song, key) {
+    invariant if is_playable_around(group, song, key, second_voice) {
       every it in trumpets_last[..done] { filled.has(it) }
     }
 
     wanted = copy filled + [part]
     prove every whole: List<Seat> {
-      if is_lineup(group, song, key, whole) {
+      if is_lineup(group, song, key, whole) and leave_free(song, whole, second_voice) {
         seating.fills(whole, wanted, offers, song.trumpets_overlap_voice)
       }
     }
@@ -94,7 +144,7 @@ fn attempt(group: [Member], song: Song, key: MusicKey) -> Attempt {
   proof seating.parts_are_not_doubled(seats, filled, :voice)
   prove every seat in seats { seats.map(it => it.part).has(seat.part) }
   prove every seat in seats { filled.has(seat.part) }
-  lineup = Lineup { key, seats }
+  lineup = Lineup { key, seats, second_voice }
   empty = song.parts.filter(part => not filled.has(part))
   Attempt {
     lineup,
@@ -108,6 +158,7 @@ fn reason_for(group: [Member], song: Song, lineup: Lineup, part: Part) -> Reason
 
   if placed.first_where(it => it.can_perform(song.id, part, lineup.key)) is some(able) {
     wanted = Seat { part, student: able.id }
+    if not leaves_free(song, wanted, lineup.second_voice) { return :busy(able.name, :voice) }
     held = lineup.seats.first_where(seat => not wanted.fits_with(seat, song.trumpets_overlap_voice))
       else panic("a student who was free would have been seated")
     return :busy(able.name, held.part)

@@ -53,3 +53,56 @@ test "no choice of parts leaves fewer gaps" (seed: u32) {
 
   expect nearest(group, tune).gaps.size == fewest
 }
+
+fn singer(id: Int, sings_in: List<MusicKey> = [:g]) -> Student {
+  student(
+    id,
+    [:singer, :trumpet],
+    knows: [(1, :voice, :g), (1, :trumpet_1, :g)],
+    sings_in: sings_in,
+  )
+}
+
+// Student 2 is the second voice, and anyone may lead.
+fn duet_reasons(students: [Student], tune: Song) -> List<(Text, Reason)> {
+  tried = nearest_as(group_of(students), tune, Choice { second_voice: StudentId(2) })
+  tried.gaps.map(gap => (gap.label(), gap.reason))
+}
+
+test "a second voice who can't sing is a gap of its own" {
+  (second, reason) = each(
+    (student(2, [:trumpet]), Reason.nobody_placed),
+    (student(2, [:singer]), Reason.not_learned),
+    (singer(2, sings_in: [:a]), Reason.out_of_range("Student 2")),
+  )
+  expect duet_reasons([singer(1), second], song(1, [:voice])) == [("Second voice", reason)]
+}
+
+test "a second voice doesn't stand in for the lead, or for an overlapping trumpet" {
+  expect duet_reasons([singer(2)], song(1, [:voice, :trumpet_1], overlaps: true))
+    == [("Vocal", :nobody_placed), ("Trumpet 1", :busy("Student 2", :voice))]
+}
+
+test "of two keys that each leave a duet a part short, the one that both can sing is explained" {
+  guitarist = student(3, [:guitar], knows: [(1, :guitar, :g)])
+  students = [singer(1, sings_in: [:g, :a]), singer(2, sings_in: [:a]), guitarist]
+  expect duet_reasons(students, song(1, [:voice, :guitar], keys: [:g, :a]))
+    == [("Guitar", :other_keys("Student 3", [:g]))]
+}
+
+test "a duet has gaps just when it can't be cast, and nobody on its stage has both voices" (
+  seed: u32,
+) {
+  (songs, students) = small_world(seed)
+  (tune, group) = (songs[0], group_of(students))
+  if not tune.parts.has(:voice) { return }
+  for singer_id in students.map(it => some(it.id)) + [none] {
+    for second in students {
+      choice = Choice { singer: singer_id, second_voice: second.id }
+      tried = nearest_as(group, tune, choice)
+      expect tried.gaps.is_empty() == (choices.cast(group, tune, choice) is not none)
+      expect are_distinct(tried.lineup.singers())
+      expect tried.lineup.singers().size + tried.gaps.count(gap => gap.part == :voice) == 2
+    }
+  }
+}
