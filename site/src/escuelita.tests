@@ -93,7 +93,7 @@ pub fn set_pause(tab: BrowserTab, typed: Str) {
   tab.press("enter")
 }
 
-// `choice` is "Singer" or "Key".
+// `choice` is "Singer", "Second voice" or "Key".
 pub fn offered(tab: BrowserTab, choice: Str, title: Str) -> List<Text> {
   tab.texts(css("select[aria-label='{choice} for {title}'] option:not([disabled])"))
 }

@@ -56,11 +56,15 @@ pub fn clash(found: Clash) -> Text {
   "{found.student.name} is also with {found.other.group_name} on {when(found.other.booking)}."
 }
 
-// Says why a part is empty when the song is tried in this key, with any singer or a chosen one.
-pub fn why_empty(gap: Gap, key: MusicKey, singer: Student?) -> Text {
+// Says why a part is empty when the song is tried in this key, with the voices that were chosen.
+pub fn why_empty(gap: Gap, key: MusicKey, lead: Student?, second_voice: Student?) -> Text {
+  singer = if gap.is_second_voice { second_voice } else { lead }
   if gap.part == :voice and singer is some(chosen) {
     if gap.reason == :nobody_placed { return "{chosen.name} isn’t placed as a singer." }
     if gap.reason == :not_learned { return "{chosen.name} hasn’t learned it." }
+  } else if gap.part == :voice and second_voice is not none {
+    if gap.reason == :nobody_placed { return "Nobody else is placed as a singer." }
+    if gap.reason == :not_learned { return "Nobody else placed as a singer has learned it." }
   }
 
   match gap.reason {

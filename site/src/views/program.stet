@@ -5,9 +5,10 @@ import widgets/toasts
 import ../planner
 import ../rules/choices
 import ../rules/concerts { Planned }
-import ../rules/gaps
+import ../rules/gaps { Gap }
 import ../rules/invitations { InvitationId }
-import ../rules/music { Song, SongId }
+import ../rules/lineups { Choice }
+import ../rules/music { MusicKey, Song, SongId }
 import ../rules/programs { Pause, Program, longest_pause }
 import ../rules/seating { StudentId }
 import ../rules/sets { Number }
@@ -162,20 +163,31 @@ view Row(standing: Standing, planned: Planned, chosen: SongId?, on.choose: SongI
     </button>
     if @number is none { <p class="why">{why_to_fix(standing, planned)}</p> }
     <div class="choosing">
-      if @song.parts.has(:voice) { <SingerSelect standing={standing} planned={planned}/> }
+      if @song.parts.has(:voice) { <Voices standing={standing} planned={planned}/> }
       <KeySelect standing={standing} planned={planned}/>
     </div>
   </div>
 }
 
-pub fn singer_of(id: StudentId?) -> Student? { copy planner.school.student(try id) }
+fn singer_of(id: StudentId?) -> Student? { copy planner.school.student(try id) }
 
 fn short_name(student: Student) -> Text { words.short_name(student, planner.school.students) }
 
+// The lead comes first.
+pub fn singers_of(number: Number) -> List<Text> {
+  number.lineup.singers().filter_map(id => short_name(try singer_of(id)))
+}
+
 fn sung_by(number: Number) -> Text {
-  singer = singer_of(number.lineup.seats.first_where(seat => seat.part == :voice)?.student)
-    else return "Instrumental"
-  "{short_name(singer)} sings"
+  match singers_of(number) {
+    [] => "Instrumental"
+    [soloist] => "{soloist} sings"
+    both => "{words.list(both)} sing"
+  }
+}
+
+pub fn why_empty(gap: Gap, key: MusicKey, choice: Choice) -> Text {
+  words.why_empty(gap, key, singer_of(choice.singer), singer_of(choice.second_voice))
 }
 
 pub const repeat_warning = "An earlier song in the program has the same title."
@@ -185,36 +197,51 @@ pub fn why_to_fix(standing: Standing, planned: Planned) -> Text {
   if planned.is_repeat { return repeat_warning }
   attempt = gaps.nearest_as(standing.members, planned.song, planned.choice)
   if attempt.gaps.size > 3 { return "{needs(attempt)}." }
-  singer = singer_of(planned.choice.singer)
   attempt.gaps
-    .map(gap => "{gap.part.label}: {words.why_empty(gap, attempt.lineup.key, singer)}")
+    .map(gap => "{gap.label()}: {why_empty(gap, attempt.lineup.key, planned.choice)}")
     .join(" ")
 }
 
+view Voices(standing: Standing, planned: Planned) {
+  <SingerSelect
+    label="Singer"
+    unchosen="Any"
+    song={planned.song}
+    offered={choices.singers_for(standing.members, planned.song, planned.choice)}
+    chosen={planned.choice.singer}
+    on.choose={planner.plan(standing.invitation.id, :choose_singer(planned.song.id, value))}
+  />
+  <SingerSelect
+    label={gaps.second_voice_label}
+    unchosen="None"
+    song={planned.song}
+    offered={choices.second_voices_for(standing.members, planned.song, planned.choice)}
+    chosen={planned.choice.second_voice}
+    on.choose={planner.plan(standing.invitation.id, :choose_second_voice(planned.song.id, value))}
+  />
+}
+
 // Here and below, a choice that no longer works is still shown, but isn't offered.
-view SingerSelect(standing: Standing, planned: Planned) {
-  live offered = choices.singers_for(standing.members, planned.song, planned.choice)
-  live chosen = singer_of(planned.choice.singer)
-
-  fn choose(id: Int?) {
-    planner.plan(
-      standing.invitation.id,
-      :choose_singer(planned.song.id, id.map(it => StudentId(it))),
-    )
-  }
-
+view SingerSelect(
+  label: Str,
+  unchosen: Str,
+  song: Song,
+  offered: [Student],
+  chosen: StudentId?,
+  on.choose: StudentId?,
+) {
   <label>
-    "Singer"
+    {label}
     <select
-      aria-label="Singer for {planned.song.title}"
-      value={planned.choice.singer.map(id => Int(id))}
-      on.change={choose(value)}
+      aria-label="{label} for {song.title}"
+      value={chosen.map(id => Int(id))}
+      on.change={on.choose(value.map(it => StudentId(it)))}
     >
-      <option value="">"Any"</option>
-      for student in @offered {
+      <option value="">{unchosen}</option>
+      for student in offered {
         <option value="{Int(student.id)}">{short_name(student)}</option>
       }
-      if @chosen is some(student) and not @offered.any(it => it.id == student.id) {
+      if singer_of(chosen) is some(student) and not offered.any(it => it.id == student.id) {
         <option value="{Int(student.id)}" disabled>{short_name(student)}</option>
       }
     </select>

@@ -1,6 +1,6 @@
 import test_tabs { BrowserTab, css, open_tab }
 import ../rules/fixtures { entry, retitled }
-import ../rules/students { Placement }
+import ../rules/students { Placement, Skill }
 import ../escuelita {
   card, offered, open, open_invitation, open_with, place, playable, press, program, set_pause,
 }
@@ -115,6 +115,14 @@ test "a song to fix says why, in its row and on the stage" {
     (entry(2, singer: 8), "Vocal: Sofía hasn’t learned it."),
     (entry(5, singer: 6), "Vocal: Diego knows it, but can’t sing in A."),
     (entry(1, singer: 6), "Trumpet 1: Diego is singing, and the trumpets overlap the vocal."),
+    (entry(2, singer: 6, second: 9), "Second voice: Paola isn’t placed as a singer."),
+    (entry(2, second: 8), "Second voice: Sofía hasn’t learned it."),
+    (entry(2, second: 6), "Vocal: Nobody else placed as a singer has learned it."),
+    (entry(1, second: 6), "Trumpet 1: Diego is singing, and the trumpets overlap the vocal."),
+    (
+      entry(5, singer: 8, second: 6),
+      "Vocal: Sofía hasn’t learned it. Second voice: Diego knows it, but can’t sing in A.",
+    ),
     (entry(3), "Guitar: Mateo is already playing Vihuela."),
     (
       entry(1, key: :a),
@@ -191,4 +199,50 @@ test "the keyboard keeps its place when a button has done its job" {
   expect tab.is_focused("Dos is in the program")
   tab.press_in("Take out Cuatro", "enter")
   expect program(tab) == ["Dos"] and tab.count(css(".program:focus-within")) == 1
+}
+
+// The wedding's program has only Dos, which both Diego and Sofía can sing.
+fn with_two_singers() -> BrowserTab {
+  var made = escuelita.build()
+  id = made.invitations[0].id
+  made.place(id, Placement { student: StudentId(8), role: :singer })
+  made.teach(StudentId(8), Skill(SongId(2), :voice, :g))
+  made.set_program(id, Program { entries: [entry(2)] })
+  open_with(made)
+}
+
+test "a second voice is chosen by keyboard, next after the singer" {
+  tab = with_two_singers()
+  expect tab.value("Second voice for Dos") == ""
+  expect offered(tab, "Second voice", "Dos") == ["None", "Diego", "Sofía"]
+  tab.press_in("Singer for Dos", "tab")
+  expect tab.is_focused("Second voice for Dos")
+  tab.press("down")
+  expect tab.texts(css(".program .naming small")) == ["Sofía and Diego sing"]
+  expect tab.is_focused("Second voice for Dos")
+    and offered(tab, "Singer", "Dos") == ["Any", "Sofía"]
+}
+
+test "a duet whose only lead has gone is a song to fix, and doesn't become a solo" {
+  tab = with_two_singers()
+  tab.type("Second voice for Dos", "Diego")
+  press(tab, "Remove: Sofía")
+  expect tab.texts(css(".why")) == ["Vocal: Nobody else is placed as a singer."]
+  expect tab.value("Second voice for Dos") == "6"
+    and offered(tab, "Second voice", "Dos") == ["None"]
+  expect tab.texts(css(".vocals li")) == ["Diego 0"]
+}
+
+test "a tab that's behind can't give one student both voices" {
+  tab = with_two_singers()
+  saved = tab.stored(:unsent, "mariachi-school") else panic("it was saved")
+  tab.store(
+    :unsent,
+    "mariachi-school",
+    saved.replace(`"choice":{}`, `"choice":{"singer":6}`),
+    is_heard: false,
+  )
+  tab.type("Second voice for Dos", "Diego")
+  expect tab.value("Singer for Dos") == "6" and tab.value("Second voice for Dos") == ""
+  expect tab.texts(css(".program .naming small")) == ["Diego sings"]
 }

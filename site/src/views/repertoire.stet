@@ -113,7 +113,7 @@ pub fn needs(attempt: Attempt) -> Text {
   missing = if attempt.gaps.size > 3 {
     "{attempt.gaps.size} parts"
   } else {
-    words.list(attempt.gaps.map(gap => "{gap.part.label}"))
+    words.list(attempt.gaps.map(gap => gap.label()))
   }
 
   "Needs {missing} in {attempt.lineup.key.label}"

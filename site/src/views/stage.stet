@@ -9,7 +9,7 @@ import ../rules/students { Student }
 import ../words
 import ./bunting { Bunting }
 import ./musician { Musician }
-import ./program { repeat_warning, singer_of }
+import ./program { repeat_warning, why_empty }
 import ./remedies { Remedies }
 import ./repertoire { KeyBadge }
 
@@ -120,7 +120,7 @@ fn standing_words(attempt: Attempt, planned: Planned?) -> Str {
 }
 
 view Caption(song: Song, attempt: Attempt, planned: Planned?) {
-  live singer = singer_of(planned?.choice.singer)
+  live choice = planned?.choice else Choice {}
 
   <div class="caption" role="status">
     <p class="now">
@@ -131,8 +131,8 @@ view Caption(song: Song, attempt: Attempt, planned: Planned?) {
     if planned?.is_repeat else false { <p class="gaps">{repeat_warning}</p> }
     if not attempt.gaps.is_empty() {
       <ul class="gaps" class.many={attempt.gaps.size > 3}>
-        for gap in attempt.gaps key gap.part {
-          <li><b>"{gap.part.label}:"</b>" {words.why_empty(gap, attempt.lineup.key, @singer)}"</li>
+        for gap in attempt.gaps key (gap.part, gap.is_second_voice) {
+          <li><b>"{gap.label()}:"</b>" {why_empty(gap, attempt.lineup.key, @choice)}"</li>
         }
       </ul>
     }
