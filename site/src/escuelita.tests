@@ -97,3 +97,10 @@ pub fn set_pause(tab: BrowserTab, typed: Str) {
 pub fn offered(tab: BrowserTab, choice: Str, title: Str) -> List<Text> {
   tab.texts(css("select[aria-label='{choice} for {title}'] option:not([disabled])"))
 }
+
+pub fn on_sheet(tab: BrowserTab, selector: Str) -> List<Text> {
+  press(tab, "Set sheet")
+  found = tab.texts(css(".set-sheet {selector}"))
+  press(tab, "Close")
+  found
+}

@@ -1,7 +1,7 @@
 // Programs for the sample school, as the teacher worked them out on paper.
 import test_tabs { BrowserTab, css, open_blank_tab, open_tab, wait }
 import ./escuelita {
-  card, offered, open_invitation, open_with, place, playable, press, program, set_pause,
+  card, offered, on_sheet, open_invitation, open_with, place, playable, press, program, set_pause,
 }
 import ./rules/fixtures { invite, school_of, song, student }
 import ./rules/music { MusicKey, Part }
@@ -26,13 +26,6 @@ fn filled() -> BrowserTab {
   tab = started()
   press(tab, "Fill the time")
   tab
-}
-
-fn on_sheet(tab: BrowserTab, selector: Str) -> List<Text> {
-  press(tab, "Set sheet")
-  found = tab.texts(css(".set-sheet {selector}"))
-  press(tab, "Close")
-  found
 }
 
 fn delete(tab: BrowserTab, screen: Str, name: Str) {

@@ -8,7 +8,7 @@ import ../rules/music { Part, Song }
 import ../rules/sets { Number }
 import ../rules/standings { Standing }
 import ../words
-import ./program { why_to_fix }
+import ./program { singers_of, why_to_fix }
 
 data SheetRow {
   id: Int,
@@ -34,7 +34,11 @@ fn rows(standing: Standing) -> List<SheetRow> {
       music_key: "{number.lineup.key.label} ({number.lineup.key.solfege})",
       length: words.length(number.song.seconds),
       so_far: words.length(ends),
-      singer: if number.song.parts.has(:voice) { names_on(number, :voice) } else { "Instrumental" },
+      singer: if number.song.parts.has(:voice) {
+        words.list(singers_of(number))
+      } else {
+        "Instrumental"
+      },
       players: instruments.map(part => "{part.label}: {names_on(number, part)}").join(" · "),
     }
   })

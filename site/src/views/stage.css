@@ -1,11 +1,15 @@
 /* An adobe wall with arches. It stays lit in dark mode, as a stage would. */
 .scene {
-  --floor: 4.1rem;
+  --parts: 1.9rem;
+  --floor: calc(var(--parts) + 2.2rem);
   background:
     radial-gradient(circle at 50% 52px, #e8964f40 52px, transparent 52.5px) center 76px / 136px 52px repeat-x,
     linear-gradient(90deg, transparent 16px, #e8964f40 16px 120px, transparent 120px) center 128px / 136px 100% repeat-x,
     linear-gradient(#ffe9bd, #f9c784);
 }
+
+/* "Violin 2 + Second voice" can take three lines. */
+.scene.duet { --parts: 2.6rem }
 
 /* A large group scrolls sideways, so that everyone stays on the floor. */
 .performers {
@@ -22,7 +26,7 @@
 
 .performer {
   display: grid;
-  grid-template: 1fr 1.5rem 1.9rem / minmax(0, 1fr);
+  grid-template: 1fr 1.5rem var(--parts) / minmax(0, 1fr);
   align-items: end;
   flex: 0 1 6.25rem;
   min-width: 2.75rem;

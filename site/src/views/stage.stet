@@ -14,7 +14,7 @@ import ./remedies { Remedies }
 import ./repertoire { KeyBadge }
 
 // A student and their parts, which are none if they rest. An empty part has no student.
-data Performer { student: Student?, holding: Role, parts: List<Part> }
+data Performer { student: Student?, holding: Role, parts: List<Part>, is_second_voice: Bool }
 
 // A mariachi stands with its violins on the left and its rhythm section on the right.
 const left_to_right: List<Role> = [:violin, :trumpet, :singer, :vihuela, :guitar, :guitarron]
@@ -39,19 +39,30 @@ fn planned_attempt(standing: Standing, planned: Planned) -> Attempt {
 fn performers(standing: Standing, attempt: Attempt?) -> List<Performer> {
   var all = standing.students().map(student => {
     seats = (attempt?.lineup.seats else []).filter(seat => seat.student == student.id)
-    parts = seats.map(seat => seat.part).sorted_by(part => part == :voice)
+    var parts = seats.map(seat => seat.part).sorted_by(part => part == :voice)
+    is_second_voice = attempt?.lineup.second_voice == student.id
+    if is_second_voice { parts.push(:voice) }
     placed = standing.members.filter(it => it.student.id == student.id).map(it => it.role)
     usual = placed.first_where(role => role != :singer) else :singer
-    Performer { student, holding: parts.first()?.role else usual, parts }
+    Performer { student, holding: parts.first()?.role else usual, parts, is_second_voice }
   })
 
   for gap in attempt?.gaps else [] {
-    all.push(Performer { student: none, holding: gap.part.role, parts: [gap.part] })
+    all.push(Performer {
+      student: none,
+      holding: gap.part.role,
+      parts: [gap.part],
+      is_second_voice: gap.is_second_voice,
+    })
   }
 
   if attempt is not none and all.size > room_on_stage { all.retain(it => not it.parts.is_empty()) }
   all.sorted_by(
-    it => (left_to_right.find(it.holding) else 0, Int(it.parts.first() else :guitarron))
+    it => (
+      left_to_right.find(it.holding) else 0,
+      Int(it.parts.first() else :guitarron),
+      it.is_second_voice,
+    )
   )
 }
 
@@ -61,7 +72,7 @@ pub view Stage(standing: Standing, song: Song?) {
     @planned.map(it => planned_attempt(standing, it)) else song.map(it => attempt_at(standing, it))
   live is_playing = @attempt?.gaps.is_empty() else false
 
-  <div class="scene">
+  <div class="scene" class.duet={@attempt?.lineup.second_voice is not none}>
     <Bunting/>
     <ul class="performers" class.playing={@is_playing} key={song?.id} aria-label="On stage">
       for at, performer in performers(standing, @attempt) key at {
@@ -80,6 +91,10 @@ pub view Stage(standing: Standing, song: Song?) {
   } else {
     <p class="caption now">"Place students below, or pick a song to see whom it needs."</p>
   }
+}
+
+fn label_of(performer: Performer, part: Part) -> Text {
+  if part == :voice and performer.is_second_voice { gaps.second_voice_label } else { part.label }
 }
 
 view Standee(performer: Performer, has_song: Bool) {
@@ -102,7 +117,7 @@ view Standee(performer: Performer, has_song: Bool) {
     </strong>
     <small>
       if not performer.parts.is_empty() {
-        {performer.parts.map(part => "{part.label}").join(" + ")}
+        {performer.parts.map(part => label_of(performer, part)).join(" + ")}
       } else if has_song {
         "Rests"
       }
