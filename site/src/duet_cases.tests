@@ -1,5 +1,5 @@
 // Duets for the sample school, as the teacher worked them out on paper.
-import test_tabs { BrowserTab, css, open_tab }
+import test_tabs { BrowserTab, css, open_blank_tab, open_tab, wait }
 import ./escuelita { card, offered, on_sheet, open_invitation, place, playable, press, program }
 
 with test_tabs
@@ -132,4 +132,28 @@ test "the sample's only trumpeter can't be a second voice over his own trumpet" 
   tab = started()
   press(tab, "Add El Rey")
   expect offered(tab, "Second voice", "El Rey") == ["None", "Lupe", "Sofía"]
+}
+
+test "a duet's three choices stand side by side on a phone, and its stage has room for both" {
+  tab = open_blank_tab()
+  tab.add_touch_screen()
+  tab.resize(360, 740)
+  tab.visit("/")
+  for button in ["Start a program", "Add Las Golondrinas"] {
+    wait(1s)
+    tab.tap(button)
+  }
+
+  sing(tab, "Las Golondrinas", "Sofía", "Lupe")
+  expect singing(tab, "Las Golondrinas").size == 2
+  boxes = ["Singer", "Second voice", "Key"].map(it => tab.bounding_box("{it} for Las Golondrinas"))
+  for at in 1..3 {
+    expect boxes[at].y == boxes[0].y and boxes[at].x >= boxes[at - 1].x + boxes[at - 1].width
+  }
+
+  parts = tab.bounding_box(css(".performer small", text: "Violin 2 + Second voice"))
+  stage = tab.bounding_box(css(".performers"))
+  expect parts.y + parts.height <= stage.y + stage.height
+  expect not tab.overflows_horizontally(css("html"))
+    and not tab.overflows_horizontally(css(".program"))
 }
