@@ -58,6 +58,52 @@ pub spec fn is_cast_as(group: [Member], choice: Choice, number: Number) -> Bool 
     and has_everyone(group, number.song, number.lineup)
 }
 
+// What must never happen to a duet, said without the helpers that choices are written in.
+pub proof fn a_duet_can_be_sung(
+  group: [Member],
+  choice: Choice,
+  number: Number,
+  second: StudentId,
+) {
+  require is_cast_as(group, choice, number) and number.lineup.second_voice == second
+
+  spec song = number.song
+  spec seats = number.lineup.seats
+
+  // Nobody is given a second voice unasked, or left to sing one alone.
+  claim choice.second_voice == second
+  claim seats.count(seat => seat.part == :voice) == 1
+  claim every seat in seats { seat.part != :voice or seat.student != second }
+
+  // They aren't asked for a song that they don't know, or a key that they can't reach.
+  claim any member in group {
+    member.student.id == second
+      and member.role == :singer
+      and member.student.voice_keys.has(number.lineup.key)
+      and any skill in member.student.skills { skill.song == song.id and skill.part == :voice }
+  }
+
+  // They don't sing with a trumpet at their lips.
+  claim every seat in seats {
+    not (seat.student == second and seat.part.role == :trumpet and song.trumpets_overlap_voice)
+  }
+}
+
+// With no second voice, the singer and the key are all that decide whether a song counts.
+pub proof fn a_solo_needs_nothing_more(group: [Member], song: Song, choice: Choice) {
+  require choice.second_voice is none
+  claim every key: MusicKey {
+    every seats: List<Seat> {
+      is_lineup_as(group, song, choice, key, seats)
+        == (is_lineup(group, song, key, seats)
+          and (if choice.key is some(chosen) { key == chosen })
+          and if choice.singer is some(student) {
+            every seat in seats { seat.part != :voice or seat.student == student }
+          })
+    }
+  }
+}
+
 // With nothing chosen, this is the number that the playable list has.
 pub fn cast(group: [Member], song: Song, choice: Choice) -> Number? {
   claim (result is not none) == is_playable_as(group, song, choice)
@@ -95,6 +141,7 @@ fn seats_in(group: [Member], song: Song, choice: Choice, key: MusicKey) -> List<
     .filter(seat => leaves_free(song, seat, choice.second_voice))
   seats = try seating.fill(song.parts, offers, song.trumpets_overlap_voice)
   proof seating.parts_are_not_doubled(seats, song.parts, :voice)
+  prove is_lineup_as(group, song, choice, key, seats)
   seats
 }
 

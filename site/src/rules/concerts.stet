@@ -150,8 +150,8 @@ pub proof fn each_is_counted_once(group: [Member], planned: [Planned]) {
   if planned.size > 0 { each_is_counted_once(group, planned[..planned.size - 1]) }
 }
 
-// A host never hears another singer or key than the teacher chose. This is said without the helpers
-// that choices are written in.
+// A host never hears another singer, second voice or key than the teacher chose. This is said
+// without the helpers that choices are written in.
 pub proof fn choices_are_kept(
   group: [Member],
   program: Program,
@@ -168,6 +168,7 @@ pub proof fn choices_are_kept(
     (song, lineup) = (number.song, number.lineup)
     lineups.is_lineup(group, song, lineup.key, lineup.seats) and any entry in program.entries {
       entry.song == song.id
+        and lineup.second_voice == entry.choice.second_voice
         and (if entry.choice.key is some(key) { lineup.key == key })
         and if entry.choice.singer is some(student) {
           lineup.seats.has(Seat { part: :voice, student })

@@ -1,5 +1,5 @@
 // Why a group can't play a song: the nearest that it gets, and what's still missing.
-import ./choices { is_playable_as }
+import ./choices { is_lineup_as, is_playable_as, works_in }
 import ./lineups { Choice, Lineup, can_take, is_lineup, is_playable, leave_free, leaves_free }
 import ./lists { are_distinct }
 import ./music { MusicKey, Part, Song }
@@ -56,10 +56,9 @@ pub fn nearest_as(group: [Member], song: Song, choice: Choice) -> Attempt {
   require if choice.key is some(key) { song.keys.has(key) }
   claim result.gaps.is_empty() == is_playable_as(group, song, choice)
 
-  band = group.filter(it => it.role != :singer or can_lead(choice, it.student.id))
-  second = group.filter(it => choice.second_voice == it.student.id)
+  (band, second) = (band_for(group, choice), second_voice_in(group, choice))
   keys = song.keys.filter(key => choice.key is none or choice.key == key)
-  attempts = keys.map(key => attempt_as(band, second, song, key, choice.second_voice))
+  attempts = keys.map(key => attempt_as(group, song, choice, key))
   attempts.min_by(
     it => (
       it.gaps.size,
@@ -69,28 +68,38 @@ pub fn nearest_as(group: [Member], song: Song, choice: Choice) -> Attempt {
   ) else panic("the song has the chosen key")
 }
 
-fn can_lead(choice: Choice, student: StudentId) -> Bool {
-  (choice.singer is none or choice.singer == student) and choice.second_voice != student
+// The group, with only those singers who may lead.
+fn band_for(group: [Member], choice: Choice) -> List<Member> {
+  group.filter(
+    it => it.role != :singer
+      or ((choice.singer is none or choice.singer == it.student.id)
+        and choice.second_voice != it.student.id)
+  )
 }
 
-// `second` has the second voice's placements. One who can't sing is a gap, and is free to play.
-fn attempt_as(
-  band: [Member],
-  second: [Member],
-  song: Song,
-  key: MusicKey,
-  second_voice: StudentId?,
-) -> Attempt {
-  proved require song.keys.has(key)
+fn second_voice_in(group: [Member], choice: Choice) -> List<Member> {
+  group.filter(it => choice.second_voice == it.student.id)
+}
 
-  if second_voice is some(student) and not lineups.can_sing(second, song, key, student) {
+// A second voice who can't sing in this key is a gap, and is free to play.
+fn attempt_as(group: [Member], song: Song, choice: Choice, key: MusicKey) -> Attempt {
+  proved require song.keys.has(key) and (choice.key is none or choice.key == key)
+  claim result.gaps.is_empty() == works_in(group, song, choice, key)
+
+  band = band_for(group, choice)
+  if choice.second_voice is some(student) and not lineups.can_sing(group, song, key, student) {
     var solo = attempt(band, song, key, none)
-    reason = reason_for(second, song, solo.lineup, :voice)
+    reason = reason_for(second_voice_in(group, choice), song, solo.lineup, :voice)
     solo.gaps.push(Gap { part: :voice, reason, is_second_voice: true })
     return solo
   }
 
-  attempt(band, song, key, second_voice)
+  prove every seats: List<Seat> {
+    is_lineup_as(group, song, choice, key, seats)
+      == (is_lineup(band, song, key, seats) and leave_free(song, seats, choice.second_voice))
+  }
+
+  attempt(band, song, key, choice.second_voice)
 }
 
 fn is_out_of_reach(group: [Member], song: Song, key: MusicKey) -> Bool {

@@ -13,6 +13,8 @@ pub fn Lineup.singers(self) -> List<StudentId> {
     result.has(student) == (@seats.has(Seat { part: :voice, student }) or @second_voice == student)
   }
 
+  claim if @second_voice is some(student) { result.last() == student }
+
   var found = @seats.filter(seat => seat.part == :voice).map(seat => seat.student)
   if @second_voice is some(student) { found.push(student) }
   found
