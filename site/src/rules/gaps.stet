@@ -94,6 +94,7 @@ fn attempt_as(group: [Member], song: Song, choice: Choice, key: MusicKey) -> Att
     return solo
   }
 
+  // Leaving the other singers out of the band comes to the same as choosing the lead.
   prove every seats: List<Seat> {
     is_lineup_as(group, song, choice, key, seats)
       == (is_lineup(band, song, key, seats) and leave_free(song, seats, choice.second_voice))
