@@ -182,7 +182,14 @@ panics or runs out of memory.
   the program has its title. It then keeps rules 1 to 3, has the chosen singer and key, and is in
   the first key that works. Every other is a song to fix. No title is counted twice, and the length
   is the songs that count, with a pause between each two. The singers and keys that are found for a
-  song are exactly those that work with the other choice.
+  song are exactly those that work with the other choices.
+- **Duets.** A song that counts has just the second voice that was chosen, or none. That student
+  isn't its one lead, is placed as a singer, knows the vocal, can manage the key, and isn't on a
+  trumpet that overlaps it. The second voices that are found are exactly those that work with the
+  other choices. No program gives one student both voices, a fill adds no duet, and the playable
+  list has none. A duet adds the solo's time, and is one song in each of the two singers' counts.
+  With no second voice, only the singer and the key decide whether a song counts. That *Any* still
+  settles on the same singer is only tested.
 - **Planning.** A program starts with just the playable requests, and only a playable song whose
   title it lacks can be added. Taking out, reordering and choosing change nothing else in it. *Fill
   the time* keeps every song and choice, skips what's left out, and adds the missing playable
@@ -200,8 +207,8 @@ panics or runs out of memory.
   either ranking. Marking a part learned makes playable just the songs that it was found to
   complete, and loses none.
 - **Gaps.** A song has gaps if, and only if, it isn't playable. Those on its stage still keep rules 1
-  to 3, and every part has a student or is a gap. With a singer or key chosen, it has gaps if, and
-  only if, it can't be played that way.
+  to 3, and every part has a student or is a gap. With a singer, second voice or key chosen, it has
+  gaps if, and only if, it can't be played that way.
 - **Suggestions.** The students who are found to complete a song are exactly the free ones who
   would. *Fill the gaps* only adds a free student on something that they play, and none whom it
   adds is then double-booked with that group. That it adds anyone is only tested.
@@ -224,6 +231,8 @@ a view draws, or what a form passes in.
 - Against slow models, on small random schools: that a song's gaps are as few as they can be, and
   that *Fill the gaps* does as well as every free student would, with nobody to spare. It doesn't
   promise the smallest group. Models also check lineups and lessons, apart from their claims.
+- On small random schools: that a solo or a duet has the lineup that the playable list would give
+  the rest of its group, and that each voice of a duet to fix is either on stage or a gap.
 - On drawn runs of planning: that a program has each title once, that its card adds up, and that no
   songs added by hand do better than *Fill the time*.
 - On drawn titles: which of them are one song.
@@ -232,8 +241,8 @@ a view draws, or what a form passes in.
 - For each form: that what's typed isn't lost without a question, and that another tab's edits to
   the same record are kept.
 - By examples: which students' names match, the warning of a repeated title, the reasons for gaps,
-  that a set follows the running order, a candidate's "+1 song", the singers' counts, "Left
-  out", and the page itself, with its figures, stage, sheet, forms, undo, files and second tabs.
+  that a set follows the running order, a candidate's "+1 song", "Left out", and the page itself,
+  with its figures, singers' counts, stage, sheet, forms, undo, files and second tabs.
 
 With 60 students, 80 songs and 8 groups, loading the page or filling a group's gaps took about half
 a second. With 120 students and 200 songs, filling the gaps took four or five seconds. A change
