@@ -202,7 +202,9 @@ test "a program fits a phone, where a finger can plan it" {
     tab.tap(button)
   }
 
+  width = tab.bounding_box("Singer for De Colores").width
   tab.tap("Move Sabor a Mí in the program")
+  expect tab.bounding_box("Singer for De Colores").width == width
   tab.tap("Move De Colores in the program")
   expect program(tab) == ["Sabor a Mí", "De Colores"]
   tab.type("Singer for Sabor a Mí", "Valeria")

@@ -27,11 +27,11 @@
 
 .add { flex: none }
 
-.why, .choosing { grid-column: 1 / -1; margin: 0.15rem 0.6rem 0.25rem; font-size: 0.85rem }
-.choosing { display: grid; grid-template-columns: repeat(2, minmax(0, 1fr)) 4.25rem; align-items: end; gap: 0.4rem }
-.choosing label { display: grid; gap: 0.1rem; font-size: 0.78rem; font-weight: 400 }
-.choosing label:last-child { grid-column: 3 }
-.choosing select { width: 100%; min-width: 0; min-height: 1.9rem; padding-block: 0; text-overflow: ellipsis }
+.why, .song-choices { grid-column: 1 / -1; margin: 0.15rem 0.6rem 0.25rem; font-size: 0.85rem }
+.song-choices { display: grid; grid-template-columns: repeat(2, minmax(0, 1fr)) 4.25rem; align-items: end; gap: 0.4rem }
+.song-choices label { display: grid; gap: 0.1rem; font-size: 0.78rem; font-weight: 400 }
+.song-choices label:last-child { grid-column: 3 }
+.song-choices select { width: 100%; min-width: 0; min-height: 1.9rem; padding-block: 0; text-overflow: ellipsis }
 
 .to-fix { border-radius: 8px; background: color-mix(in oklab, var(--gold) 18%, var(--card)) }
 .to-fix :global(.length) { text-decoration: line-through }

@@ -162,7 +162,7 @@ view Row(standing: Standing, planned: Planned, chosen: SongId?, on.choose: SongI
       <Icon name={icons.x}/>
     </button>
     if @number is none { <p class="why">{why_to_fix(standing, planned)}</p> }
-    <div class="choosing">
+    <div class="song-choices">
       if @song.parts.has(:voice) { <Voices standing={standing} planned={planned}/> }
       <KeySelect standing={standing} planned={planned}/>
     </div>
