@@ -170,61 +170,69 @@ Where the ticket was silent:
 
 ## What's proved
 
-These are claims in site/src/rules. They hold for every school, and say nothing of a call that
-panics or runs out of memory.
+These are claims in site/src/rules, and hold for every school. They share three gaps:
 
-- **Lineups.** Every lineup in a set keeps rules 1 to 3. It has exactly one singer, or none for an
-  instrumental, is in the first of the song's keys that the group shares, and leaves no spare player
-  off a part that they could double.
+- They cover the answers that the rules work out. That a button or a form asks for the right thing,
+  and that the page then shows and saves the answer, is only tested.
+- Which spellings make one title is only tested. Two that the page fails to match count as two songs.
+- They say nothing of a call that panics or runs out of memory.
+
+The claims say this:
+
+- **Who plays.** Every song in a set keeps rules 1 to 3, and has exactly one singer, or none for an
+  instrumental. It's in the first of its keys that the group shares. No spare player is left off a
+  part that they could double.
 - **Sets.** A group's set has each title that it can play exactly once, and nothing else. Its length
-  is their sum. Which spellings make one title is only tested.
-- **Programs.** A song counts if, and only if, the group can play it as chosen and no earlier one in
-  the program has its title. It then keeps rules 1 to 3, has the chosen singer and key, and is in
-  the first key that works. Every other is a song to fix. No title is counted twice, and the length
-  is the songs that count, with a pause between each two. The singers and keys that are found for a
-  song are exactly those that work with the other choices.
+  is their sum.
+- **Programs.** A song counts just when the group can play it as chosen, and no earlier song in the
+  program has its title. Every other is a song to fix. A song that counts keeps rules 1 to 3, has the
+  chosen singer and key, and is in the first key that works. The length is the songs that count,
+  with a pause between each two. The singers, second voices and keys on offer are exactly those that
+  work with the song's other choices.
 - **Duets.** A song that counts has just the second voice that was chosen, or none. That student
-  isn't its one lead, is placed as a singer, knows the vocal, can manage the key, and isn't on a
-  trumpet that overlaps it. The second voices that are found are exactly those that work with the
-  other choices. No program gives one student both voices, a fill adds no duet, and the playable
-  list has none. A duet adds the solo's time, and is one song in each of the two singers' counts.
-  With no second voice, only the singer and the key decide whether a song counts. That *Any* still
-  settles on the same singer is only tested.
-- **Planning.** A program starts with just the playable requests, and only a playable song whose
-  title it lacks can be added. Taking out, reordering and choosing change nothing else in it. *Fill
-  the time* keeps every song and choice, skips what's left out, and adds the missing playable
-  requests. It then adds the songs that run over least, with ties settled as above, or all of them
-  if they fall short. That the card then shows that length, that songs come in running order, and
-  that each button takes the right step are only tested.
-- **Cards.** A group is ready if, and only if, it has no song to fix, its program (or else its set)
-  has every request and is long enough, and none of its students is in a group that's busy in the
-  same second. Ready or not, its unplayable and missing requests, the number met, the time that it's
-  short and its clashes are exact. Each requested song is either in the set or unplayable, and never
-  both. Which verdict comes first is only tested.
-- **Lessons.** The list has, once each, every part that a placed student could learn to add a new
-  song to some group's set, and no other. Each has exactly its groups, time and requests. They're in
-  order, ties included, and each is in one row of *One part away*, whose rows are in order under
-  either ranking. Marking a part learned makes playable just the songs that it was found to
-  complete, and loses none.
-- **Gaps.** A song has gaps if, and only if, it isn't playable. Those on its stage still keep rules 1
-  to 3, and every part has a student or is a gap. With a singer, second voice or key chosen, it has
-  gaps if, and only if, it can't be played that way.
+  isn't the lead, is placed as a singer, knows the vocal, can manage the key, and isn't on a trumpet
+  that overlaps it. A duet lasts as long as the solo, and is one song for each of its singers. *Fill
+  the time* adds no duet, and the playable list has none. Whether a solo counts doesn't depend on
+  duets. That *Any* settles on the same singer as before there were duets is only tested.
+- **Planning.** A program starts with just the playable requests. A song can be added only if it's
+  playable and its title isn't there yet. Taking out, moving or choosing for one song leaves the
+  other songs and their choices. That a choice is recorded as it was made, and keeps the same song's
+  other two, is only tested.
+- ***Fill the time*** keeps every song and choice, skips what's left out, and adds the missing
+  playable requests. It then adds the songs that run over least, with ties settled as above, or all
+  of them if they fall short. That the card then shows that length, and that songs are added in
+  running order, are only tested.
+- **Cards.** A group is ready just when it has no song to fix, its program (or else its set) has
+  every request and is long enough, and none of its students is double-booked. Ready or not, its
+  requests, the time that it's short and its double bookings are exact. Each requested song is
+  either in the set or unplayable, and never both. Which verdict comes first is only tested.
+- **Lessons.** The list has every part that a placed student could learn to add a song to some
+  group's playable list, once each, and no other. Each has the right groups, time and requests, and
+  is in one row of *One part away*. The rows are in order under either ranking. Marking a part
+  learned makes just the promised song playable, and loses none. It may not mend a song to fix, since
+  lessons don't look at a program's choices.
+- **Missing parts.** A song has something missing just when it can't be played, or in a program,
+  can't be played as chosen. Outside a program, the students on its stage still keep rules 1 to 3,
+  and each part either has a student or is marked as missing. The stage of a song to fix is only
+  tested.
 - **Suggestions.** The students who are found to complete a song are exactly the free ones who
-  would. *Fill the gaps* only adds a free student on something that they play, and none whom it
-  adds is then double-booked with that group. That it adds anyone is only tested.
-- **Changes.** No change leaves two records with one id, a request for a missing song, a student
-  placed on something that they don't play, or a program that names a missing song, key or student.
-  A file or saved text is checked for the same as it's read. A song is refused just when another has
-  its title. Placing a student and marking a part change that placement or part and no other. Saving
-  or removing a song or a student leaves the other songs and students, and takes from the
-  invitations only what names something that has gone. Nobody knows a song that has just been added.
-  Saving an invitation records its booking and leaves every group as it was, and removing one
-  removes no other. Reordering a set leaves the other songs in their places, unless a file's order
-  names a song twice.
+  would. *Fill the gaps* only adds free students, on something that they play, and doesn't
+  double-book them. That it adds anyone is only tested. Either kind of suggestion can still
+  double-book those already in the group, by mending a song and so lengthening the program.
+- **A consistent school.** No change leaves two records with one id, a request for a missing song, a
+  student placed on something that they don't play, or a program that names a missing song, key or
+  student. A file or a saved school is checked for the same as it's read. A song is refused just when
+  another has its title. Nobody knows a song that has just been added.
+- **Changes.** Placing a student or marking a part changes that and nothing else. Saving or removing
+  a song or a student spares the others, and takes from the invitations only what names something
+  that has gone. Saving an invitation records its booking and leaves every group as it was. Removing
+  one removes no other.
+- **Running order.** Reordering a set leaves an unplayable song in its place, if it was playable at
+  an earlier reordering of that set. Any other unplayable song can lose its place (REVIEWS.md,
+  bug 2), and so can one in a hand-edited file whose order names a song twice.
 
-One claim in app.stet is about the page: the step that discards an unreadable school only follows a
-yes to a question. That nothing else removes one is only tested. No claim covers what's saved, what
-a view draws, or what a form passes in.
+One more claim, in app.stet, is about the page: an unreadable school is only discarded after a yes
+to a question. That nothing else removes one is only tested.
 
 ## What's only tested
 
