@@ -78,3 +78,71 @@ Each was seen, and README.md or a claim allows it.
 
 One named loss didn't happen. A tab with the page from before duets, left open beside today's, kept
 the duets: it said that its own change couldn't be saved.
+
+## 2027-01-09, a second look (efe57aa)
+
+Two more bugs, of which neither loses data. Both were seen on the built page, in Chromium. The code
+hasn't changed since the review above, so its three bugs are still open.
+
+### What was tried
+
+- 60 random schools without programs, against a separate brute-force model. The songbook's keys and
+  parts short, all 236 lessons and their order by time, the roster's double bookings (some across
+  midnight) and each *Fill the gaps* agreed.
+- *Fill the gaps* where a program nearly runs into the next booking, and with 120 students.
+- Odd text for the minutes, Escape and Back pressed again and again in a form, Undo while a song is
+  picked up, and a pause that's half typed when another tab changes the program.
+- Searching, filtering and paging the tables, and names that are pasted.
+- Reloading, closing the tab or quitting just after a change, blocked storage, plain HTTP, and a file
+  in Windows-1252, which is refused.
+- Printing in dark mode and on A4, the sheet on a phone, and a laptop's short window.
+
+### Bugs
+
+Each starts from the sample, with Marisol’s quinceañera open.
+
+**1. *Fill the gaps* passes over a free student who would add a song, and says that there's none.**
+
+- Input: start a program, press *Fill the time*, and set the pause to 10. Take Sofía off the guitar
+  and Renata off the trumpet. Move Casa del Sol to 4:30 pm, and place Renata on its trumpet. Go back
+  to Marisol, and press *Fill the gaps* twice.
+- Right answer: Renata is placed. She brings back El Rey and Jarabe Tapatío, and the program ends at
+  4:27:40, in time for Casa del Sol. README.md says that *Fill the gaps* "does as well as every free
+  student would".
+- Seen: the first press places Tomás, who brings back only El Rey, for "24:45 of 30 min". The second
+  says "The students who are free at that time can’t add any more songs." Yet the stage of Jarabe
+  Tapatío says "Renata Mora is free, and would complete it on trumpet". *Place* then gives "27:40 of
+  30 min", with nobody double-booked.
+
+**2. Two students get the same name on the set sheet if one's accent is a separate character.**
+
+- Input: rename Lupe Ortega to `María Ortega`. Rename Ana Reyes to `María Reyes`, with the í as an i
+  and U+0301, as it can be when it's pasted from a PDF or a file's name. The two look alike.
+- Right answer: both are named in full, as two Marías are when they're typed, so that each can tell
+  which part is hers.
+- Seen: the sheet has "Violin 1: María · Violin 2: María", and the singer of Las Mañanitas is
+  "María". The stage has two called "María" as well.
+
+### For the owner to decide
+
+Each was seen, and neither SPEC.md nor README.md clearly rules it out.
+
+- **Without a program, a set that runs into the next booking gets no warning.** Cut Marisol to 10
+  minutes, drop its request for El Son de la Negra, and move Doña Elena to Saturday 4:10 pm. Marisol
+  is "Ready to play" at "29:30 of 10 min", and its sheet keeps Lupe, Mateo and Beto until 4:29:30.
+  README.md says that such a group performs its whole set, but is only busy for its booking.
+- **In a short window, the lower chairs stay out of sight until the page's end.** At 1366 by 650,
+  with Marisol's program filled, the Vihuela, Guitar and Guitarrón boxes are below the edge for 1,400
+  pixels of scrolling. Tab goes to them without showing them.
+- **A pause that's typed is lost without a question,** on Back or a reload, unless Enter was pressed
+  or the field was left.
+- **A group that was left unnamed keeps its host's old name.** Once "The Garsia wedding" is corrected
+  to "The García wedding", the sheet is still headed "Mariachi for The Garsia wedding".
+- ***Fill the gaps* can freeze the page for 13 seconds,** and then add nobody. That took 200 songs,
+  nearly 120 students, and seven groups due at 4:30, after one whose program would overrun once it
+  had a vihuela and a guitarrón. Without the program it took under a second.
+- **The built page doesn't open from a file.** It says "Put it on a web server." A host of plain
+  files is enough. Is that what SPEC.md means by "no server"?
+
+After a killed browser, the earlier school was on the screen for under a tenth of a second. So the
+loss that README.md names for that moment would be hard to meet.
