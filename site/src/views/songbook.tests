@@ -1,7 +1,11 @@
-import test_tabs { css, open_tab, role }
-import ../escuelita { open, open_with, playable }
+import test_tabs { BrowserTab, css, open_tab, role }
+import ../escuelita { card, open, open_with, playable, press }
 import ../rules/fixtures { invite, retitled, school_of, song, student }
-import ../rules/school { School }
+import ../rules/music { Song }
+import ../rules/planning { take_step }
+import ../rules/school { School, unsaved_id }
+import ../rules/students { Skill }
+import ../sample
 
 with test_tabs
 
@@ -191,4 +195,70 @@ test "Volver, Volver can't be entered again without its comma" {
   tab.click("Save")
   expect tab.texts(css(".problem"))
     == ["The songbook already has Volver, Volver. Change that entry, or use another title."]
+}
+
+// The song lasts 3:00 in G, and needs only Lupe's vocal. This gives what the form objects to.
+fn add_for_lupe(tab: BrowserTab, title: Str) -> List<Text> {
+  tab.visit(songbook)
+  tab.click(role(:button, "New song"))
+  tab.type("Title", title)
+  for choice in ["Violin 1", "Trumpet 1", "Vihuela", "Guitarrón", "G", "Lupe Ortega: the vocal"] {
+    tab.click(role(:checkbox, choice))
+  }
+
+  tab.click("Save")
+  problems = tab.texts(css(".problem"))
+  if not problems.is_empty() { tab.click("Cancel") }
+  press(tab, "Weekend")
+  problems
+}
+
+test "a song isn't counted again for another apostrophe or other spacing" {
+  (first, again) = each(
+    ("Pa' Todo el Año", "Pa´ Todo el Año"),
+    ("Pa' Todo el Año", "Pa` Todo el Año"),
+    ("Pa' Todo el Año", "Pa’ Todo el Año"),
+    ("Pa'l Norte", "Pal Norte"),
+  )
+  tab = open_tab("/")
+  expect add_for_lupe(tab, first).is_empty() and card(tab)[0] == "32:30 of 30 min"
+  expect add_for_lupe(tab, again)
+    == ["The songbook already has {first}. Change that entry, or use another title."]
+  expect card(tab)[0] == "32:30 of 30 min"
+}
+
+test "El Rey can't be entered again without its space" {
+  expect add_for_lupe(open_tab("/"), "ElRey")
+    == ["The songbook already has El Rey. Change that entry, or use another title."]
+}
+
+test "a digit or a flat makes another song" {
+  titles = each(["Popurrí 1", "Popurrí 2"], ["Vals en Si", "Vals en Si♭"])
+  tab = open_tab("/")
+  for title in titles { expect add_for_lupe(tab, title).is_empty() }
+  expect card(tab)[0] == "35:30 of 30 min"
+}
+
+test "a school that was saved with a title under two apostrophes opens, and counts it once" {
+  has_program = each(false, true)
+  var made = sample.build()
+  marisol = made.invitations[0].id
+  lupe = made.students.first_where(it => it.name == "Lupe Ortega")?.id else panic("she's enrolled")
+  if has_program { take_step(edit made, marisol, :start) }
+  for title in ["Pa' Todo el Año", "Again"] {
+    id = made.save_song(Song { ..song(unsaved_id, [:voice]), title }) else panic("it's new")
+    made.teach(lupe, Skill(id, :voice, :g))
+    if has_program { take_step(edit made, marisol, :add(id)) }
+  }
+
+  tab = open_with(retitled(made, "Again", "Pa´ Todo el Año"))
+  expect card(tab)
+    == if has_program {
+      ["12:30 of 30 min", "3 of 4 requests", "1 song to fix"]
+    } else {
+      ["32:30 of 30 min", "3 of 4 requests", "1 request not playable"]
+    }
+
+  tab.click("Songbook")
+  expect tab.has_text(css(".alert"), "Pa´ Todo el Año is in the songbook more than once")
 }
