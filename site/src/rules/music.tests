@@ -2,7 +2,7 @@ import ./fixtures { song }
 
 fn key_of(title: Name) -> Text { Song { ..song(1, [:guitar]), title }.title_key() }
 
-// What may stand between two words, or around them all, without making a different song.
+// What may stand anywhere in a title without making a different song.
 table Separator | text: Str {
   space         | " "
   no_break      | "\u{a0}"
@@ -19,37 +19,69 @@ table Separator | text: Str {
   quotes        | "” “"
   apostrophe    | "’ "
   brackets      | ") ("
+  accent_key    | "´"
+  backtick      | "`"
+  phonetic      | "\u{2bc}"
+  plus          | "+"
+  emoji         | "🎺"
 }
 
-table Word | plain: Str | other: Str {
-  ay       | "ay"       | "AY"
-  mi       | "mi"       | "Mí"
-  rey      | "rey"      | "Rey"
+// What tells two songs apart, with two ways to type each.
+table Sign | plain: Str | other: Str {
+  a        | "a"        | "Á"
+  b        | "b"        | "B"
+  i        | "i"        | "i\u{301}"
+  n        | "n"        | "Ñ"
+  one      | "1"        | "1\u{fe0f}\u{20e3}"
   two      | "2"        | "2"
-  f        | "f"        | "F"
-  f_sharp  | "f#"       | "F#"
-  f_flat   | "f♭"       | "F♭"
+  sharp    | "#"        | "♯"
+  flat     | "♭"        | "♭"
 }
 
-data Typed { word: Word, is_plain: Bool, then: List<Separator> }
+data Typed { sign: Sign, is_plain: Bool, then: List<Separator> }
 
-fn title_of(words: [Typed]) -> Text {
-  words
+fn title_of(signs: [Typed]) -> Text {
+  signs
     .map(it => {
-      word = if it.is_plain { it.word.plain } else { it.word.other }
-      "{word}{it.then.map(separator => "{separator.text}").join("")} "
+      sign = if it.is_plain { it.sign.plain } else { it.sign.other }
+      "{sign}{it.then.map(separator => "{separator.text}").join("")}"
     })
     .join("")
 }
 
-test "two titles are one song just when they have the same words" (
+test "two titles are one song just when they have the same letters, digits, sharps and flats" (
   first: List<Typed>,
   second: List<Typed>,
 ) {
-  words = first.map(it => it.word)
+  signs = first.map(it => it.sign)
   key = key_of("El {title_of(first)}")
-  expect key == key_of("el {words.map(it => "{it.plain}").join(" ")}")
-  expect (key == key_of("El {title_of(second)}")) == (words == second.map(it => it.word))
+  expect key == key_of("el{signs.map(it => "{it.plain}").join("")}")
+  expect key == key_of("el {signs.map(it => "{it.plain}").join(" ")}")
+  expect (key == key_of("El {title_of(second)}")) == (signs == second.map(it => it.sign))
+}
+
+test "every letter and digit counts, and no space, punctuation or symbol but a sharp or flat" {
+  set_time_limit(120s)
+  plain = key_of("Pal Norte")
+  for code in 0..0x20000 {
+    sign = Char.of(code) else continue
+    kind = unicode.category(sign).label
+    does_count = key_of("Pa{sign}l Norte") != plain
+    if kind[0] is 'P' | 'S' | 'Z' | 'C' {
+      expect (sign, does_count) == (sign, sign is '#' | '♯' | '♭')
+    } else if kind is "Lu" | "Ll" | "Lt" | "Lo" | "Nd" {
+      expect (sign, does_count) == (sign, not unicode.is_default_ignorable(sign))
+    }
+  }
+}
+
+test "an apostrophe or accent that Unicode calls a letter doesn't count" {
+  expect key_of("Pa{each("ʼ", "ʻ", "ʹ", "ˊ", "\u{02cb}", "ˆ")}l Norte") == key_of("Pal Norte")
+}
+
+test "a numeral counts, and so does a mark that's part of the spelling" {
+  (first, second) = each(("Popurrí Ⅰ", "Popurrí Ⅱ"), ("कल", "काल"), ("ビル", "ビール"))
+  expect key_of(first) != key_of(second)
 }
 
 test "punctuation parts two words as a space does" {
