@@ -90,12 +90,18 @@ Where the brief is silent, the page decides as follows.
 - A song has one singer, or none if it's an instrumental, and only a program can add a second voice.
   It's tried in the keys that the school has it in, in their order. A key is just its tonic. Spare
   players who know a part double it.
-- A song is known by the words of its title, whatever their case, accents, spacing or punctuation,
-  and the songbook refuses a second entry for one. A school that was saved with two still opens, and
+- Two titles are one song when they have the same letters and digits in the same order, whatever
+  their case or accents. Of everything else, only a sharp (♯ or #) or a flat (♭) counts. The rule
+  knows nothing of meaning, so it has these limits:
+  - Different songs match if only spaces, symbols or accents part them, as with "Popurrí 1-2" and
+    "Popurrí 12", or ñ and n. So do any two titles with nothing that counts, such as "🎺" and "?".
+  - One song is counted twice if it's spelled two ways, as with "Pa'" and "Para", "&" and "y", "2"
+    and "II", or "Si♭" and "Sib". A # is always a sharp, so "Popurrí #1" isn't "Popurrí 1".
+  - A look-alike is a letter or digit of its own, such as º, ² or a Cyrillic о. A few marks outside
+    the Latin alphabet count as spelling, such as Hindi's vowel signs and the one on й.
+- The songbook refuses a second entry for a song. A school that was saved with two still opens, and
   the songbook warns of it. A set then has the longest entry that its group can play, and no lesson
   is offered to that group for the other. Either entry meets a request for the song.
-- In a title, ñ matches n. "Las Mananitas" beside "Las Mañanitas" is far likelier than two songs
-  that differ only so.
 - Two students can't have names that differ only in case, spacing or invisible characters.
 - Each invitation has one group, and its set is everything that the group can play, with no time
   added between songs. Without a program, that's what it performs.
@@ -141,8 +147,8 @@ Where the ticket was silent:
 - Placing a student can mend a song, and so lengthen the program. They're only called free if they
   wouldn't be double-booked once that has happened.
 - If the songbook has a title twice, a program keeps the entry that was added, and "Left out" covers
-  both. Only a file that was edited by hand can have both in one program. It opens, with the later
-  one as a song to fix.
+  both. A program can have both if it was saved before their titles matched, or edited by hand. It
+  opens, with the later one as a song to fix.
 - An earlier version of the page opens a school that has programs, but drops them when it saves.
 
 ## Duets
@@ -243,7 +249,7 @@ to a question. That nothing else removes one is only tested.
   the rest of its group, and that each voice of a duet to fix is either on stage or a gap.
 - On drawn runs of planning: that a program has each title once, that its card adds up, and that no
   songs added by hand do better than *Fill the time*.
-- On drawn titles: which of them are one song.
+- On drawn titles, and on each character in Unicode's first two planes: which titles are one song.
 - On drawn runs of changes, damage, reloads, imitated crashes and discards: that the latest school
   is open, and the latest unreadable one is offered.
 - For each form: that what's typed isn't lost without a question, and that another tab's edits to

@@ -7,8 +7,8 @@ import ./seating { Seat, StudentId }
 import ./sets { Number, SetList }
 import ./students { Member, Student }
 
-// One of a program's songs. It's a repeat if an earlier one has its title, which only a file that
-// was edited by hand can bring about.
+// One of a program's songs. It's a repeat if an earlier one has its title, which only a school that
+// was saved by an earlier version of the page, or edited by hand, can bring about.
 pub data Planned { song: Song, choice: Choice, is_repeat: Bool }
 
 // Each planned song is either one of the numbers or one to fix.

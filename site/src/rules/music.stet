@@ -84,13 +84,31 @@ pub data Song {
 } where keys.size > 0 and parts.size > 0 and are_distinct(keys) and are_distinct(parts)
 
 // A host knows a song by its title, so entries whose titles have one key are one song. The key
-// is just the title's words, without their case or accents.
+// is just the title's letters, digits, sharps and flats, without their case or accents.
 pub fn Song.title_key(self) -> Text {
-  folded = text_search.fold(name_key(@title))
-  unicode.split_where(folded, is_between_words).filter(word => not word.is_empty()).join(" ")
+  var key = ""
+  for sign in text_search.fold(name_key(@title)).chars {
+    if sign is '#' | '♯' {
+      key.push('#')
+    } else if sign == '♭' or is_letter_or_digit(sign) {
+      key.push_char(sign)
+    }
+  }
+
+  key
 }
 
-// Unicode counts # as punctuation, but in a title it's a sharp.
-fn is_between_words(letter: Char) -> Bool {
-  letter.is_space() or (letter != '#' and unicode.category(letter).label.starts_with("P"))
+fn is_letter_or_digit(sign: Char) -> Bool {
+  match unicode.category(sign) {
+    :uppercase_letter | :lowercase_letter | :titlecase_letter | :other_letter => true
+    :decimal_number | :letter_number | :other_number => true
+
+    // Folding has taken the accents off, and what's left is spelling, such as a Hindi vowel, unless
+    // it's the stem of a musical note.
+    :nonspacing_mark | :spacing_mark => sign is not '\u{1d100}'..='\u{1d1ff}'
+
+    // Unicode calls these letters, but they're drawn as apostrophes and loose accents.
+    :modifier_letter => sign is not '\u{2b9}'..='\u{2ff}'
+    else => false
+  }
 }

@@ -63,16 +63,18 @@ test "two titles are one song just when they have the same letters, digits, shar
 test "every letter and digit counts, and no space, punctuation or symbol but a sharp or flat" {
   set_time_limit(120s)
   plain = key_of("Pal Norte")
-  for code in 0..0x20000 {
-    sign = Char.of(code) else continue
+  misjudged = List.filled_by(0x20000, code => code).filter(code => {
+    sign = Char.of(code) else return false
     kind = unicode.category(sign).label
     does_count = key_of("Pa{sign}l Norte") != plain
-    if kind[0] is 'P' | 'S' | 'Z' | 'C' {
-      expect (sign, does_count) == (sign, sign is '#' | '♯' | '♭')
-    } else if kind is "Lu" | "Ll" | "Lt" | "Lo" | "Nd" {
-      expect (sign, does_count) == (sign, not unicode.is_default_ignorable(sign))
+    if kind[0] is 'P' | 'S' | 'Z' or kind is "Cc" | "Cf" | "Co" {
+      return does_count != (sign is '#' | '\u{ff03}' | '♯' | '♭')
     }
-  }
+
+    kind is "Lu" | "Ll" | "Lt" | "Lo" | "Nd" and does_count == unicode.is_default_ignorable(sign)
+  })
+
+  expect misjudged.map(code => code.hex(4)) == []
 }
 
 test "an apostrophe or accent that Unicode calls a letter doesn't count" {
