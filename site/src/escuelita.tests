@@ -75,6 +75,10 @@ pub fn place(tab: BrowserTab, role: Str, name: Str) {
   tab.click(css("[role=option] .candidate > span", text: name))
 }
 
+pub fn take_off(tab: BrowserTab, role: Str, name: Str) {
+  tab.click(css("[data-role={role}] [aria-label='Remove: {name}']"))
+}
+
 pub fn program(tab: BrowserTab) -> List<Text> { tab.texts(css(".program .title")) }
 
 // The open invitation's time, requests and verdict.

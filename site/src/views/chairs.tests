@@ -1,5 +1,5 @@
-import test_tabs { css, open_tab }
-import ../escuelita { open, open_with, place, playable }
+import test_tabs { BrowserTab, css, open_tab, wait }
+import ../escuelita { card, open, open_invitation, open_with, place, playable, press, take_off }
 import ../rules/fixtures { invite, school_of, song, student }
 import ../rules/invitations { Booking, Minutes }
 import ../rules/school { School }
@@ -129,4 +129,47 @@ test "whatever filling the gaps says is true" {
   if says.contains("any more songs") { expect not has_free_student }
   if says.contains("any more requests") { expect request == 3 or not has_free_student }
   expect ["Placed", "already meets", "any more"].any(it => says.contains(it))
+}
+
+const all_is_well = "This group already meets its requests and fills its time."
+const add_more = "This group knows enough songs. Add more to its program."
+
+// What Fill the gaps says, where it places nobody.
+fn gaps_message(tab: BrowserTab) -> List<Text> {
+  placed = tab.texts(css(".chip"))
+  wait(1m)  // Earlier messages go.
+  tab.click("Fill the gaps")
+  expect tab.texts(css(".chip")) == placed
+  tab.texts(css(".toast")).map(it => it.replace(" ×", ""))
+}
+
+test "a program that's short or lacks a request isn't told that all is well" {
+  tab = open_tab("/")
+  open_invitation(tab, "Doña Elena’s birthday")
+  expect gaps_message(tab) == [all_is_well]
+  press(tab, "Start a program")
+  expect card(tab)[2] == "9:25 short" and gaps_message(tab) == [add_more]
+  press(tab, "Fill the time")
+  expect gaps_message(tab) == [all_is_well]
+  press(tab, "Take out De Colores")
+  press(tab, "Fill the time")
+  expect card(tab) == ["15:50 of 15 min", "1 of 2 requests", "1 request not in the program"]
+  expect gaps_message(tab) == [add_more]
+}
+
+test "a program with songs to fix is told how many" {
+  tab = open_tab("/")
+  open_invitation(tab, "Doña Elena’s birthday")
+  place(tab, "Singer", "Sofía Herrera")
+  press(tab, "Start a program")
+  press(tab, "Fill the time")
+  tab.type("Second voice for De Colores", "Sofía")
+  take_off(tab, "singer", "Sofía Herrera")
+  expect card(tab) == ["12:30 of 15 min", "1 of 2 requests", "1 song to fix"]
+  expect gaps_message(tab) == ["The program still has 1 song to fix."]
+
+  press(tab, "Undo the last change")
+  tab.type("Singer for Las Mañanitas", "Sofía")
+  take_off(tab, "singer", "Sofía Herrera")
+  expect gaps_message(tab) == ["The program still has 2 songs to fix."]
 }
