@@ -192,6 +192,31 @@ pub fn Standing.set_seconds_short(self) -> Int {
   max(0, 60 * @invitation.booking.minutes - @set.seconds)
 }
 
+// What a group still lacks. What it can't play comes before what its program doesn't have.
+pub type Lack = playable_time | playable_requests | nothing
+
+pub fn Standing.lack(self) -> Lack {
+  // Nothing is lacking only if the card has every request and the whole time, and nothing to fix.
+  claim if result == :nothing {
+    @requests_met() == @requested.size and @seconds_short == 0 and @concert.to_fix.is_empty()
+  }
+
+  if @set_seconds_short() > 0 {
+    :playable_time
+  } else if not @unmet.is_empty() {
+    :playable_requests
+  } else {
+    :nothing
+  }
+}
+
+// A group that's told that it lacks nothing is ready, unless it's double-booked.
+pub proof fn lacking_nothing_is_ready(school: School, invitation: Invitation) {
+  claim if Standing(school, invitation) returns standing and standing.lack() == :nothing {
+    standing.is_ready() or not standing.clashes.is_empty()
+  }
+}
+
 pub fn Standing.is_requested(self, song: Song) -> Bool { has_title_of(@requested, song) }
 
 pub fn Standing.is_left_out(self, song: Song) -> Bool {

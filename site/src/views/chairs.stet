@@ -6,7 +6,7 @@ import widgets/toasts
 import ../planner
 import ../rules/casting
 import ../rules/music { Role }
-import ../rules/standings { Standing }
+import ../rules/standings { Lack, Standing }
 import ../rules/students { Placement, Student }
 import ../words
 
@@ -40,14 +40,18 @@ pub view Chairs(standing: Standing) {
 
 fn fill_gaps(standing: Standing) {
   added = casting.suggest(planner.school, standing.invitation)
-  if not added.is_empty() {
-    planner.place_all(standing.invitation.id, added)
-  } else if standing.set_seconds_short() > 0 {
-    toasts.show("The students who are free at that time can’t add any more songs.")
-  } else if not standing.unmet.is_empty() {
-    toasts.show("The students who are free at that time can’t meet any more requests.")
+  if added.is_empty() {
+    toasts.show(why_nobody_is_placed(standing.lack()))
   } else {
-    toasts.show("This group already meets its requests and fills its time.")
+    planner.place_all(standing.invitation.id, added)
+  }
+}
+
+fn why_nobody_is_placed(lack: Lack) -> Text {
+  match lack {
+    :playable_time => "The students who are free at that time can’t add any more songs."
+    :playable_requests => "The students who are free at that time can’t meet any more requests."
+    :nothing => "This group already meets its requests and fills its time."
   }
 }
 
