@@ -136,7 +136,10 @@ Where the brief is silent, the page decides as follows.
 - The sheet lists only the songs that count, with when each ends, and names the songs to fix and the
   missing requests underneath.
 - A group is busy until its booking or its program ends, whichever is later, to the second.
-- The playable list, the songbook, *Fill the gaps* and lessons go by everything playable.
+- The playable list, the songbook, lessons and whom *Fill the gaps* places go by everything playable.
+- If the playable list already has every request and enough time, *Fill the gaps* says how many
+  songs the program has to fix, or else to add more if it's short or lacks a request. Only otherwise
+  does it say that the group meets its requests and fills its time, which a double-booked one can.
 
 Where the ticket was silent:
 
@@ -225,6 +228,9 @@ The claims say this:
   would. *Fill the gaps* only adds free students, on something that they play, and doesn't
   double-book them. That it adds anyone is only tested. Either kind of suggestion can still
   double-book those already in the group, by mending a song and so lengthening the program.
+- ***Fill the gaps*** only says that a group meets its requests and fills its time if its card has
+  every request, the whole time and nothing to fix. It never tells a group that's ready to fix or add
+  to its program. Which message it gives otherwise is only tested.
 - **A consistent school.** No change leaves two records with one id, a request for a missing song, a
   student placed on something that they don't play, or a program that names a missing song, key or
   student. A file or a saved school is checked for the same as it's read. A song is refused just when

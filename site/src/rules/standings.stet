@@ -193,7 +193,7 @@ pub fn Standing.set_seconds_short(self) -> Int {
 }
 
 // What a group still lacks. What it can't play comes before what its program doesn't have.
-pub type Lack = playable_time | playable_requests | nothing
+pub type Lack = playable_time | playable_requests | fixes(Int) | planned_songs | nothing
 
 pub fn Standing.lack(self) -> Lack {
   // Nothing is lacking only if the card has every request and the whole time, and nothing to fix.
@@ -201,10 +201,19 @@ pub fn Standing.lack(self) -> Lack {
     @requests_met() == @requested.size and @seconds_short == 0 and @concert.to_fix.is_empty()
   }
 
+  // A group that's ready is never sent to work on its program. If its playable list would do too,
+  // it lacks nothing.
+  claim if @is_ready() { result is not :fixes(_) and result != :planned_songs }
+  claim if @is_ready() and @set_seconds_short() == 0 and @unmet.is_empty() { result == :nothing }
+
   if @set_seconds_short() > 0 {
     :playable_time
   } else if not @unmet.is_empty() {
     :playable_requests
+  } else if not @concert.to_fix.is_empty() {
+    :fixes(@concert.to_fix.size)
+  } else if @seconds_short != 0 or not @missing.is_empty() {
+    :planned_songs
   } else {
     :nothing
   }

@@ -51,6 +51,8 @@ fn why_nobody_is_placed(lack: Lack) -> Text {
   match lack {
     :playable_time => "The students who are free at that time can’t add any more songs."
     :playable_requests => "The students who are free at that time can’t meet any more requests."
+    :fixes(count) => "The program still has {count.with_noun("song", "songs")} to fix."
+    :planned_songs => "This group knows enough songs. Add more to its program."
     :nothing => "This group already meets its requests and fills its time."
   }
 }

@@ -1,7 +1,8 @@
 import test_tabs { BrowserTab, css, open_tab, wait }
 import ../escuelita { card, open, open_invitation, open_with, place, playable, press, take_off }
-import ../rules/fixtures { invite, school_of, song, student }
+import ../rules/fixtures { entry, invite, school_of, song, student }
 import ../rules/invitations { Booking, Minutes }
+import ../rules/programs { Program }
 import ../rules/school { School }
 
 with test_tabs
@@ -172,4 +173,14 @@ test "a program with songs to fix is told how many" {
   tab.type("Singer for Las Mañanitas", "Sofía")
   take_off(tab, "singer", "Sofía Herrera")
   expect gaps_message(tab) == ["The program still has 2 songs to fix."]
+}
+
+test "what a group can't play is told before what its program lacks" {
+  (request, minutes, says) = each(
+    (1, 9, "The students who are free at that time can’t add any more songs."),
+    (3, 3, "The students who are free at that time can’t meet any more requests."),
+  )
+  var made = soloist([request], minutes, has_free_student: false)
+  made.set_program(made.invitations[0].id, Program { entries: [entry(3)] })
+  expect gaps_message(open_with(made)) == [says]
 }
