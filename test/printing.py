@@ -1,0 +1,76 @@
+#!/usr/bin/env python3
+"""Prints set sheets from a real browser, and reads back what's on each page."""
+import base64
+import json
+import sys
+
+sys.dont_write_bytecode = True
+from support import pdf
+from support.chromium import Browser
+
+LETTER, A4 = (8.5, 11), (8.27, 11.69)  # Inches.
+
+
+def printed(browser, paper):
+    answer = browser.call("Page.printToPDF", paperWidth=paper[0], paperHeight=paper[1])
+    return pdf.pages(base64.b64decode(answer["data"]))
+
+
+def open_sheet(browser):
+    browser.click("Set sheet")
+    browser.expect("document.querySelector('.set-sheet')?.open", True)
+
+
+def expect_one_page(browser):
+    open_sheet(browser)
+    counts = [len(printed(browser, paper)) for paper in (LETTER, A4)]
+    assert counts == [1, 1], f"the sheet took {counts} pages on Letter and A4"
+    browser.click("Close")
+
+
+def open_program(browser, playable, to_fix=0):
+    """Opens a guitarist's program, whose last songs she hasn't learned."""
+    ids = range(1, playable + to_fix + 1)
+    songs = [{"id": n, "title": f"Song {n}.", "style": "son", "seconds": 100, "keys": ["g"],
+              "parts": ["guitar"], "trumpets_overlap_voice": False} for n in ids]
+    guitarist = {"id": 1001, "name": "Ana", "roles": ["guitar"],
+                 "skills": [{"song": n, "part": "guitar", "key": "g"} for n in ids[:playable]]}
+    invitation = {"id": 1002, "group_name": "Sol",
+                  "booking": {"host": "Plaza", "day": "friday", "start": 0, "minutes": 60},
+                  "placements": [{"student": 1001, "role": "guitar"}],
+                  "program": {"entries": [{"song": n} for n in ids]}}
+    text = json.dumps(
+        {"students": [guitarist], "songs": songs, "invitations": [invitation], "next_id": 1003})
+    browser.evaluate(f"localStorage.setItem('mariachi-school', {json.dumps(text)})")
+    browser.visit("/")
+    browser.expect_texts(".host", ["Plaza"])
+
+
+def sample_sheets_take_one_page():
+    with Browser() as browser:
+        browser.start()
+        expect_one_page(browser)
+        browser.click("Start a program")
+        browser.click("Fill the time")
+        browser.expect_texts(".program .total", ["10 songs · 29:30 · 0:30 short"])
+        expect_one_page(browser)
+        browser.evaluate("document.querySelectorAll('.invitation')[2].click()")
+        browser.click("Start a program")
+        browser.expect_texts(".program .total", ["2 songs · 5:35 · 9:25 short"])
+        expect_one_page(browser)
+
+
+def thirty_songs_print_with_no_blank_page():
+    with Browser() as browser:
+        browser.start()
+        open_program(browser, 30)
+        open_sheet(browser)
+        for paper in (LETTER, A4):
+            pages = printed(browser, paper)
+            assert len(pages) == 2, f"30 songs took {len(pages)} pages"
+            assert all(f"Song{n}.Guitar:Ana" in "".join(pages) for n in range(1, 31)), pages
+            assert "Song30.Guitar:Ana" in pages[-1], pages
+
+
+sample_sheets_take_one_page()
+thirty_songs_print_with_no_blank_page()
