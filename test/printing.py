@@ -19,6 +19,7 @@ def printed(browser, paper):
 def open_sheet(browser):
     browser.click("Set sheet")
     browser.expect("document.querySelector('.set-sheet')?.open", True)
+    browser.expect("document.querySelector('.set-sheet').getAnimations().length", 0)
 
 
 def expect_one_page(browser):
@@ -72,5 +73,40 @@ def thirty_songs_print_with_no_blank_page():
             assert "Song30.Guitar:Ana" in pages[-1], pages
 
 
+def lines_of_sheet(playable, to_fix):
+    rows = [f"Song {n}. Guitar: Ana G (Sol) Instrumental 1:40 {100 * n // 60}:{100 * n % 60:02}"
+            for n in range(1, playable + 1)]
+    notes = [f"Song to fix: Song {playable + n}. · Guitar: Nobody placed on guitar has learned it."
+             for n in range(1, to_fix + 1)]
+    return [pdf.unspaced(it) for it in ["Sol Plaza · Friday 12:00 am · 60 min", *rows, *notes]]
+
+
+def expect_just(lines, pages):
+    """Each line is printed whole and once. No page is without one, or has anything else."""
+    for line in lines:
+        assert sum(page.count(line) for page in pages) == 1, f"{line} isn't printed once"
+    for number, page in enumerate(pages, 1):
+        rest = page.replace(pdf.unspaced("Song Key Singer Length So far"), "")
+        own = [line for line in lines if line in rest]
+        assert own, f"page {number} of {len(pages)} has none of the sheet"
+        assert len(rest) == len("".join(own)), f"page {number} has more than the sheet: {rest}"
+
+
+def sheets_of_any_length_take_just_their_pages():
+    # As the paper shrinks, the sheet's end crosses the foot of a page in steps of ten pixels.
+    shrinking = [(8.5, tenths / 10) for tenths in range(80, 60, -1)]
+    with Browser() as browser:
+        browser.start()
+        for playable, to_fix, papers in [
+            (1, 0, [LETTER, A4]), (30, 3, [LETTER, A4]), (1, 60, [LETTER, A4]),
+            (200, 2, [LETTER, A4]), (11, 0, shrinking), (10, 2, shrinking),
+        ]:
+            open_program(browser, playable, to_fix)
+            open_sheet(browser)
+            for paper in papers:
+                expect_just(lines_of_sheet(playable, to_fix), printed(browser, paper))
+
+
+sheets_of_any_length_take_just_their_pages()
 sample_sheets_take_one_page()
 thirty_songs_print_with_no_blank_page()
