@@ -7,7 +7,7 @@ requests, and who could learn one part to unlock the most music.
     stet run --watch    # serves it at http://127.0.0.1:8080
     stet prove          # proves the claims
     stet test           # runs the tests, some of them in Chromium
-    stet test --scripts # also kills a real Chromium, and times a fill, from Python
+    stet test --scripts # also kills a real Chromium, times a fill and prints sheets, from Python
 
 It's written in Stet, whose pages are experimental. It has no server, and has only been tried in
 Chromium.
@@ -258,6 +258,8 @@ to a question. That nothing else removes one is only tested.
 - On drawn titles, and on each character in Unicode's first two planes: which titles are one song.
 - On drawn runs of changes, damage, reloads, imitated crashes and discards: that the latest school
   is open, and the latest unreadable one is offered.
+- By printing to PDF, on Letter and A4: that a sheet of 1 to 200 songs has each row and note whole
+  and once, and no blank page.
 - For each form: that what's typed isn't lost without a question, and that another tab's edits to
   the same record are kept.
 - By examples: which students' names match, the warning of a repeated title, the reasons for gaps,

@@ -84,3 +84,8 @@ h2 { font-family: var(--font-heading) }
 .record:hover { text-decoration: underline }
 
 .group-tags { display: flex; flex-wrap: wrap; align-items: center; gap: 0.3rem }
+
+/* An open dialog is printed over the page, whose length would otherwise follow it as blank paper. */
+@media print {
+  .shell:has(dialog:modal) { position: relative; height: 0; overflow: clip }
+}

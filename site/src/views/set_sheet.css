@@ -17,6 +17,8 @@ h2 { font-size: 1.6rem }
 .set-sheet :global(td) { padding-block: 0.4rem }
 
 @media print {
-  .set-sheet { width: 100% }
+  /* Padding at the foot could spill onto a page of its own. */
+  .set-sheet { width: 100%; padding-bottom: 0 }
+  .set-sheet :global(tr), .sheet-note { break-inside: avoid }
   .sheet-buttons { display: none }
 }
