@@ -1,3 +1,4 @@
+import random
 import ./fixtures { invite, retitled, school_of, small_world, song, student }
 
 fn duo() -> School {
@@ -109,4 +110,53 @@ test "a title that a file has three times is reported once" {
   expect made.repeated_songs().is_empty()
   repeated = retitled(retitled(made, "Song 2", "Song 1"), "Song 4", "Song 1")
   expect repeated.repeated_songs().map(it => it.title) == ["Song 1"]
+}
+
+// A guitarist knows some of eight entries, of which some share a title, and some are requested. The
+// saved order names any of them, even twice, and may name a song that isn't in the book.
+fn drawn_songbook(edit rng: random.Rng) -> School {
+  songs = List.filled_by(8, at => song(at + 1, [:guitar], seconds: 100 + rng.below(3)))
+  ids = songs.map(it => Int(it.id))
+  knows = ids.filter(_ => rng.below(3) > 0).map(id => (id, music.Part.guitar, music.MusicKey.g))
+  var made = school_of(songs, [student(9, [:guitar], knows: knows)])
+  var requests = ids.filter(_ => rng.below(5) == 0)
+  rng.shuffle(edit requests)
+  invite(edit made, [9], requests: requests)
+  for _ in 0..rng.below(4) {
+    made = retitled(made, "Song {1 + rng.below(8)}", "Song {1 + rng.below(8)}")
+  }
+
+  order = List.filled_by(rng.below(4), _ => 1 + rng.below(9))
+  School.from_file(json.encode(made).replace(`"order":[]`, `"order":` + json.encode(order)))
+    else panic("any order can be read")
+}
+
+fn listed(made: School) -> List<Song> {
+  made.set_for(made.invitations[0]).numbers.map(it => it.song)
+}
+
+// The playable list, once the guitarist has learned every entry of each title that it lacks.
+fn listed_once_learned(take made: School) -> List<Song> {
+  for it in sets.not_among(made.songs, listed(made)) {
+    made.teach(StudentId(9), Skill(it.id, :guitar, :g))
+  }
+
+  listed(made)
+}
+
+test "a move gives the order that was asked for, and every other song comes back where it would have" (
+  seed: u32,
+) {
+  var rng = random.new(seed)
+  for _ in 0..10 {
+    var made = drawn_songbook(edit rng)
+    for _ in 0..2 {
+      unmoved = listed_once_learned(made)
+      var order = listed(made)
+      rng.shuffle(edit order)
+      made.reorder(InvitationId(10), order.map(it => it.id))
+      expect listed(made) == order
+      for at, it in listed_once_learned(made) { expect order.has(it) or it == unmoved[at] }
+    }
+  }
 }
