@@ -106,7 +106,13 @@ Where the brief is silent, the page decides as follows.
 - Each invitation has one group, and its set is everything that the group can play, with no time
   added between songs. Without a program, that's what it performs.
 - A song is marked as overlapping as a whole, for both trumpets.
-- A song keeps its place in the running order while it isn't playable.
+- Every song has a place in the running order, playable or not: at first the requests, and then the
+  songbook's order. Moving a song in the playable list only rearranges the playable songs among the
+  places that they hold. A song that's added to the songbook after that goes last, and a later
+  request moves no song that already has its place.
+- If the songbook has a title twice, each entry has a place, but a longer one stands in the place of
+  an earlier, shorter one that it keeps out of the set. A move that's made while neither is playable
+  saves it there, even if only the longer one comes back.
 - Lessons are only for students on something that they're already placed on.
 - "The most music" is the playing time that a lesson adds across all the groups. A tie goes to more
   requests met, and then to a student who knows the part in another key. *Most requests* puts
@@ -120,6 +126,7 @@ Where the brief is silent, the page decides as follows.
 
 - A program starts with the playable requests, in running order. Playable songs are added at its
   end, and never join by themselves. It has each title once at most.
+- Its order is its own. A song to fix is a row like any other, which can be dragged or dragged past.
 - Its length is its songs, plus one pause of 0 to 120 whole seconds between each two.
 - *Fill the time* only adds, at the end, and skips what was taken out, which is marked "Left out"
   until it's added back. First come the missing playable requests. Then come the other playable
@@ -239,9 +246,9 @@ The claims say this:
   a song or a student spares the others, and takes from the invitations only what names something
   that has gone. Saving an invitation records its booking and leaves every group as it was. Removing
   one removes no other.
-- **Running order.** Reordering a set leaves an unplayable song in its place, if it was playable at
-  an earlier reordering of that set. Any other unplayable song can lose its place (REVIEWS.md,
-  bug 2), and so can one in a hand-edited file whose order names a song twice.
+- **Running order.** Every song in the book has one place. Reordering a set saves its songs in the
+  order that was asked for, and leaves each song that isn't playable in its place. That the playable
+  list shows its songs in the order of those places is only tested.
 
 One more claim, in app.stet, is about the page: an unreadable school is only discarded after a yes
 to a question. That nothing else removes one is only tested.
@@ -255,6 +262,7 @@ to a question. That nothing else removes one is only tested.
   the rest of its group, and that each voice of a duet to fix is either on stage or a gap.
 - On drawn runs of planning: that a program has each title once, that its card adds up, and that no
   songs added by hand do better than *Fill the time*.
+- On drawn songbooks: that after a move, a song that wasn't playable comes back where it would have.
 - On drawn titles, and on each character in Unicode's first two planes: which titles are one song.
 - On drawn runs of changes, damage, reloads, imitated crashes and discards: that the latest school
   is open, and the latest unreadable one is offered.

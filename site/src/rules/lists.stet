@@ -29,7 +29,7 @@ pub spec fn is_rearranged<T: Equal + Copy + Owned>(before: [T], moved: [T], afte
 pub fn rearranged<T: Equal + Copy + Owned>(before: [T], moved: [T]) -> List<T> {
   claim is_rearranged(before, moved, result)
 
-  // No place is left empty, unless a file that was written by hand names an item twice.
+  // No place is left empty, unless `before` names an item twice.
   prove if before.all_distinct(it => it) { before.count(it => moved.has(it)) <= moved.size } by {
     pigeonhole(before.filter(it => moved.has(it)), it => it, moved)
   }

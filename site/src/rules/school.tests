@@ -16,7 +16,7 @@ fn duo() -> School {
 test "a set opens with the requests, until the teacher chooses an order" {
   var made = duo()
   expect made.set_for(made.invitations[0]).numbers.map(it => Int(it.song.id)) == [2, 1]
-  made.reorder(InvitationId(5), [SongId(1)])
+  made.reorder(InvitationId(5), [SongId(1), SongId(2)])
   expect made.set_for(made.invitations[0]).numbers.map(it => Int(it.song.id)) == [1, 2]
 }
 
@@ -159,4 +159,13 @@ test "a move gives the order that was asked for, and every other song comes back
       for at, it in listed_once_learned(made) { expect order.has(it) or it == unmoved[at] }
     }
   }
+}
+
+test "a tab that's behind doesn't move a song that has gone, or is no longer playable" {
+  var made = school_of([1, 2, 3, 4].map(id => song(id, [:guitar])), [
+    student(5, [:guitar], knows: [(2, :guitar, :g), (3, :guitar, :g)]),
+  ])
+  id = invite(edit made, [5])
+  made.reorder(id, [9, 4, 3, 2, 1].map(it => SongId(it)))
+  expect made.invitations[0].order.map(it => Int(it)) == [1, 3, 2, 4]
 }
