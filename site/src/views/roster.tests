@@ -1,5 +1,5 @@
 import test_tabs { css, open_tab, role }
-import ../escuelita { open, open_with, place, playable }
+import ../escuelita { on_sheet, open, open_with, place, playable, press }
 import ../rules/school { School }
 
 with test_tabs
@@ -132,4 +132,24 @@ test "a part that was ticked for a song that has gone isn't known in a later son
   second.click(role(:checkbox, "G"))
   second.click("Save")
   expect first.texts(css("tbody td:nth-child(4)")) == ["0"]
+}
+
+test "two Marías are named in full, however the name was typed, and a Maria isn't" {
+  (typed, ana, lupe) = each(
+    ("Mari\u{301}a Reyes", "Mari\u{301}a Reyes", "María Ortega"),
+    ("maría Reyes", "maría Reyes", "María Ortega"),
+    ("María\u{a0}Reyes", "María Reyes", "María Ortega"),
+    ("Maria Reyes", "Maria", "María"),
+  )
+  tab = open_tab(roster)
+  for (was, name) in [("Lupe Ortega", "María Ortega"), ("Ana Reyes", typed)] {
+    press(tab, "Edit {was}")
+    tab.type("Name", name)
+    tab.click("Save")
+  }
+
+  press(tab, "Weekend")
+  expect on_sheet(tab, ".players")[0].starts_with("Violin 1: {ana} · Violin 2: {lupe} · ")
+  expect tab.texts(css(".performer strong"))[..2] == [ana, lupe]
+  expect tab.texts(css("[data-role=violin] .chip > span:first-child")) == [ana, lupe]
 }
