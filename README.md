@@ -103,6 +103,10 @@ Where the brief is silent, the page decides as follows.
   the songbook warns of it. A set then has the longest entry that its group can play, and no lesson
   is offered to that group for the other. Either entry meets a request for the song.
 - Two students can't have names that differ only in case, spacing or invisible characters.
+- The chairs, the stage, a program and the sheet use a first name, unless another student in the
+  school has it too. Any kind of space ends it, though a zero-width one counts as invisible. Two are
+  the same if they differ only in case, invisible characters or how an accent is stored, so Maria and
+  María differ.
 - Each invitation has one group, and its set is everything that the group can play, with no time
   added between songs. Without a program, that's what it performs.
 - A song is marked as overlapping as a whole, for both trumpets.
@@ -263,6 +267,7 @@ to a question. That nothing else removes one is only tested.
 - On drawn runs of planning: that a program has each title once, that its card adds up, and that no
   songs added by hand do better than *Fill the time*.
 - On drawn songbooks: that after a move, a song that wasn't playable comes back where it would have.
+- On drawn names: which of them are shortened, and to what.
 - On drawn titles, and on each character in Unicode's first two planes: which titles are one song.
 - On drawn runs of changes, damage, reloads, imitated crashes and discards: that the latest school
   is open, and the latest unreadable one is offered.

@@ -6,7 +6,7 @@ import ./rules/lessons { ranked }
 import ./rules/planning
 import ./rules/school { School }
 import ./rules/standings { Standing }
-import ./rules/students { Placement }
+import ./rules/students { Placement, Student }
 import ./saving { saved_school }
 import ./words
 
@@ -22,6 +22,12 @@ pub live unreadable = @saved.unreadable
 pub live is_sample_standing_in = @saved.is_sample_standing_in
 pub live can_undo = @history.can_undo()
 pub live can_redo = @history.can_redo()
+
+// These are worked out once, since a long program's choices name students thousands of times.
+live short_names = words.short_names(@school.students)
+
+// A view may briefly hold a student who has just been removed.
+pub fn short_name(student: Student) -> Text { @short_names.get(student.id) else student.name }
 
 // Every change to the school comes through here, so that each is saved and can be undone.
 pub fn change<R: Owned, E>(make_change: pure fn(edit School) -> R fails E) -> ignorable R fails E {

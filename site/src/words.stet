@@ -1,8 +1,10 @@
 // How the page writes times, lengths and other facts.
 import locale
+import unicode
 import ./rules/gaps { Gap }
 import ./rules/invitations { Booking, minutes_a_day }
-import ./rules/music { MusicKey, Role }
+import ./rules/music { MusicKey, Role, name_key }
+import ./rules/seating { StudentId }
 import ./rules/standings { Clash }
 import ./rules/students { Member, Skill, Student }
 
@@ -45,11 +47,21 @@ pub fn chair(role: Role) -> Text {
 
 pub fn member(placed: Member) -> Text { "{placed.student.name} {chair(placed.role)}" }
 
-// A first name, unless someone else in the school has it too.
-pub fn short_name(student: Student, school: [Student]) -> Text {
-  first = student.name.cut(' ').0
-  is_shared = school.any(other => other.id != student.id and other.name.cut(' ').0 == first)
-  if is_shared { student.name } else { first }
+// The first word that has something to see.
+fn first_name(name: Str) -> Str {
+  words = unicode.split_where(name, letter => letter.is_space())
+  words.first_where(word => not name_key(word).is_empty()) else name
+}
+
+// Each student's first name, unless someone else in the school has it too.
+pub fn short_names(school: [Student]) -> Map<StudentId, Text> {
+  first_names = school.map(it => name_key(first_name(it.name)))
+  Map.of(school, student => {
+    first = first_name(student.name)
+    key = name_key(first)
+    is_shared = first_names.count(other => other == key) > 1
+    (student.id, if is_shared { "{student.name}" } else { "{first}" })
+  })
 }
 
 pub fn clash(found: Clash) -> Text {

@@ -37,7 +37,7 @@ fn Typed.name(self) -> Text { "{@prefix.text}{@first.text}{@space.text}Reyes" }
 
 fn shortened(names: [Text]) -> List<Text> {
   students = List.filled_by(names.size, at => Student { ..student(at, []), name: names[at] })
-  students.map(it => short_name(it, students))
+  short_names(students).values()
 }
 
 test "a name is cut to its first name just when nobody else has that one" (typed: List<Typed>) {

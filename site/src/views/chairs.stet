@@ -97,7 +97,7 @@ view Chair(standing: Standing, role: Role) {
       view chip(option) {
         if student_for(option) is some(student) {
           <span class.danger={standing.clashes.any(it => it.student.id == student.id)}>
-            {words.short_name(student, planner.school.students)}
+            {planner.short_name(student)}
           </span>
         }
       }

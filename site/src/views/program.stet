@@ -2,7 +2,7 @@
 import icons { Icon }
 import extra/sortable { Sortable }
 import widgets/toasts
-import ../planner
+import ../planner { short_name }
 import ../rules/choices
 import ../rules/concerts { Planned }
 import ../rules/gaps { Gap }
@@ -170,8 +170,6 @@ view Row(standing: Standing, planned: Planned, chosen: SongId?, on.choose: SongI
 }
 
 fn singer_of(id: StudentId?) -> Student? { copy planner.school.student(try id) }
-
-fn short_name(student: Student) -> Text { words.short_name(student, planner.school.students) }
 
 // The lead comes first.
 pub fn singers_of(number: Number) -> List<Text> {

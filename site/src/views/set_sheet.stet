@@ -45,11 +45,10 @@ fn rows(standing: Standing) -> List<SheetRow> {
 }
 
 fn names_on(number: Number, part: Part) -> Text {
-  students = planner.school.students
-  seated = students.filter(
+  seated = planner.school.students.filter(
     student => number.lineup.seats.any(seat => seat.part == part and seat.student == student.id)
   )
-  words.list(seated.map(student => words.short_name(student, students)))
+  words.list(seated.map(student => planner.short_name(student)))
 }
 
 // The rows stay in the running order, so no column sorts.

@@ -110,7 +110,7 @@ view Standee(performer: Performer, has_song: Bool) {
     />
     <strong>
       if performer.student is some(student) {
-        {words.short_name(student, planner.school.students)}
+        {planner.short_name(student)}
       } else {
         "Missing"
       }
