@@ -9,8 +9,8 @@ requests, and who could learn one part to unlock the most music.
     stet test           # runs the tests, some of them in Chromium
     stet test --scripts # also kills a real Chromium, times a fill and prints sheets, from Python
 
-It's written in Stet, whose pages are experimental. It has no server, and has only been tried in
-Chromium.
+It's written in Stet, whose pages are experimental. It has no server of its own, but needs a host
+of plain files, since it doesn't open from a file. It has only been tried in Chromium.
 
 ## Using it
 
@@ -18,7 +18,8 @@ It opens on a sample school, whose people and arrangements are made up.
 
 - **Weekend.** Open an invitation, and place students on instruments and as singers, or press *Fill
   the gaps*. Pick a song to see it on stage, where a missing part is an outline, with the reason and
-  any one step that would mend it. Drag the playable songs into order, and print the *Set sheet*.
+  any one step that would make the song playable. Drag the playable songs into order, and print the
+  *Set sheet*.
 - **Programs.** *Start a program* to plan an invitation's concert. Add songs from the playable list
   or press *Fill the time*, drag them into order, and choose singers, second voices, keys and a
   pause. The card, the stage and the set sheet then follow the program.
@@ -28,7 +29,7 @@ It opens on a sample school, whose people and arrangements are made up.
   this browser. Undo goes back up to 100 changes, until a reload or a change in another tab.
 - A form asks before Escape, Back or a reload discards it. It saves only what was changed in it, so
   another tab's edits are kept. If its record has been renamed or removed meanwhile, it says so and
-  changes nothing.
+  changes nothing. A program's pause isn't in a form, and is only kept on Enter or leaving its field.
 
 ## Keeping the school
 
@@ -106,7 +107,7 @@ Where the brief is silent, the page decides as follows.
 - The chairs, the stage, a program and the sheet use a first name, unless another student in the
   school has it too. Any kind of space ends it, though a zero-width one counts as invisible. Two are
   the same if they differ only in case, invisible characters or how an accent is stored, so Maria and
-  María differ.
+  María differ. On a phone, the stage may cut a full name short.
 - Each invitation has one group, and its set is everything that the group can play, with no time
   added between songs. Without a program, that's what it performs.
 - A song is marked as overlapping as a whole, for both trumpets.
@@ -146,8 +147,10 @@ Where the brief is silent, the page decides as follows.
   playable, requests not in the program, short, ready.
 - The sheet lists only the songs that count, with when each ends, and names the songs to fix and the
   missing requests underneath.
-- A group is busy until its booking or its program ends, whichever is later, to the second.
+- A group is busy until its booking or its program ends, whichever is later, to the second. One with
+  no program is busy only for its booking, however long its set is.
 - The playable list, the songbook, lessons and whom *Fill the gaps* places go by everything playable.
+  So a lesson that the stage offers may not mend a song to fix.
 - If the playable list already has every request and enough time, *Fill the gaps* says how many
   songs the program has to fix, or else to add more if it's short or lacks a request. Only otherwise
   does it say that the group meets its requests and fills its time, which a double-booked one can.
@@ -159,7 +162,10 @@ Where the ticket was silent:
 - The singers' counts include the songs that the page settles, and leave out songs to fix.
 - The stage suggests placing a student for a song to fix only if that would mend it as it's chosen.
 - Placing a student can mend a song, and so lengthen the program. They're only called free if they
-  wouldn't be double-booked once that has happened.
+  wouldn't be double-booked once that has happened. Those already in the group may be, and the
+  cards then warn of it.
+- Where a program nearly runs into another booking, *Fill the gaps* can pass over a free student who
+  would add a song, and then say that nobody can. That song's stage still offers the student.
 - If the songbook has a title twice, a program keeps the entry that was added, and "Left out" covers
   both. A program can have both if it was saved before their titles matched, or edited by hand. It
   opens, with the later one as a song to fix.
@@ -260,8 +266,9 @@ to a question. That nothing else removes one is only tested.
 ## What's only tested
 
 - Against slow models, on small random schools: that a song's gaps are as few as they can be, and
-  that *Fill the gaps* does as well as every free student would, with nobody to spare. It doesn't
-  promise the smallest group. Models also check lineups and lessons, apart from their claims.
+  that for a group with no program, *Fill the gaps* does as well as every free student would, with
+  nobody to spare. It doesn't promise the smallest group. Models also check lineups and lessons,
+  apart from their claims.
 - On small random schools: that a solo or a duet has the lineup that the playable list would give
   the rest of its group, and that each voice of a duet to fix is either on stage or a gap.
 - On drawn runs of planning: that a program has each title once, that its card adds up, and that no
@@ -280,9 +287,10 @@ to a question. That nothing else removes one is only tested.
   with its figures, singers' counts, stage, sheet, forms, undo, files and second tabs.
 
 With 60 students, 80 songs and 8 groups, loading the page or filling a group's gaps took about half
-a second. With 120 students and 200 songs, filling the gaps took four or five seconds. A change
-there took a quarter of a second, and up to a second with all 200 songs in each of 8 programs.
-Filling 24 hours from 200 songs took a tenth of a second.
+a second. With 120 students and 200 songs, filling the gaps took four or five seconds, and 13
+where a program nearly ran into seven other bookings. A change there took a quarter of a second, and
+up to a second with all 200 songs in each of 8 programs. Filling 24 hours from 200 songs took a
+tenth of a second.
 
 ## The code
 
