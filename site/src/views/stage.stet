@@ -109,11 +109,7 @@ view Standee(performer: Performer, has_song: Bool) {
       is_missing={performer.student is none}
     />
     <strong>
-      if performer.student is some(student) {
-        {planner.short_name(student)}
-      } else {
-        "Missing"
-      }
+      if performer.student is some(student) { {planner.short_name(student)} } else { "Missing" }
     </strong>
     <small>
       if not performer.parts.is_empty() {
