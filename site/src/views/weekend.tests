@@ -77,7 +77,7 @@ test "with a program, a card has the program's figures and its first problem" {
   ]
 }
 
-test "the playable list and Fill the gaps go by everything playable, and not by the program" {
+test "the playable list and whom Fill the gaps places go by everything playable" {
   var made = escuelita.build()
   made.set_program(made.invitations[0].id, Program {})
   tab = open_with(made)
@@ -86,7 +86,7 @@ test "the playable list and Fill the gaps go by everything playable, and not by 
   expect tab.texts(css(".playable .total")) == ["3 songs · 4:51"]
   expect tab.texts(css(".invitation .music"))[0] == "0:00 of 4 min"
   tab.click("Fill the gaps")
-  expect tab.is_visible("This group already meets its requests and fills its time.")
+  expect tab.is_visible("This group knows enough songs. Add more to its program.")
 }
 
 test "the playable list has each song once, with its key" {
