@@ -1,6 +1,7 @@
 import random
 import test_tabs { css, open_tab, role }
-import ./escuelita { open, open_with }
+import ./escuelita
+import ./page { open, open_with }
 import ./rules/fixtures { entry, invite, school_of, song, student }
 import ./rules/music { MusicKey, Part, Role }
 import ./rules/programs { Program }

@@ -1,6 +1,6 @@
 // Duets for the sample school, as the teacher worked them out on paper.
 import test_tabs { BrowserTab, css, open_blank_tab, open_tab, wait }
-import ./escuelita { card, offered, on_sheet, open_invitation, place, playable, press, program }
+import ./page { card, offered, on_sheet, open_invitation, place, playable, press, program }
 
 with test_tabs
 

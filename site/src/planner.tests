@@ -1,6 +1,6 @@
 import json
 import test_tabs { BrowserTab, css }
-import ./escuelita { open, place }
+import ./page { open, place }
 import ./rules/fixtures { song }
 import ./rules/seating
 

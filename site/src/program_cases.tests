@@ -1,6 +1,6 @@
 // Programs for the sample school, as the teacher worked them out on paper.
 import test_tabs { BrowserTab, css, open_blank_tab, open_tab, wait }
-import ./escuelita {
+import ./page {
   card, offered, on_sheet, open_invitation, open_with, place, playable, press, program, set_pause,
 }
 import ./rules/fixtures { invite, school_of, song, student }

@@ -1,5 +1,6 @@
 import test_tabs { BrowserTab, TabStorageArea, css, open_tab, role, wait }
-import ./escuelita { place }
+import ./escuelita
+import ./page { card, place }
 
 with test_tabs
 
@@ -102,14 +103,15 @@ fn rehearsed_text() -> Text {
   json.encode(shown(tab))
 }
 
-// What the card for Marisol’s quinceañera reads.
-fn card(tab: BrowserTab) -> Text {
-  tab.texts(css(".invitation[href$='group=29'] .music, .invitation[href$='group=29'] .verdict"))
-    .join(", ")
-}
+// The page opens on Marisol’s quinceañera, so these cards are hers.
+const sample_card: List<Text> = ["29:30 of 30 min", "3 of 4 requests", "1 request not playable"]
+const rehearsed_card: List<Text> = ["32:35 of 30 min", "4 of 4 requests", "Ready to play"]
 
-const rehearsed_card = "32:35 of 30 min, Ready to play"
-const card_without_beto = "0:00 of 30 min, 4 requests not playable"
+const card_without_beto: List<Text> = [
+  "0:00 of 30 min",
+  "0 of 4 requests",
+  "4 requests not playable",
+]
 
 fn take_beto_off(tab: BrowserTab) { tab.click("Remove: Beto Salazar") }
 
@@ -182,8 +184,6 @@ test "opening the page writes nothing, so it can't cover what a crash has yet to
 
 // De Colores lasts 0 seconds.
 fn damaged_text() -> Text { rehearsed_text().replace(`"seconds":150`, `"seconds":0`) }
-
-const sample_card = "29:30 of 30 min, 1 request not playable"
 
 const sample_warning =
   "The school that this browser had saved can’t be read, so this is the sample one."

@@ -1,5 +1,8 @@
 import test_tabs { BrowserTab, css, open_tab, wait }
-import ../escuelita { card, open, open_invitation, open_with, place, playable, press, take_off }
+import ../escuelita
+import ../page {
+  card, choose_song, open, open_invitation, open_with, place, playable, press, take_off,
+}
 import ../rules/fixtures { entry, invite, school_of, song, student }
 import ../rules/invitations { Booking, Minutes }
 import ../rules/programs { Program }
@@ -90,7 +93,7 @@ test "a set that's short isn't said to fill its time, though it has no requests"
 
 test "the stage offers a free student who would complete its song" {
   tab = open()
-  escuelita.choose_song(tab, "Uno")
+  choose_song(tab, "Uno")
   expect tab.texts(css(".offer")) == ["Sofía is free, and would complete it as a singer"]
   tab.click("Place Sofía as a singer")
   expect tab.texts(css(".now")) == ["Uno is playable in G Sol"]

@@ -1,7 +1,8 @@
 // What all three forms have to do, whichever record they hold.
 import json
 import test_tabs { BrowserTab, css, open_tab, role }
-import ../escuelita { open }
+import ../escuelita
+import ../page { open }
 import ../rules/fixtures { invite, retitled }
 import ../rules/school { School }
 

@@ -1,5 +1,5 @@
 import test_tabs { css, open_tab, role }
-import ../escuelita { open, open_with, playable }
+import ../page { open, open_invitation, open_with, playable }
 import ../rules/school { School }
 
 with test_tabs
@@ -101,7 +101,7 @@ test "Back asks before it throws away a half-filled form" {
 
 test "a form that's discarded closes, even if Back stays on its screen" {
   tab = open()
-  escuelita.open_invitation(tab, "Plaza")
+  open_invitation(tab, "Plaza")
   tab.click("Edit invitation")
   tab.type("Host", "Serenade")
   tab.back()

@@ -1,5 +1,6 @@
 import test_tabs { css }
-import ../escuelita { choose_song, open, open_invitation, open_with, playable }
+import ../escuelita
+import ../page { choose_song, open, open_invitation, open_with, playable }
 import ../rules/fixtures { invite, school_of, song, student }
 import ../rules/school { School }
 

@@ -1,7 +1,8 @@
 import test_tabs { BrowserTab, css, open_tab }
 import ../rules/fixtures { entry, retitled }
 import ../rules/students { Placement, Skill }
-import ../escuelita {
+import ../escuelita
+import ../page {
   card, offered, open, open_invitation, open_with, place, playable, press, program, set_pause,
 }
 

@@ -1,5 +1,5 @@
 import test_tabs { BrowserTab, css, open_tab }
-import ../escuelita { place, playable, press, take_off }
+import ../page { place, playable, press, take_off }
 
 with test_tabs
 

@@ -1,5 +1,5 @@
 import test_tabs { css, open_tab, role }
-import ../escuelita { on_sheet, open, open_with, place, playable, press }
+import ../page { choose_song, on_sheet, open, open_with, place, playable, press }
 import ../rules/school { School }
 
 with test_tabs
@@ -45,7 +45,7 @@ test "a new trumpeter in the wrong key doesn't help" {
   tab.click("Weekend")
   place(tab, "Trumpet", "Renata")
   expect playable(tab) == ["Cuatro", "Dos"]
-  escuelita.choose_song(tab, "Uno")
+  choose_song(tab, "Uno")
   expect tab.texts(css(".lesson")) == ["Renata could learn Trumpet 1 in G Already knows it in A"]
 }
 

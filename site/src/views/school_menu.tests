@@ -1,6 +1,7 @@
 import json
 import test_tabs { BrowserTab, css, open_blank_tab, open_tab, role }
-import ../escuelita { open, playable }
+import ../escuelita
+import ../page { open, playable }
 
 with test_tabs
 

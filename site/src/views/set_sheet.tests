@@ -1,5 +1,6 @@
 import test_tabs { css }
-import ../escuelita { open, open_with, place, playable }
+import ../escuelita
+import ../page { open, open_with, place, playable }
 import ../rules/fixtures { entry, invite }
 import ../rules/music { SongId }
 import ../rules/programs { Program }

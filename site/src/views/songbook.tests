@@ -1,5 +1,5 @@
 import test_tabs { BrowserTab, css, open_tab, role }
-import ../escuelita { card, open, open_with, playable, press }
+import ../page { card, open, open_with, playable, press }
 import ../rules/fixtures { invite, retitled, school_of, song, student }
 import ../rules/music { Song }
 import ../rules/planning { take_step }

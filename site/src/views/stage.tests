@@ -1,5 +1,6 @@
 import test_tabs { css, open_tab }
-import ../escuelita { choose_song, open, open_invitation, open_with }
+import ../escuelita
+import ../page { choose_song, open, open_invitation, open_with }
 import ../rules/fixtures { invite, school_of, song, student }
 
 with test_tabs

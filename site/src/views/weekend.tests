@@ -1,5 +1,6 @@
 import test_tabs { css }
-import ../escuelita { open, open_invitation, open_with, playable }
+import ../escuelita
+import ../page { open, open_invitation, open_with, playable }
 import ../rules/fixtures { entry, invite, retitled, school_of, song, student }
 import ../rules/programs { Entry, Program }
 
