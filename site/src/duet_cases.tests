@@ -1,6 +1,8 @@
 // Duets for the sample school, as the teacher worked them out on paper.
 import test_tabs { BrowserTab, css, open_blank_tab, open_tab, wait }
-import ./page { card, offered, on_sheet, open_invitation, place, playable, press, program }
+import ./page {
+  card, offered, on_sheet, open_invitation, open_text, place, playable, press, program, take_off,
+}
 
 with test_tabs
 
@@ -60,9 +62,7 @@ test "a duet is one Undo, and outlasts a reload, a file and a fill" {
   press(tab, "Your school")
   press(tab, "Save to a file")
   other = open_tab("/", browser: "another")
-  other.add_file("school.json", "application/json", tab.downloads()[0].text().bytes)
-  other.click("Your school")
-  other.type(css("input[type=file]"), "school.json")
+  open_text(other, tab.downloads()[0].text())
   expect rows(other)[1] == "Lupe and Sofía sing"
 
   press(other, "Fill the time")
@@ -85,7 +85,7 @@ test "both voices keep their instruments, and the lead is named first" {
 test "a second voice who is taken off the singers makes a song to fix" {
   tab = with_golondrinas()
   (before, lupe) = (playable(tab), tab.value("Second voice for Las Golondrinas"))
-  tab.click(css("[data-role=singer] [aria-label='Remove: Lupe Ortega']"))
+  take_off(tab, :singer, "Lupe Ortega")
   expect card(tab)[0] == "9:30 of 30 min" and card(tab)[2] == "1 song to fix"
   expect program(tab)[3] == "Las Golondrinas" and playable(tab) == before
   expect tab.value("Second voice for Las Golondrinas") == lupe
@@ -108,7 +108,7 @@ test "a second voice who is taken off the singers makes a song to fix" {
 
 test "with any singer someone else leads, so a song that one knows has no second voice" {
   tab = started()
-  tab.click(css("[data-role=singer] [aria-label='Remove: Diego Vargas']"))
+  take_off(tab, :singer, "Diego Vargas")
   tab.type("Second voice for Las Mañanitas", "Lupe")
   expect rows(tab)[1] == "Sofía and Lupe sing" and tab.value("Singer for Las Mañanitas") == ""
   expect singing(tab, "Las Mañanitas") == ["Sofía Vocal", "Lupe Second voice"]

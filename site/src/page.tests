@@ -2,16 +2,35 @@
 import json
 import test_tabs { BrowserTab, css, open_tab, wait }
 import ./escuelita
+import ./rules/music { Role }
 import ./rules/school { School }
+
+const school_key = "mariachi-school"
+
+pub fn stored(tab: BrowserTab) -> School {
+  json.decode<School>(tab.stored(:unsent, school_key) else "")
+}
+
+// Saves the school as another tab would.
+pub fn store(tab: BrowserTab, made: School, is_heard: Bool = true) {
+  tab.store(:unsent, school_key, json.encode(made), is_heard: is_heard)
+}
 
 pub fn open_with(made: School, address: Str = "/") -> BrowserTab {
   tab = open_tab(address)
-  tab.store(:unsent, "mariachi-school", json.encode(made), is_heard: false)
+  store(tab, made, is_heard: false)
   tab.reload()
   tab
 }
 
 pub fn open(address: Str = "/") -> BrowserTab { open_with(escuelita.build(), address: address) }
+
+// Opens the text as a school's file. If the page asks first, the test has to answer.
+pub fn open_text(tab: BrowserTab, text: Str) {
+  tab.add_file("school.json", "application/json", text.bytes)
+  tab.click("Your school")
+  tab.type(css("input[type=file]"), "school.json")
+}
 
 pub fn playable(tab: BrowserTab) -> List<Text> { tab.texts(css(".playable .title")) }
 
@@ -26,8 +45,16 @@ pub fn place(tab: BrowserTab, role: Str, name: Str) {
   tab.click(css("[role=option] .candidate > span", text: name))
 }
 
-pub fn take_off(tab: BrowserTab, role: Str, name: Str) {
-  tab.click(css("[data-role={role}] [aria-label='Remove: {name}']"))
+pub fn take_off(tab: BrowserTab, role: Role, name: Str) {
+  tab.click(css("[data-role={role.name}] [aria-label='Remove: {name}']"))
+}
+
+// Moves a song up by keyboard. `song` is its title, followed by "in the program" for a program's
+// row. Space drops it, and Escape gives the move up.
+pub fn move_up(tab: BrowserTab, song: Str, rows: Int = 1, last_key: Str = "space") {
+  tab.press_in("Move {song}", "space")
+  for _ in 0..rows { tab.press("up") }
+  tab.press(last_key)
 }
 
 pub fn program(tab: BrowserTab) -> List<Text> { tab.texts(css(".program .title")) }

@@ -1,21 +1,17 @@
 import json
 import test_tabs { BrowserTab, css }
-import ./page { open, place }
+import ./page { open, place, store, stored, take_off }
 import ./rules/fixtures { song }
 import ./rules/seating
 
 with test_tabs
-
-fn stored(tab: BrowserTab) -> School {
-  json.decode<School>(tab.stored(:unsent, "mariachi-school") else "")
-}
 
 // A tab that's frozen, or in the back/forward cache, isn't told of what another one saves.
 fn change_unheard(tab: BrowserTab, make_change: fn(edit School)) {
   var made = stored(tab)
   make_change(edit made)
   tab.hide()
-  tab.store(:unsent, "mariachi-school", json.encode(made), is_heard: false)
+  store(tab, made, is_heard: false)
   tab.show()
 }
 
@@ -35,7 +31,7 @@ type Step = take_someone_off | undo | redo
 
 fn take_step(tab: BrowserTab, step: Step) {
   match step {
-    :take_someone_off => tab.click(css("[data-role=trumpet] .chip-remove"))
+    :take_someone_off => take_off(tab, :trumpet, "Diego")
     :undo => tab.press_in("Your school", "ctrl+z")
     :redo => tab.press_in("Your school", "ctrl+shift+z")
   }
@@ -57,7 +53,7 @@ test "taking one student off a chair spares another whom the tab didn't hear of"
   tab = open()
   paola = Placement { student: seating.StudentId(9), role: :vihuela }
   change_unheard(tab, made => made.place(InvitationId(10), paola))
-  tab.click(css("[data-role=vihuela] .chip-remove"))
+  take_off(tab, :vihuela, "Mateo")
   expect stored(tab).invitations[0].placements.filter(it => it.role == :vihuela) == [paola]
 }
 

@@ -1,7 +1,8 @@
 // Programs for the sample school, as the teacher worked them out on paper.
 import test_tabs { BrowserTab, css, open_blank_tab, open_tab, wait }
 import ./page {
-  card, offered, on_sheet, open_invitation, open_with, place, playable, press, program, set_pause,
+  card, offered, on_sheet, open_invitation, open_text, open_with, place, playable, press, program,
+  set_pause, take_off,
 }
 import ./rules/fixtures { invite, school_of, song, student }
 import ./rules/music { MusicKey, Part }
@@ -52,9 +53,7 @@ test "a program is filled to the second, undone in one step, and kept" {
   press(tab, "Your school")
   press(tab, "Save to a file")
   other = open_tab("/", browser: "another")
-  other.add_file("school.json", "application/json", tab.downloads()[0].text().bytes)
-  other.click("Your school")
-  other.type(css("input[type=file]"), "school.json")
+  open_text(other, tab.downloads()[0].text())
   open_invitation(other, elena)
   expect program(other) == five and card(other) == ready
 }
@@ -123,7 +122,7 @@ test "a trumpeter who is chosen to sing needs another on the trumpet" {
   expect on_sheet(tab, "tbody tr")[3]
     == "Volver, Volver Violin 1: Camila · Trumpet 1: Tomás · Vihuela: Mateo · Guitarrón: Beto G (Sol) Diego 3:00 11:45"
 
-  press(tab, "Remove: Tomás Ibarra")
+  take_off(tab, :trumpet, "Tomás Ibarra")
   expect card(tab) == ["12:00 of 15 min", "2 of 2 requests", "1 song to fix"]
   expect playable(tab).has("Volver, Volver") and on_sheet(tab, "tbody tr").size == 4
   expect on_sheet(tab, ".sheet-note") == [
@@ -151,7 +150,7 @@ test "each choice narrows the other, and deleting a student or a song mends the 
   expect tab.texts(css(".program .song"))[1] == "De Colores Request Valeria sings D Re 2:30"
   expect offered(tab, "Key", "De Colores") == ["Any", "D"]
 
-  press(tab, "Remove: Itzel Campos")
+  take_off(tab, :guitarron, "Itzel Campos")
   expect card(tab) == ["12:30 of 15 min", "1 of 2 requests", "1 song to fix"]
   delete(tab, "Students", "Valeria Fuentes")
   expect tab.texts(css(".program .song"))[1] == "De Colores Request Lupe sings G Sol 2:30"
@@ -208,7 +207,7 @@ test "a program fits a phone, where a finger can plan it" {
   tab.tap("Move De Colores in the program")
   expect program(tab) == ["Sabor a Mí", "De Colores"]
   tab.type("Singer for Sabor a Mí", "Valeria")
-  press(tab, "Remove: Valeria Fuentes")
+  take_off(tab, :singer, "Valeria Fuentes")
   expect tab.count(css(".why")) == 1
   expect not tab.overflows_horizontally(css("html"))
     and not tab.overflows_horizontally(css(".program"))

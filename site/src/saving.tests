@@ -1,6 +1,6 @@
 import test_tabs { BrowserTab, TabStorageArea, css, open_tab, role, wait }
 import ./escuelita
-import ./page { card, place }
+import ./page { card, open_text, place, take_off }
 
 with test_tabs
 
@@ -51,13 +51,6 @@ fn shown(tab: BrowserTab) -> School {
   json.decode<School>(last_download(tab))
 }
 
-fn open_text(tab: BrowserTab, text: Str) {
-  tab.add_file("school.json", "application/json", text.bytes)
-  tab.click("Your school")
-  tab.type(css("input[type=file]"), "school.json")
-  if tab.is_visible("Replace your school?") { tab.click("Replace") }
-}
-
 fn click_each(tab: BrowserTab, labels: [Str]) {
   for label in labels { tab.click(label) }
 }
@@ -75,7 +68,10 @@ fn make(tab: BrowserTab, change: Change) {
     }
     :undo => tab.click("Undo the last change")
     :redo => tab.click("Redo")
-    :file => open_text(tab, json.encode(escuelita.build()))
+    :file => {
+      open_text(tab, json.encode(escuelita.build()))
+      tab.click("Replace")
+    }
     :empty_school => click_each(tab, ["Your school", "Start an empty school", "Replace"])
     :sample_school => click_each(tab, ["Your school", "Open the sample school", "Replace"])
   }
@@ -113,7 +109,7 @@ const card_without_beto: List<Text> = [
   "4 requests not playable",
 ]
 
-fn take_beto_off(tab: BrowserTab) { tab.click("Remove: Beto Salazar") }
+fn take_beto_off(tab: BrowserTab) { take_off(tab, :guitarron, "Beto Salazar") }
 
 test "the old page's school opens whole in every tab, even if the storage is full" {
   text = rehearsed_text()

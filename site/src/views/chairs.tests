@@ -24,7 +24,7 @@ test "naming a second singer frees the trumpeter, as the list of candidates said
 
 test "taking a student off one instrument leaves them on the other" {
   tab = open()
-  tab.click(css("[data-role=guitar] .chip-remove"))
+  take_off(tab, :guitar, "Mateo")
   expect playable(tab) == ["Dos"]
   expect tab.count(css("[data-role=vihuela] .chip")) == 1
 }
@@ -168,13 +168,13 @@ test "a program with songs to fix is told how many" {
   press(tab, "Start a program")
   press(tab, "Fill the time")
   tab.type("Second voice for De Colores", "Sofía")
-  take_off(tab, "singer", "Sofía Herrera")
+  take_off(tab, :singer, "Sofía Herrera")
   expect card(tab) == ["12:30 of 15 min", "1 of 2 requests", "1 song to fix"]
   expect gaps_message(tab) == ["The program still has 1 song to fix."]
 
   press(tab, "Undo the last change")
   tab.type("Singer for Las Mañanitas", "Sofía")
-  take_off(tab, "singer", "Sofía Herrera")
+  take_off(tab, :singer, "Sofía Herrera")
   expect gaps_message(tab) == ["The program still has 2 songs to fix."]
 }
 

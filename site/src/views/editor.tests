@@ -1,8 +1,7 @@
 // What all three forms have to do, whichever record they hold.
-import json
 import test_tabs { BrowserTab, css, open_tab, role }
 import ../escuelita
-import ../page { open }
+import ../page { open, store, stored }
 import ../rules/fixtures { invite, retitled }
 import ../rules/school { School }
 
@@ -25,10 +24,6 @@ fn open_form(form: Form) -> BrowserTab {
   tab
 }
 
-fn save_from_elsewhere(tab: BrowserTab, made: School) {
-  tab.store(:unsent, "mariachi-school", json.encode(made))
-}
-
 type Interruption = escape | back | reload | earlier_invitation | empty_school
 
 test "what's typed in a form is never lost without a question" {
@@ -47,9 +42,9 @@ test "what's typed in a form is never lost without a question" {
     :earlier_invitation => {
       var made = escuelita.build()
       invite(edit made, [], start: 0)
-      save_from_elsewhere(tab, made)
+      store(tab, made)
     }
-    :empty_school => save_from_elsewhere(tab, School())
+    :empty_school => store(tab, School())
   }
 
   if tab.is_visible("Discard your changes?") { tab.click("Keep editing") }
@@ -92,10 +87,6 @@ fn make(tab: BrowserTab, change: Edit) {
   }
 }
 
-fn saved(tab: BrowserTab) -> School {
-  json.decode<School>(tab.stored(:unsent, "mariachi-school") else "")
-}
-
 const of_saved_records: List<Form> = [:student, :song, :invitation]
 
 test "two tabs' edits to one record come out as if they had been made in turn" {
@@ -111,15 +102,15 @@ test "two tabs' edits to one record come out as if they had been made in turn" {
   other.click(role(:button, form.button))
   for theirs in edits.filter(it => it != mine) { make(other, theirs) }
   other.click("Save")
-  between = saved(other)
+  between = stored(other)
   tab.click("Save")
-  at_once = saved(tab)
+  at_once = stored(tab)
 
-  save_from_elsewhere(tab, between)
+  store(tab, between)
   tab.click(role(:button, form.button))
   make(tab, mine)
   tab.click("Save")
-  expect at_once == saved(tab) and at_once != between
+  expect at_once == stored(tab) and at_once != between
 }
 
 test "a form changes nothing once its record has gone, or another has its number" {
@@ -130,9 +121,9 @@ test "a form changes nothing once its record has gone, or another has its number
   var lookalike = escuelita.build()
   for name in ["Diego", "Uno", "Wedding"] { lookalike = retitled(lookalike, name, "Another") }
   replacement = each(School(), lookalike)
-  save_from_elsewhere(tab, replacement)
+  store(tab, replacement)
   tab.click(each("Save", "Remove"))
-  expect saved(tab) == replacement
+  expect stored(tab) == replacement
   expect tab.texts(css(".problem"))
     == ["This has been renamed or removed since the form opened, so nothing was changed."]
 }
@@ -143,7 +134,7 @@ test "a name that can't be seen is asked for again, and the form stays open" {
   tab = open_form(form)
   tab.type(form.field, each("\u{200b}", " \u{2060}\u{a0}"))
   tab.click("Save")
-  expect tab.count(css(".problem")) == 1 and saved(tab) == escuelita.build()
+  expect tab.count(css(".problem")) == 1 and stored(tab) == escuelita.build()
 }
 
 test "a group whose name can't be seen is called after its host" {

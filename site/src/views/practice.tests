@@ -1,6 +1,6 @@
 import test_tabs { css }
 import ../escuelita
-import ../page { choose_song, open, open_invitation, open_with, playable }
+import ../page { choose_song, open, open_invitation, open_with, playable, take_off }
 import ../rules/fixtures { invite, school_of, song, student }
 import ../rules/school { School }
 
@@ -78,7 +78,7 @@ test "a message's Undo goes once there's been another change" {
   choose_song(tab, "Tres")
   tab.click(learn_tres)
   expect tab.count(css(".toast")) == 1
-  tab.click(css("[data-role=singer] .chip-remove"))
+  take_off(tab, :singer, "Sofía")
   expect tab.count(css(".toast")) == 0
 }
 

@@ -3,7 +3,8 @@ import ../rules/fixtures { entry, retitled }
 import ../rules/students { Placement, Skill }
 import ../escuelita
 import ../page {
-  card, offered, open, open_invitation, open_with, place, playable, press, program, set_pause,
+  card, move_up, offered, open, open_invitation, open_with, place, playable, press, program,
+  set_pause, take_off,
 }
 
 with test_tabs
@@ -45,9 +46,7 @@ test "a song that's taken out is marked until it's added back, at the end" {
 
 test "a program is put in order by itself, and the playable list keeps its own" {
   tab = planned()
-  tab.press_in(css(".program-order > li:last-child > button"), "space")
-  tab.press("up")
-  tab.press("space")
+  move_up(tab, "Dos in the program")
   tab.reload()
   expect program(tab) == ["Dos", "Cuatro"] and playable(tab) == ["Cuatro", "Dos"]
 }
@@ -68,8 +67,8 @@ test "a fill says what it added, or why it added nothing" {
   expect says_why(tab, "The program already has every playable song.")
   press(tab, "Take out Dos")
   expect says_why(tab, "You left out every other playable song.")
-  tab.click(css("[data-role=guitar] .chip-remove"))
-  tab.click(css("[data-role=trumpet] .chip-remove"))
+  take_off(tab, :guitar, "Mateo")
+  take_off(tab, :trumpet, "Diego")
   expect says_why(tab, "This group can’t play anything yet.")
 }
 
@@ -144,7 +143,7 @@ test "a choice that stops working is still shown, but isn't offered" {
   tab = planned()
   tab.type("Singer for Dos", "Diego")
   tab.type("Key for Dos", "G")
-  tab.click(css("[data-role=trumpet] .chip-remove"))
+  take_off(tab, :trumpet, "Diego")
   expect tab.value("Singer for Dos") == "6" and tab.value("Key for Dos") == "g"
   expect offered(tab, "Singer", "Dos") == ["Any"] and offered(tab, "Key", "Dos") == ["Any"]
   place(tab, "Trumpet", "Diego")
@@ -227,7 +226,7 @@ test "a second voice is chosen by keyboard, next after the singer" {
 test "a duet whose only lead has gone is a song to fix, and doesn't become a solo" {
   tab = with_two_singers()
   tab.type("Second voice for Dos", "Diego")
-  press(tab, "Remove: Sofía")
+  take_off(tab, :singer, "Sofía")
   expect tab.texts(css(".why")) == ["Vocal: Nobody else is placed as a singer."]
   expect tab.value("Second voice for Dos") == "6"
     and offered(tab, "Second voice", "Dos") == ["None"]

@@ -1,15 +1,9 @@
 import json
-import test_tabs { BrowserTab, css, open_blank_tab, open_tab, role }
+import test_tabs { css, open_blank_tab, open_tab, role }
 import ../escuelita
-import ../page { open, playable }
+import ../page { open, open_text, playable }
 
 with test_tabs
-
-fn open_text(tab: BrowserTab, text: Str) {
-  tab.add_file("school.json", "application/json", text.bytes)
-  tab.click("Your school")
-  tab.type(css("input[type=file]"), "school.json")
-}
 
 test "the saved file has the whole school" {
   tab = open()

@@ -1,8 +1,7 @@
 import test_tabs { css }
 import ../escuelita
-import ../page { open, open_with, place, playable }
+import ../page { move_up, open, open_with, place, playable }
 import ../rules/fixtures { entry, invite }
-import ../rules/music { SongId }
 import ../rules/programs { Program }
 
 with test_tabs
@@ -21,9 +20,7 @@ test "the sheet has each song's key, singer, players and running time" {
 
 test "the sheet follows the running order, and names a request that isn't met" {
   tab = open()
-  tab.press_in(css(".running-order li:last-child button:not(.song)"), "space")
-  tab.press("up")
-  tab.press("space")
+  move_up(tab, "Dos")
   expect playable(tab) == ["Dos", "Cuatro"]
   tab.reload()
   tab.click("Set sheet")
@@ -58,23 +55,4 @@ test "the sheet of an empty program names each request that it lacks" {
   expect tab.is_visible("The program has nothing to play yet.")
   expect tab.texts(css(".sheet-note"))
     == ["Requested, but not playable: Uno", "Requested, but not in the program: Cuatro"]
-}
-
-test "a move that's given up changes nothing" {
-  tab = open()
-  tab.press_in(css(".running-order li:last-child button:not(.song)"), "space")
-  tab.press("up")
-  tab.press("escape")
-  expect playable(tab) == ["Cuatro", "Dos"] and tab.is_disabled("Undo the last change")
-}
-
-test "a song keeps its place in the running order while it isn't playable" {
-  var made = escuelita.build()
-  made.reorder(made.invitations[0].id, [1, 4, 2].map(id => SongId(id)))
-  tab = open_with(made)
-  tab.press_in(css(".running-order li:last-child button:not(.song)"), "space")
-  tab.press("up")
-  tab.press("space")
-  place(tab, "Singer", "Sofía")
-  expect playable(tab) == ["Uno", "Dos", "Cuatro"]
 }
