@@ -1,35 +1,21 @@
 #!/usr/bin/env python3
 """Times Fill the time in a real browser, for a guitarist who knows 200 songs."""
-import json
 import sys
 import time
 
 sys.dont_write_bytecode = True
 from support.chromium import Browser
+from support.schools import guitarist_school
 
 SONGS = 200
 MOST_SECONDS = 2
 
 
-def school(minutes, seconds_of):
-    ids = range(1, SONGS + 1)
-    songs = [{"id": n, "title": f"Song {n}", "style": "son", "seconds": seconds_of(n),
-              "keys": ["g"], "parts": ["guitar"], "trumpets_overlap_voice": False} for n in ids]
-    guitarist = {"id": SONGS + 1, "name": "Ana", "roles": ["guitar"],
-                 "skills": [{"song": n, "part": "guitar", "key": "g"} for n in ids]}
-    invitation = {"id": SONGS + 2, "group_name": "Sol",
-                  "booking": {"host": "Plaza", "day": "friday", "start": 0, "minutes": minutes},
-                  "placements": [{"student": SONGS + 1, "role": "guitar"}]}
-    return {"students": [guitarist], "songs": songs, "invitations": [invitation],
-            "next_id": SONGS + 3}
-
-
 def fill(minutes, seconds_of):
     with Browser() as browser:
         browser.start()
-        text = json.dumps(school(minutes, seconds_of))
-        browser.evaluate(f"localStorage.setItem('mariachi-school', {json.dumps(text)})")
-        browser.visit("/")
+        lengths = [seconds_of(n) for n in range(1, SONGS + 1)]
+        browser.open_school(guitarist_school(lengths, minutes))
         browser.click("Start a program")
         browser.expect_texts(".music", [f"0:00 of {minutes} min"])
         began = time.monotonic()

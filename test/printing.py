@@ -1,12 +1,12 @@
 #!/usr/bin/env python3
 """Prints set sheets from a real browser, and reads back what's on each page."""
 import base64
-import json
 import sys
 
 sys.dont_write_bytecode = True
 from support import pdf
 from support.chromium import Browser
+from support.schools import guitarist_school
 
 LETTER, A4 = (8.5, 11), (8.27, 11.69)  # Inches.
 
@@ -31,19 +31,8 @@ def expect_one_page(browser):
 
 def open_program(browser, playable, to_fix=0):
     """Opens a guitarist's program, whose last songs she hasn't learned."""
-    ids = range(1, playable + to_fix + 1)
-    songs = [{"id": n, "title": f"Song {n}.", "style": "son", "seconds": 100, "keys": ["g"],
-              "parts": ["guitar"], "trumpets_overlap_voice": False} for n in ids]
-    guitarist = {"id": 1001, "name": "Ana", "roles": ["guitar"],
-                 "skills": [{"song": n, "part": "guitar", "key": "g"} for n in ids[:playable]]}
-    invitation = {"id": 1002, "group_name": "Sol",
-                  "booking": {"host": "Plaza", "day": "friday", "start": 0, "minutes": 60},
-                  "placements": [{"student": 1001, "role": "guitar"}],
-                  "program": {"entries": [{"song": n} for n in ids]}}
-    text = json.dumps(
-        {"students": [guitarist], "songs": songs, "invitations": [invitation], "next_id": 1003})
-    browser.evaluate(f"localStorage.setItem('mariachi-school', {json.dumps(text)})")
-    browser.visit("/")
+    lengths = [100] * (playable + to_fix)
+    browser.open_school(guitarist_school(lengths, learned=playable, has_program=True))
     browser.expect_texts(".host", ["Plaza"])
 
 

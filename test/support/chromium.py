@@ -89,6 +89,11 @@ class Browser:
         self.call("Page.navigate", url=f"http://127.0.0.1:{self.server.server_port}{address}")
         self.expect("document.readyState", "complete")
 
+    def open_school(self, school):
+        """Opens the school, provided that the page hasn't saved one of its own in this profile."""
+        self.evaluate(f"localStorage.setItem('mariachi-school', {json.dumps(json.dumps(school))})")
+        self.visit("/")
+
     def expect_texts(self, selector, wanted):
         matches = f"[...document.querySelectorAll({json.dumps(selector)})]"
         self.expect(f"{matches}.map(it => it.textContent)", wanted)
