@@ -1,6 +1,6 @@
 // The steps that the page's tests take, and the things that they read back.
 import json
-import test_tabs { BrowserTab, css, open_tab, wait }
+import test_tabs { BrowserTab, css, open_tab, role, wait }
 import ./escuelita
 import ./rules/music { Role }
 import ./rules/school { School }
@@ -40,13 +40,13 @@ pub fn open_invitation(tab: BrowserTab, host: Str) {
 
 pub fn choose_song(tab: BrowserTab, title: Str) { tab.click(css(".song .title", text: title)) }
 
-pub fn place(tab: BrowserTab, role: Str, name: Str) {
-  tab.type(role, name)
+pub fn place(tab: BrowserTab, chair: Str, name: Str) {
+  tab.type(chair, name)
   tab.click(css("[role=option] .candidate > span", text: name))
 }
 
-pub fn take_off(tab: BrowserTab, role: Role, name: Str) {
-  tab.click(css("[data-role={role.name}] [aria-label='Remove: {name}']"))
+pub fn take_off(tab: BrowserTab, chair: Role, name: Str) {
+  tab.click(css("[data-role={chair.name}] [aria-label='Remove: {name}']"))
 }
 
 // Moves a song up by keyboard. `song` is its title, followed by "in the program" for a program's
@@ -85,4 +85,30 @@ pub fn on_sheet(tab: BrowserTab, selector: Str) -> List<Text> {
   found = tab.texts(css(".set-sheet {selector}"))
   press(tab, "Close")
   found
+}
+
+// Adds a song to the sample, which lasts 3:00 in G and needs only Lupe's vocal. This gives what the
+// form objects to.
+pub fn add_for_lupe(tab: BrowserTab, title: Str) -> List<Text> {
+  tab.visit("/?screen=songs")
+  tab.click(role(:button, "New song"))
+  tab.type("Title", title)
+  for choice in ["Violin 1", "Trumpet 1", "Vihuela", "Guitarrón", "G", "Lupe Ortega: the vocal"] {
+    tab.click(role(:checkbox, choice))
+  }
+
+  tab.click("Save")
+  problems = tab.texts(css(".problem"))
+  if not problems.is_empty() { tab.click("Cancel") }
+  press(tab, "Weekend")
+  problems
+}
+
+// What Fill the gaps says, where it places nobody.
+pub fn gaps_message(tab: BrowserTab) -> List<Text> {
+  placed = tab.texts(css(".chip"))
+  wait(1m)  // Earlier messages go.
+  tab.click("Fill the gaps")
+  expect tab.texts(css(".chip")) == placed
+  tab.texts(css(".toast")).map(it => it.replace(" ×", ""))
 }

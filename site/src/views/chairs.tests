@@ -1,7 +1,8 @@
-import test_tabs { BrowserTab, css, open_tab, wait }
+import test_tabs { css, open_tab }
 import ../escuelita
 import ../page {
-  card, choose_song, open, open_invitation, open_with, place, playable, press, take_off,
+  card, choose_song, gaps_message, open, open_invitation, open_with, place, playable, press,
+  take_off,
 }
 import ../rules/fixtures { entry, invite, school_of, song, student }
 import ../rules/invitations { Booking, Minutes }
@@ -137,15 +138,6 @@ test "whatever filling the gaps says is true" {
 
 const all_is_well = "This group already meets its requests and fills its time."
 const add_more = "This group knows enough songs. Add more to its program."
-
-// What Fill the gaps says, where it places nobody.
-fn gaps_message(tab: BrowserTab) -> List<Text> {
-  placed = tab.texts(css(".chip"))
-  wait(1m)  // Earlier messages go.
-  tab.click("Fill the gaps")
-  expect tab.texts(css(".chip")) == placed
-  tab.texts(css(".toast")).map(it => it.replace(" ×", ""))
-}
 
 test "a program that's short or lacks a request isn't told that all is well" {
   tab = open_tab("/")

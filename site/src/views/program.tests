@@ -2,10 +2,7 @@ import test_tabs { BrowserTab, css, open_tab }
 import ../rules/fixtures { entry, retitled }
 import ../rules/students { Placement, Skill }
 import ../escuelita
-import ../page {
-  card, move_up, offered, open, open_invitation, open_with, place, playable, press, program,
-  set_pause, take_off,
-}
+import ../page { card, move_up, offered, open, open_invitation, open_with, place, playable, press, program, set_pause, take_off }
 
 with test_tabs
 

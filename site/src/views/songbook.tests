@@ -1,5 +1,5 @@
-import test_tabs { BrowserTab, css, open_tab, role }
-import ../page { card, open, open_with, playable, press }
+import test_tabs { css, open_tab, role }
+import ../page { add_for_lupe, card, open, open_with, playable }
 import ../rules/fixtures { invite, retitled, school_of, song, student }
 import ../rules/music { Song }
 import ../rules/planning { take_step }
@@ -195,22 +195,6 @@ test "Volver, Volver can't be entered again without its comma" {
   tab.click("Save")
   expect tab.texts(css(".problem"))
     == ["The songbook already has Volver, Volver. Change that entry, or use another title."]
-}
-
-// The song lasts 3:00 in G, and needs only Lupe's vocal. This gives what the form objects to.
-fn add_for_lupe(tab: BrowserTab, title: Str) -> List<Text> {
-  tab.visit(songbook)
-  tab.click(role(:button, "New song"))
-  tab.type("Title", title)
-  for choice in ["Violin 1", "Trumpet 1", "Vihuela", "Guitarrón", "G", "Lupe Ortega: the vocal"] {
-    tab.click(role(:checkbox, choice))
-  }
-
-  tab.click("Save")
-  problems = tab.texts(css(".problem"))
-  if not problems.is_empty() { tab.click("Cancel") }
-  press(tab, "Weekend")
-  problems
 }
 
 test "a song isn't counted again for another apostrophe or other spacing" {
