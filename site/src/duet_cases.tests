@@ -1,6 +1,8 @@
 // Duets for the sample school, as the teacher worked them out on paper.
 import test_tabs { BrowserTab, css, open_blank_tab, open_tab, wait }
-import ./page { card, offered, on_sheet, open_invitation, open_text, place, playable, press, program, take_off }
+import ./page {
+  card, offered, on_sheet, open_invitation, open_text, place, playable, press, program, take_off,
+}
 
 with test_tabs
 

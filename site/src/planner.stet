@@ -3,6 +3,7 @@ import extra/undo { History }
 import widgets/toasts
 import ./rules/invitations { InvitationId }
 import ./rules/lessons { ranked }
+import ./rules/lineups { Lineup }
 import ./rules/planning
 import ./rules/school { School }
 import ./rules/standings { Standing }
@@ -28,6 +29,11 @@ live short_names = words.short_names(@school.students)
 
 // A view may briefly hold a student who has just been removed.
 pub fn short_name(student: Student) -> Text { @short_names.get(student.id) else student.name }
+
+// The short names of those who sing, with the lead first.
+pub fn singers_of(lineup: Lineup) -> List<Text> {
+  lineup.singers().filter_map(id => copy @short_names.get(id))
+}
 
 // Every change to the school comes through here, so that each is saved and can be undone.
 pub fn change<R: Owned, E>(make_change: pure fn(edit School) -> R fails E) -> ignorable R fails E {

@@ -1,6 +1,9 @@
 // Programs for the sample school, as the teacher worked them out on paper.
 import test_tabs { BrowserTab, css, open_blank_tab, open_tab, wait }
-import ./page { card, offered, on_sheet, open_invitation, open_text, open_with, place, playable, press, program, set_pause, take_off }
+import ./page {
+  card, offered, on_sheet, open_invitation, open_text, open_with, place, playable, press, program,
+  set_pause, take_off,
+}
 import ./rules/fixtures { invite, school_of, song, student }
 import ./rules/music { MusicKey, Part }
 

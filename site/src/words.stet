@@ -1,11 +1,14 @@
 // How the page writes times, lengths and other facts.
 import locale
 import unicode
-import ./rules/gaps { Gap }
+import ./rules/concerts { Planned }
+import ./rules/gaps { Attempt, Gap }
 import ./rules/invitations { Booking, minutes_a_day }
+import ./rules/lineups { Choice }
 import ./rules/music { MusicKey, Role, name_key }
+import ./rules/school { School }
 import ./rules/seating { StudentId }
-import ./rules/standings { Clash }
+import ./rules/standings { Clash, Standing }
 import ./rules/students { Member, Skill, Student }
 
 pub fn length(seconds: Int) -> Text { "{seconds / 60}:{(seconds % 60).zero_pad(2)}" }
@@ -64,17 +67,25 @@ pub fn short_names(school: [Student]) -> Map<StudentId, Text> {
   })
 }
 
+pub fn sung_by(singers: [Text]) -> Text {
+  match singers {
+    [] => "Instrumental"
+    [soloist] => "{soloist} sings"
+    both => "{list(both)} sing"
+  }
+}
+
 pub fn clash(found: Clash) -> Text {
   "{found.student.name} is also with {found.other.group_name} on {when(found.other.booking)}."
 }
 
 // Says why a part is empty when the song is tried in this key, with the voices that were chosen.
-pub fn why_empty(gap: Gap, key: MusicKey, lead: Student?, second_voice: Student?) -> Text {
-  singer = if gap.is_second_voice { second_voice } else { lead }
-  if gap.part == :voice and singer is some(chosen) {
+pub fn why_empty(school: School, gap: Gap, key: MusicKey, choice: Choice) -> Text {
+  singer = if gap.is_second_voice { choice.second_voice } else { choice.singer }
+  if gap.part == :voice and singer is some(id) and school.student(id) is some(chosen) {
     if gap.reason == :nobody_placed { return "{chosen.name} isn’t placed as a singer." }
     if gap.reason == :not_learned { return "{chosen.name} hasn’t learned it." }
-  } else if gap.part == :voice and second_voice is not none {
+  } else if gap.part == :voice and choice.second_voice is not none {
     if gap.reason == :nobody_placed { return "Nobody else is placed as a singer." }
     if gap.reason == :not_learned { return "Nobody else placed as a singer has learned it." }
   }
@@ -87,6 +98,30 @@ pub fn why_empty(gap: Gap, key: MusicKey, lead: Student?, second_voice: Student?
     :busy(name, :voice) => "{name} is singing, and the trumpets overlap the vocal."
     :busy(name, part) => "{name} is already playing {part.label}."
   }
+}
+
+// There are too many for a song's row to name, so it counts them. The stage still gives each one.
+pub fn has_many_gaps(attempt: Attempt) -> Bool { attempt.gaps.size > 3 }
+
+pub fn needs(attempt: Attempt) -> Text {
+  missing = if has_many_gaps(attempt) {
+    "{attempt.gaps.size} parts"
+  } else {
+    list(attempt.gaps.map(gap => gap.label()))
+  }
+
+  "Needs {missing} in {attempt.lineup.key.label}"
+}
+
+pub const repeat_warning = "An earlier song in the program has the same title."
+
+pub fn why_to_fix(school: School, standing: Standing, planned: Planned) -> Text {
+  if planned.is_repeat { return repeat_warning }
+  attempt = gaps.nearest_as(standing.members, planned.song, planned.choice)
+  if has_many_gaps(attempt) { return "{needs(attempt)}." }
+  attempt.gaps
+    .map(gap => "{gap.label()}: {why_empty(school, gap, attempt.lineup.key, planned.choice)}")
+    .join(" ")
 }
 
 expect keys([]) == "" and keys([:g]) == "G" and keys([:g, :a, :b_flat]) == "G, A and B♭"

@@ -25,8 +25,6 @@
 
 .planned { display: grid; flex: 1; grid-template-columns: minmax(0, 1fr) auto; align-items: center; min-width: 0 }
 
-.add { flex: none }
-
 .why, .song-choices { grid-column: 1 / -1; margin: 0.15rem 0.6rem 0.25rem; font-size: 0.85rem }
 .song-choices { display: grid; grid-template-columns: repeat(2, minmax(0, 1fr)) 4.25rem; align-items: end; gap: 0.4rem }
 .song-choices label { display: grid; gap: 0.1rem; font-size: 0.78rem; font-weight: 400 }

@@ -5,17 +5,17 @@ import widgets/toasts
 import ../planner { short_name }
 import ../rules/choices
 import ../rules/concerts { Planned }
-import ../rules/gaps { Gap }
+import ../rules/gaps
 import ../rules/invitations { InvitationId }
-import ../rules/lineups { Choice }
-import ../rules/music { MusicKey, Song, SongId }
+import ../rules/music { Song, SongId }
 import ../rules/programs { Pause, Program, longest_pause }
 import ../rules/seating { StudentId }
-import ../rules/sets { Number }
+import ../rules/sets
 import ../rules/standings { Standing }
 import ../rules/students { Student }
 import ../words
-import ./repertoire { KeyBadge, SongButton, needs }
+import ./key_badge { KeyBadge }
+import ./song_button { SongButton }
 
 pub view ProgramPanel(standing: Standing, chosen: SongId?, on.choose: SongId) {
   live id = standing.invitation.id
@@ -150,7 +150,9 @@ view Row(standing: Standing, planned: Planned, chosen: SongId?, on.choose: SongI
 
   <div class="planned" class.to-fix={@number is none}>
     <SongButton standing={standing} song={@song} chosen={chosen} on.choose={on.choose(value)}>
-      view detail() { {@number.map(sung_by) else "Song to fix"} }
+      view detail() {
+        {@number.map(it => words.sung_by(planner.singers_of(it.lineup))) else "Song to fix"}
+      }
       if @number is some(number) { <KeyBadge music_key={number.lineup.key}/> }
     </SongButton>
     <button
@@ -161,43 +163,14 @@ view Row(standing: Standing, planned: Planned, chosen: SongId?, on.choose: SongI
     >
       <Icon name={icons.x}/>
     </button>
-    if @number is none { <p class="why">{why_to_fix(standing, planned)}</p> }
+    if @number is none {
+      <p class="why">{words.why_to_fix(planner.school, standing, planned)}</p>
+    }
     <div class="song-choices">
       if @song.parts.has(:voice) { <Voices standing={standing} planned={planned}/> }
       <KeySelect standing={standing} planned={planned}/>
     </div>
   </div>
-}
-
-fn singer_of(id: StudentId?) -> Student? { copy planner.school.student(try id) }
-
-// The lead comes first.
-pub fn singers_of(number: Number) -> List<Text> {
-  number.lineup.singers().filter_map(id => short_name(try singer_of(id)))
-}
-
-fn sung_by(number: Number) -> Text {
-  match singers_of(number) {
-    [] => "Instrumental"
-    [soloist] => "{soloist} sings"
-    both => "{words.list(both)} sing"
-  }
-}
-
-pub fn why_empty(gap: Gap, key: MusicKey, choice: Choice) -> Text {
-  words.why_empty(gap, key, singer_of(choice.singer), singer_of(choice.second_voice))
-}
-
-pub const repeat_warning = "An earlier song in the program has the same title."
-
-// The stage gives every reason, where there are too many for here.
-pub fn why_to_fix(standing: Standing, planned: Planned) -> Text {
-  if planned.is_repeat { return repeat_warning }
-  attempt = gaps.nearest_as(standing.members, planned.song, planned.choice)
-  if attempt.gaps.size > 3 { return "{needs(attempt)}." }
-  attempt.gaps
-    .map(gap => "{gap.label()}: {why_empty(gap, attempt.lineup.key, planned.choice)}")
-    .join(" ")
 }
 
 view Voices(standing: Standing, planned: Planned) {
@@ -239,7 +212,9 @@ view SingerSelect(
       for student in offered {
         <option value="{Int(student.id)}">{short_name(student)}</option>
       }
-      if singer_of(chosen) is some(student) and not offered.any(it => it.id == student.id) {
+      if chosen is some(id)
+          and not offered.any(it => it.id == id)
+          and planner.school.student(id) is some(student) {
         <option value="{Int(student.id)}" disabled>{short_name(student)}</option>
       }
     </select>
@@ -280,19 +255,6 @@ view Vocals(standing: Standing) {
       }
     </ul>
   }
-}
-
-// It stays once its song is in the program, so that the keyboard keeps its place.
-pub view AddButton(standing: Standing, song: Song, is_added: Bool) {
-  <button
-    class="ghost icon small add"
-    aria-label={if is_added { "{song.title} is in the program" } else { "Add {song.title}" }}
-    aria-disabled={is_added}
-    data-tip={if is_added { "In the program" } else { "Add to the program" }}
-    on.click={planner.plan(standing.invitation.id, :add(song.id))}
-  >
-    <Icon name={if is_added { icons.check } else { icons.plus }}/>
-  </button>
 }
 
 expect read_pause("0") == 0 and read_pause(" 120 ") == 120

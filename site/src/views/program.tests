@@ -2,7 +2,10 @@ import test_tabs { BrowserTab, css, open_tab }
 import ../rules/fixtures { entry, retitled }
 import ../rules/students { Placement, Skill }
 import ../escuelita
-import ../page { card, move_up, offered, open, open_invitation, open_with, place, playable, press, program, set_pause, take_off }
+import ../page {
+  card, move_up, offered, open, open_invitation, open_with, place, playable, press, program,
+  set_pause, take_off,
+}
 
 with test_tabs
 
@@ -161,7 +164,7 @@ test "a title that a file has twice in one program says so" {
   var made = escuelita.build()
   made.set_program(made.invitations[0].id, Program { entries: [entry(4), entry(2)] })
   tab = open_with(retitled(made, "Dos", "CUATRO"))
-  expect tab.texts(css(".why")) == [repeat_warning] and card(tab)[0] == "1:01 of 4 min"
+  expect tab.texts(css(".why")) == [words.repeat_warning] and card(tab)[0] == "1:01 of 4 min"
   press(tab, "Take out CUATRO")
   expect program(tab) == ["Cuatro"] and tab.count(css(".why, .left-out")) == 0
 }

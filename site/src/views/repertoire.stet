@@ -3,10 +3,12 @@ import icons { Icon }
 import extra/sortable { Sortable }
 import ../planner
 import ../rules/gaps { Attempt }
-import ../rules/music { MusicKey, Song, SongId }
+import ../rules/music { Song, SongId }
 import ../rules/standings { Standing }
 import ../words
-import ./program { AddButton, ProgramPanel }
+import ./key_badge { KeyBadge }
+import ./program { ProgramPanel }
+import ./song_button { SongButton }
 
 pub view Repertoire(standing: Standing, chosen: SongId?, on.choose: SongId) {
   live others = standing.set.unplayable.filter(song => not standing.unmet.has(song))
@@ -93,6 +95,19 @@ view Playable(standing: Standing, chosen: SongId?, on.choose: SongId) {
   </section>
 }
 
+// It stays once its song is in the program, so that the keyboard keeps its place.
+view AddButton(standing: Standing, song: Song, is_added: Bool) {
+  <button
+    class="ghost icon small add"
+    aria-label={if is_added { "{song.title} is in the program" } else { "Add {song.title}" }}
+    aria-disabled={is_added}
+    data-tip={if is_added { "In the program" } else { "Add to the program" }}
+    on.click={planner.plan(standing.invitation.id, :add(song.id))}
+  >
+    <Icon name={if is_added { icons.check } else { icons.plus }}/>
+  </button>
+}
+
 view Unplayable(standing: Standing, songs: [Song], chosen: SongId?, on.choose: SongId) {
   live attempts =
     songs.map(song => (song, gaps.nearest(standing.members, song))).sorted_by(it => it.1.gaps.size)
@@ -101,52 +116,12 @@ view Unplayable(standing: Standing, songs: [Song], chosen: SongId?, on.choose: S
     for (song, attempt) in @attempts key song.id {
       <li>
         <SongButton standing={standing} song={song} chosen={chosen} on.choose={on.choose(value)}>
-          view detail() { {needs(attempt)} }
+          view detail() { {words.needs(attempt)} }
           <Pips song={song} attempt={attempt}/>
         </SongButton>
       </li>
     }
   </ul>
-}
-
-pub fn needs(attempt: Attempt) -> Text {
-  missing = if attempt.gaps.size > 3 {
-    "{attempt.gaps.size} parts"
-  } else {
-    words.list(attempt.gaps.map(gap => gap.label()))
-  }
-
-  "Needs {missing} in {attempt.lineup.key.label}"
-}
-
-pub view SongButton(
-  standing: Standing,
-  song: Song,
-  chosen: SongId?,
-  on.choose: SongId,
-  detail: view(),
-  children: view(),
-) {
-  <button class="plain song" aria-pressed={chosen == song.id} on.click={on.choose(song.id)}>
-    <span class="naming">
-      <span class="title">{song.title}</span>
-      if standing.is_requested(song) {
-        " "
-        <span class="request"><Icon name={icons.heart}/>"Request"</span>
-      }
-      if standing.is_left_out(song) {
-        " "
-        <span class="badge left-out">"Left out"</span>
-      }
-      <small>detail()</small>
-    </span>
-    children()
-    <span class="length">{words.length(song.seconds)}</span>
-  </button>
-}
-
-pub view KeyBadge(music_key: MusicKey) {
-  <span class="key"><b>{music_key.label}</b>" "<i>{music_key.solfege}</i></span>
 }
 
 // A dot for each part, which is hollow if the part is empty.

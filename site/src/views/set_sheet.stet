@@ -8,7 +8,6 @@ import ../rules/music { Part, Song }
 import ../rules/sets { Number }
 import ../rules/standings { Standing }
 import ../words
-import ./program { singers_of, why_to_fix }
 
 data SheetRow {
   id: Int,
@@ -35,7 +34,7 @@ fn rows(standing: Standing) -> List<SheetRow> {
       length: words.length(number.song.seconds),
       so_far: words.length(ends),
       singer: if number.song.parts.has(:voice) {
-        words.list(singers_of(number))
+        words.list(planner.singers_of(number.lineup))
       } else {
         "Instrumental"
       },
@@ -104,7 +103,7 @@ pub view SetSheet(standing: Standing, on.close) {
     </data_table.Table>
     for planned in standing.concert.to_fix key planned.song.id {
       <p class="sheet-note">
-        "Song to fix: {planned.song.title} · {why_to_fix(standing, planned)}"
+        "Song to fix: {planned.song.title} · {words.why_to_fix(planner.school, standing, planned)}"
       </p>
     }
     <Note label="Requested, but not playable" songs={standing.unmet}/>

@@ -7,7 +7,7 @@ import ../rules/music { Song, SongId }
 import ../rules/standings { Standing }
 import ../words
 import ./invitation_card { color_of }
-import ./repertoire { KeyBadge }
+import ./key_badge { KeyBadge }
 import ./song_form { SongForm }
 import ./stage { attempt_at }
 

@@ -8,10 +8,9 @@ import ../rules/standings { Standing }
 import ../rules/students { Student }
 import ../words
 import ./bunting { Bunting }
+import ./key_badge { KeyBadge }
 import ./musician { Musician }
-import ./program { repeat_warning, why_empty }
 import ./remedies { Remedies }
-import ./repertoire { KeyBadge }
 
 // A student and their parts, which are none if they rest. An empty part has no student.
 data Performer { student: Student?, holding: Role, parts: List<Part>, is_second_voice: Bool }
@@ -139,11 +138,14 @@ view Caption(song: Song, attempt: Attempt, planned: Planned?) {
       " {standing_words(attempt, planned)} "
       <KeyBadge music_key={attempt.lineup.key}/>
     </p>
-    if planned?.is_repeat else false { <p class="gaps">{repeat_warning}</p> }
+    if planned?.is_repeat else false { <p class="gaps">{words.repeat_warning}</p> }
     if not attempt.gaps.is_empty() {
-      <ul class="gaps" class.many={attempt.gaps.size > 3}>
+      <ul class="gaps" class.many={words.has_many_gaps(attempt)}>
         for gap in attempt.gaps key (gap.part, gap.is_second_voice) {
-          <li><b>"{gap.label()}:"</b>" {why_empty(gap, attempt.lineup.key, @choice)}"</li>
+          <li>
+            <b>"{gap.label()}:"</b>
+            " {words.why_empty(planner.school, gap, attempt.lineup.key, @choice)}"
+          </li>
         }
       </ul>
     }
