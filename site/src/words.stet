@@ -81,18 +81,20 @@ pub fn clash(found: Clash) -> Text {
 
 // Says why a part is empty when the song is tried in this key, with the voices that were chosen.
 pub fn why_empty(school: School, gap: Gap, key: MusicKey, choice: Choice) -> Text {
-  singer = if gap.is_second_voice { choice.second_voice } else { choice.singer }
-  if gap.part == :voice and singer is some(id) and school.student(id) is some(chosen) {
+  singer = if gap.duty == :second_voice { choice.second_voice } else { choice.singer }
+  if gap.duty.part_to_know() == :voice
+      and singer is some(id)
+      and school.student(id) is some(chosen) {
     if gap.reason == :nobody_placed { return "{chosen.name} isn’t placed as a singer." }
     if gap.reason == :not_learned { return "{chosen.name} hasn’t learned it." }
-  } else if gap.part == :voice and choice.second_voice is not none {
+  } else if gap.duty.part_to_know() == :voice and choice.second_voice is not none {
     if gap.reason == :nobody_placed { return "Nobody else is placed as a singer." }
     if gap.reason == :not_learned { return "Nobody else placed as a singer has learned it." }
   }
 
   match gap.reason {
-    :nobody_placed => "Nobody is placed {chair(gap.part.role)}."
-    :not_learned => "Nobody placed {chair(gap.part.role)} has learned it."
+    :nobody_placed => "Nobody is placed {chair(gap.duty.part_to_know().role)}."
+    :not_learned => "Nobody placed {chair(gap.duty.part_to_know().role)} has learned it."
     :other_keys(name, known) => "{name} knows it in {keys(known)}, but not in {key.label}."
     :out_of_range(name) => "{name} knows it, but can’t sing in {key.label}."
     :busy(name, :voice) => "{name} is singing, and the trumpets overlap the vocal."
@@ -107,7 +109,7 @@ pub fn needs(attempt: Attempt) -> Text {
   missing = if has_many_gaps(attempt) {
     "{attempt.gaps.size} parts"
   } else {
-    list(attempt.gaps.map(gap => gap.label()))
+    list(attempt.gaps.map(gap => gap.duty.label()))
   }
 
   "Needs {missing} in {attempt.lineup.key.label}"
@@ -120,7 +122,7 @@ pub fn why_to_fix(school: School, standing: Standing, planned: Planned) -> Text 
   attempt = gaps.nearest_as(standing.members, planned.song, planned.choice)
   if has_many_gaps(attempt) { return "{needs(attempt)}." }
   attempt.gaps
-    .map(gap => "{gap.label()}: {why_empty(school, gap, attempt.lineup.key, planned.choice)}")
+    .map(gap => "{gap.duty.label()}: {why_empty(school, gap, attempt.lineup.key, planned.choice)}")
     .join(" ")
 }
 

@@ -1,6 +1,6 @@
 // Why a group can't play a song: the nearest that it gets, and what's still missing.
 import ./choices { is_lineup_as, is_playable_as, works_in }
-import ./lineups { Choice, Lineup, can_take, is_lineup, is_playable, leave_free, leaves_free }
+import ./lineups { Choice, Duty, Lineup, can_take, is_lineup, is_playable, leave_free, leaves_free }
 import ./lists { are_distinct }
 import ./music { MusicKey, Part, Song }
 import ./seating { Seat, StudentId }
@@ -14,13 +14,7 @@ pub type Reason =
   | out_of_range(student: Text)
   | busy(student: Text, on: Part)
 
-pub data Gap { part: Part, reason: Reason, is_second_voice: Bool = false }
-
-pub const second_voice_label = "Second voice"
-
-pub fn Gap.label(self) -> Text {
-  if @is_second_voice { second_voice_label } else { @part.label }
-}
+pub data Gap { duty: Duty, reason: Reason }
 
 // The lineup has no seat for the parts that are in `gaps`.
 pub data Attempt { lineup: Lineup, gaps: List<Gap> }
@@ -34,7 +28,7 @@ spec fn is_partial_lineup(group: [Member], song: Song, tried: Attempt) -> Bool {
       every b in seats { a.fits_with(b, song.trumpets_overlap_voice) }
     }
     and every part: Part {
-      (any gap in tried.gaps { gap.part == part })
+      (any gap in tried.gaps { gap.duty == :part(part) })
         == (song.parts.has(part) and every seat in seats { seat.part != part })
     }
 }
@@ -90,7 +84,7 @@ fn attempt_as(group: [Member], song: Song, choice: Choice, key: MusicKey) -> Att
   if choice.second_voice is some(student) and not lineups.can_sing(group, song, key, student) {
     var solo = attempt(band, song, key, none)
     reason = reason_for(second_voice_in(group, choice), song, solo.lineup, :voice)
-    solo.gaps.push(Gap { part: :voice, reason, is_second_voice: true })
+    solo.gaps.push(Gap { duty: :second_voice, reason })
     return solo
   }
 
@@ -158,7 +152,10 @@ fn attempt(group: [Member], song: Song, key: MusicKey, second_voice: StudentId?)
   empty = song.parts.filter(part => not filled.has(part))
   Attempt {
     lineup,
-    gaps: empty.map(part => Gap { part, reason: reason_for(group, song, lineup, part) }),
+    gaps: empty.map(part => Gap {
+      duty: :part(part),
+      reason: reason_for(group, song, lineup, part),
+    }),
   }
 }
 

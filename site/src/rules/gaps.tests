@@ -2,7 +2,7 @@ import ./fixtures { group_of, small_world, song, student }
 import ./students { Student }
 
 fn reasons(students: [Student], tune: Song) -> List<(Part, Reason)> {
-  nearest(group_of(students), tune).gaps.map(gap => (gap.part, gap.reason))
+  nearest(group_of(students), tune).gaps.map(gap => (gap.duty.part_to_know(), gap.reason))
 }
 
 test "an empty chair is told apart from a part that hasn't been learned" {
@@ -66,7 +66,7 @@ fn singer(id: Int, sings_in: List<MusicKey> = [:g]) -> Student {
 // Student 2 is the second voice, and anyone may lead.
 fn duet_reasons(students: [Student], tune: Song) -> List<(Text, Reason)> {
   tried = nearest_as(group_of(students), tune, Choice { second_voice: StudentId(2) })
-  tried.gaps.map(gap => (gap.label(), gap.reason))
+  tried.gaps.map(gap => (gap.duty.label(), gap.reason))
 }
 
 test "a second voice who can't sing is a gap of its own" {
@@ -102,7 +102,9 @@ test "a duet has gaps just when it can't be cast, and nobody on its stage has bo
       tried = nearest_as(group, tune, choice)
       expect tried.gaps.is_empty() == (choices.cast(group, tune, choice) is not none)
       expect are_distinct(tried.lineup.singers())
-      expect tried.lineup.singers().size + tried.gaps.count(gap => gap.part == :voice) == 2
+      expect tried.lineup.singers().size
+          + tried.gaps.count(gap => gap.duty.part_to_know() == :voice)
+        == 2
     }
   }
 }

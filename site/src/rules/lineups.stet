@@ -1,7 +1,25 @@
 // When a group can play a song. `is_lineup` is the rule, and the rest is proved against it.
-import ./music { MusicKey, Song }
+import ./music { MusicKey, Part, Song }
 import ./seating { Seat, StudentId }
 import ./students { Member }
+
+// One thing to be done in a song. Only a duet has a second voice, so that isn't among its parts.
+pub type Duty = part(Part) | second_voice
+
+// The part that a student has to know for it.
+pub fn Duty.part_to_know(self) -> Part {
+  match self {
+    :part(part) => part
+    :second_voice => :voice
+  }
+}
+
+pub fn Duty.label(self) -> Text {
+  match self {
+    :part(part) => part.label
+    :second_voice => "Second voice"
+  }
+}
 
 // Who takes each part of a song, and the key that they all share. In a duet, the vocal's seat is
 // the lead's.
@@ -18,6 +36,14 @@ pub fn Lineup.singers(self) -> List<StudentId> {
   var found = @seats.filter(seat => seat.part == :voice).map(seat => seat.student)
   if @second_voice is some(student) { found.push(student) }
   found
+}
+
+// What the student plays, and then what they sing.
+pub fn Lineup.duties_of(self, student: StudentId) -> List<Duty> {
+  parts = @seats.filter(seat => seat.student == student).map(seat => seat.part)
+  var duties = parts.sorted_by(part => part == :voice).map(part => Duty.part(part))
+  if @second_voice == student { duties.push(:second_voice) }
+  duties
 }
 
 // What the teacher chose for a song. None stands for any singer, any key, and no second voice.

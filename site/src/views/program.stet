@@ -5,8 +5,8 @@ import widgets/toasts
 import ../planner { short_name }
 import ../rules/choices
 import ../rules/concerts { Planned }
-import ../rules/gaps
 import ../rules/invitations { InvitationId }
+import ../rules/lineups { Duty }
 import ../rules/music { Song, SongId }
 import ../rules/programs { Pause, Program, longest_pause }
 import ../rules/seating { StudentId }
@@ -183,7 +183,7 @@ view Voices(standing: Standing, planned: Planned) {
     on.choose={planner.plan(standing.invitation.id, :choose_singer(planned.song.id, value))}
   />
   <SingerSelect
-    label={gaps.second_voice_label}
+    label={Duty.second_voice.label()}
     unchosen="None"
     song={planned.song}
     offered={choices.second_voices_for(standing.members, planned.song, planned.choice)}

@@ -128,7 +128,7 @@ view Unplayable(standing: Standing, songs: [Song], chosen: SongId?, on.choose: S
 view Pips(song: Song, attempt: Attempt) {
   <span class="pips" aria-hidden="true">
     for part in song.parts {
-      <span class.hollow={attempt.gaps.any(gap => gap.part == part)}></span>
+      <span class.hollow={attempt.gaps.any(gap => gap.duty == :part(part))}></span>
     }
   </span>
 }

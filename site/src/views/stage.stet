@@ -2,8 +2,8 @@
 import ../planner
 import ../rules/concerts { Planned }
 import ../rules/gaps { Attempt }
-import ../rules/lineups { Choice }
-import ../rules/music { Part, Role, Song }
+import ../rules/lineups { Choice, Duty }
+import ../rules/music { Role, Song }
 import ../rules/standings { Standing }
 import ../rules/students { Student }
 import ../words
@@ -12,8 +12,8 @@ import ./key_badge { KeyBadge }
 import ./musician { Musician }
 import ./remedies { Remedies }
 
-// A student and their parts, which are none if they rest. An empty part has no student.
-data Performer { student: Student?, holding: Role, parts: List<Part>, is_second_voice: Bool }
+// A student and their duties, which are none if they rest. A gap has no student.
+data Performer { student: Student?, holding: Role, duties: List<Duty> }
 
 // A mariachi stands with its violins on the left and its rhythm section on the right.
 const left_to_right: List<Role> = [:violin, :trumpet, :singer, :vihuela, :guitar, :guitarron]
@@ -37,30 +37,22 @@ fn planned_attempt(standing: Standing, planned: Planned) -> Attempt {
 
 fn performers(standing: Standing, attempt: Attempt?) -> List<Performer> {
   var all = standing.students().map(student => {
-    seats = (attempt?.lineup.seats else []).filter(seat => seat.student == student.id)
-    var parts = seats.map(seat => seat.part).sorted_by(part => part == :voice)
-    is_second_voice = attempt?.lineup.second_voice == student.id
-    if is_second_voice { parts.push(:voice) }
+    duties = attempt?.lineup.duties_of(student.id) else []
     placed = standing.members.filter(it => it.student.id == student.id).map(it => it.role)
     usual = placed.first_where(role => role != :singer) else :singer
-    Performer { student, holding: parts.first()?.role else usual, parts, is_second_voice }
+    Performer { student, holding: duties.first()?.part_to_know().role else usual, duties }
   })
 
   for gap in attempt?.gaps else [] {
-    all.push(Performer {
-      student: none,
-      holding: gap.part.role,
-      parts: [gap.part],
-      is_second_voice: gap.is_second_voice,
-    })
+    all.push(Performer { student: none, holding: gap.duty.part_to_know().role, duties: [gap.duty] })
   }
 
-  if attempt is not none and all.size > room_on_stage { all.retain(it => not it.parts.is_empty()) }
+  if attempt is not none and all.size > room_on_stage { all.retain(it => not it.duties.is_empty()) }
   all.sorted_by(
     it => (
       left_to_right.find(it.holding) else 0,
-      Int(it.parts.first() else :guitarron),
-      it.is_second_voice,
+      Int(it.duties.first()?.part_to_know() else :guitarron),
+      it.duties.has(:second_voice),
     )
   )
 }
@@ -92,27 +84,23 @@ pub view Stage(standing: Standing, song: Song?) {
   }
 }
 
-fn label_of(performer: Performer, part: Part) -> Text {
-  if part == :voice and performer.is_second_voice { gaps.second_voice_label } else { part.label }
-}
-
 view Standee(performer: Performer, has_song: Bool) {
   <li
     class="performer"
-    class.resting={has_song and performer.parts.is_empty()}
+    class.resting={has_song and performer.duties.is_empty()}
     class.wanted={performer.student is none}
   >
     <Musician
       holding={performer.holding}
-      is_singing={performer.parts.has(:voice)}
+      is_singing={performer.duties.any(duty => duty.part_to_know() == :voice)}
       is_missing={performer.student is none}
     />
     <strong>
       if performer.student is some(student) { {planner.short_name(student)} } else { "Missing" }
     </strong>
     <small>
-      if not performer.parts.is_empty() {
-        {performer.parts.map(part => label_of(performer, part)).join(" + ")}
+      if not performer.duties.is_empty() {
+        {performer.duties.map(duty => duty.label()).join(" + ")}
       } else if has_song {
         "Rests"
       }
@@ -141,9 +129,9 @@ view Caption(song: Song, attempt: Attempt, planned: Planned?) {
     if planned?.is_repeat else false { <p class="gaps">{words.repeat_warning}</p> }
     if not attempt.gaps.is_empty() {
       <ul class="gaps" class.many={words.has_many_gaps(attempt)}>
-        for gap in attempt.gaps key (gap.part, gap.is_second_voice) {
+        for gap in attempt.gaps key gap.duty {
           <li>
-            <b>"{gap.label()}:"</b>
+            <b>"{gap.duty.label()}:"</b>
             " {words.why_empty(planner.school, gap, attempt.lineup.key, @choice)}"
           </li>
         }

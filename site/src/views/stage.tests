@@ -49,7 +49,7 @@ test "the other reasons for a gap are told" {
 
 test "a part that's known in another key says which, and many gaps are counted" {
   var made = school_of(
-    [song(1, [:vihuela, :guitar], keys: [:g, :a]), song(2, Part.all[..5])],
+    [song(1, [:vihuela, :guitar], keys: [:g, :a]), song(2, music.Part.all[..5])],
     [
       student(3, [:vihuela], knows: [(1, :vihuela, :g)]),
       student(4, [:guitar], knows: [(1, :guitar, :a)]),
