@@ -4,7 +4,6 @@ import unicode
 import ./rules/concerts { Planned }
 import ./rules/gaps { Attempt, Gap }
 import ./rules/invitations { Booking, minutes_a_day }
-import ./rules/lineups { Choice }
 import ./rules/music { MusicKey, Role, name_key }
 import ./rules/school { School }
 import ./rules/seating { StudentId }
@@ -79,26 +78,23 @@ pub fn clash(found: Clash) -> Text {
   "{found.student.name} is also with {found.other.group_name} on {when(found.other.booking)}."
 }
 
-// Says why a part is empty when the song is tried in this key, with the voices that were chosen.
-pub fn why_empty(school: School, gap: Gap, key: MusicKey, choice: Choice) -> Text {
-  singer = if gap.duty == :second_voice { choice.second_voice } else { choice.singer }
-  if gap.duty.part_to_know() == :voice
-      and singer is some(id)
-      and school.student(id) is some(chosen) {
-    if gap.reason == :nobody_placed { return "{chosen.name} isn’t placed as a singer." }
-    if gap.reason == :not_learned { return "{chosen.name} hasn’t learned it." }
-  } else if gap.duty.part_to_know() == :voice and choice.second_voice is not none {
-    if gap.reason == :nobody_placed { return "Nobody else is placed as a singer." }
-    if gap.reason == :not_learned { return "Nobody else placed as a singer has learned it." }
-  }
+// A view may briefly hold a gap for a student who has just been removed.
+fn name_of(school: School, id: StudentId) -> Text { school.student(id)?.name else "That student" }
 
-  match gap.reason {
-    :nobody_placed => "Nobody is placed {chair(gap.duty.part_to_know().role)}."
-    :not_learned => "Nobody placed {chair(gap.duty.part_to_know().role)} has learned it."
-    :other_keys(name, known) => "{name} knows it in {keys(known)}, but not in {key.label}."
-    :out_of_range(name) => "{name} knows it, but can’t sing in {key.label}."
-    :busy(name, :voice) => "{name} is singing, and the trumpets overlap the vocal."
-    :busy(name, part) => "{name} is already playing {part.label}."
+// Says why nobody has a duty, when the song is tried in this key.
+pub fn why_empty(school: School, gap: Gap, key: MusicKey) -> Text {
+  role = gap.duty.part_to_know().role
+  match (gap.reason, gap.open_to) {
+    (:nobody_placed, :anyone) => "Nobody is placed {chair(role)}."
+    (:nobody_placed, :all_but(_)) => "Nobody else is placed {chair(role)}."
+    (:nobody_placed, :only(id)) => "{name_of(school, id)} isn’t placed {chair(role)}."
+    (:not_learned, :anyone) => "Nobody placed {chair(role)} has learned it."
+    (:not_learned, :all_but(_)) => "Nobody else placed {chair(role)} has learned it."
+    (:not_learned, :only(id)) => "{name_of(school, id)} hasn’t learned it."
+    (:other_keys(name, known), _) => "{name} knows it in {keys(known)}, but not in {key.label}."
+    (:out_of_range(name), _) => "{name} knows it, but can’t sing in {key.label}."
+    (:busy(name, :voice), _) => "{name} is singing, and the trumpets overlap the vocal."
+    (:busy(name, part), _) => "{name} is already playing {part.label}."
   }
 }
 
@@ -119,10 +115,10 @@ pub const repeat_warning = "An earlier song in the program has the same title."
 
 pub fn why_to_fix(school: School, standing: Standing, planned: Planned) -> Text {
   if planned.is_repeat { return repeat_warning }
-  attempt = gaps.nearest_as(standing.members, planned.song, planned.choice)
+  attempt = standing.attempt_in_program(planned)
   if has_many_gaps(attempt) { return "{needs(attempt)}." }
   attempt.gaps
-    .map(gap => "{gap.duty.label()}: {why_empty(school, gap, attempt.lineup.key, planned.choice)}")
+    .map(gap => "{gap.duty.label()}: {why_empty(school, gap, attempt.lineup.key)}")
     .join(" ")
 }
 

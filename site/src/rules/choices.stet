@@ -136,13 +136,19 @@ fn seats_in(group: [Member], song: Song, choice: Choice, key: MusicKey) -> List<
     return none
   }
 
-  offers = lineups.offers(group, song, key)
-    .filter(seat => seat.part != :voice or choice.singer is none or choice.singer == seat.student)
-    .filter(seat => leaves_free(song, seat, choice.second_voice))
-  seats = try seating.fill(song.parts, offers, song.trumpets_overlap_voice)
+  seats =
+    try seating.fill(song.parts, offers(group, song, choice, key), song.trumpets_overlap_voice)
   proof seating.parts_are_not_doubled(seats, song.parts, :voice)
   prove is_lineup_as(group, song, choice, key, seats)
   seats
+}
+
+// The seats that could be taken in this key, with the chosen singer leading and the second voice
+// left free to sing.
+pub fn offers(group: [Member], song: Song, choice: Choice, key: MusicKey) -> List<Seat> {
+  lineups.offers(group, song, key)
+    .filter(seat => seat.part != :voice or choice.singer is none or choice.singer == seat.student)
+    .filter(seat => leaves_free(song, seat, choice.second_voice))
 }
 
 // The singers that the group could perform the song with, given the other choices.

@@ -1,6 +1,6 @@
 // Why a group can't play a song: the nearest that it gets, and what's still missing.
-import ./choices { is_lineup_as, is_playable_as, works_in }
-import ./lineups { Choice, Duty, Lineup, can_take, is_lineup, is_playable, leave_free, leaves_free }
+import ./choices { is_playable_as, works_in }
+import ./lineups { Choice, Duty, Lineup, can_take, is_playable, leave_free, leaves_free }
 import ./lists { are_distinct }
 import ./music { MusicKey, Part, Song }
 import ./seating { Seat, StudentId }
@@ -14,9 +14,13 @@ pub type Reason =
   | out_of_range(student: Text)
   | busy(student: Text, on: Part)
 
-pub data Gap { duty: Duty, reason: Reason }
+// Whom the teacher's choices leave a duty open to, among those who are placed for it.
+pub type OpenTo = anyone | all_but(StudentId) | only(StudentId)
 
-// The lineup has no seat for the parts that are in `gaps`.
+// The reason speaks only of the students that the duty is open to.
+pub data Gap { duty: Duty, open_to: OpenTo, reason: Reason }
+
+// The lineup has nobody for the duties that are in `gaps`.
 pub data Attempt { lineup: Lineup, gaps: List<Gap> }
 
 // Those who are seated keep the rules, and each of the song's parts has one of them or is a gap.
@@ -33,94 +37,97 @@ spec fn is_partial_lineup(group: [Member], song: Song, tried: Attempt) -> Bool {
     }
 }
 
-// Tries the song in each of its keys, and returns the try that leaves the fewest parts empty. A tie
-// goes to a key that a singer can manage, since no lesson would mend the other.
-pub fn nearest(group: [Member], song: Song) -> Attempt {
+// Tries the song in each key that the choice allows, and returns the try with the fewest gaps. A
+// tie goes to a key that a lead can manage, and then the second voice, since no lesson would mend
+// that.
+pub fn nearest(group: [Member], song: Song, choice: Choice = Choice {}) -> Attempt {
+  require if choice.key is some(key) { song.keys.has(key) }
+
   // The stage and the songbook call a song playable if it has no gaps.
-  claim result.gaps.is_empty() == is_playable(group, song)
+  claim result.gaps.is_empty() == is_playable_as(group, song, choice)
+  claim if choice == (Choice {}) { result.gaps.is_empty() == is_playable(group, song) }
   claim song.keys.has(result.lineup.key) and is_partial_lineup(group, song, result)
 
-  attempts = song.keys.map(key => attempt(group, song, key, none))
-  attempts.min_by(it => (it.gaps.size, is_out_of_reach(group, song, it.lineup.key)))
-    else panic("a song has at least one key")
-}
-
-// The same with what the teacher chose, so that the gaps say why a song is one to fix.
-pub fn nearest_as(group: [Member], song: Song, choice: Choice) -> Attempt {
-  require if choice.key is some(key) { song.keys.has(key) }
-  claim result.gaps.is_empty() == is_playable_as(group, song, choice)
-
-  (band, second) = (band_for(group, choice), second_voice_in(group, choice))
+  proof choices.choices_only_narrow(group, song, choice)
   keys = song.keys.filter(key => choice.key is none or choice.key == key)
-  attempts = keys.map(key => attempt_as(group, song, choice, key))
+  attempts = keys.map(key => attempt(group, song, choice, key))
   attempts.min_by(
     it => (
       it.gaps.size,
-      is_out_of_reach(band, song, it.lineup.key),
-      is_out_of_reach(second, song, it.lineup.key),
+      is_out_of_reach(group, song, choice, :part(:voice), it.lineup.key),
+      is_out_of_reach(group, song, choice, :second_voice, it.lineup.key),
     )
-  ) else panic("the song has the chosen key")
+  ) else panic("a song has at least one key, and the chosen one")
 }
 
-// The group, with only those singers who may lead.
-fn band_for(group: [Member], choice: Choice) -> List<Member> {
-  group.filter(
-    it => it.role != :singer
-      or ((choice.singer is none or choice.singer == it.student.id)
-        and choice.second_voice != it.student.id)
-  )
+// Everything that has to be done, with the second voice last.
+fn duties(song: Song, choice: Choice) -> List<Duty> {
+  var all = song.parts.map(part => Duty.part(part))
+  if choice.second_voice is not none { all.push(:second_voice) }
+  all
 }
 
-fn second_voice_in(group: [Member], choice: Choice) -> List<Member> {
-  group.filter(it => choice.second_voice == it.student.id)
-}
-
-// A second voice who can't sing in this key is a gap, and is free to play.
-fn attempt_as(group: [Member], song: Song, choice: Choice, key: MusicKey) -> Attempt {
-  proved require song.keys.has(key) and (choice.key is none or choice.key == key)
-  claim result.gaps.is_empty() == works_in(group, song, choice, key)
-
-  band = band_for(group, choice)
-  if choice.second_voice is some(student) and not lineups.can_sing(group, song, key, student) {
-    var solo = attempt(band, song, key, none)
-    reason = reason_for(second_voice_in(group, choice), song, solo.lineup, :voice)
-    solo.gaps.push(Gap { duty: :second_voice, reason })
-    return solo
+fn OpenTo.new(choice: Choice, duty: Duty) -> OpenTo {
+  match (duty, choice.singer, choice.second_voice) {
+    (:second_voice, _, some(second)) => :only(second)
+    (:part(:voice), some(lead), _) => :only(lead)
+    (:part(:voice), none, some(second)) => :all_but(second)
+    else => :anyone
   }
+}
 
-  // Leaving the other singers out of the band comes to the same as choosing the lead.
-  prove every seats: List<Seat> {
-    is_lineup_as(group, song, choice, key, seats)
-      == (is_lineup(band, song, key, seats) and leave_free(song, seats, choice.second_voice))
+fn OpenTo.admits(self, student: StudentId) -> Bool {
+  match self {
+    :anyone => true
+    :all_but(other) => student != other
+    :only(chosen) => student == chosen
   }
-
-  attempt(band, song, key, choice.second_voice)
 }
 
-fn is_out_of_reach(group: [Member], song: Song, key: MusicKey) -> Bool {
-  song.parts.has(:voice)
-    and not group.any(it => it.role == :singer and it.student.voice_keys.has(key))
-}
-
-spec fn is_playable_around(
+// The song has this voice, and no singer that it's open to can manage the key.
+fn is_out_of_reach(
   group: [Member],
   song: Song,
+  choice: Choice,
+  voice: Duty,
   key: MusicKey,
-  second_voice: StudentId?,
 ) -> Bool {
-  any seats: List<Seat> {
-    is_lineup(group, song, key, seats) and leave_free(song, seats, second_voice)
-  }
+  open_to = OpenTo(choice, voice)
+  duties(song, choice).has(voice)
+    and not group.any(
+      it => it.role == :singer and open_to.admits(it.student.id) and it.student.voice_keys.has(key)
+    )
 }
 
-fn attempt(group: [Member], song: Song, key: MusicKey, second_voice: StudentId?) -> Attempt {
-  proved require song.keys.has(key)
+fn attempt(group: [Member], song: Song, choice: Choice, key: MusicKey) -> Attempt {
+  proved require song.keys.has(key) and (choice.key is none or choice.key == key)
   claim result.lineup.key == key and is_partial_lineup(group, song, result)
-  claim result.lineup.second_voice == second_voice
-    and leave_free(song, result.lineup.seats, second_voice)
-  claim result.gaps.is_empty() == is_playable_around(group, song, key, second_voice)
+  claim result.lineup.second_voice is none or result.lineup.second_voice == choice.second_voice
+  claim leave_free(song, result.lineup.seats, result.lineup.second_voice)
+  claim result.gaps.is_empty() == works_in(group, song, choice, key)
 
-  offers = lineups.offers(group, song, key).filter(seat => leaves_free(song, seat, second_voice))
+  // A second voice who can't sing in this key is left off that duty, and so is free to play.
+  is_duet = choice.second_voice is some(second) and lineups.can_sing(group, song, key, second)
+  second_voice = if is_duet { choice.second_voice } else { none }
+  offers = choices.offers(group, song, Choice { ..choice, second_voice }, key)
+  lineup = Lineup { key, seats: seat_most(song, offers), second_voice }
+  empty = duties(song, choice).filter(duty => not lineup.covers(duty))
+  gaps = empty.map(duty => {
+    open_to = OpenTo(choice, duty)
+    Gap { duty, open_to, reason: reason_for(group, song, lineup, duty.part_to_know(), open_to) }
+  })
+
+  Attempt { lineup, gaps }
+}
+
+// Seats a student on as many of the song's parts as can have one.
+fn seat_most(song: Song, offers: [Seat]) -> List<Seat> {
+  spec overlaps = song.trumpets_overlap_voice
+  spec can_fill_all = any whole: List<Seat> { seating.fills(whole, song.parts, offers, overlaps) }
+  claim seating.is_possible(result, offers, overlaps)
+  claim result.count(seat => seat.part == :voice) <= 1
+  claim if can_fill_all { seating.fills(result, song.parts, offers, overlaps) }
+
   var filled = List<Part>(), seats = List<Seat>()
 
   // Only a trumpet can get in the singer's way. So with the trumpets last, keeping each part that
@@ -128,16 +135,16 @@ fn attempt(group: [Member], song: Song, key: MusicKey, second_voice: StudentId?)
   trumpets_last = song.parts.sorted_by(part => part.role == :trumpet)
   for done, part in trumpets_last {
     invariant are_distinct(filled) and every it in filled { trumpets_last[..done].has(it) }
-    invariant seating.fills(seats, filled, offers, song.trumpets_overlap_voice)
+    invariant seating.fills(seats, filled, offers, overlaps)
     invariant is_permutation(seats.map(seat => seat.part), filled)
-    invariant if is_playable_around(group, song, key, second_voice) {
+    invariant if can_fill_all {
       every it in trumpets_last[..done] { filled.has(it) }
     }
 
     wanted = copy filled + [part]
     prove every whole: List<Seat> {
-      if is_lineup(group, song, key, whole) and leave_free(song, whole, second_voice) {
-        seating.fills(whole, wanted, offers, song.trumpets_overlap_voice)
+      if seating.fills(whole, song.parts, offers, overlaps) {
+        seating.fills(whole, wanted, offers, overlaps)
       }
     }
 
@@ -146,21 +153,12 @@ fn attempt(group: [Member], song: Song, key: MusicKey, second_voice: StudentId?)
   }
 
   proof seating.parts_are_not_doubled(seats, filled, :voice)
-  prove every seat in seats { seats.map(it => it.part).has(seat.part) }
-  prove every seat in seats { filled.has(seat.part) }
-  lineup = Lineup { key, seats, second_voice }
-  empty = song.parts.filter(part => not filled.has(part))
-  Attempt {
-    lineup,
-    gaps: empty.map(part => Gap {
-      duty: :part(part),
-      reason: reason_for(group, song, lineup, part),
-    }),
-  }
+  seats
 }
 
-fn reason_for(group: [Member], song: Song, lineup: Lineup, part: Part) -> Reason {
-  placed = group.filter(member => member.role == part.role).map(member => member.student)
+fn reason_for(group: [Member], song: Song, lineup: Lineup, part: Part, open_to: OpenTo) -> Reason {
+  placed =
+    group.filter(it => it.role == part.role and open_to.admits(it.student.id)).map(it => it.student)
   if placed.is_empty() { return :nobody_placed }
 
   if placed.first_where(it => it.can_perform(song.id, part, lineup.key)) is some(able) {

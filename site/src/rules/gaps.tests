@@ -65,7 +65,7 @@ fn singer(id: Int, sings_in: List<MusicKey> = [:g]) -> Student {
 
 // Student 2 is the second voice, and anyone may lead.
 fn duet_reasons(students: [Student], tune: Song) -> List<(Text, Reason)> {
-  tried = nearest_as(group_of(students), tune, Choice { second_voice: StudentId(2) })
+  tried = nearest(group_of(students), tune, choice: Choice { second_voice: StudentId(2) })
   tried.gaps.map(gap => (gap.duty.label(), gap.reason))
 }
 
@@ -99,7 +99,7 @@ test "a duet has gaps just when it can't be cast, and nobody on its stage has bo
   for singer_id in students.map(it => some(it.id)) + [none] {
     for second in students {
       choice = Choice { singer: singer_id, second_voice: second.id }
-      tried = nearest_as(group, tune, choice)
+      tried = nearest(group, tune, choice: choice)
       expect tried.gaps.is_empty() == (choices.cast(group, tune, choice) is not none)
       expect are_distinct(tried.lineup.singers())
       expect tried.lineup.singers().size

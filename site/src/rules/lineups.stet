@@ -38,6 +38,13 @@ pub fn Lineup.singers(self) -> List<StudentId> {
   found
 }
 
+pub fn Lineup.covers(self, duty: Duty) -> Bool {
+  match duty {
+    :part(part) => @seats.any(seat => seat.part == part)
+    :second_voice => @second_voice is not none
+  }
+}
+
 // What the student plays, and then what they sing.
 pub fn Lineup.duties_of(self, student: StudentId) -> List<Duty> {
   parts = @seats.filter(seat => seat.student == student).map(seat => seat.part)

@@ -1,10 +1,11 @@
 // How a group stands against what its host asked for.
-import ./concerts { Concert, is_concert }
+import ./concerts { Concert, Planned, is_concert }
+import ./gaps { Attempt }
 import ./invitations { Invitation }
-import ./lineups { is_playable }
+import ./lineups { Choice, is_playable }
 import ./music { Song }
 import ./school { School, are_busy_at_once }
-import ./sets { SetList, has_title_of, is_among, not_among }
+import ./sets { Number, SetList, has_title_of, is_among, not_among }
 import ./students { Member, Placement, Student }
 
 // One of the group's students is also in `other`, which plays at the same time.
@@ -232,6 +233,21 @@ pub fn Standing.is_left_out(self, song: Song) -> Bool {
   not @left_out_titles.is_empty()
     and @left_out_titles.has(song.title_key())
     and not has_title_of(@concert.planned.map(it => it.song), song)
+}
+
+pub fn Standing.attempt_in_set(self, song: Song) -> Attempt {
+  @attempt_among(@set.numbers, song, Choice {})
+}
+
+pub fn Standing.attempt_in_program(self, planned: Planned) -> Attempt {
+  @attempt_among(@concert.numbers, planned.song, planned.choice)
+}
+
+// The song as its number has it, or else as near to the choice as the group gets.
+fn Standing.attempt_among(self, numbers: [Number], song: Song, choice: Choice) -> Attempt {
+  number = numbers.first_where(it => it.song.id == song.id)
+    else return gaps.nearest(@members, song, choice: choice)
+  Attempt { lineup: number.lineup, gaps: [] }
 }
 
 // Each student once, in the order of the instruments that they're placed on.

@@ -9,7 +9,6 @@ import ../words
 import ./invitation_card { color_of }
 import ./key_badge { KeyBadge }
 import ./song_form { SongForm }
-import ./stage { attempt_at }
 
 data SongRow { id: Int, title: Text, style: Text, seconds: Int, keys: Text }
 SongRow is fields.Fields
@@ -98,7 +97,7 @@ pub view Songbook() {
 }
 
 view GroupCell(standing: Standing, song: Song) {
-  attempt = attempt_at(standing, song)
+  attempt = standing.attempt_in_set(song)
 
   <span
     class="standing color-{color_of(standing.invitation)}"

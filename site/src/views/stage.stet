@@ -21,20 +21,6 @@ const left_to_right: List<Role> = [:violin, :trumpet, :singer, :vihuela, :guitar
 // With more than this many on stage, those who rest wait in the wings.
 const room_on_stage = 10
 
-// A song that's playable is shown as the set has it, and any other as near as the group gets.
-pub fn attempt_at(standing: Standing, song: Song) -> Attempt {
-  number = standing.set.numbers.first_where(it => it.song.id == song.id)
-    else return gaps.nearest(standing.members, song)
-  Attempt { lineup: number.lineup, gaps: [] }
-}
-
-// A program's song is shown as it's planned, or as near to that as the group gets.
-fn planned_attempt(standing: Standing, planned: Planned) -> Attempt {
-  number = standing.concert.number(planned.song.id)
-    else return gaps.nearest_as(standing.members, planned.song, planned.choice)
-  Attempt { lineup: number.lineup, gaps: [] }
-}
-
 fn performers(standing: Standing, attempt: Attempt?) -> List<Performer> {
   var all = standing.students().map(student => {
     duties = attempt?.lineup.duties_of(student.id) else []
@@ -59,8 +45,8 @@ fn performers(standing: Standing, attempt: Attempt?) -> List<Performer> {
 
 pub view Stage(standing: Standing, song: Song?) {
   live planned = standing.concert.planned.first_where(it => it.song.id == song?.id)
-  live attempt =
-    @planned.map(it => planned_attempt(standing, it)) else song.map(it => attempt_at(standing, it))
+  live attempt = @planned.map(it => standing.attempt_in_program(it))
+    else song.map(it => standing.attempt_in_set(it))
   live is_playing = @attempt?.gaps.is_empty() else false
 
   <div class="scene" class.duet={@attempt?.lineup.second_voice is not none}>
@@ -118,8 +104,6 @@ fn standing_words(attempt: Attempt, planned: Planned?) -> Str {
 }
 
 view Caption(song: Song, attempt: Attempt, planned: Planned?) {
-  live choice = planned?.choice else Choice {}
-
   <div class="caption" role="status">
     <p class="now">
       <strong>{song.title}</strong>
@@ -132,7 +116,7 @@ view Caption(song: Song, attempt: Attempt, planned: Planned?) {
         for gap in attempt.gaps key gap.duty {
           <li>
             <b>"{gap.duty.label()}:"</b>
-            " {words.why_empty(planner.school, gap, attempt.lineup.key, @choice)}"
+            " {words.why_empty(planner.school, gap, attempt.lineup.key)}"
           </li>
         }
       </ul>
