@@ -161,6 +161,52 @@ test "a move gives the order that was asked for, and every other song comes back
   }
 }
 
+// This sorts just the playable titles, each from where the songbook first has a playable entry.
+fn model_listed(made: School) -> List<Song> {
+  invitation = made.invitations[0]
+  known = made.songs.filter(it => made.students[0].can_perform(it.id, :guitar, :g))
+  var longest = List<Song>()
+  for it in known {
+    entries = known.filter(other => other.title == it.title)
+    longest.push_unique(entries.min_by(other => -other.seconds) else panic("it's one of them"))
+  }
+
+  asked = made.songs_with(invitation.booking.requests).map(it => it.title)
+  longest.sorted_by(
+    it => (
+      invitation.order.find(it.id) else invitation.order.size,
+      invitation.booking.requests.find(it.id) else invitation.booking.requests.size,
+      if asked.has(it.title) { Int(it.id) } else { Int.max_value() },
+    )
+  )
+}
+
+test "the playable list has the saved order, then the requests, and then the songbook's" (
+  seed: u32,
+) {
+  var rng = random.new(seed)
+  for _ in 0..10 {
+    made = drawn_songbook(edit rng)
+    expect listed(made) == model_listed(made)
+  }
+}
+
+test "a move saves a longer entry beside a shorter one, unless only the longer is playable" {
+  (known, saved) = each(
+    ([2, 3].list(), [1, 4, 3, 2]),
+    ([1, 2, 3].list(), [1, 4, 3, 2]),
+    ([1, 2, 3, 4].list(), [1, 4, 3, 2]),
+    ([2, 3, 4].list(), [1, 3, 2, 4]),
+  )
+  var made = school_of([1, 2, 3, 4].map(id => song(id, [:guitar], seconds: 100 + id)), [
+    student(5, [:guitar], knows: known.map(id => (id, music.Part.guitar, music.MusicKey.g))),
+  ])
+  id = invite(edit made, [5])
+  made = retitled(made, "Song 4", "Song 1")
+  made.reorder(id, [SongId(3), SongId(2)])
+  expect made.invitations[0].order.map(it => Int(it)) == saved
+}
+
 test "a tab that's behind doesn't move a song that has gone, or is no longer playable" {
   var made = school_of([1, 2, 3, 4].map(id => song(id, [:guitar])), [
     student(5, [:guitar], knows: [(2, :guitar, :g), (3, :guitar, :g)]),
