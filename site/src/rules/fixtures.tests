@@ -94,6 +94,19 @@ pub fn invite(
   id
 }
 
+// The first student can play either song, and the host asks for the second. The invitation is 5.
+pub fn duo() -> School {
+  var made = school_of(
+    [song(1, [:guitar], seconds: 100), song(2, [:vihuela], seconds: 20)],
+    [
+      student(3, [:guitar, :vihuela], knows: [(1, :guitar, :g), (2, :vihuela, :g)]),
+      student(4, [:guitar]),
+    ],
+  )
+  invite(edit made, [3, 4], requests: [2])
+  made
+}
+
 const few_keys: List<MusicKey> = [:g, :a]
 const few_parts: List<Part> = [:voice, :trumpet_1, :trumpet_2, :vihuela, :guitar]
 const few_roles: List<Role> = [:singer, :trumpet, :vihuela, :guitar]

@@ -51,7 +51,7 @@ pub fn Booking.overlaps(self, other: Booking) -> Bool {
   max(@begins(), other.begins()) < min(@ends(), other.ends())
 }
 
-// `order` is the running order that the teacher chose, which may name only some of the songs.
+// `order` is the running order as the last move saved it, which may name only some of the songs.
 pub data Invitation {
   key id: InvitationId,
   group_name: Name,

@@ -25,11 +25,11 @@ pub spec fn is_rearranged<T: Equal + Copy + Owned>(before: [T], moved: [T], afte
     }
 }
 
-// The moved items fill the places that they had between them, and any that had none go last.
+// The moved items fill the positions that they had between them, and any that had none go last.
 pub fn rearranged<T: Equal + Copy + Owned>(before: [T], moved: [T]) -> List<T> {
   claim is_rearranged(before, moved, result)
 
-  // No place is left empty, unless `before` names an item twice.
+  // No position is left empty, unless `before` names an item twice.
   prove if before.all_distinct(it => it) { before.count(it => moved.has(it)) <= moved.size } by {
     pigeonhole(before.filter(it => moved.has(it)), it => it, moved)
   }

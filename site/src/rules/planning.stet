@@ -6,6 +6,7 @@ import ./invitations { Invitation, InvitationId }
 import ./lineups { Choice }
 import ./lists { are_distinct }
 import ./music { MusicKey, Song, SongId }
+import ./performances { set_for }
 import ./programs { Entry, Pause, Program }
 import ./school { School, asks_for }
 import ./seating { StudentId }
@@ -54,7 +55,7 @@ fn playable(school: School, invitation: Invitation) -> List<Song> {
   claim sets.has_each_once(result, school.songs.filter(it => lineups.is_playable(group, it)))
   claim are_distinct(result)
 
-  school.set_for(invitation).numbers.map(it => it.song)
+  set_for(school, invitation).numbers.map(it => it.song)
 }
 
 // The songs that the host asked for, and the others.

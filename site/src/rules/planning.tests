@@ -1,6 +1,7 @@
 import random
 import ./fixtures { entry, invite, retitled, school_of, small_world, song, student }
 import ./invitations { Booking }
+import ./running_order
 import ./standings { Standing }
 import ./students { Placement, Skill }
 
@@ -31,7 +32,7 @@ fn after(take made: School, steps: [Step]) -> Program? {
 test "a program starts with the playable requests, in running order" {
   var made = soloist()
   expect after(made, [:start]) == Program { entries: [entry(3), entry(1)] }
-  made.reorder(first, [2, 1, 3].map(id => SongId(id)))
+  running_order.reorder(edit made, first, [2, 1, 3].map(id => SongId(id)))
   expect after(made, [:start]) == Program { entries: [entry(1), entry(3)] }
 }
 
@@ -84,7 +85,7 @@ test "a student who has one voice isn't given the other" {
 
 test "a fill adds the missing requests first, even to a program that's long enough" {
   var made = soloist()
-  made.reorder(first, [2, 1, 3].map(id => SongId(id)))
+  running_order.reorder(edit made, first, [2, 1, 3].map(id => SongId(id)))
   made.set_program(first, Program {})
   expect after(made, [:fill_time])?.entries == [entry(1), entry(3), entry(2)]
   made.save_invitation(first, "Sol", Booking { ..made.invitations[0].booking, minutes: 1 })

@@ -3,12 +3,11 @@
 import json { Json }
 import ./concerts { Concert }
 import ./invitations { Booking, Invitation, InvitationId }
-import ./lineups { is_playable }
-import ./lists { include, is_rearranged, rearranged }
+import ./lists { include }
 import ./music { Name, Song, SongId }
 import ./programs { Program }
 import ./seating { StudentId }
-import ./sets { SetList }
+import ./sets
 import ./students { Member, Placement, Skill, Student }
 
 // No field has a default, so that a file of some other JSON isn't read as an empty school.
@@ -136,34 +135,6 @@ pub fn School.is_requested(self, booking: Booking, song: Song) -> Bool {
 
   title = song.title_key()
   @songs.any(entry => booking.requests.has(entry.id) and entry.title_key() == title)
-}
-
-// The order that the teacher saved comes first, and then the requests.
-fn School.first_songs(self, invitation: Invitation) -> List<SongId> {
-  entries = @songs.filter(song => @is_requested(invitation.booking, song)).map(song => song.id)
-  invitation.order + invitation.booking.requests + entries
-}
-
-pub fn School.set_for(self, invitation: Invitation) -> SetList {
-  sets.build(@members(invitation.placements), @songs, @first_songs(invitation))
-}
-
-// The place of every song in the book, whether or not the group can play it.
-pub fn School.running_order(self, invitation: Invitation) -> List<SongId> {
-  claim is_permutation(result, @songs.map(it => it.id))
-  claim result.all_distinct(it => it)
-
-  sets.places(@members(invitation.placements), @songs, @first_songs(invitation))
-}
-
-// A tab that's behind may ask to move a song that the group can no longer play.
-fn School.playable_among(self, invitation: Invitation, ids: [SongId]) -> List<SongId> {
-  spec group = @members(invitation.placements)
-  claim result
-    == ids.filter(id => any song in @songs { song.id == id and is_playable(group, song) })
-
-  playable = sets.playable(@members(invitation.placements), @songs)
-  ids.filter(id => playable.any(it => it.id == id))
 }
 
 pub fn School.concert(self, placements: [Placement], program: Program) -> Concert {
@@ -452,36 +423,14 @@ pub fn School.place(edit self, id: InvitationId, placement: Placement, is_placed
   include(edit invitation.placements, placement, is_placed and plays_it)
 }
 
-// The songs in `order` trade places among themselves. The place of every song is then saved.
-pub fn School.reorder(edit self, id: InvitationId, order: [SongId]) {
-  spec before = old self
+pub fn School.set_order(edit self, id: InvitationId, order: List<SongId>) {
   claim @students == old @students and @songs == old @songs
   claim @invitations.size == old @invitations.size and every at, was in old @invitations {
-    now = @invitations[at]
-    now == Invitation { ..was, order: now.order }
-      and if was.id == id {
-        is_rearranged(before.running_order(was), before.playable_among(was, order), now.order)
-      } else {
-        now == was
-      }
+    @invitations[at] == if was.id == id { Invitation { ..was, order } } else { was }
   }
 
-  // Whatever is asked for, a song that the group can't play stays where it was.
-  claim every at, was in old @invitations {
-    every place, held in before.running_order(was) {
-      every song in @songs {
-        if was.id == id
-            and song.id == held
-            and not is_playable(before.members(was.placements), song) {
-          @invitations[at].order.get(place) == held
-        }
-      }
-    }
-  }
-
-  at = @invitations.find_where(it => it.id == id) else return
-  reordered = rearranged(@running_order(@invitations[at]), @playable_among(@invitations[at], order))
-  @invitations[at].order = reordered
+  edit invitation = @invitations.first_where(it => it.id == id) else return
+  invitation.order = order
 }
 
 pub fn School.set_program(edit self, id: InvitationId, program: Program?) {

@@ -62,7 +62,8 @@ pub spec fn has_each_once(listed: [Song], entries: [Song]) -> Bool {
     }
 }
 
-// Lists all that the group can play. The songs that `order` names come first, in that order.
+// Lists all that the group can play. The page gives it the running order, which names every song.
+// Any that `order` doesn't name go last.
 pub fn build(group: [Member], songs: [Song], order: [SongId]) -> SetList {
   spec listed = result.numbers.map(it => it.song)
   spec entries = songs.filter(song => is_playable(group, song))
@@ -77,6 +78,7 @@ pub fn build(group: [Member], songs: [Song], order: [SongId]) -> SetList {
   }
 
   claim every it in result.numbers { is_cast_from(group, it) }
+  claim result.numbers.is_sorted_by(it => order.find(it.song.id) else order.size)
   claim result.unplayable == songs.filter(song => not is_playable(group, song))
 
   found = playable(group, songs)
@@ -84,33 +86,6 @@ pub fn build(group: [Member], songs: [Song], order: [SongId]) -> SetList {
   numbers.sort_by(it => order.find(it.song.id) else order.size)
   seconds = numbers.sum(it => Int(it.song.seconds))
   SetList { numbers, seconds, unplayable: songs.filter(song => not found.has(song)) }
-}
-
-// Every entry, in the order that `build` lists it, or would once its title was playable.
-pub fn places(group: [Member], songs: [Song], order: [SongId]) -> List<SongId> {
-  claim is_permutation(result, songs.map(it => it.id))
-
-  in_book = places_in_book(group, songs)
-  songs
-    .map(it => it.id)
-    .sorted_by(id => (order.find(id) else order.size, in_book.get(id) else panic("it has a place")))
-}
-
-// As in `once_each`, an entry stands in the place of a shorter one that it keeps out of the set.
-fn places_in_book(group: [Member], songs: [Song]) -> Map<SongId, Int> {
-  found = playable(group, songs).map(it => it.id)
-  titled = songs.map(it => (it, it.title_key()))
-  var in_book = Map<SongId, Int>()
-  for at, (song, title) in titled {
-    shorter = titled[..at].find_where(
-      ((other, other_title)) => other.seconds < song.seconds
-        and other_title == title
-        and (found.has(other.id) or not found.has(song.id))
-    )
-    in_book[song.id] = shorter else at
-  }
-
-  in_book
 }
 
 // The songbook's entries that the group can play, of which two may have one title.

@@ -4,6 +4,7 @@ import ./gaps { Attempt }
 import ./invitations { Invitation }
 import ./lineups { Choice, is_playable }
 import ./music { Song }
+import ./performances { set_for }
 import ./school { School, are_busy_at_once }
 import ./sets { Number, SetList, has_title_of, is_among, not_among }
 import ./students { Member, Placement, Student }
@@ -79,7 +80,7 @@ pub fn Standing.new(school: School, invitation: Invitation) -> Standing {
   claim result.clashes.all_distinct(it => (it.student.id, it.other.id))
 
   members = school.members(invitation.placements)
-  set = school.set_for(invitation)
+  set = set_for(school, invitation)
   concert = match invitation.program {
     some(program) => school.concert(invitation.placements, program)
     none => Concert.of_set(set)

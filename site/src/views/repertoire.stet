@@ -4,6 +4,7 @@ import extra/sortable { Sortable }
 import ../planner
 import ../rules/gaps { Attempt }
 import ../rules/music { Song, SongId }
+import ../rules/running_order
 import ../rules/standings { Standing }
 import ../words
 import ./key_badge { KeyBadge }
@@ -45,10 +46,10 @@ view Playable(standing: Standing, chosen: SongId?, on.choose: SongId) {
   live planned_titles = standing.concert.planned.map(it => it.song.title_key())
 
   fn reorder(move: sortable.Move<SongId>) {
-    var order = standing.set.numbers.map(it => it.song.id)
-    move.apply(edit order, id => id)
+    var moved = standing.set.numbers.map(it => it.song.id)
+    move.apply(edit moved, id => id)
     id = standing.invitation.id
-    planner.change(school => school.reorder(id, order))
+    planner.change(school => running_order.reorder(edit school, id, moved))
   }
 
   <section class="panel playable">

@@ -38,7 +38,7 @@ test "a move that's given up changes nothing" {
 
 test "a song keeps its place in the running order while it isn't playable" {
   var made = escuelita.build()
-  made.reorder(made.invitations[0].id, [1, 4, 2].map(id => SongId(id)))
+  running_order.reorder(edit made, made.invitations[0].id, [1, 4, 2].map(id => SongId(id)))
   tab = open_with(made)
   move_up(tab, "Dos")
   place(tab, "Singer", "Sofía")
