@@ -1,9 +1,11 @@
 // Suggesting whom to place, from among the students who are free at an invitation's time.
 import ./choices { is_playable_as }
+import ./double_bookings { are_busy_at_once }
 import ./invitations { Invitation }
 import ./lineups { Choice }
 import ./music { Song }
-import ./school { School, are_busy_at_once }
+import ./requests
+import ./school { School }
 import ./sets
 import ./students { Member, Placement }
 
@@ -42,7 +44,7 @@ fn can_add(school: School, invitation: Invitation, placement: Placement) -> Bool
     == (is_free(school, invitation.joined_by([placement]), placement)
       and not invitation.placements.has(placement))
 
-  school.clashes(invitation.joined_by([placement]), placement.student).is_empty()
+  double_bookings.clashes(school, invitation.joined_by([placement]), placement.student).is_empty()
     and not invitation.placements.has(placement)
 }
 
@@ -113,7 +115,7 @@ fn last_due_elsewhere(
   }
 
   for it in reverse placements {
-    if not school.clashes(invitation, it.student).is_empty() { return it }
+    if not double_bookings.clashes(school, invitation, it.student).is_empty() { return it }
   }
 
   none
@@ -137,7 +139,8 @@ fn needed(school: School, invitation: Invitation, pool: [Placement]) -> List<Pla
 // How many requests these placements meet, and how many of the seconds that the host wants.
 fn coverage(school: School, invitation: Invitation, placements: [Placement]) -> (Int, Int) {
   listed = sets.once_each(sets.playable(school.members(placements), school.songs))
-  requests = school.requested(invitation.booking).count(song => sets.has_title_of(listed, song))
+  met = requests.requested(school, invitation.booking)
+    .count(song => sets.has_title_of(listed, song))
   seconds = listed.sum(song => Int(song.seconds))
-  (requests, min(seconds, 60 * invitation.booking.minutes))
+  (met, min(seconds, 60 * invitation.booking.minutes))
 }

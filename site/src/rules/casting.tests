@@ -1,4 +1,5 @@
 import ./fixtures { entry, invite, retitled, school_of, small_world, song, student }
+import ./performances
 import ./programs { Program }
 import ./standings { Standing }
 
@@ -71,7 +72,7 @@ test "nobody is brought in for a second entry of a song that the group already p
   expect added.map(it => Int(it.student)) == [4]
   repeated = retitled(made, "Song 2", "Song 1")
   expect suggest(repeated, made.invitations[0]).is_empty()
-  expect repeated.playable_count(made.invitations[0].placements + added) == 1
+  expect performances.playable_count(repeated, made.invitations[0].placements + added) == 1
 }
 
 fn shortfall(made: School, added: [Placement]) -> (Int, Int) {

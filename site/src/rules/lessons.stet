@@ -1,7 +1,8 @@
 // Who could learn one part to unlock the most music.
 import ./invitations { Invitation, InvitationId }
 import ./music { Song }
-import ./school { School, asks_for }
+import ./requests { asks_for, is_requested }
+import ./school { School }
 import ./seating { StudentId }
 import ./students { Skill, Student }
 import ./unlocking { Assignment, assignments_for, unlocks }
@@ -196,7 +197,7 @@ fn appraise(school: School, prospects: [Prospect], assignment: Assignment) -> Le
   }
 
   groups = helped.map(it => it.id)
-  requests = helped.count(it => school.is_requested(it.booking, song))
+  requests = helped.count(it => is_requested(school, it.booking, song))
   seconds = groups.size * song.seconds
   Lesson { student, song, skill: assignment.skill, groups, seconds, requests }
 }

@@ -6,9 +6,10 @@ import ./invitations { Invitation, InvitationId }
 import ./lineups { Choice }
 import ./lists { are_distinct }
 import ./music { MusicKey, Song, SongId }
-import ./performances { set_for }
+import ./performances { concert_for, set_for }
 import ./programs { Entry, Pause, Program }
-import ./school { School, asks_for }
+import ./requests { asks_for, is_requested }
+import ./school { School }
 import ./seating { StudentId }
 import ./sets { is_among, not_among }
 
@@ -66,7 +67,7 @@ fn by_request(school: School, invitation: Invitation, songs: [Song]) -> (List<So
 
   var requests = List<Song>(), others = List<Song>()
   for song in songs {
-    if school.is_requested(invitation.booking, song) {
+    if is_requested(school, invitation.booking, song) {
       requests.push(song)
     } else {
       others.push(song)
@@ -131,7 +132,7 @@ fn filled(school: School, invitation: Invitation, program: Program) -> Program {
   spare = not_among(addable(school, invitation, program), school.songs_with(program.left_out))
   (requests, others) = by_request(school, invitation, spare)
   prove spare == allowed
-  kept = school.concert(invitation.placements, program).numbers.map(it => it.song) + requests
+  kept = concert_for(school, invitation.placements, program).numbers.map(it => it.song) + requests
   added = filling.fill(kept, others, program.pause, 60 * invitation.booking.minutes)
   program.followed_by(requests + added)
 }

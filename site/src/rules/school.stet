@@ -1,7 +1,6 @@
 // All that the teacher has entered, and the only ways to change it. A change that names something
 // that has gone, as when another tab removed it, does nothing.
 import json { Json }
-import ./concerts { Concert }
 import ./invitations { Booking, Invitation, InvitationId }
 import ./lists { include }
 import ./music { Name, Song, SongId }
@@ -112,104 +111,6 @@ pub fn School.members(self, placements: [Placement]) -> List<Member> {
   }
 
   placements.filter_map(it => Member { student: try @student(it.student), role: it.role })
-}
-
-// One entry for each song that the host asked for. Any entry with its title meets the request.
-pub fn School.requested(self, booking: Booking) -> List<Song> {
-  spec ticked = @songs.filter(song => booking.requests.has(song.id))
-  claim sets.has_each_once(result, ticked)
-  claim if sets.has_distinct_titles(ticked) { result == ticked }
-
-  sets.once_each(@songs.filter(song => booking.requests.has(song.id)))
-}
-
-pub spec fn asks_for(songs: [Song], booking: Booking, song: Song) -> Bool {
-  opaque
-  any entry in songs {
-    booking.requests.has(entry.id) and entry.title_key() == song.title_key()
-  }
-}
-
-pub fn School.is_requested(self, booking: Booking, song: Song) -> Bool {
-  claim result == asks_for(@songs, booking, song)
-
-  title = song.title_key()
-  @songs.any(entry => booking.requests.has(entry.id) and entry.title_key() == title)
-}
-
-pub fn School.concert(self, placements: [Placement], program: Program) -> Concert {
-  spec planned = concerts.look_up(program, @songs)
-  claim concerts.is_concert(@members(placements), planned, program.pause, result)
-
-  Concert(@members(placements), concerts.look_up(program, @songs), program.pause)
-}
-
-pub fn School.playable_count(self, placements: [Placement]) -> Int {
-  sets.once_each(sets.playable(@members(placements), @songs)).size
-}
-
-// The second, counted from the start of Friday, when the booking or its program ends, whichever is
-// later.
-pub spec fn busy_until(school: School, invitation: Invitation) -> Int {
-  opaque
-
-  claim result >= 60 * invitation.booking.ends()
-
-  program = invitation.program else return 60 * invitation.booking.ends()
-  group = school.members(invitation.placements)
-  songs = concerts.counted(group, concerts.look_up(program, school.songs))
-  max(
-    60 * invitation.booking.ends(),
-    60 * invitation.booking.begins() + concerts.length_of(songs, program.pause),
-  )
-}
-
-pub spec fn are_busy_at_once(school: School, first: Invitation, second: Invitation) -> Bool {
-  60 * first.booking.begins() < busy_until(school, second)
-    and 60 * second.booking.begins() < busy_until(school, first)
-}
-
-fn School.overlap(self, first: Invitation, second: Invitation) -> Bool {
-  claim result == are_busy_at_once(self, first, second)
-
-  first.booking.overlaps(second.booking) or @runs_into(first, second) or @runs_into(second, first)
-}
-
-// The first one's program is under way when the second is due to begin.
-fn School.runs_into(self, first: Invitation, second: Invitation) -> Bool {
-  spec second_begins = 60 * second.booking.begins()
-  claim if result {
-    60 * first.booking.begins() <= second_begins < busy_until(self, first)
-  }
-
-  claim if 60 * first.booking.ends() <= second_begins < busy_until(self, first) { result }
-
-  program = first.program else return false
-  proof concerts.none_lasts_longer(
-    @members(first.placements),
-    concerts.look_up(program, @songs),
-    program.pause,
-  )
-  room = 60 * (second.booking.begins() - first.booking.begins())
-  0 <= room < concerts.longest(program, @songs)
-    and room < @concert(first.placements, program).seconds
-}
-
-// The other invitations that need this student at the same time.
-pub fn School.clashes(self, invitation: Invitation, student: StudentId) -> List<Invitation> {
-  claim every other: Invitation {
-    result.has(other)
-      == (@invitations.has(other)
-        and other.id != invitation.id
-        and other.has(student)
-        and are_busy_at_once(self, invitation, other))
-  }
-
-  claim result.all_distinct(other => other.id)
-
-  @invitations.filter(
-    other => other.id != invitation.id and other.has(student) and @overlap(invitation, other)
-  )
 }
 
 // Each `save` replaces the record that has the same id. If there's none, it adds one with a new id.

@@ -45,14 +45,6 @@ test "a change that names something that has gone does nothing" {
   expect made == duo()
 }
 
-test "a student clashes only with another group that plays at the same time" {
-  var made = duo()
-  invite(edit made, [3], start: 609)
-  invite(edit made, [3, 4], start: 610)
-  expect made.clashes(made.invitations[0], StudentId(3)).map(it => it.group_name) == ["Group 2"]
-  expect made.clashes(made.invitations[0], StudentId(4)).is_empty()
-}
-
 test "a school reads back as it was saved" (seed: u32) {
   (songs, students) = small_world(seed)
   var made = school_of(songs, students)

@@ -1,11 +1,13 @@
 // How a group stands against what its host asked for.
 import ./concerts { Concert, Planned, is_concert }
+import ./double_bookings { are_busy_at_once }
 import ./gaps { Attempt }
 import ./invitations { Invitation }
 import ./lineups { Choice, is_playable }
 import ./music { Song }
-import ./performances { set_for }
-import ./school { School, are_busy_at_once }
+import ./performances { concert_for, set_for }
+import ./requests
+import ./school { School }
 import ./sets { Number, SetList, has_title_of, is_among, not_among }
 import ./students { Member, Placement, Student }
 
@@ -68,7 +70,7 @@ pub fn Standing.new(school: School, invitation: Invitation) -> Standing {
   // These are the figures on its card, whether or not it's ready.
   claim result.concert.seconds == seconds
   claim result.seconds_short == max(0, 60 * booking.minutes - seconds)
-  claim result.requested == school.requested(booking)
+  claim result.requested == requests.requested(school, booking)
   claim result.unmet == result.requested.filter(song => not is_among(song, listed))
   claim result.missing == result.requested.filter(song => not is_among(song, played))
   claim result.requests_met() == result.requested.count(song => is_among(song, played))
@@ -82,12 +84,12 @@ pub fn Standing.new(school: School, invitation: Invitation) -> Standing {
   members = school.members(invitation.placements)
   set = set_for(school, invitation)
   concert = match invitation.program {
-    some(program) => school.concert(invitation.placements, program)
+    some(program) => concert_for(school, invitation.placements, program)
     none => Concert.of_set(set)
   }
 
   proof concerts.each_is_counted_once(members, concert.planned)
-  requested = school.requested(invitation.booking)
+  requested = requests.requested(school, invitation.booking)
   unmet = not_among(requested, set.numbers.map(it => it.song))
   missing = not_among(requested, concert.numbers.map(it => it.song))
   seconds_short = max(0, 60 * invitation.booking.minutes - concert.seconds)
@@ -133,7 +135,8 @@ fn find_clashes(school: School, invitation: Invitation) -> List<Clash> {
     invariant found.all_distinct(it => (it.student.id, it.other.id))
 
     if not invitation.has(student.id) { continue }
-    found.append(school.clashes(invitation, student.id).map(other => Clash { student, other }))
+    found.append(double_bookings.clashes(school, invitation, student.id)
+      .map(other => Clash { student, other }))
   }
 
   found

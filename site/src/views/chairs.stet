@@ -5,7 +5,9 @@ import widgets/combobox { MultiSelect, Option }
 import widgets/toasts
 import ../planner
 import ../rules/casting
+import ../rules/double_bookings
 import ../rules/music { Role }
+import ../rules/performances
 import ../rules/standings { Lack, Standing }
 import ../rules/students { Placement, Student }
 import ../words
@@ -113,11 +115,12 @@ view Chair(standing: Standing, role: Role) {
 // Says what placing this student would bring, before the teacher does it.
 view Candidate(standing: Standing, student: Student, role: Role) {
   joined = standing.invitation.joined_by([Placement { student: student.id, role }])
-  gained = planner.school.playable_count(joined.placements) - standing.set.numbers.size
+  gained =
+    performances.playable_count(planner.school, joined.placements) - standing.set.numbers.size
 
   <span class="candidate">
     <span>{student.name}</span>
-    if planner.school.clashes(joined, student.id).first() is some(other) {
+    if double_bookings.clashes(planner.school, joined, student.id).first() is some(other) {
       <small class="danger">"Busy with {other.group_name}"</small>
     } else if gained > 0 {
       <small class="success">"+{gained.with_noun("song", "songs")}"</small>

@@ -3,6 +3,7 @@ import avatar { Avatar }
 import icons { Icon }
 import ../planner
 import ../rules/lessons { Lesson, Ranking }
+import ../rules/requests
 import ../words
 import ./invitation_card { GroupTag }
 
@@ -52,7 +53,7 @@ view Unlock(lessons: [Lesson]) {
         for invitation in best.groups.filter_map(id => copy planner.school.invitation(id)) {
           <GroupTag
             invitation={invitation}
-            is_requested={planner.school.is_requested(invitation.booking, best.song)}
+            is_requested={requests.is_requested(planner.school, invitation.booking, best.song)}
           />
         }
       </div>

@@ -4,6 +4,7 @@ import fields
 import icons { Icon }
 import extra/data_table { Column, DataTable }
 import ../planner
+import ../rules/double_bookings
 import ../rules/music { Song }
 import ../rules/school { School }
 import ../rules/seating { StudentId }
@@ -111,7 +112,7 @@ view Groups(student: Student) {
   <span class="group-tags">
     for invitation in @joined { <GroupTag invitation={invitation}/> }
     if @joined.is_empty() { <span class="muted">"Not placed"</span> }
-    if @joined.any(it => not planner.school.clashes(it, student.id).is_empty()) {
+    if @joined.any(it => not double_bookings.clashes(planner.school, it, student.id).is_empty()) {
       <span class="badge danger">"Double-booked"</span>
     }
   </span>
