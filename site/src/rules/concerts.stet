@@ -11,7 +11,8 @@ import ./students { Member, Student }
 // was saved by an earlier version of the page, or edited by hand, can bring about.
 pub data Planned { song: Song, choice: Choice, is_repeat: Bool }
 
-// Each planned song is either one of the numbers or one to fix.
+// `numbers` are what the group will play. `planned` has a program's songs, each of which is either
+// one of the numbers or one to fix. Without a program there are numbers, but nothing is planned.
 pub data Concert {
   planned: List<Planned>,
   numbers: List<Number>,
@@ -21,7 +22,7 @@ pub data Concert {
 }
 
 // Without a program, a group plays its whole set, with no pauses.
-pub fn Concert.of_set(set: SetList) -> Concert {
+pub fn Concert.without_program(set: SetList) -> Concert {
   Concert { planned: [], numbers: set.numbers, to_fix: [], pause: 0, seconds: set.seconds }
 }
 
@@ -108,6 +109,11 @@ pub fn Concert.new(group: [Member], planned: [Planned], pause: Pause) -> Concert
 
   seconds = length(numbers.map(it => it.song), pause)
   Concert { planned, numbers, to_fix, pause, seconds }
+}
+
+// This is none for a song that isn't in the program, and so for every song if there's no program.
+pub fn Concert.as_planned(self, id: SongId) -> read Planned? {
+  @planned.first_where(it => it.song.id == id)
 }
 
 pub fn Concert.number(self, id: SongId) -> read Number? {

@@ -83,7 +83,7 @@ fn gain(made: School, who: StudentId, skill: Skill) -> (Int, Int, List<Invitatio
   var seconds = 0, requests = 0, groups = List<InvitationId>()
   for it in made.weekend() {
     (before, after) = (Standing(made, it), Standing(taught, it))
-    requests += before.unmet.size - after.unmet.size
+    requests += before.missing_from_set.size - after.missing_from_set.size
 
     // A longer entry for a song that the group already plays isn't new music.
     if after.set.numbers.size == before.set.numbers.size { continue }

@@ -1,7 +1,7 @@
 // The steps that the teacher takes to plan a program. Each is worked out from the school as it is
 // then, so one that another tab has made pointless does nothing.
 import ./concerts
-import ./filling
+import ./fill_the_time
 import ./invitations { Invitation, InvitationId }
 import ./lineups { Choice }
 import ./lists { are_distinct }
@@ -120,7 +120,7 @@ fn filled(school: School, invitation: Invitation, program: Program) -> Program {
   claim result.pause == program.pause and result.left_out == program.left_out
   claim any added: List<Song> {
     result.entries == program.entries + (asked + added).map(it => Entry { song: it.id })
-      and filling.is_best_fill(
+      and fill_the_time.is_best_fill(
         counted + asked,
         unasked,
         program.pause,
@@ -133,6 +133,6 @@ fn filled(school: School, invitation: Invitation, program: Program) -> Program {
   (requests, others) = by_request(school, invitation, spare)
   prove spare == allowed
   kept = concert_for(school, invitation.placements, program).numbers.map(it => it.song) + requests
-  added = filling.fill(kept, others, program.pause, 60 * invitation.booking.minutes)
+  added = fill_the_time.best_songs(kept, others, program.pause, 60 * invitation.booking.minutes)
   program.followed_by(requests + added)
 }

@@ -15,15 +15,15 @@ import ./students { Member, Placement, Student }
 pub data Clash { student: Student, other: Invitation }
 
 // `set` is all that the group can play, and `concert` what it will, which differ if it has a
-// program. The `unmet` requests aren't in the set, and the `missing` ones aren't in the concert.
+// program. Each may be missing some of the songs that are `requested`.
 pub data Standing {
   invitation: Invitation,
   members: List<Member>,
   set: SetList,
   concert: Concert,
   requested: List<Song>,
-  unmet: List<Song>,
-  missing: List<Song>,
+  missing_from_set: List<Song>,
+  missing_from_concert: List<Song>,
   seconds_short: Int,
   clashes: List<Clash>,
   left_out_titles: List<Text>,
@@ -62,7 +62,9 @@ pub fn Standing.new(school: School, invitation: Invitation) -> Standing {
       result.concert,
     )
   } else {
-    result.concert.numbers == result.set.numbers and result.concert.to_fix.is_empty()
+    result.concert.numbers == result.set.numbers
+      and result.concert.planned.is_empty()
+      and result.concert.to_fix.is_empty()
   }
 
   claim sets.has_distinct_titles(played)
@@ -71,8 +73,8 @@ pub fn Standing.new(school: School, invitation: Invitation) -> Standing {
   claim result.concert.seconds == seconds
   claim result.seconds_short == max(0, 60 * booking.minutes - seconds)
   claim result.requested == requests.requested(school, booking)
-  claim result.unmet == result.requested.filter(song => not is_among(song, listed))
-  claim result.missing == result.requested.filter(song => not is_among(song, played))
+  claim result.missing_from_set == result.requested.filter(song => not is_among(song, listed))
+  claim result.missing_from_concert == result.requested.filter(song => not is_among(song, played))
   claim result.requests_met() == result.requested.count(song => is_among(song, played))
 
   claim every clash: Clash {
@@ -85,13 +87,13 @@ pub fn Standing.new(school: School, invitation: Invitation) -> Standing {
   set = set_for(school, invitation)
   concert = match invitation.program {
     some(program) => concert_for(school, invitation.placements, program)
-    none => Concert.of_set(set)
+    none => Concert.without_program(set)
   }
 
   proof concerts.each_is_counted_once(members, concert.planned)
   requested = requests.requested(school, invitation.booking)
-  unmet = not_among(requested, set.numbers.map(it => it.song))
-  missing = not_among(requested, concert.numbers.map(it => it.song))
+  missing_from_set = not_among(requested, set.numbers.map(it => it.song))
+  missing_from_concert = not_among(requested, concert.numbers.map(it => it.song))
   seconds_short = max(0, 60 * invitation.booking.minutes - concert.seconds)
   clashes = find_clashes(school, invitation)
   left_out_titles =
@@ -103,8 +105,8 @@ pub fn Standing.new(school: School, invitation: Invitation) -> Standing {
     set,
     concert,
     requested,
-    unmet,
-    missing,
+    missing_from_set,
+    missing_from_concert,
     seconds_short,
     clashes,
     left_out_titles,
@@ -143,12 +145,12 @@ fn find_clashes(school: School, invitation: Invitation) -> List<Clash> {
 }
 
 // A host is never refused a song that's in the set, nor promised one that isn't.
-pub proof fn a_request_is_in_the_set_or_unmet(school: School, invitation: Invitation) {
+pub proof fn a_request_is_in_the_set_or_missing(school: School, invitation: Invitation) {
   spec standing = Standing(school, invitation)
   spec listed = standing.set.numbers.map(it => it.song)
   claim every song in school.songs {
     if invitation.booking.requests.has(song.id) {
-      is_among(song, standing.unmet) != is_among(song, listed)
+      is_among(song, standing.missing_from_set) != is_among(song, listed)
     }
   }
 }
@@ -187,10 +189,13 @@ pub proof fn nobody_is_promised_twice(
 }
 
 pub fn Standing.is_ready(self) -> Bool {
-  @concert.to_fix.is_empty() and @missing.is_empty() and @seconds_short == 0 and @clashes.is_empty()
+  @concert.to_fix.is_empty()
+    and @missing_from_concert.is_empty()
+    and @seconds_short == 0
+    and @clashes.is_empty()
 }
 
-pub fn Standing.requests_met(self) -> Int { @requested.size - @missing.size }
+pub fn Standing.requests_met(self) -> Int { @requested.size - @missing_from_concert.size }
 
 // How far all that the group can play falls short of the booking, whatever its program has.
 pub fn Standing.set_seconds_short(self) -> Int {
@@ -209,15 +214,17 @@ pub fn Standing.lack(self) -> Lack {
   // A group that's ready is never sent to work on its program. If its playable list would do too,
   // it lacks nothing.
   claim if @is_ready() { result is not :fixes(_) and result != :planned_songs }
-  claim if @is_ready() and @set_seconds_short() == 0 and @unmet.is_empty() { result == :nothing }
+  claim if @is_ready() and @set_seconds_short() == 0 and @missing_from_set.is_empty() {
+    result == :nothing
+  }
 
   if @set_seconds_short() > 0 {
     :playable_time
-  } else if not @unmet.is_empty() {
+  } else if not @missing_from_set.is_empty() {
     :playable_requests
   } else if not @concert.to_fix.is_empty() {
     :fixes(@concert.to_fix.size)
-  } else if @seconds_short != 0 or not @missing.is_empty() {
+  } else if @seconds_short != 0 or not @missing_from_concert.is_empty() {
     :planned_songs
   } else {
     :nothing

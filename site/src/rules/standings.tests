@@ -20,7 +20,7 @@ test "a request that isn't playable holds a group back" {
   var made = soloist()
   invite(edit made, [3], requests: [2, 1], minutes: 1)
   standing = first_standing(made)
-  expect standing.unmet.map(it => it.title) == ["Song 2"]
+  expect standing.missing_from_set.map(it => it.title) == ["Song 2"]
   expect standing.requests_met() == 1 and standing.seconds_short == 0 and not standing.is_ready()
 }
 
@@ -45,7 +45,9 @@ test "a song to fix holds a group back, and adds no time or pause" {
   id = invite(edit made, [3], requests: [1], minutes: 2)
   made.set_program(id, Program { entries: [entry(2), entry(1)], pause: 30 })
   standing = first_standing(made)
-  expect standing.concert.seconds == 120 and standing.missing.is_empty() and not standing.is_ready()
+  expect standing.concert.seconds == 120
+    and standing.missing_from_concert.is_empty()
+    and not standing.is_ready()
   expect standing.concert.to_fix.map(it => it.song.title) == ["Song 2"]
 }
 

@@ -4,12 +4,12 @@ import text_search
 import widgets/combobox { MultiSelect, Option }
 import widgets/toasts
 import ../planner
-import ../rules/casting
 import ../rules/double_bookings
 import ../rules/music { Role }
 import ../rules/performances
 import ../rules/standings { Lack, Standing }
 import ../rules/students { Placement, Student }
+import ../rules/suggestions
 import ../words
 
 pub view Chairs(standing: Standing) {
@@ -41,7 +41,7 @@ pub view Chairs(standing: Standing) {
 }
 
 fn fill_gaps(standing: Standing) {
-  added = casting.suggest(planner.school, standing.invitation)
+  added = suggestions.suggest(planner.school, standing.invitation)
   if added.is_empty() {
     toasts.show(why_nobody_is_placed(standing.lack()))
   } else {

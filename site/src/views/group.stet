@@ -16,7 +16,7 @@ fn song_on_stage(standing: Standing, chosen: SongId?) -> Song? {
   standing.concert.numbers.first()?.song
     else standing.concert.to_fix.first()?.song
     else standing.set.numbers.first()?.song
-    else standing.unmet.first()
+    else standing.missing_from_set.first()
 }
 
 pub view Group(standing: Standing, on.edit) {

@@ -50,15 +50,15 @@ view Verdict(standing: Standing) {
     <span class="verdict warning">
       <Icon name={icons.wrench}/>"{standing.concert.to_fix.size.with_noun("song", "songs")} to fix"
     </span>
-  } else if not standing.unmet.is_empty() {
+  } else if not standing.missing_from_set.is_empty() {
     <span class="verdict warning">
       <Icon name={icons.circle_alert}/>
-      "{standing.unmet.size.with_noun("request", "requests")} not playable"
+      "{standing.missing_from_set.size.with_noun("request", "requests")} not playable"
     </span>
-  } else if not standing.missing.is_empty() {
+  } else if not standing.missing_from_concert.is_empty() {
     <span class="verdict warning">
       <Icon name={icons.circle_alert}/>
-      "{standing.missing.size.with_noun("request", "requests")} not in the program"
+      "{standing.missing_from_concert.size.with_noun("request", "requests")} not in the program"
     </span>
   } else {
     <span class="verdict warning">

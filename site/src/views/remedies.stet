@@ -2,11 +2,11 @@
 import avatar { Avatar }
 import icons { Icon }
 import ../planner
-import ../rules/casting
 import ../rules/invitations { Invitation }
 import ../rules/lineups { Choice }
 import ../rules/music { Song }
 import ../rules/students { Member, Placement }
+import ../rules/suggestions
 import ../words
 import ./practice { Learners }
 
@@ -15,8 +15,9 @@ const most_shown = 2
 pub view Remedies(song: Song, invitation: Invitation, choice: Choice) {
   live lessons =
     planner.lessons.filter(it => it.song.id == song.id and it.groups.has(invitation.id))
-  live free =
-    planner.school.members(casting.reinforcements(planner.school, invitation, song, choice: choice))
+  live free = planner.school.members(
+    suggestions.reinforcements(planner.school, invitation, song, choice: choice)
+  )
 
   if not @lessons.is_empty() or not @free.is_empty() {
     <div class="remedies">

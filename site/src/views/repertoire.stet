@@ -12,16 +12,16 @@ import ./program { ProgramPanel }
 import ./song_button { SongButton }
 
 pub view Repertoire(standing: Standing, chosen: SongId?, on.choose: SongId) {
-  live others = standing.set.unplayable.filter(song => not standing.unmet.has(song))
+  live others = standing.set.unplayable.filter(song => not standing.missing_from_set.has(song))
 
   <div class="repertoire">
     <ProgramPanel standing={standing} chosen={chosen} on.choose={on.choose(value)}/>
-    if not standing.unmet.is_empty() {
+    if not standing.missing_from_set.is_empty() {
       <section class="panel unmet">
         <header><h2>"Requested, but not playable"</h2></header>
         <Unplayable
           standing={standing}
-          songs={standing.unmet}
+          songs={standing.missing_from_set}
           chosen={chosen}
           on.choose={on.choose(value)}
         />

@@ -106,7 +106,7 @@ pub view SetSheet(standing: Standing, on.close) {
         "Song to fix: {planned.song.title} · {words.why_to_fix(planner.school, standing, planned)}"
       </p>
     }
-    <Note label="Requested, but not playable" songs={standing.unmet}/>
+    <Note label="Requested, but not playable" songs={standing.missing_from_set}/>
     <Note label="Requested, but not in the program" songs={unplanned_requests(standing)}/>
     for clash in standing.clashes key (clash.student.id, clash.other.id) {
       <p class="sheet-note danger">{words.clash(clash)}</p>
@@ -116,7 +116,10 @@ pub view SetSheet(standing: Standing, on.close) {
 
 // The missing requests that aren't already named as unplayable, or as songs to fix.
 fn unplanned_requests(standing: Standing) -> List<Song> {
-  sets.not_among(standing.missing, standing.unmet + standing.concert.to_fix.map(it => it.song))
+  sets.not_among(
+    standing.missing_from_concert,
+    standing.missing_from_set + standing.concert.to_fix.map(it => it.song),
+  )
 }
 
 view Note(label: Str, songs: [Song]) {

@@ -44,7 +44,8 @@ fn performers(standing: Standing, attempt: Attempt?) -> List<Performer> {
 }
 
 pub view Stage(standing: Standing, song: Song?) {
-  live planned = standing.concert.planned.first_where(it => it.song.id == song?.id)
+  // Only a program's songs are planned. Any other is shown as the set has it.
+  live planned = if song is some(shown) { standing.concert.as_planned(shown.id) } else { none }
   live attempt = @planned.map(it => standing.attempt_in_program(it))
     else song.map(it => standing.attempt_in_set(it))
   live is_playing = @attempt?.gaps.is_empty() else false

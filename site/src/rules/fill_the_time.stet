@@ -1,4 +1,4 @@
-// Choosing the songs that reach a booking's time with the least time over.
+// Fill the time: choosing the songs that reach a booking's time with the least time over.
 import ./concerts { length_of }
 import ./lists { are_distinct }
 import ./music { Song }
@@ -35,7 +35,7 @@ pub spec fn is_best_fill(
     }
 }
 
-pub fn fill(kept: [Song], spare: [Song], pause: Pause, booked: Int) -> List<Song> {
+pub fn best_songs(kept: [Song], spare: [Song], pause: Pause, booked: Int) -> List<Song> {
   proved require booked > 0 and are_distinct(spare)
   claim is_best_fill(kept, spare, pause, booked, result)
 

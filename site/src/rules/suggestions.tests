@@ -78,7 +78,7 @@ test "nobody is brought in for a second entry of a song that the group already p
 fn shortfall(made: School, added: [Placement]) -> (Int, Int) {
   invitation = made.invitations[0]
   standing = Standing(made, Invitation { ..invitation, placements: invitation.placements + added })
-  (standing.unmet.size, standing.seconds_short)
+  (standing.missing_from_set.size, standing.seconds_short)
 }
 
 test "a suggestion does as well as the whole school would, and has nobody to spare" (

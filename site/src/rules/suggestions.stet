@@ -1,4 +1,5 @@
-// Suggesting whom to place, from among the students who are free at an invitation's time.
+// Whom to place, for Fill the gaps and for a song on stage, from among the students who are free at
+// an invitation's time.
 import ./choices { is_playable_as }
 import ./double_bookings { are_busy_at_once }
 import ./invitations { Invitation }
