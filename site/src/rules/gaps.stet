@@ -51,6 +51,7 @@ pub fn nearest(group: [Member], song: Song, choice: Choice = Choice {}) -> Attem
   proof choices.choices_only_narrow(group, song, choice)
   keys = song.keys.filter(key => choice.key is none or choice.key == key)
   attempts = keys.map(key => attempt(group, song, choice, key))
+  prove (any it in attempts { it.gaps.is_empty() }) == is_playable_as(group, song, choice)
   attempts.min_by(
     it => (
       it.gaps.size,
@@ -110,6 +111,13 @@ fn attempt(group: [Member], song: Song, choice: Choice, key: MusicKey) -> Attemp
   is_duet = choice.second_voice is some(second) and lineups.can_sing(group, song, key, second)
   second_voice = if is_duet { choice.second_voice } else { none }
   offers = choices.offers(group, song, Choice { ..choice, second_voice }, key)
+  prove every seats: List<Seat> {
+    if choices.is_lineup_as(group, song, choice, key, seats) {
+      second_voice == choice.second_voice
+        and seating.fills(seats, song.parts, offers, song.trumpets_overlap_voice)
+    }
+  }
+
   lineup = Lineup { key, seats: seat_most(song, offers), second_voice }
   empty = duties(song, choice).filter(duty => not lineup.covers(duty))
   gaps = empty.map(duty => {

@@ -21,11 +21,14 @@ pub fn of(school: School, invitation: Invitation) -> List<SongId> {
     Listing { song, title: song.title_key(), position }
   })
 
+  prove book.map(it => it.song.id) == school.songs.map(it => it.id)
   ahead = invitation.order + requested_entries(book, invitation.booking)
-  positions = positions_in_book(school.members(invitation.placements), book)
-  school.songs
-    .map(it => it.id)
-    .sorted_by(id => (ahead.find(id) else ahead.size, positions.get(id) else panic("it's listed")))
+  borrowed = borrowed_positions(school.members(invitation.placements), book)
+  book
+    .sorted_by(
+      it => (ahead.find(it.song.id) else ahead.size, borrowed.get(it.song.id) else it.position)
+    )
+    .map(it => it.song.id)
 }
 
 // The entries that were ticked, in that order, and then all that have one of their titles.
@@ -34,9 +37,9 @@ fn requested_entries(book: [Listing], booking: Booking) -> List<SongId> {
   booking.requests + book.filter(it => titles.has(it.title)).map(it => it.song.id)
 }
 
-// An entry has its own position, unless it stands in for an earlier one with its title.
-fn positions_in_book(group: [Member], book: [Listing]) -> Map<SongId, Int> {
-  var positions = Map.of(book, it => (it.song.id, it.position))
+// Each entry that stands in for an earlier one with its title, and the position of that one.
+fn borrowed_positions(group: [Member], book: [Listing]) -> Map<SongId, Int> {
+  var positions = Map<SongId, Int>()
   for _, namesakes in book.group_by(it => it.title) {
     if namesakes.size == 1 { continue }
     playable = sets.playable(group, namesakes.map(it => it.song)).map(it => it.id)
