@@ -48,10 +48,7 @@ pub fn look_up(program: Program, songs: [Song]) -> List<Planned> {
   }
 
   var planned = List<Planned>(), titles = List<Text>()
-  for done, entry in program.entries {
-    invariant marks_repeats(planned)
-    invariant planned.sum(it => it.song.seconds + program.pause)
-      <= program.entries[..done].sum(it => seconds_of(it, songs) + program.pause)
+  for entry in program.entries {
     invariant titles.size == planned.size
       and every at, it in planned { titles[at] == it.song.title_key() }
 

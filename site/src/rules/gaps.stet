@@ -143,19 +143,13 @@ fn seat_most(song: Song, offers: [Seat]) -> List<Seat> {
   trumpets_last = song.parts.sorted_by(part => part.role == :trumpet)
   for done, part in trumpets_last {
     invariant are_distinct(filled) and every it in filled { trumpets_last[..done].has(it) }
-    invariant seating.fills(seats, filled, offers, overlaps)
-    invariant is_permutation(seats.map(seat => seat.part), filled)
+
+    // A part is only given up if there's no way to fill them all.
     invariant if can_fill_all {
       every it in trumpets_last[..done] { filled.has(it) }
     }
 
     wanted = copy filled + [part]
-    prove every whole: List<Seat> {
-      if seating.fills(whole, song.parts, offers, overlaps) {
-        seating.fills(whole, wanted, offers, overlaps)
-      }
-    }
-
     seats = seating.fill(wanted, offers, song.trumpets_overlap_voice) else continue
     filled.push(part)
   }

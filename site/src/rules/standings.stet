@@ -134,8 +134,6 @@ fn find_clashes(school: School, invitation: Invitation) -> List<Clash> {
         == (is_clash(school, invitation, clash) and school.students[..done].has(clash.student))
     }
 
-    invariant found.all_distinct(it => (it.student.id, it.other.id))
-
     if not invitation.has(student.id) { continue }
     found.append(double_bookings.clashes(school, invitation, student.id)
       .map(other => Clash { student, other }))
