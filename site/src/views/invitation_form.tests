@@ -28,6 +28,18 @@ test "changing an invitation keeps its group" {
   expect tab.texts(css(".verdict"))[0] == "0:49 short"
 }
 
+test "a group that was named after its host keeps that name when the host's is corrected" {
+  tab = open()
+  for (button, host) in [("New invitation", "The Garsia wedding"), ("Edit invitation", "García")] {
+    tab.click(role(:button, button))
+    tab.type("Host", host)
+    tab.click("Save")
+  }
+
+  expect tab.texts(css(".stage hgroup"))
+    == ["Mariachi for The Garsia wedding García · Saturday 12:00 pm"]
+}
+
 test "an invitation needs a host, a time and a length" {
   tab = open()
   tab.click("Edit invitation")

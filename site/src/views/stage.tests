@@ -1,7 +1,9 @@
 import test_tabs { css, open_tab }
 import ../escuelita
 import ../page { choose_song, open, open_invitation, open_with }
-import ../rules/fixtures { invite, school_of, song, student }
+import ../rules/fixtures { entry, invite, school_of, song, student }
+import ../rules/music { Part }
+import ../rules/programs { Program }
 
 with test_tabs
 
@@ -49,7 +51,7 @@ test "the other reasons for a gap are told" {
 
 test "a part that's known in another key says which, and many gaps are counted" {
   var made = school_of(
-    [song(1, [:vihuela, :guitar], keys: [:g, :a]), song(2, music.Part.all[..5])],
+    [song(1, [:vihuela, :guitar], keys: [:g, :a]), song(2, Part.all[..5])],
     [
       student(3, [:vihuela], knows: [(1, :vihuela, :g)]),
       student(4, [:guitar], knows: [(1, :guitar, :a)]),
@@ -60,6 +62,17 @@ test "a part that's known in another key says which, and many gaps are counted" 
   expect tab.texts(css(".others small")) == ["Needs Guitar in G", "Needs 5 parts in G"]
   choose_song(tab, "Song 1")
   expect tab.texts(css(".gaps li")) == ["Guitar: Student 4 knows it in A, but not in G."]
+}
+
+test "a row names three gaps and counts four, while the stage gives every reason" {
+  (count, needs) = each((3, "Needs Vocal, Violin 1 and Violin 2 in G"), (4, "Needs 4 parts in G"))
+  var made = school_of([song(1, Part.all[..count])], [])
+  made.set_program(invite(edit made, []), Program { entries: [entry(1)] })
+  tab = open_with(made)
+  reasons = tab.texts(css(".gaps li"))
+  expect tab.texts(css(".others small")) == [needs] and reasons.size == count
+  expect tab.texts(css(".why")) == [if count == 3 { reasons.join(" ") } else { "{needs}." }]
+  expect tab.count(css(".gaps.many")) == if count == 3 { 0 } else { 1 }
 }
 
 test "a group with nobody in it says what to do" {
