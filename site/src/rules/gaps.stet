@@ -103,7 +103,12 @@ fn is_out_of_reach(
 fn attempt(group: [Member], song: Song, choice: Choice, key: MusicKey) -> Attempt {
   proved require song.keys.has(key) and (choice.key is none or choice.key == key)
   claim result.lineup.key == key and is_partial_lineup(group, song, result)
-  claim result.lineup.second_voice is none or result.lineup.second_voice == choice.second_voice
+  claim every student: StudentId {
+    (result.lineup.second_voice == student)
+      == (choice.second_voice == student
+        and can_take(group, song, key, Seat { part: :voice, student }))
+  }
+
   claim leave_free(song, result.lineup.seats, result.lineup.second_voice)
   claim result.gaps.is_empty() == works_in(group, song, choice, key)
 
